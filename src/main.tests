@@ -1,0 +1,76 @@
+// These tests run the real server on a simulated network, disk and clock.
+import server/access_test { Customer }
+import server/request_search
+import server/scenarios { TestClient, anonymous, as_user, day, kill, start, wait }
+
+fn with_server(scenario: fn()) { scenarios.run(main, scenario) }
+
+fn sign_up(name: Str) -> TestClient {
+  as_user(name).with_login(anonymous().post("/join", "name={name}&password={name}+password", :form))
+}
+
+fn log_in(name: Str) -> TestClient {
+  as_user(name)
+    .with_login(anonymous().post("/login", "name={name}&password={name}+password", :form))
+}
+
+const two_levels = `{"name":"Camp","levels":[{"name":"Lower"},{"name":"Upper"}]}`
+
+// ## Setting up
+
+test "an audition is saved once for each idempotency key, and survives a crash" with scenarios {
+  with_server(() => {
+    ann = sign_up("ann").with_header("idempotency-key", "k")
+    first = ann.post("/auditions", two_levels)
+    expect first.status() == 201 and first.int_at("setup.required_partners") == 3
+
+    kill()
+    start([])
+    expect ann.post("/auditions", two_levels).text_at("id") == first.text_at("id")
+  })
+}
+
+test "a setup that makes no sense is refused" with scenarios {
+  with_server(() => {
+    ann = sign_up("ann")
+    for body in [
+      `{"name":" ","levels":[{"name":"A"}]}`,
+      `{"name":"Camp","levels":[]}`,
+      `{"name":"Camp","levels":[{"name":"A"},{"name":"A"}]}`,
+      `{"name":"Camp","levels":[{"name":"A","share":0}]}`,
+      `{"name":"Camp","levels":[{"name":"A","min_per_role":5,"max_per_role":4}]}`,
+      `{"name":"Camp","levels":[{"name":"A"}],"required_partners":0}`,
+      `{"name":"Camp","levels":[{"name":"A"}],"required_teachers":0}`,
+    ] {
+      expect ann.post("/auditions", body).status() == 400
+    }
+  })
+}
+
+test "an old session needs the password to delete the account" with scenarios {
+  with_server(() => {
+    ann = sign_up("ann")
+    wait(day)
+    expect ann.delete("/me").status() == 403
+    expect ann.call("DELETE", "/me", `{"password":"ann password"}`).status() == 204
+  })
+}
+
+// ## Every route
+// The next tests find each route by themselves. The set-up sends the requests that they can't
+// guess.
+
+fn set_up_customer(name: Str) -> Customer {
+  (organizer, spare) = (sign_up(name), log_in(name))
+  expect organizer.post("/auditions", two_levels.replace("Camp", name)).status() == 201
+  Customer { people: [organizer], leavers: [(spare, spare.new_request("POST", "/logout", ""))] }
+}
+
+test "each route keeps organizers apart" with scenarios {
+  set_time_limit(5m)
+  access_test.run(with_server, set_up_customer)
+}
+
+test "no sequence of requests breaks a rule" (seed: request_search.Seed) with scenarios {
+  request_search.run(with_server, seed, set_up_customer)
+}
