@@ -47,6 +47,22 @@ test "a setup that makes no sense is refused" with scenarios {
   })
 }
 
+test "an organizer lists, changes and deletes their own auditions" with scenarios {
+  with_server(() => {
+    (ann, bo) = (sign_up("ann"), sign_up("bo"))
+    path = "/auditions/{ann.post("/auditions", two_levels).text_at("id")}"
+    expect ann.put("{path}/setup", two_levels.replace("Upper", "Top")).status() == 200
+    expect ann.get(path).text_at("setup.levels.1.name") == "Top"
+    expect ann.get("/auditions").int_at("auditions.size") == 1
+
+    expect bo.get("/auditions").int_at("auditions.size") == 0
+    expect bo.get(path).status() == 404 and bo.delete(path).status() == 404
+    expect bo.put("{path}/setup", two_levels).status() == 404
+
+    expect ann.delete(path).status() == 204 and ann.get(path).status() == 404
+  })
+}
+
 test "an old session needs the password to delete the account" with scenarios {
   with_server(() => {
     ann = sign_up("ann")

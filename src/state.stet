@@ -2,6 +2,8 @@
 // them only through access.stet.
 part access
 
+import error
+import server/http { SignedIn }
 import server/saved_state { Tx }
 import server/store
 import ./core/audition { Audition }

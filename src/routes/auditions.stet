@@ -6,13 +6,54 @@ import /src/core/audition { Audition }
 import /src/core/setup { Setup }
 import /src/state { database }
 
-pub fn add_routes(edit router: http.Router<Text>) { router.write("POST /auditions", create) }
+pub fn add_routes(edit router: http.Router<Text>) {
+  router.write("POST /auditions", create)
+  router.read("GET /auditions", list)
+  router.read("GET /auditions/:id", show)
+  router.write("PUT /auditions/:id/setup", change_setup)
+  router.write("DELETE /auditions/:id", delete)
+}
 
 data AuditionReply is Json { id: Text, setup: Setup }
 
+fn reply_for(id: Str, audition: Audition) -> AuditionReply {
+  AuditionReply { id, setup: audition.setup }
+}
+
 fn create(caller: SignedIn<Text>, request: Request, new: Setup) -> Response {
   database.write(request, caller, (state, tx) => {
-    id = state.add_audition(edit tx, Audition { setup: new })
-    Created(AuditionReply { id, setup: new }).respond()
+    audition = Audition { setup: new }
+    id = state.add_audition(edit tx, audition)
+    Created(reply_for(id, audition)).respond()
+  })
+}
+
+data AuditionList is Json { auditions: List<AuditionReply> }
+
+fn list(caller: SignedIn<Text>, request: Request) -> AuditionList {
+  database.read(request, state => {
+    auditions = state.auditions_of(caller).map(((id, audition)) => reply_for(id, audition))
+    AuditionList { auditions }
+  })
+}
+
+fn show(caller: SignedIn<Text>, request: Request, id: Str) -> AuditionReply {
+  database.read(request, state => reply_for(id, state.audition(caller, id)))
+}
+
+// Class sizes and requirements often have to change once it's clear who has come.
+fn change_setup(caller: SignedIn<Text>, request: Request, id: Str, new: Setup) -> Response {
+  database.write(request, caller, (state, tx) => {
+    var audition = state.audition_to_change(tx, id)
+    audition.setup = new
+    state.save_audition(tx, id, audition)
+    http.json_of(200, reply_for(id, audition))
+  })
+}
+
+fn delete(caller: SignedIn<Text>, request: Request, id: Str) -> Response {
+  database.write(request, caller, (state, tx) => {
+    state.remove_audition(tx, id)
+    http.empty(204)
   })
 }
