@@ -12,11 +12,13 @@ import server/members
 import server/saved_state
 import ./routes/accounts
 import ./routes/auditions
+import ./routes/roster
 import ./state { database }
 
 fn add_routes(edit router: http.Router<Text>) {
   accounts.add_routes(edit router)
   auditions.add_routes(edit router)
+  roster.add_routes(edit router)
   router.health("/healthz", () => true)
 }
 

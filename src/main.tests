@@ -1,4 +1,5 @@
 // These tests run the real server on a simulated network, disk and clock.
+import tasks
 import server/access_test { Customer }
 import server/request_search
 import server/scenarios { TestClient, anonymous, as_user, day, kill, start, wait }
@@ -69,6 +70,47 @@ test "an old session needs the password to delete the account" with scenarios {
     wait(day)
     expect ann.delete("/me").status() == 403
     expect ann.call("DELETE", "/me", `{"password":"ann password"}`).status() == 204
+  })
+}
+
+// ## The roster
+
+test "dancers and teachers register, withdraw and keep their numbers" with scenarios {
+  with_server(() => {
+    ann = sign_up("ann")
+    path = "/auditions/{ann.post("/auditions", two_levels).text_at("id")}"
+    for number, body in [
+      `{"name":"Dee","roles":["leader"]}`,
+      `{"name":"Eli","roles":["leader","follower"]}`,
+    ] {
+      expect ann.post("{path}/dancers", body).int_at("number") == number + 1
+    }
+
+    expect ann.post("{path}/teachers", `{"name":"Tom"}`).int_at("number") == 1
+    expect ann.put("{path}/dancers/1", `{"name":"Dee","roles":[]}`).status() == 200
+    expect ann.put("{path}/teachers/1", `{"name":"Tom","is_watching":false}`).status() == 200
+
+    listed = ann.get("{path}/roster")
+    expect listed.json_at("dancers.0") == `{"number":1,"name":"Dee","roles":[]}`
+    expect listed.json_at("dancers.1") == `{"number":2,"name":"Eli","roles":["leader","follower"]}`
+    expect listed.json_at("teachers") == `[{"number":1,"name":"Tom","is_watching":false}]`
+
+    expect ann.put("{path}/dancers/3", `{"name":"Flo","roles":[]}`).status() == 404
+    expect ann.put("{path}/teachers/2", `{"name":"Uma"}`).status() == 404
+    expect ann.post("{path}/dancers", `{"name":"Flo","roles":[]}`).status() == 400
+    expect ann.post("{path}/dancers", `{"name":"Flo","roles":["leader","leader"]}`).status() == 400
+  })
+}
+
+test "dancers who register at the same time get different numbers" with scenarios {
+  with_server(() => {
+    ann = sign_up("ann")
+    path = "/auditions/{ann.post("/auditions", two_levels).text_at("id")}"
+    numbers = simulate(only: [], () => tasks.map_index(3, _ => {
+      ann.post("{path}/dancers", `{"name":"Dee","roles":["leader"]}`).int_at("number")
+    }))
+
+    expect numbers.sorted() == [1, 2, 3]
   })
 }
 

@@ -1,4 +1,43 @@
-// An audition, apart from its rounds.
-import ./setup { Setup }
+// An audition, apart from its rounds: its setup, and who takes part.
+import json { Json }
+import ./setup { Name, Setup, max_dancers, max_teachers }
 
-pub data Audition { setup: Setup }
+// Dancers and teachers are each numbered from 1, in the order that they register. Nobody is ever
+// removed, so that the numbers in old rounds keep their meaning.
+pub type DancerNumber = Int where 1 <= it <= max_dancers
+pub type TeacherNumber = Int where 1 <= it <= max_teachers
+
+pub type Role = leader | follower
+pub Role is Json
+
+pub fn Role.other(self) -> Role {
+  if self is :leader { :follower } else { :leader }
+}
+
+pub type Roles = List<Role>
+  where it.size < 2 or (it.size == 2 and it[0] != it[1]), "can't have a role twice"
+
+// A dancer who has no roles has withdrawn.
+pub data Dancer { name: Name, roles: Roles }
+pub data Teacher { name: Name, is_watching: Bool }
+
+// One dancer in one role. Entries are what is assessed and placed, so someone who auditions in both
+// roles has two results.
+pub data Entry { dancer: DancerNumber, role: Role }
+
+pub data Audition { setup: Setup, dancers: List<Dancer> = [], teachers: List<Teacher> = [] }
+  where dancers.size <= max_dancers and teachers.size <= max_teachers
+
+// Returns the new dancer's number, or none if there's no room.
+pub fn Audition.add_dancer(edit self, take dancer: Dancer) -> DancerNumber? {
+  number = try DancerNumber.of(@dancers.size + 1)
+  @dancers.push(dancer)
+  number
+}
+
+// Returns the new teacher's number, or none if there's no room.
+pub fn Audition.add_teacher(edit self, take teacher: Teacher) -> TeacherNumber? {
+  number = try TeacherNumber.of(@teachers.size + 1)
+  @teachers.push(teacher)
+  number
+}

@@ -1,0 +1,106 @@
+// The routes by which an organizer registers dancers and teachers.
+import error
+import json { Json }
+import server/http { Created, Reply, Request, Response, SignedIn }
+import server/verbs { Verbs }
+import /src/core/audition { Dancer, DancerNumber, Role, Roles, Teacher, TeacherNumber }
+import /src/core/setup { Name, max_dancers, max_teachers }
+import /src/state { database }
+
+pub fn add_routes(edit router: http.Router<Text>) {
+  router.read("GET /auditions/:id/roster", show)
+  router.write("POST /auditions/:id/dancers", add_dancer)
+  router.write("PUT /auditions/:id/dancers/:number", change_dancer)
+  router.write("POST /auditions/:id/teachers", add_teacher)
+  router.write("PUT /auditions/:id/teachers/:number", change_teacher)
+}
+
+data DancerReply is Json { number: Int, name: Text, roles: List<Role> }
+data TeacherReply is Json { number: Int, name: Text, is_watching: Bool }
+data RosterReply is Json { dancers: List<DancerReply>, teachers: List<TeacherReply> }
+
+fn dancer_reply(number: Int, dancer: Dancer) -> DancerReply {
+  DancerReply { number, name: dancer.name, roles: dancer.roles }
+}
+
+fn teacher_reply(number: Int, teacher: Teacher) -> TeacherReply {
+  TeacherReply { number, name: teacher.name, is_watching: teacher.is_watching }
+}
+
+fn show(caller: SignedIn<Text>, request: Request, id: Str) -> RosterReply {
+  database.read(request, state => {
+    audition = state.audition(caller, id)
+    var reply = RosterReply { dancers: [], teachers: [] }
+    for at, dancer in audition.dancers { reply.dancers.push(dancer_reply(at + 1, dancer)) }
+    for at, teacher in audition.teachers { reply.teachers.push(teacher_reply(at + 1, teacher)) }
+    reply
+  })
+}
+
+// ## Dancers
+
+data DancerForm is Json { name: Name, roles: Roles }
+
+fn add_dancer(caller: SignedIn<Text>, request: Request, id: Str, form: DancerForm) -> Response {
+  if form.roles.is_empty() {
+    fail error.bad_request("A new dancer needs at least one role.")
+  }
+
+  database.write(request, caller, (state, tx) => {
+    var audition = state.audition_to_change(tx, id)
+    dancer = Dancer { name: form.name, roles: form.roles }
+    number = audition.add_dancer(dancer)
+      else fail error.conflict("An audition has at most {max_dancers} dancers.", code: "full")
+    state.save_audition(tx, id, audition)
+    Created(dancer_reply(number, dancer)).respond()
+  })
+}
+
+fn change_dancer(
+  caller: SignedIn<Text>,
+  request: Request,
+  id: Str,
+  number: DancerNumber,
+  form: DancerForm,
+) -> Response {
+  database.write(request, caller, (state, tx) => {
+    var audition = state.audition_to_change(tx, id)
+    if number > audition.dancers.size { fail error.not_found() }
+    dancer = Dancer { name: form.name, roles: form.roles }
+    audition.dancers[number - 1] = dancer
+    state.save_audition(tx, id, audition)
+    http.json_of(200, dancer_reply(number, dancer))
+  })
+}
+
+// ## Teachers
+
+data TeacherForm is Json { name: Name, is_watching: Bool = true }
+
+fn add_teacher(caller: SignedIn<Text>, request: Request, id: Str, form: TeacherForm) -> Response {
+  database.write(request, caller, (state, tx) => {
+    var audition = state.audition_to_change(tx, id)
+    teacher = Teacher { name: form.name, is_watching: form.is_watching }
+    number = audition.add_teacher(teacher)
+      else fail error.conflict("An audition has at most {max_teachers} teachers.", code: "full")
+    state.save_audition(tx, id, audition)
+    Created(teacher_reply(number, teacher)).respond()
+  })
+}
+
+fn change_teacher(
+  caller: SignedIn<Text>,
+  request: Request,
+  id: Str,
+  number: TeacherNumber,
+  form: TeacherForm,
+) -> Response {
+  database.write(request, caller, (state, tx) => {
+    var audition = state.audition_to_change(tx, id)
+    if number > audition.teachers.size { fail error.not_found() }
+    teacher = Teacher { name: form.name, is_watching: form.is_watching }
+    audition.teachers[number - 1] = teacher
+    state.save_audition(tx, id, audition)
+    http.json_of(200, teacher_reply(number, teacher))
+  })
+}
