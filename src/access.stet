@@ -32,4 +32,54 @@ pub fn State.save_audition(edit self, tx: Tx, id: Str, take audition: Audition) 
 pub fn State.remove_audition(edit self, tx: Tx, id: Str) {
   if not @auditions.has((tx.user_id, id)) { fail error.not_found() }
   @auditions.remove((tx.user_id, id))
+  _ = @passes.remove_range_by(it => it.audition, :under((tx.user_id, id)))
+}
+
+// ## Passes
+
+// Gives someone a pass with this token's hash. Their earlier token stops working.
+pub fn State.issue_pass(edit self, tx: Tx, id: Str, holder: Holder, hash: [u8; 32]) {
+  audition = error.found(@auditions.get((tx.user_id, id)))
+  (exists, pass_id) = match holder {
+    :dancer(number) => (number <= audition.dancers.size, "dancer:{id}:{number}")
+    :teacher(number) => (number <= audition.teachers.size, "teacher:{id}:{number}")
+  }
+
+  if not exists { fail error.not_found() }
+  @passes.put(pass_id, Pass { organizer: tx.user_id, audition: id, holder, hash: codec.hex(hash) })
+}
+
+pub fn State.pass_id_for(self, hash: Str) -> Text? {
+  (id, _) = try @passes.find(it => it.hash, hash)
+  id
+}
+
+// The pass that someone signed in with, and its audition.
+fn State.pass(self, pass_id: Str) -> (Pass, Audition) {
+  pass = @passes.get(pass_id) else fail error.new(401, code: "pass_revoked")
+  audition = @auditions.get((pass.organizer, pass.audition))
+    else panic("passes are removed with their audition")
+  (pass, audition)
+}
+
+// ## Dancers
+
+// All that a dancer may see.
+pub data DancerView { number: DancerNumber, name: Text }
+
+pub fn State.dancer_view(self, caller: SignedIn<Text>) -> DancerView {
+  (pass, audition) = @pass(caller.id)
+  :dancer(number) = pass.holder else fail error.forbidden(code: "dancers_only")
+  DancerView { number, name: audition.dancers[number - 1].name }
+}
+
+// ## Teachers
+
+// All that a teacher may see.
+pub data TeacherView { number: TeacherNumber, name: Text }
+
+pub fn State.teacher_view(self, caller: SignedIn<Text>) -> TeacherView {
+  (pass, audition) = @pass(caller.id)
+  :teacher(number) = pass.holder else fail error.forbidden(code: "teachers_only")
+  TeacherView { number, name: audition.teachers[number - 1].name }
 }

@@ -2,6 +2,7 @@
 // the HTTP API, core/ has the decisions as pure functions, state.stet has the stored data, and
 // access.stet says who may see and do what. NOTES.md lists the rules that must always hold.
 
+import codec
 import cores
 import settings
 import system
@@ -12,6 +13,7 @@ import server/members
 import server/saved_state
 import ./routes/accounts
 import ./routes/auditions
+import ./routes/floor
 import ./routes/roster
 import ./state { database }
 
@@ -19,10 +21,18 @@ fn add_routes(edit router: http.Router<Text>) {
   accounts.add_routes(edit router)
   auditions.add_routes(edit router)
   roster.add_routes(edit router)
+  floor.add_routes(edit router)
   router.health("/healthz", () => true)
 }
 
+// A bearer token is a dancer's or a teacher's pass, or else an organizer's session. A pass works
+// only on the routes that ask for one.
 fn sign_in(request: http.SignInRequest) -> auth.SignIn<Text> {
+  by_pass = auth.by_hash(request.bearer(), hash => {
+    :found(database.state().pass_id_for(codec.hex(hash)) else return :unknown, 0)
+  })
+
+  if by_pass is :known(_) { return auth.restrict_to_routes_of_kind("pass", by_pass) }
   members.identify_caller(request, database.members())
 }
 

@@ -1,4 +1,5 @@
 // These tests run the real server on a simulated network, disk and clock.
+import json
 import tasks
 import server/access_test { Customer }
 import server/request_search
@@ -16,6 +17,43 @@ fn log_in(name: Str) -> TestClient {
 }
 
 const two_levels = `{"name":"Camp","levels":[{"name":"Lower"},{"name":"Upper"}]}`
+
+// An audition on the server, with a client for each person in it.
+data Camp {
+  organizer: TestClient,
+  path: Text,
+  dancers: List<TestClient>,
+  teachers: List<TestClient>,
+}
+
+// Each letter of `roles` is a dancer: L leads, F follows and B does both. Everyone's name has the
+// organizer's in it.
+fn open_camp(name: Str, setup: Str, roles: Str, teacher_count: Int) -> Camp {
+  organizer = sign_up(name)
+  path = "/auditions/{organizer.post("/auditions", setup).text_at("id")}"
+  var camp = Camp { organizer, path, dancers: [], teachers: [] }
+  for at, letter in roles.bytes {
+    dancer = "{name} dancer {at + 1}"
+    body = json.object().put("name", dancer).put("roles", role_names(letter)).finish()
+    camp.dancers.push(as_user(dancer).with_login(organizer.post("{path}/dancers", body)))
+  }
+
+  for number in 1..=teacher_count {
+    teacher = "{name} teacher {number}"
+    body = json.object().put("name", teacher).finish()
+    camp.teachers.push(as_user(teacher).with_login(organizer.post("{path}/teachers", body)))
+  }
+
+  camp
+}
+
+fn role_names(letter: u8) -> List<Text> {
+  match letter {
+    'L' => ["leader"]
+    'F' => ["follower"]
+    else => ["leader", "follower"]
+  }
+}
 
 // ## Setting up
 
@@ -114,14 +152,52 @@ test "dancers who register at the same time get different numbers" with scenario
   })
 }
 
+test "a pass works only on its holder's routes" with scenarios {
+  with_server(() => {
+    camp = open_camp("ann", two_levels, "LF", 1)
+    (dancer, teacher) = (camp.dancers[1], camp.teachers[0])
+    expect dancer.get("/dancer").text_at("name") == "ann dancer 2"
+    expect teacher.get("/teacher").text_at("name") == "ann teacher 1"
+    expect dancer.get("/teacher").status() == 403 and teacher.get("/dancer").status() == 403
+    expect camp.organizer.get("/dancer").status() == 401
+    for holder in [dancer, teacher] {
+      expect holder.get("{camp.path}/roster").status() == 401
+      expect holder.post("/auditions", two_levels).status() == 401
+    }
+  })
+}
+
+test "a pass ends when it's replaced, or its audition is deleted" with scenarios {
+  with_server(() => {
+    camp = open_camp("ann", two_levels, "LF", 1)
+    again = as_user("again").with_login(camp.organizer.post("{camp.path}/dancers/1/token", ""))
+    expect camp.dancers[0].get("/dancer").status() == 401
+    expect again.get("/dancer").int_at("number") == 1
+    expect camp.teachers[0].get("/teacher").status() == 200
+    expect camp.organizer.post("{camp.path}/dancers/3/token", "").status() == 404
+    expect camp.organizer.post("{camp.path}/teachers/2/token", "").status() == 404
+
+    expect camp.organizer.delete(camp.path).status() == 204
+    expect again.get("/dancer").status() == 401 and camp.teachers[0].get("/teacher").status() == 401
+  })
+}
+
 // ## Every route
 // The next tests find each route by themselves. The set-up sends the requests that they can't
 // guess.
 
 fn set_up_customer(name: Str) -> Customer {
-  (organizer, spare) = (sign_up(name), log_in(name))
-  expect organizer.post("/auditions", two_levels.replace("Camp", name)).status() == 201
-  Customer { people: [organizer], leavers: [(spare, spare.new_request("POST", "/logout", ""))] }
+  camp = open_camp(name, two_levels.replace("Camp", name), "LFB", 2)
+  (organizer, dancer, teacher) = (camp.organizer, camp.dancers[0], camp.teachers[0])
+  both = json.object().put("name", "{name} both").put("roles", role_names('B')).finish()
+  expect organizer.put("{camp.path}/dancers/3", both).status() == 200
+
+  spare = log_in(name)
+  Customer {
+    people: [organizer, teacher, dancer],
+    refused: [(teacher, "/auditions/*"), (dancer, "/auditions/*"), (dancer, "/teacher/*")],
+    leavers: [(spare, spare.new_request("POST", "/logout", ""))],
+  }
 }
 
 test "each route keeps organizers apart" with scenarios {

@@ -2,15 +2,32 @@
 // them only through access.stet.
 part access
 
+import codec
 import error
 import server/http { SignedIn }
 import server/saved_state { Tx }
 import server/store
-import ./core/audition { Audition }
+import ./core/audition { Audition, DancerNumber, TeacherNumber }
+
+pub type Holder = dancer(DancerNumber) | teacher(TeacherNumber)
+
+// What lets a dancer or a teacher sign in. `hash` is their token's, in hex.
+pub data Pass { organizer: Text, audition: Text, holder: Holder, hash: Text }
+
+pub data PassIndexes { hash: store.Index<Text>, audition: store.Index<(Text, Text)> }
+
+pub PassIndexes is store.Indexes<Text, Pass> {
+  fn add_keys(edit self, _id: Text, pass: Pass) {
+    @hash.add_unique(pass.hash)
+    @audition.add((pass.organizer, pass.audition))
+  }
+}
 
 pub type State {
   // By organizer and id.
   auditions: store.Table<(Text, Text), Audition> = store.Table(),
+  // By the id that the holder signs in as.
+  passes: store.Table<Text, Pass, store.InMemory, PassIndexes> = store.Table(),
 }
 
 pub State is store.Tables
@@ -19,20 +36,31 @@ pub const database = saved_state.Database<State>.new()
 
 // Deletes a removed organizer's auditions. The library calls it as that organizer.
 pub fn State.remove_member(edit self, edit tx: Tx, _member_id: Str) {
-  State { auditions: _ } = self  // A new table won't compile until it's listed here.
+  State { auditions: _, passes: _ } = self  // A new table won't compile until it's listed here.
   _ = @auditions.remove_range(:under(tx.user_id))
+  _ = @passes.remove_range_by(it => it.audition, :under(tx.user_id))
 }
 
 pub State is saved_state.Stored {
   keeps_members = true
 
+  // A pass may be replaced while a request that used it is still running.
+  fn check_caller(self, user: saved_state.AppUser, _now: Moment) {
+    hash = user.key_hash else return
+    if @pass_id_for(hash) is none { fail error.new(401, code: "pass_revoked") }
+  }
+
   // This runs after every change. If a rule is broken, nothing is saved.
   fn rules(before: State, after: State, edit tx: Tx) {
-    State { auditions } = after  // A new table won't compile until it's listed here.
+    State { auditions, passes } = after  // A new table won't compile until it's listed here.
 
     only_own_auditions =
       auditions.all_changes(before.auditions, ((organizer, _), _, _) => organizer == tx.user_id)
     tx.guard_rule("only its organizer can change an audition", only_own_auditions)
+
+    only_own_passes = passes.all_old_rows(before.passes, pass => pass.organizer == tx.user_id)
+      and passes.all_new_values(before.passes, pass => pass.organizer, id => id == tx.user_id)
+    tx.guard_rule("only its organizer can issue or revoke an audition's passes", only_own_passes)
 
     count = auditions.count_under(tx.user_id)
     tx.guard_rule(

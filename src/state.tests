@@ -6,10 +6,18 @@ fn new_audition() -> Audition {
   Audition { setup: Setup { name: "Camp", levels: [Level { name: "All" }] } }
 }
 
-// A State in which Ann and Bo each organize an audition.
+fn new_pass(organizer: Str, holder: Holder) -> Pass {
+  Pass { organizer, audition: "camp", holder, hash: "{organizer} {holder}" }
+}
+
+// A State in which Ann and Bo each organize an audition, and have issued a pass.
 fn sample_state() -> State {
   var state = State {}
-  for organizer in ["ann", "bo"] { state.auditions.put((organizer, "camp"), new_audition()) }
+  for organizer in ["ann", "bo"] {
+    state.auditions.put((organizer, "camp"), new_audition())
+    state.passes.put("{organizer}'s teacher", new_pass(organizer, :teacher(1)))
+  }
+
   state
 }
 
@@ -28,6 +36,14 @@ test "only its organizer can change an audition" {
   expect not is_allowed(before, "bo", state => state.auditions.put(("ann", "new"), new_audition()))
 }
 
+test "only its organizer can issue or revoke an audition's passes" {
+  user = each("ann", "bo", "ann's teacher")
+  pass = new_pass("ann", :dancer(1))
+  expect is_allowed(sample_state(), user, state => state.passes.put("new", pass)) == (user == "ann")
+  expect is_allowed(sample_state(), user, state => state.passes.remove("ann's teacher"))
+    == (user == "ann")
+}
+
 test "an organizer has at most 50 auditions" {
   count = each(50, 51)
   allowed = is_allowed(sample_state(), "ann", state => {
@@ -41,4 +57,5 @@ test "a removed organizer's data is deleted, and nobody else's is" {
   var state = sample_state(), tx = saved_state.fake_tx("ann", Moment.epoch())
   state.remove_member(edit tx, "ann")
   expect state.auditions.all().keys() == [("bo", "camp")]
+  expect state.passes.all().keys() == ["bo's teacher"]
 }

@@ -1,18 +1,21 @@
-// The routes by which an organizer registers dancers and teachers.
+// The routes by which an organizer registers dancers and teachers, and gives them their passes.
 import error
 import json { Json }
+import server/auth
 import server/http { Created, Reply, Request, Response, SignedIn }
 import server/verbs { Verbs }
 import /src/core/audition { Dancer, DancerNumber, Role, Roles, Teacher, TeacherNumber }
 import /src/core/setup { Name, max_dancers, max_teachers }
-import /src/state { database }
+import /src/state { Holder, database }
 
 pub fn add_routes(edit router: http.Router<Text>) {
   router.read("GET /auditions/:id/roster", show)
   router.write("POST /auditions/:id/dancers", add_dancer)
   router.write("PUT /auditions/:id/dancers/:number", change_dancer)
+  router.write("POST /auditions/:id/dancers/:number/token", replace_dancer_pass)
   router.write("POST /auditions/:id/teachers", add_teacher)
   router.write("PUT /auditions/:id/teachers/:number", change_teacher)
+  router.write("POST /auditions/:id/teachers/:number/token", replace_teacher_pass)
 }
 
 data DancerReply is Json { number: Int, name: Text, roles: List<Role> }
@@ -52,7 +55,10 @@ fn add_dancer(caller: SignedIn<Text>, request: Request, id: Str, form: DancerFor
     number = audition.add_dancer(dancer)
       else fail error.conflict("An audition has at most {max_dancers} dancers.", code: "full")
     state.save_audition(tx, id, audition)
-    Created(dancer_reply(number, dancer)).respond()
+
+    token = auth.new_token()
+    state.issue_pass(tx, id, :dancer(number), token.hash)
+    Created(dancer_reply(number, dancer)).respond().with_token("token", token)
   })
 }
 
@@ -84,7 +90,10 @@ fn add_teacher(caller: SignedIn<Text>, request: Request, id: Str, form: TeacherF
     number = audition.add_teacher(teacher)
       else fail error.conflict("An audition has at most {max_teachers} teachers.", code: "full")
     state.save_audition(tx, id, audition)
-    Created(teacher_reply(number, teacher)).respond()
+
+    token = auth.new_token()
+    state.issue_pass(tx, id, :teacher(number), token.hash)
+    Created(teacher_reply(number, teacher)).respond().with_token("token", token)
   })
 }
 
@@ -102,5 +111,33 @@ fn change_teacher(
     audition.teachers[number - 1] = teacher
     state.save_audition(tx, id, audition)
     http.json_of(200, teacher_reply(number, teacher))
+  })
+}
+
+// ## Lost passes
+
+fn replace_dancer_pass(
+  caller: SignedIn<Text>,
+  request: Request,
+  id: Str,
+  number: DancerNumber,
+) -> Response {
+  replace_pass(caller, request, id, :dancer(number))
+}
+
+fn replace_teacher_pass(
+  caller: SignedIn<Text>,
+  request: Request,
+  id: Str,
+  number: TeacherNumber,
+) -> Response {
+  replace_pass(caller, request, id, :teacher(number))
+}
+
+fn replace_pass(caller: SignedIn<Text>, request: Request, id: Str, holder: Holder) -> Response {
+  database.write(request, caller, (state, tx) => {
+    token = auth.new_token()
+    state.issue_pass(tx, id, holder, token.hash)
+    http.empty(201).with_token("token", token)
   })
 }
