@@ -1,0 +1,88 @@
+// What the teachers have seen of each entry. A dance counts only once it has been rated.
+import ./audition { DancerNumber, Entry, Role, TeacherNumber }
+import ./round { Round, Score, Watch }
+import ./setup { Setup }
+
+// One teacher's score for one entry in one song. `song` is the round's position.
+pub data Sighting {
+  entry: Entry,
+  partner: DancerNumber,
+  teacher: TeacherNumber,
+  song: Size,
+  score: Score,
+}
+
+// Whether that teacher rated the entry's dancer, in the entry's role and with that partner.
+pub spec fn is_rating(watch: Watch, entry: Entry, partner: Int, teacher: Int) -> Bool {
+  watch.scores is not none and watch.teacher == teacher and match entry.role {
+    :leader => watch.couple.leader == entry.dancer and watch.couple.follower == partner
+    :follower => watch.couple.follower == entry.dancer and watch.couple.leader == partner
+  }
+}
+
+pub spec fn took_place(sighting: Sighting, rounds: [Round]) -> Bool {
+  sighting.song < rounds.size and any watch in rounds[sighting.song].watches {
+    is_rating(watch, sighting.entry, sighting.partner, sighting.teacher)
+  }
+}
+
+pub fn sightings_in(rounds: [Round]) -> List<Sighting> {
+  claim every sighting in result { took_place(sighting, rounds) }
+
+  var sightings = List<Sighting>()
+  for song, round in rounds {
+    for watch in round.watches {
+      scores = watch.scores else continue
+      for role in Role.all {
+        sightings.push(Sighting {
+          entry: Entry { dancer: watch.couple.dancer(role), role },
+          partner: watch.couple.dancer(role.other()),
+          teacher: watch.teacher,
+          song,
+          score: scores.of(role),
+        })
+      }
+    }
+  }
+
+  sightings
+}
+
+// The different partners, teachers and songs in one entry's sightings.
+pub data Seen {
+  partners: Set<DancerNumber> = Set(),
+  teachers: Set<TeacherNumber> = Set(),
+  songs: Set<Size> = Set(),
+}
+
+pub fn Seen.lacks_partners(self, setup: Setup) -> Bool { @partners.size < setup.required_partners }
+pub fn Seen.lacks_teachers(self, setup: Setup) -> Bool { @teachers.size < setup.required_teachers }
+
+pub fn Seen.is_enough(self, setup: Setup) -> Bool {
+  not @lacks_partners(setup) and not @lacks_teachers(setup)
+}
+
+// Whether each partner and teacher in `seen` is from one of the entry's own sightings.
+pub spec fn is_backed(seen: Seen, entry: Entry, sightings: [Sighting]) -> Bool {
+  (every partner in seen.partners {
+    any sighting in sightings { sighting.entry == entry and sighting.partner == partner }
+  })
+    and every teacher in seen.teachers {
+      any sighting in sightings { sighting.entry == entry and sighting.teacher == teacher }
+    }
+}
+
+// An entry that has never been rated is left out.
+pub fn seen_by_entry(sightings: [Sighting]) -> Map<Entry, Seen> {
+  claim every entry, seen in result { is_backed(seen, entry, sightings) }
+
+  var by_entry = Map<Entry, Seen>()
+  for sighting in sightings {
+    edit seen = by_entry.get_or_insert(sighting.entry, Seen {})
+    seen.partners.add(sighting.partner)
+    seen.teachers.add(sighting.teacher)
+    seen.songs.add(sighting.song)
+  }
+
+  by_entry
+}
