@@ -41,3 +41,17 @@ pub fn Audition.add_teacher(edit self, take teacher: Teacher) -> TeacherNumber? 
   @teachers.push(teacher)
   number
 }
+
+pub fn Audition.dancers_in(self, role: Role) -> List<DancerNumber> {
+  claim every dancer: DancerNumber {
+    result.count(each => each == dancer)
+      == Int(dancer <= @dancers.size and @dancers[dancer - 1].roles.has(role))
+  }
+
+  var numbers = List<DancerNumber>()
+  for at, dancer in @dancers {
+    if dancer.roles.has(role) { numbers.push(at + 1) }
+  }
+
+  numbers
+}

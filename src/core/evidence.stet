@@ -1,7 +1,7 @@
 // What the teachers have seen of each entry. A dance counts only once it has been rated.
 import ./audition { DancerNumber, Entry, Role, TeacherNumber }
 import ./round { Round, Score, Watch }
-import ./setup { Setup }
+import ./setup { Setup, max_dancers, max_teachers }
 
 // One teacher's score for one entry in one song. `song` is the round's position.
 pub data Sighting {
@@ -18,6 +18,35 @@ pub spec fn is_rating(watch: Watch, entry: Entry, partner: Int, teacher: Int) ->
     :leader => watch.couple.leader == entry.dancer and watch.couple.follower == partner
     :follower => watch.couple.follower == entry.dancer and watch.couple.leader == partner
   }
+}
+
+pub spec fn was_rated_with(entry: Entry, partner: Int, rounds: [Round]) -> Bool {
+  any round in rounds {
+    any watch in round.watches { is_rating(watch, entry, partner, watch.teacher) }
+  }
+}
+
+pub spec fn was_rated_by(entry: Entry, teacher: Int, rounds: [Round]) -> Bool {
+  any round in rounds {
+    any watch in round.watches {
+      is_rating(watch, entry, watch.couple.leader, teacher)
+        or is_rating(watch, entry, watch.couple.follower, teacher)
+    }
+  }
+}
+
+spec fn partners_of(entry: Entry, rounds: [Round]) -> [Int] {
+  range_list(1, max_dancers + 1).filter(dancer => was_rated_with(entry, dancer, rounds))
+}
+
+spec fn teachers_of(entry: Entry, rounds: [Round]) -> [Int] {
+  range_list(1, max_teachers + 1).filter(teacher => was_rated_by(entry, teacher, rounds))
+}
+
+// The rule for being placed, in terms of the stored rounds alone.
+pub spec fn was_seen_enough(entry: Entry, rounds: [Round], setup: Setup) -> Bool {
+  partners_of(entry, rounds).size >= setup.required_partners
+    and teachers_of(entry, rounds).size >= setup.required_teachers
 }
 
 pub spec fn took_place(sighting: Sighting, rounds: [Round]) -> Bool {
@@ -49,11 +78,7 @@ pub fn sightings_in(rounds: [Round]) -> List<Sighting> {
 }
 
 // The different partners, teachers and songs in one entry's sightings.
-pub data Seen {
-  partners: Set<DancerNumber> = Set(),
-  teachers: Set<TeacherNumber> = Set(),
-  songs: Set<Size> = Set(),
-}
+pub data Seen { partners: Set<Int> = Set(), teachers: Set<Int> = Set(), songs: Set<Int> = Set() }
 
 pub fn Seen.lacks_partners(self, setup: Setup) -> Bool { @partners.size < setup.required_partners }
 pub fn Seen.lacks_teachers(self, setup: Setup) -> Bool { @teachers.size < setup.required_teachers }
@@ -85,4 +110,35 @@ pub fn seen_by_entry(sightings: [Sighting]) -> Map<Entry, Seen> {
   }
 
   by_entry
+}
+
+// Counting what's in `seen` is a safe way to apply the rule for being placed.
+pub proof fn enough_is_seen_enough(
+  seen: Seen,
+  entry: Entry,
+  sightings: [Sighting],
+  rounds: [Round],
+  setup: Setup,
+) {
+  require is_backed(seen, entry, sightings),
+    every sighting in sightings { took_place(sighting, rounds) }
+  claim if seen.is_enough(setup) { was_seen_enough(entry, rounds, setup) }
+
+  prove every partner in seen.partners { was_rated_with(entry, partner, rounds) }
+  prove every teacher in seen.teachers { was_rated_by(entry, teacher, rounds) }
+
+  prove every partner in seen.partners { 1 <= partner <= max_dancers }
+  prove every teacher in seen.teachers { 1 <= teacher <= max_teachers }
+  prove every partner in seen.partners { range_list(1, max_dancers + 1)[partner - 1] == partner }
+  prove every teacher in seen.teachers { range_list(1, max_teachers + 1)[teacher - 1] == teacher }
+
+  subset_is_no_larger(seen.partners, partners_of(entry, rounds))
+  subset_is_no_larger(seen.teachers, teachers_of(entry, rounds))
+}
+
+proof fn subset_is_no_larger(subset: Set<Int>, whole: [Int]) {
+  require every number in subset { whole.has(number) }
+  claim subset.size <= whole.size
+
+  pigeonhole(subset.keys(), number => number, whole)
 }

@@ -10,6 +10,22 @@ pub fn two_levels() -> Setup {
   Setup { name: "Camp", levels: [Level { name: "Lower" }, Level { name: "Upper" }] }
 }
 
+// Each letter of `roles` is a dancer: L leads, F follows, B does both and - has withdrawn.
+pub fn audition_of(setup: Setup, roles: Str, teacher_count: Size) -> Audition {
+  dancers = roles.bytes.map(letter => Dancer {
+    name: "Dancer",
+    roles: match letter {
+      'L' => [:leader]
+      'F' => [:follower]
+      'B' => [:leader, :follower]
+      else => []
+    },
+  })
+
+  teachers = List.filled(teacher_count, Teacher { name: "Teacher", is_watching: true })
+  Audition { setup, dancers, teachers }
+}
+
 pub fn unrated(teacher: TeacherNumber, couple: (DancerNumber, DancerNumber)) -> Watch {
   Watch { teacher, couple: Couple { leader: couple.0, follower: couple.1 } }
 }

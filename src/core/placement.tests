@@ -1,0 +1,56 @@
+import ./samples { audition_of, follower, leader, rated, round_of, two_levels }
+import ./setup { Setup }
+
+fn needing(required_partners: Int, required_teachers: Int) -> Setup {
+  Setup { ..two_levels(), required_partners, required_teachers }
+}
+
+// Leaders 1 and 2 each dance with followers 3 and 4. The strong ones are 1 and 4.
+fn two_songs() -> List<Round> {
+  [
+    round_of([rated(1, (1, 3), (8, 3)), rated(1, (2, 4), (3, 8))]),
+    round_of([rated(2, (1, 4), (9, 9)), rated(2, (2, 3), (2, 2))]),
+  ]
+}
+
+test "the stronger dancers of each role go to the higher level" {
+  expect place(audition_of(needing(2, 2), "LLFF", 2), two_songs())
+    == Placement { leaders: [[2], [1]], followers: [[3], [4]] }
+}
+
+test "nobody is placed while anyone lacks partners or teachers" {
+  expect place(
+    audition_of(each(needing(3, 2), needing(2, 3)), "LLFF", 3),
+    two_songs(),
+  ) fails :not_seen_enough(_)
+  expect place(audition_of(needing(2, 2), "LLFFF", 2), two_songs()) fails :not_seen_enough(Entry {
+    dancer: 5,
+    role: :follower,
+  })
+
+  expect place(audition_of(needing(2, 2), "LBFF", 2), two_songs()) fails :not_seen_enough(Entry {
+    dancer: 2,
+    role: :follower,
+  })
+}
+
+test "someone who withdraws isn't placed, but still counts as a partner" {
+  one_level = Setup { ..needing(2, 2), levels: two_levels().levels[..1] }
+  placement = place(audition_of(one_level, "LL-F-", 2), two_songs())
+  expect placement == Placement { leaders: [[2, 1]], followers: [[4]] }
+  expect placement.level_of(follower(3)) is none
+
+  expect place(audition_of(needing(2, 2), "LL-F", 2), two_songs()) fails :does_not_fit(:follower)
+}
+
+test "someone in both roles can be in a different level for each" {
+  rounds = [round_of([rated(1, (1, 2), (9, 8))]), round_of([rated(1, (2, 1), (3, 2))])]
+  placement = place(audition_of(needing(1, 1), "BB", 1), rounds)
+  expect placement.level_of(leader(1)) == 1 and placement.level_of(follower(1)) == 0
+}
+
+test "in an exact tie, whoever registered first goes higher" {
+  rounds = [round_of([rated(1, (1, 3), (5, 5)), rated(1, (2, 4), (5, 5))])]
+  expect place(audition_of(needing(1, 1), "LLFF", 1), rounds)
+    == Placement { leaders: [[2], [1]], followers: [[4], [3]] }
+}
