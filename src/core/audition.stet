@@ -55,3 +55,12 @@ pub fn Audition.dancers_in(self, role: Role) -> List<DancerNumber> {
 
   numbers
 }
+
+pub fn Audition.watching_teachers(self) -> List<TeacherNumber> {
+  var numbers = List<TeacherNumber>()
+  for at, teacher in @teachers {
+    if teacher.is_watching { numbers.push(at + 1) }
+  }
+
+  numbers
+}

@@ -1,0 +1,97 @@
+// Where each entry stands so far, and whether the teachers need to see more of it.
+import json { Json }
+import ./audition { Audition, DancerNumber, Entry, Role }
+import ./estimate { Estimate }
+import ./evidence { Seen }
+import ./placement
+import ./round { Round }
+
+// An entry is still being assessed if its `urgency` isn't 0. The last two cases can't be seen
+// enough by those who are here, so more rounds won't help until the organizer changes something.
+pub table Status   | urgency: Int {
+  needs_seeing     | 2
+  near_boundary    | 1
+  settled          | 0
+  too_few_partners | 0
+  too_few_teachers | 0
+}
+
+pub Status is Json
+
+// `level` is none until the entry has been seen enough, and while its role doesn't fit the levels.
+pub data Standing { seen: Seen, level: Size?, status: Status }
+
+pub data Standings {
+  fitted: Estimate,
+  // Everyone who hasn't withdrawn, in each of their roles.
+  entries: Map<Entry, Standing> = Map(),
+  // The roles that have too few or too many dancers for the levels' limits.
+  misfits: List<Role> = [],
+}
+
+pub fn Standings.of(audition: Audition, rounds: [Round]) -> Standings {
+  sightings = evidence.sightings_in(rounds)
+  seen_by_entry = evidence.seen_by_entry(sightings)
+  fitted = estimate.fit(sightings, audition.dancers.size, audition.teachers.size)
+  var standings = Standings { fitted }
+  for role in Role.all {
+    classes = placement.classes_for(audition, fitted, role)
+    if classes is none { standings.misfits.push(role) }
+    boundaries = boundaries_between(classes else [], fitted, role)
+    possible_partners = audition.dancers_in(role.other())
+
+    for dancer in audition.dancers_in(role) {
+      entry = Entry { dancer, role }
+      seen = seen_by_entry.get(entry) else Seen {}
+      partners = possible_partners.filter(partner => partner != dancer)
+      standings.entries[entry] = if seen.is_enough(audition.setup) {
+        is_in_doubt = is_near(boundaries, fitted.ability(entry), fitted.uncertainty(entry))
+        may_dance_again = seen.songs.size < audition.setup.max_songs and not partners.is_empty()
+        Standing {
+          seen,
+          level: if classes is some(found) {
+            found.find_where(class => class.has(dancer))
+          } else {
+            none
+          },
+          status: if is_in_doubt and may_dance_again { :near_boundary } else { :settled },
+        }
+      } else {
+        Standing { seen, level: none, status: prospect(audition, seen, partners) }
+      }
+    }
+  }
+
+  standings
+}
+
+// A boundary is halfway between the strongest of one class and the weakest of the next.
+fn boundaries_between(classes: [List<DancerNumber>], fitted: Estimate, role: Role) -> List<F64> {
+  var boundaries = List<F64>(), strongest_below: F64? = none
+  for class in classes {
+    abilities = class.map(dancer => fitted.ability(Entry { dancer, role }))
+    weakest = abilities.first() else continue
+    if strongest_below is some(below) { boundaries.push((below + weakest) / 2.0) }
+    strongest_below = abilities.last()
+  }
+
+  boundaries
+}
+
+// Within one standard error, there's at least about one chance in six of being on the wrong side.
+fn is_near(boundaries: [F64], ability: F64, uncertainty: F64) -> Bool {
+  boundaries.any(boundary => (ability - boundary).abs() < uncertainty)
+}
+
+// The status of an entry that hasn't been seen enough, and could still dance with `partners`.
+fn prospect(audition: Audition, seen: Seen, partners: [DancerNumber]) -> Status {
+  new_partners = partners.count(partner => not seen.partners.has(partner))
+  new_teachers = audition.watching_teachers().count(teacher => not seen.teachers.has(teacher))
+  if partners.is_empty() or seen.partners.size + new_partners < audition.setup.required_partners {
+    :too_few_partners
+  } else if seen.teachers.size + new_teachers < audition.setup.required_teachers {
+    :too_few_teachers
+  } else {
+    :needs_seeing
+  }
+}

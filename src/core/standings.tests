@@ -1,0 +1,71 @@
+import ./samples { audition_of, follower, leader, rated, round_of, two_levels }
+import ./setup { Level, Setup }
+
+fn statuses(audition: Audition, rounds: [Round]) -> List<Status> {
+  Standings.of(audition, rounds).entries.map((_, standing) => standing.status)
+}
+
+fn one_look() -> Setup {
+  Setup { ..two_levels(), required_partners: 1, required_teachers: 1 }
+}
+
+// Leaders 1 to 4 go from very weak to very strong, and the middle two are alike. Followers 5 and 6
+// are very weak, and 7 and 8 are very strong.
+fn one_song() -> Round {
+  round_of([
+    rated(1, (1, 7), (1, 10)),
+    rated(1, (2, 5), (5, 1)),
+    rated(1, (3, 6), (6, 1)),
+    rated(1, (4, 8), (10, 10)),
+  ])
+}
+
+test "only those near a boundary are still assessed once everyone has been seen" {
+  standings = Standings.of(audition_of(one_look(), "LLLLFFFF", 1), [one_song()])
+  near = standings.entries.keys().filter(entry => standings.entries[entry].status is :near_boundary)
+  expect near == [leader(2), leader(3)]
+  expect standings.entries.values().count(standing => standing.status is :settled) == 6
+  expect standings.entries.values().map(standing => standing.level else -1)
+    == [0, 0, 1, 1, 0, 0, 1, 1]
+}
+
+test "nobody is called back after max_songs, or when one level leaves no boundary" {
+  setup = each(
+    Setup { ..one_look(), max_songs: 1 },
+    Setup { ..one_look(), levels: [Level { name: "All" }] },
+  )
+  expect statuses(audition_of(setup, "LLLLFFFF", 1), [one_song()]).all(status => status is :settled)
+}
+
+test "an empty level doesn't hide the boundary around it" {
+  closed = Level { name: "Closed", min_per_role: 0, max_per_role: 0 }
+  setup = Setup { ..one_look(), levels: [Level { name: "Lower" }, closed, Level { name: "Upper" }] }
+  expect statuses(audition_of(setup, "LLLLFFFF", 1), [one_song()])[1..3]
+    == [:near_boundary, :near_boundary]
+}
+
+test "an entry has no level until it has been seen enough" {
+  standings = Standings.of(audition_of(one_look(), "LLLLFFFFF", 1), [one_song()])
+  expect standings.entries[follower(9)]
+    == Standing { seen: Seen {}, level: none, status: :needs_seeing }
+}
+
+test "an entry that can't be seen enough says why" {
+  expect statuses(audition_of(two_levels(), "LLFFF", 2), [])
+    == [:needs_seeing, :needs_seeing, :too_few_partners, :too_few_partners, :too_few_partners]
+  expect statuses(audition_of(two_levels(), "LLLFFF", 1), [])
+    .all(status => status is :too_few_teachers)
+
+  // Nobody is their own partner.
+  expect statuses(audition_of(two_levels(), "BBB", 2), [])
+    .all(status => status is :too_few_partners)
+}
+
+test "a partner or a teacher who has left still counts" {
+  setup = Setup { ..two_levels(), required_partners: 2, required_teachers: 2 }
+  var audition = audition_of(setup, "L-F", 2)
+  audition.teachers[0].is_watching = false
+  standings = Standings.of(audition, [round_of([rated(1, (1, 2), (5, 5))])])
+  expect standings.entries[leader(1)].status == :needs_seeing
+  expect standings.misfits == [:leader, :follower]
+}
