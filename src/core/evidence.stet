@@ -83,6 +83,11 @@ pub data Seen { partners: Set<Int> = Set(), teachers: Set<Int> = Set(), songs: S
 pub fn Seen.lacks_partners(self, setup: Setup) -> Bool { @partners.size < setup.required_partners }
 pub fn Seen.lacks_teachers(self, setup: Setup) -> Bool { @teachers.size < setup.required_teachers }
 
+// Whether the entry still lacks partners, and has already been rated with this one.
+pub fn Seen.needs_someone_other_than(self, partner: DancerNumber, setup: Setup) -> Bool {
+  @lacks_partners(setup) and @partners.has(partner)
+}
+
 pub fn Seen.is_enough(self, setup: Setup) -> Bool {
   not @lacks_partners(setup) and not @lacks_teachers(setup)
 }

@@ -65,6 +65,14 @@ pub fn Standings.of(audition: Audition, rounds: [Round]) -> Standings {
   standings
 }
 
+// It's 0 for a role that the dancer doesn't audition in.
+pub fn Standings.urgency(self, entry: Entry) -> Int { @entries.get(entry)?.status.urgency else 0 }
+
+// Whether the dancer is still being assessed in either role.
+pub fn Standings.is_assessing(self, dancer: DancerNumber) -> Bool {
+  Role.all.any(role => @urgency(Entry { dancer, role }) > 0)
+}
+
 // A boundary is halfway between the strongest of one class and the weakest of the next.
 fn boundaries_between(classes: [List<DancerNumber>], fitted: Estimate, role: Role) -> List<F64> {
   var boundaries = List<F64>(), strongest_below: F64? = none

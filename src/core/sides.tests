@@ -1,0 +1,36 @@
+import ./round { Round }
+import ./samples { audition_of, rated, round_of, two_levels }
+import ./setup { Level, PartnerCount, Setup }
+
+// With one level there's no boundary, so whoever has been seen enough is settled.
+fn sides_for(roles: Str, required_partners: PartnerCount, rounds: [Round]) -> Sides {
+  setup = Setup {
+    name: "Camp",
+    levels: [Level { name: "All" }],
+    required_partners,
+    required_teachers: 1,
+  }
+
+  audition = audition_of(setup, roles, 1)
+  choose(audition, Standings.of(audition, rounds))
+}
+
+test "someone in both roles takes the one that's short of dancers" {
+  expect sides_for("LFFB-", 1, []).leaders == Side { assessed: [1, 4] }
+  expect sides_for("LLFB-", 1, []).followers == Side { assessed: [3, 4] }
+}
+
+test "once they're settled in one role they take the other, and the settled become helpers" {
+  sides = sides_for("LFFB", 1, [round_of([rated(1, (1, 2), (5, 5)), rated(1, (4, 3), (5, 5))])])
+  expect sides.leaders == Side { helpers: [1] }
+  expect sides.followers == Side { assessed: [4], helpers: [2, 3] }
+}
+
+test "if the only useful partner wants the same role, they cross over" {
+  // Dancers 1 and 2 are settled as leaders, and each still has to follow the other.
+  rounds = [(1, 3), (1, 4), (2, 3), (2, 4), (5, 1), (5, 2)].map(((lead, follow)) => round_of([
+    rated(1, (lead, follow), (5, 5)),
+  ]))
+  sides = sides_for("BB--L", 2, rounds)
+  expect sides.followers.assessed == [1] and sides.leaders.assessed == [2]
+}
