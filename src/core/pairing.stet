@@ -1,0 +1,98 @@
+// Matches leaders with followers, by giving each possible couple a cost and finding the cheapest
+// set of couples.
+import graph
+import random
+import ./audition { DancerNumber, Entry, Role }
+import ./round { Couple, Round }
+import ./setup { Setup }
+import ./sides { Side, Sides }
+import ./standings { Standings }
+
+// What to avoid, from the worst thing to the least.
+// - Giving a helper a place that someone who is being assessed could have.
+const helper_cost = 1_000_000_000
+
+// - Giving someone who lacks partners one whom they've already been rated with.
+const no_progress_cost = 100_000_000
+
+// - Repeating a couple, since it's a change of partner that shows whose ability is whose.
+const repeat_cost = 1_000
+
+// - Calling a helper to the floor at all. It costs 1 more for each song that they've danced.
+const call_back_cost = 200
+
+// - Following the order of registration, in which friends stand next to each other.
+const max_jitter = 10
+
+// How often each couple, and each dancer, has been on the floor.
+data Danced { together: Map<Couple, Int> = Map(), songs: Map<DancerNumber, Int> = Map() }
+
+fn danced_in(rounds: [Round]) -> Danced {
+  var danced = Danced {}
+  for round in rounds {
+    for couple in round.couples {
+      danced.together.increment(couple)
+      for role in Role.all { danced.songs.increment(couple.dancer(role)) }
+    }
+  }
+
+  danced
+}
+
+data Candidate { dancer: DancerNumber, is_helper: Bool }
+
+fn candidates(side: Side) -> List<Candidate> {
+  side.assessed.map(dancer => Candidate { dancer, is_helper: false })
+    + side.helpers.map(dancer => Candidate { dancer, is_helper: true })
+}
+
+// Returns a couple for everyone who is being assessed, as long as the other side has enough
+// dancers. They're in the order of the leaders' numbers.
+pub fn pair(called: Sides, so_far: Standings, setup: Setup, rounds: [Round]) -> List<Couple> {
+  (leaders, followers) = (candidates(called.leaders), candidates(called.followers))
+  danced = danced_in(rounds)
+  var costs = List<u32>(), rng = random.new(rounds.size)
+  for leader in leaders {
+    for follower in followers {
+      costs.push(u32(cost_of(leader, follower, so_far, setup, danced) + rng.below(max_jitter)))
+    }
+  }
+
+  var couples = List<Couple>()
+  for row, column in graph.min_cost_assignment(leaders.size, followers.size, costs) {
+    (leader, follower) = (leaders[row], followers[column else continue])
+    if leader.is_helper and follower.is_helper { continue }
+    couples.push(Couple { leader: leader.dancer, follower: follower.dancer })
+  }
+
+  couples.sorted_by(couple => couple.leader)
+}
+
+fn cost_of(
+  leader: Candidate,
+  follower: Candidate,
+  so_far: Standings,
+  setup: Setup,
+  danced: Danced,
+) -> Int {
+  // Two helpers stand for a place on the floor that's left empty.
+  if leader.is_helper and follower.is_helper { return 2 * helper_cost }
+
+  couple = Couple { leader: leader.dancer, follower: follower.dancer }
+  var cost = repeat_cost * (danced.together.get(couple) else 0)
+  for (role, Candidate { dancer, is_helper }) in [
+    (Role.leader, leader),
+    (Role.follower, follower),
+  ] {
+    if is_helper {
+      cost += helper_cost + call_back_cost + (danced.songs.get(dancer) else 0)
+    } else if so_far.entries[Entry { dancer, role }].seen.needs_someone_other_than(
+      couple.dancer(role.other()),
+      setup,
+    ) {
+      cost += no_progress_cost
+    }
+  }
+
+  cost
+}
