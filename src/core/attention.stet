@@ -1,0 +1,90 @@
+// Tells each teacher which couples to watch. Watches are handed out one at a time, each time to the
+// teacher and couple from which there's most to learn.
+import ./audition { Entry, Role, TeacherNumber }
+import ./round { Couple, Watch }
+import ./setup { Setup }
+import ./standings { Standings }
+
+// A step toward being seen enough is worth more than any second opinion. It's multiplied by the
+// number of steps that are left, so that whoever has been seen least is watched first.
+const step_value = 10_000
+const opinion_value = 1_000
+
+// The watches are in the order of `couples`.
+pub fn assign(
+  couples: [Couple],
+  teachers: [TeacherNumber],
+  so_far: Standings,
+  setup: Setup,
+) -> List<Watch> {
+  var watchers = List.filled(couples.size, List<TeacherNumber>())
+  var loads = List.filled(teachers.size, 0)
+
+  // What the next watch would be worth, by couple and then by teacher.
+  var values =
+    couples.map(couple => teachers.map(teacher => value_of(couple, teacher, [], so_far, setup)))
+  while best_watch(values, loads, setup) is some((at, who)) {
+    watchers[at].push(teachers[who])
+    loads[who] += 1
+    values[at] =
+      teachers.map(teacher => value_of(couples[at], teacher, watchers[at], so_far, setup))
+  }
+
+  var watches = List<Watch>()
+  for at, couple in couples {
+    for teacher in watchers[at] { watches.push(Watch { teacher, couple }) }
+  }
+
+  watches
+}
+
+// Returns the positions of a couple and a teacher, or none if no teacher who has room would learn
+// anything. A tie goes to the teacher who has less to watch.
+fn best_watch(values: [List<Int>], loads: [Int], setup: Setup) -> (Int, Int)? {
+  var best: (Int, Int)? = none, best_rank = (0, 0)
+  for at, by_teacher in values {
+    for who, value in by_teacher {
+      rank = (value, -loads[who])
+      if loads[who] < setup.couples_per_teacher and rank > best_rank {
+        best = (at, who)
+        best_rank = rank
+      }
+    }
+  }
+
+  best
+}
+
+// What it's worth for `teacher` to watch a couple that `watchers` are already watching.
+fn value_of(
+  couple: Couple,
+  teacher: TeacherNumber,
+  watchers: [TeacherNumber],
+  so_far: Standings,
+  setup: Setup,
+) -> Int {
+  if watchers.has(teacher) { return 0 }
+
+  var value = 0
+  for role in Role.all {
+    entry = Entry { dancer: couple.dancer(role), role }
+    if so_far.urgency(entry) == 0 { continue }
+
+    seen = so_far.entries[entry].seen
+    if watchers.is_empty() and not seen.partners.has(couple.dancer(role.other())) {
+      value += step_value * max(setup.required_partners - seen.partners.size, 0)
+    }
+
+    is_new_teacher = not seen.teachers.has(teacher)
+    if is_new_teacher {
+      teacher_count = seen.teachers.size + watchers.count(other => not seen.teachers.has(other))
+      value += step_value * max(setup.required_teachers - teacher_count, 0)
+    }
+
+    // A new teacher's opinion also shows how their strictness compares with the others'.
+    opinion = if is_new_teacher { 2 * opinion_value } else { opinion_value }
+    value += opinion.ceil_div((1 + seen.songs.size) * (1 + watchers.size).pow(2))
+  }
+
+  value
+}
