@@ -1,7 +1,9 @@
 // Which role each dancer takes in the next round. Settling that first means that someone who
 // auditions in both is only ever offered one partner.
+import random
 import ./audition { Audition, DancerNumber, Entry, Role }
-import ./standings { Standings }
+import ./setup { Setup }
+import ./standings { Standing, Standings }
 
 // The dancers who would take one role. Those in `helpers` aren't being assessed in any role, and
 // dance only if someone who is needs a partner.
@@ -11,12 +13,33 @@ pub fn Side.size(self) -> Size { @assessed.size + @helpers.size }
 
 pub data Sides { leaders: Side = Side {}, followers: Side = Side {} }
 
-pub fn choose(audition: Audition, so_far: Standings) -> Sides {
-  var roles = preferred_roles(audition, so_far)
+// How many of the assessed dancers in `role` can have a partner. They come before helpers, but one
+// place is kept back if someone who lacks partners has already been rated with all of them.
+pub fn Sides.places(self, role: Role, so_far: Standings, setup: Setup) -> Size {
+  (own, other) = if role is :leader { (@leaders, @followers) } else { (@followers, @leaders) }
+  is_helper_needed = other.assessed.any(dancer => {
+    Standing { seen, status, .. } = so_far.entries[Entry { dancer, role: role.other() }]
+    status is :needs_seeing
+      and own.assessed.all(partner => seen.needs_someone_other_than(partner, setup))
+      and own.helpers.any(partner => not seen.needs_someone_other_than(partner, setup))
+  })
+
+  other.size() - Int(is_helper_needed)
+}
+
+pub fn choose(audition: Audition, so_far: Standings, seed: Int) -> Sides {
+  // Whoever comes first gets their way. A fixed order can fall in step with the rotation, so that
+  // two who need each other are only ever on opposite sides when one of them is about to sit out.
+  var order: List<DancerNumber> = List.filled_by(audition.dancers.size, at => at + 1)
+  var rng = random.new(seed)
+  rng.shuffle(edit order)
+
+  var roles = preferred_roles(order, audition, so_far)
   find_everyone_a_partner(edit roles, audition, so_far)
 
   var sides = Sides {}
-  for dancer, role in roles {
+  for dancer in roles.keys().sorted() {
+    role = roles[dancer]
     edit side = if role is :leader { sides.leaders } else { sides.followers }
     if so_far.is_assessing(dancer) { side.assessed.push(dancer) } else { side.helpers.push(dancer) }
   }
@@ -25,24 +48,26 @@ pub fn choose(audition: Audition, so_far: Standings) -> Sides {
 }
 
 // Each dancer takes the role in which it's more urgent to see them. If there's no difference, they
-// take the one that's short of dancers, or else the one that they've been seen in less.
-fn preferred_roles(audition: Audition, so_far: Standings) -> Map<DancerNumber, Role> {
+// take the one that's short of dancers. Those who have withdrawn are left out.
+fn preferred_roles(
+  order: [DancerNumber],
+  audition: Audition,
+  so_far: Standings,
+) -> Map<DancerNumber, Role> {
   var roles = Map<DancerNumber, Role>(), undecided = List<DancerNumber>(), counts = [0, 0]
-  for at, dancer in audition.dancers {
-    number: DancerNumber = at + 1
-    urgency = Role.all.map(role => so_far.urgency(Entry { dancer: number, role }))
-    if dancer.roles.size == 2 and urgency[0] == urgency[1] {
-      undecided.push(number)
-    } else if dancer.roles.max_by(role => urgency[Int(role)]) is some(role) {
-      roles[number] = role
+  for dancer in order {
+    choices = audition.dancers[dancer - 1].roles
+    urgency = Role.all.map(role => so_far.urgency(Entry { dancer, role }))
+    if choices.size == 2 and urgency[0] == urgency[1] {
+      undecided.push(dancer)
+    } else if choices.max_by(role => urgency[Int(role)]) is some(role) {
+      roles[dancer] = role
       counts[Int(role)] += 1
     }
   }
 
   for dancer in undecided {
-    role = Role.all.min_by(
-      role => (counts[Int(role)], so_far.entries[Entry { dancer, role }].seen.songs.size)
-    ) else panic("there are two roles")
+    role = Role.all.min_by(role => counts[Int(role)]) else panic("there are two roles")
     roles[dancer] = role
     counts[Int(role)] += 1
   }

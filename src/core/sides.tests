@@ -1,6 +1,6 @@
 import ./round { Round }
 import ./samples { audition_of, rated, round_of, two_levels }
-import ./setup { Level, PartnerCount, Setup }
+import ./setup { Level, PartnerCount }
 
 // With one level there's no boundary, so whoever has been seen enough is settled.
 fn sides_for(roles: Str, required_partners: PartnerCount, rounds: [Round]) -> Sides {
@@ -12,7 +12,7 @@ fn sides_for(roles: Str, required_partners: PartnerCount, rounds: [Round]) -> Si
   }
 
   audition = audition_of(setup, roles, 1)
-  choose(audition, Standings.of(audition, rounds))
+  choose(audition, Standings.of(audition, rounds), seed: 0)
 }
 
 test "someone in both roles takes the one that's short of dancers" {
@@ -32,5 +32,5 @@ test "if the only useful partner wants the same role, they cross over" {
     rated(1, (lead, follow), (5, 5)),
   ]))
   sides = sides_for("BB--L", 2, rounds)
-  expect sides.followers.assessed == [1] and sides.leaders.assessed == [2]
+  expect (sides.followers.assessed, sides.leaders.assessed) is ([1], [2]) | ([2], [1])
 }

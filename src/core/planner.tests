@@ -1,0 +1,222 @@
+// These tests play whole evenings, and check each round against the spec's words.
+import random
+import ./audition { DancerNumber, Entry }
+import ./placement
+import ./round { Score, Scores }
+import ./samples { audition_of, two_levels }
+import ./setup { Level, Setup }
+
+// An audition whose true abilities are known. `abilities` has each dancer's, by role.
+data Evening {
+  audition: Audition,
+  abilities: List<[F64; 2]>,
+  rng: random.Rng,
+  rounds: List<Round> = [],
+}
+
+fn evening_of(audition: Audition, seed: Int) -> Evening {
+  var rng = random.new(seed)
+  abilities = audition.dancers.map(_ => [1.6 * rng.normal(), 1.6 * rng.normal()])
+  Evening { audition, abilities, rng }
+}
+
+// Plays one song, in which each rating is forgotten with chance `forgetting`. Teachers differ in
+// strictness by up to 2 points.
+fn Evening.play_song(edit self, forgetting: F64 = 0.0) {
+  var round = next_round(@audition, @rounds)
+  @check(round)
+  for watch in copy round.watches {
+    if @rng.chance(forgetting) { continue }
+    (lead, follow) =
+      (@abilities[watch.couple.leader - 1][0], @abilities[watch.couple.follower - 1][1])
+    strictness = F64(watch.teacher % 3 - 1)
+    scores = [lead + 0.3 * follow, follow + 0.3 * lead].map(dancing => {
+      (5.5 + dancing - strictness + 0.8 * @rng.normal()).round().to_int_clamped(1, 10)
+    })
+
+    expect round.rate(watch.teacher, watch.couple.leader, Scores {
+      leader: scores[0],
+      follower: scores[1],
+    })
+  }
+
+  @rounds.push(round)
+}
+
+fn Evening.play_to_the_end(edit self) -> NoRound {
+  loop {
+    @play_song() catch reason { return reason }
+  }
+}
+
+fn Evening.check(self, round: Round) {
+  dancers = @audition.dancers
+  expect not round.watches.is_empty()
+  expect round.couples.all(couple => {
+    dancers[couple.leader - 1].roles.has(:leader)
+      and dancers[couple.follower - 1].roles.has(:follower)
+  })
+
+  for watch in round.watches {
+    own = round.watches.filter(other => other.teacher == watch.teacher)
+    expect round.couples.has(watch.couple) and @audition.teachers[watch.teacher - 1].is_watching
+    expect own.size <= @audition.setup.couples_per_teacher
+      and own.count(other => other == watch) == 1
+  }
+
+  // Everyone who is being assessed has one partner or sits out, and nobody else sits out.
+  so_far = Standings.of(@audition, @rounds)
+  for number in 1..=dancers.size {
+    dancing = round.couples.count(couple => couple.has(number))
+    sitting = round.sitting_out.count(sitter => sitter == number)
+    expect if so_far.is_assessing(number) { dancing + sitting == 1 } else { sitting == 0 }
+  }
+
+  for sitter in round.sitting_out {
+    expect dancers[sitter - 1].roles.any(role => @is_turn_to_sit(sitter, role, round, so_far))
+  }
+}
+
+// Whether everyone who is being assessed, and dances in `role`, has sat out since `sitter` did. One
+// helper may dance too, but only if someone needs a new partner and has already met the sitter.
+fn Evening.is_turn_to_sit(
+  self,
+  sitter: DancerNumber,
+  role: Role,
+  round: Round,
+  so_far: Standings,
+) -> Bool {
+  is_new_partner_needed = round.couples.any(couple => {
+    met = so_far.entries[
+      Entry { dancer: couple.dancer(role.other()), role: role.other() }
+    ].seen.partners
+    met.size < @audition.setup.required_partners and met.has(sitter)
+  })
+
+  assessed =
+    round.couples.map(couple => couple.dancer(role)).filter(dancer => so_far.is_assessing(dancer))
+  assessed.size + Int(is_new_partner_needed) >= round.couples.size
+    and assessed.all(dancer => @last_sat_out(dancer) >= @last_sat_out(sitter))
+}
+
+fn Evening.last_sat_out(self, dancer: DancerNumber) -> Int {
+  @rounds.find_last_where(round => round.sitting_out.has(dancer)) else -1
+}
+
+test "a hundred dancers are sorted in one evening" {
+  set_time_limit(120s)
+  levels = List.filled_by(4, at => Level { name: "Level {at}", min_per_role: 8, max_per_role: 18 })
+  roles = "L".repeat(40) + "F".repeat(54) + "B".repeat(6)
+  var evening = evening_of(audition_of(Setup { name: "Camp", levels }, roles, 8), each(1, 2, 3))
+  expect evening.play_to_the_end() == :all_settled
+  expect evening.rounds.size <= 20
+
+  // The last rounds are for the few who are near a boundary.
+  expect evening.rounds[0].couples.size == 46
+    and evening.rounds[evening.rounds.size - 1].couples.size <= 10
+
+  placed = placement.place(evening.audition, evening.rounds)
+  var misses = List<Int>()
+  for role in Role.all {
+    var by_truth = evening.audition.dancers_in(role)
+      .sorted_by(dancer => -evening.abilities[dancer - 1][Int(role)])
+    for level, class in placed.classes(role) {
+      for _ in class {
+        dancer = by_truth.pop() else panic("everyone is in one class")
+        misses.push(
+          ((placed.level_of(Entry { dancer, role }) else panic("it's placed")) - level).abs()
+        )
+      }
+    }
+  }
+
+  expect misses.size == 106
+    and misses.all(miss => miss <= 1)
+    and misses.count(miss => miss == 0) >= 85
+}
+
+test "there's no round without dancers, partners or teachers" {
+  expect next_round(audition_of(two_levels(), "", 2), []) fails :does_not_fit(:leader)
+  expect next_round(audition_of(two_levels(), "LLFF", 2), []) fails :too_few_partners
+  expect next_round(audition_of(two_levels(), "LLLFFF", 1), []) fails :too_few_teachers
+}
+
+test "an evening in which nothing is rated ends at the limit" {
+  var evening = evening_of(audition_of(two_levels(), "LLLFFF", 2), 1)
+  for _ in 0..200 { evening.play_song(forgetting: 1.0) }
+  expect evening.play_song() fails :too_many_rounds
+}
+
+// ## Small, awkward camps
+
+table Kind  | letter: Str {
+  leads     | "L"
+  follows   | "F"
+  both      | "B"
+  withdrawn | "-"
+}
+
+type Kinds = List<Kind> where it.size <= 7
+type Few = Int where 1 <= it <= 4
+
+// Something that happens during the evening.
+type Event = song | careless_song | change_roles(Few, Kind) | toggle_teacher(Few)
+type Events = List<Event> where it.size <= 8
+
+fn small_setup(required_partners: Few, required_teachers: Few, couples_per_teacher: Few) -> Setup {
+  levels = List.filled_by(2, at => Level { name: "Level {at}", min_per_role: 0 })
+  Setup {
+    name: "Camp",
+    levels,
+    required_partners,
+    required_teachers,
+    couples_per_teacher,
+    max_songs: 5,
+  }
+}
+
+test "every mix of roles is placed, if it has enough partners for everyone" {
+  set_time_limit(120s)
+  (leaders, followers, both, partners) = (each(0..4), each(0..4), each(0..5), each(1..5))
+  roles = "L".repeat(leaders) + "B".repeat(both) + "F".repeat(followers)
+  var evening = evening_of(audition_of(small_setup(partners, 2, 1), roles, 2), 1)
+
+  // Someone in both roles has one partner fewer to choose from.
+  fewest = if both > 0 { min(leaders, followers) + both - 1 } else { min(leaders, followers) }
+  if fewest >= partners or roles.is_empty() {
+    expect evening.play_to_the_end() == :all_settled
+    expect placement.place(evening.audition, evening.rounds) succeeds
+  } else {
+    expect evening.play_to_the_end() == :too_few_partners
+    expect placement.place(evening.audition, evening.rounds) fails :not_seen_enough(_)
+  }
+}
+
+test "an evening ends whoever comes and goes" (
+  kinds: Kinds,
+  limits: (Few, Few, Few),
+  events: Events,
+  seed: u8,
+) {
+  setup = small_setup(limits.0, limits.1, limits.2)
+  roles = "LFB" + kinds.map(kind => kind.letter).join("")
+  var evening = evening_of(audition_of(setup, roles + "B", 4), seed)
+  for event in events {
+    match event {
+      :song => evening.play_song() catch _ {}
+      :careless_song => evening.play_song(forgetting: 0.5) catch _ {}
+      :change_roles(number, kind) =>
+        evening.audition.dancers[number - 1] = audition_of(setup, kind.letter, 0).dancers[0]
+      :toggle_teacher(number) => {
+        edit teacher = evening.audition.teachers[number - 1]
+        teacher.is_watching = not teacher.is_watching
+      }
+    }
+  }
+
+  reason = evening.play_to_the_end()
+  expect reason != :too_many_rounds
+  if reason is :all_settled {
+    expect placement.place(evening.audition, evening.rounds) succeeds
+  }
+}
