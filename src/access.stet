@@ -5,9 +5,9 @@ part of state
 // ## Organizers
 // An organizer may see all of their own auditions. Someone else's gets 404, as if it didn't exist.
 
-// By id, from the oldest to the newest.
-pub fn State.auditions_of(self, caller: SignedIn<Text>) -> List<(Text, Audition)> {
-  @auditions.all().under(caller.id).to_list().map((((_, id), audition)) => (id, audition))
+// From the oldest to the newest.
+pub fn State.audition_ids(self, caller: SignedIn<Text>) -> List<Text> {
+  @auditions.all().under(caller.id).keys().map(((_, id)) => copy id)
 }
 
 pub fn State.audition(self, caller: SignedIn<Text>, id: Str) -> Audition {
@@ -32,7 +32,24 @@ pub fn State.save_audition(edit self, tx: Tx, id: Str, take audition: Audition) 
 pub fn State.remove_audition(edit self, tx: Tx, id: Str) {
   if not @auditions.has((tx.user_id, id)) { fail error.not_found() }
   @auditions.remove((tx.user_id, id))
+  _ = @rounds.remove_range(:under((tx.user_id, id)))
   _ = @passes.remove_range_by(it => it.audition, :under((tx.user_id, id)))
+}
+
+pub fn State.round_count(self, caller: SignedIn<Text>, id: Str) -> Int {
+  @rounds.count_under((caller.id, id))
+}
+
+pub fn State.round(self, caller: SignedIn<Text>, id: Str, number: Int) -> Round {
+  error.found(@rounds.get((caller.id, id, number)))
+}
+
+pub fn State.rounds_to_add_to(self, tx: Tx, id: Str) -> List<Round> {
+  @rounds.all().under((tx.user_id, id)).values()
+}
+
+pub fn State.add_round(edit self, tx: Tx, id: Str, take round: Round) {
+  @rounds.insert((tx.user_id, id, @rounds.count_under((tx.user_id, id)) + 1), round)
 }
 
 // ## Passes
@@ -62,15 +79,32 @@ fn State.pass(self, pass_id: Str) -> (Pass, Audition) {
   (pass, audition)
 }
 
+// The number of the song that's on, or 0 before the first.
+fn State.latest_round(self, pass: Pass) -> Int {
+  @rounds.count_under((pass.organizer, pass.audition))
+}
+
 // ## Dancers
 
-// All that a dancer may see.
-pub data DancerView { number: DancerNumber, name: Text }
+// `role` is the one that the dancer takes, and not the partner.
+pub data Dance { role: Role, partner: Person }
+
+// All that a dancer may see. It doesn't say why they have no partner, since that would tell them
+// whether they're near a boundary.
+pub data DancerView { me: Person, round: Int, next: Dance? }
+pub DancerView is Json { writes_null = true }
 
 pub fn State.dancer_view(self, caller: SignedIn<Text>) -> DancerView {
   (pass, audition) = @pass(caller.id)
-  :dancer(number) = pass.holder else fail error.forbidden(code: "dancers_only")
-  DancerView { number, name: audition.dancers[number - 1].name }
+  :dancer(me) = pass.holder else fail error.forbidden(code: "dancers_only")
+  var view = DancerView { me: audition.dancer(me), round: @latest_round(pass), next: none }
+  if @rounds.get((pass.organizer, pass.audition, view.round)) is some(round)
+      and round.couples.first_where(couple => couple.has(me)) is some(couple) {
+    role: Role = if couple.leader == me { :leader } else { :follower }
+    view.next = Dance { role, partner: audition.dancer(couple.dancer(role.other())) }
+  }
+
+  view
 }
 
 // ## Teachers

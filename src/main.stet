@@ -15,12 +15,14 @@ import ./routes/accounts
 import ./routes/auditions
 import ./routes/floor
 import ./routes/roster
+import ./routes/rounds
 import ./state { database }
 
 fn add_routes(edit router: http.Router<Text>) {
   accounts.add_routes(edit router)
   auditions.add_routes(edit router)
   roster.add_routes(edit router)
+  rounds.add_routes(edit router)
   floor.add_routes(edit router)
   router.health("/healthz", () => true)
 }

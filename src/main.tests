@@ -3,7 +3,7 @@ import json
 import tasks
 import server/access_test { Customer }
 import server/request_search
-import server/scenarios { TestClient, anonymous, as_user, day, kill, start, wait }
+import server/scenarios { Reply, TestClient, anonymous, as_user, day, kill, start, wait }
 
 fn with_server(scenario: fn()) { scenarios.run(main, scenario) }
 
@@ -17,6 +17,7 @@ fn log_in(name: Str) -> TestClient {
 }
 
 const two_levels = `{"name":"Camp","levels":[{"name":"Lower"},{"name":"Upper"}]}`
+const one_look = two_levels.replace("]", `],"required_partners":1,"required_teachers":1`)
 
 // An audition on the server, with a client for each person in it.
 data Camp {
@@ -54,6 +55,8 @@ fn role_names(letter: u8) -> List<Text> {
     else => ["leader", "follower"]
   }
 }
+
+fn Camp.start_round(self, number: Int) -> Reply { @organizer.put("{@path}/rounds/{number}", "") }
 
 // ## Setting up
 
@@ -156,7 +159,7 @@ test "a pass works only on its holder's routes" with scenarios {
   with_server(() => {
     camp = open_camp("ann", two_levels, "LF", 1)
     (dancer, teacher) = (camp.dancers[1], camp.teachers[0])
-    expect dancer.get("/dancer").text_at("name") == "ann dancer 2"
+    expect dancer.get("/dancer").text_at("me.name") == "ann dancer 2"
     expect teacher.get("/teacher").text_at("name") == "ann teacher 1"
     expect dancer.get("/teacher").status() == 403 and teacher.get("/dancer").status() == 403
     expect camp.organizer.get("/dancer").status() == 401
@@ -172,7 +175,7 @@ test "a pass ends when it's replaced, or its audition is deleted" with scenarios
     camp = open_camp("ann", two_levels, "LF", 1)
     again = as_user("again").with_login(camp.organizer.post("{camp.path}/dancers/1/token", ""))
     expect camp.dancers[0].get("/dancer").status() == 401
-    expect again.get("/dancer").int_at("number") == 1
+    expect again.get("/dancer").int_at("me.number") == 1
     expect camp.teachers[0].get("/teacher").status() == 200
     expect camp.organizer.post("{camp.path}/dancers/3/token", "").status() == 404
     expect camp.organizer.post("{camp.path}/teachers/2/token", "").status() == 404
@@ -182,15 +185,70 @@ test "a pass ends when it's replaced, or its audition is deleted" with scenarios
   })
 }
 
+// ## Rounds
+
+test "each dancer sees the partner that the round gave them, and sitting out rotates"
+    with scenarios {
+  with_server(() => {
+    camp = open_camp("ann", two_levels, "LLLFFFF", 2)
+    expect camp.dancers[0].get("/dancer").body
+      == `{"me":{"number":1,"name":"ann dancer 1"},"round":0,"next":null}`
+
+    for number in 1..=4 {
+      round = camp.start_round(number)
+      expect round.status() == 201 and round.int_at("couples.size") == 3
+      for at in 0..3 {
+        for (role, other) in [("leader", "follower"), ("follower", "leader")] {
+          view = camp.dancers[round.int_at("couples.{at}.{role}.number") - 1].get("/dancer")
+          expect view.int_at("round") == number and view.text_at("next.role") == role
+          expect view.json_at("next.partner") == round.json_at("couples.{at}.{other}")
+        }
+      }
+
+      expect round.int_at("sitting_out.0.number") == 3 + number
+      expect camp.dancers[2 + number].get("/dancer").json_at("next") == "null"
+      expect camp.organizer.get("{camp.path}/rounds/{number}").body == round.body
+    }
+
+    expect camp.organizer.get(camp.path).int_at("rounds") == 4
+  })
+}
+
+test "a round that can't start says why" with scenarios {
+  with_server(() => {
+    camp = open_camp("ann", two_levels, "LLFF", 1)
+    expect camp.start_round(2).text_at("error") == "not_next"
+    expect camp.start_round(1).text_at("error") == "too_few_partners"
+    expect camp.organizer.put(
+      "{camp.path}/setup",
+      two_levels.replace("]", `],"required_partners":2`),
+    ).status() == 200
+    expect camp.start_round(1).text_at("error") == "too_few_teachers"
+    expect camp.organizer.get("{camp.path}/rounds/1").status() == 404
+    expect camp.start_round(0).status() == 404
+  })
+}
+
+test "when three requests start the same round, it starts once" with scenarios {
+  with_server(() => {
+    camp = open_camp("ann", two_levels, "LLLFFF", 2)
+    replies = simulate(only: [], () => tasks.map_index(3, _ => camp.start_round(1)))
+    expect replies.map(reply => reply.status()).sorted() == [200, 200, 201]
+    expect replies.all(reply => reply.body == replies[0].body)
+    expect camp.organizer.get(camp.path).int_at("rounds") == 1
+  })
+}
+
 // ## Every route
 // The next tests find each route by themselves. The set-up sends the requests that they can't
 // guess.
 
 fn set_up_customer(name: Str) -> Customer {
-  camp = open_camp(name, two_levels.replace("Camp", name), "LFB", 2)
+  camp = open_camp(name, one_look.replace("Camp", name), "LFBF", 2)
   (organizer, dancer, teacher) = (camp.organizer, camp.dancers[0], camp.teachers[0])
   both = json.object().put("name", "{name} both").put("roles", role_names('B')).finish()
   expect organizer.put("{camp.path}/dancers/3", both).status() == 200
+  expect camp.start_round(1).status() == 201
 
   spare = log_in(name)
   Customer {

@@ -4,10 +4,12 @@ part access
 
 import codec
 import error
+import json { Json }
 import server/http { SignedIn }
 import server/saved_state { Tx }
 import server/store
-import ./core/audition { Audition, DancerNumber, TeacherNumber }
+import ./core/audition { Audition, DancerNumber, Person, Role, TeacherNumber }
+import ./core/round { Round }
 
 pub type Holder = dancer(DancerNumber) | teacher(TeacherNumber)
 
@@ -26,6 +28,8 @@ pub PassIndexes is store.Indexes<Text, Pass> {
 pub type State {
   // By organizer and id.
   auditions: store.Table<(Text, Text), Audition> = store.Table(),
+  // By organizer, audition and number, which counts from 1.
+  rounds: store.Table<(Text, Text, Int), Round> = store.Table(),
   // By the id that the holder signs in as.
   passes: store.Table<Text, Pass, store.InMemory, PassIndexes> = store.Table(),
 }
@@ -36,8 +40,10 @@ pub const database = saved_state.Database<State>.new()
 
 // Deletes a removed organizer's auditions. The library calls it as that organizer.
 pub fn State.remove_member(edit self, edit tx: Tx, _member_id: Str) {
-  State { auditions: _, passes: _ } = self  // A new table won't compile until it's listed here.
+  // A new table won't compile until it's listed here.
+  State { auditions: _, rounds: _, passes: _ } = self
   _ = @auditions.remove_range(:under(tx.user_id))
+  _ = @rounds.remove_range(:under(tx.user_id))
   _ = @passes.remove_range_by(it => it.audition, :under(tx.user_id))
 }
 
@@ -52,11 +58,18 @@ pub State is saved_state.Stored {
 
   // This runs after every change. If a rule is broken, nothing is saved.
   fn rules(before: State, after: State, edit tx: Tx) {
-    State { auditions, passes } = after  // A new table won't compile until it's listed here.
+    // A new table won't compile until it's listed here.
+    State { auditions, rounds, passes } = after
 
     only_own_auditions =
       auditions.all_changes(before.auditions, ((organizer, _), _, _) => organizer == tx.user_id)
     tx.guard_rule("only its organizer can change an audition", only_own_auditions)
+
+    only_own_rounds = rounds.all_changes(before.rounds, ((organizer, _, _), was, now) => {
+      (was is none or now is none) and organizer == tx.user_id
+    })
+
+    tx.guard_rule("only its organizer can add or remove an audition's rounds", only_own_rounds)
 
     only_own_passes = passes.all_old_rows(before.passes, pass => pass.organizer == tx.user_id)
       and passes.all_new_values(before.passes, pass => pass.organizer, id => id == tx.user_id)

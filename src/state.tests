@@ -1,20 +1,25 @@
 // These tests break each rule in `State.rules` on purpose. The routes never do, so nothing else
 // would notice if a rule were weakened or removed.
+import ./core/samples { round_of, unrated }
 import ./core/setup { Level, Setup }
 
 fn new_audition() -> Audition {
   Audition { setup: Setup { name: "Camp", levels: [Level { name: "All" }] } }
 }
 
+fn first_round() -> Round { round_of([unrated(1, (1, 2)), unrated(2, (1, 2))]) }
+
 fn new_pass(organizer: Str, holder: Holder) -> Pass {
   Pass { organizer, audition: "camp", holder, hash: "{organizer} {holder}" }
 }
 
-// A State in which Ann and Bo each organize an audition, and have issued a pass.
+// A State in which Ann and Bo each organize an audition, and have started a round and issued a
+// pass.
 fn sample_state() -> State {
   var state = State {}
   for organizer in ["ann", "bo"] {
     state.auditions.put((organizer, "camp"), new_audition())
+    state.rounds.put((organizer, "camp", 1), first_round())
     state.passes.put("{organizer}'s teacher", new_pass(organizer, :teacher(1)))
   }
 
@@ -34,6 +39,17 @@ test "only its organizer can change an audition" {
   expect is_allowed(before, "ann", state => state.auditions.remove(("ann", "camp")))
   expect not is_allowed(before, "bo", state => state.auditions.remove(("ann", "camp")))
   expect not is_allowed(before, "bo", state => state.auditions.put(("ann", "new"), new_audition()))
+}
+
+test "only its organizer can add or remove an audition's rounds" {
+  user = each("ann", "bo", "ann's teacher")
+  expect is_allowed(
+    sample_state(),
+    user,
+    state => state.rounds.put(("ann", "camp", 2), first_round()),
+  ) == (user == "ann")
+  expect is_allowed(sample_state(), user, state => state.rounds.remove(("ann", "camp", 1)))
+    == (user == "ann")
 }
 
 test "only its organizer can issue or revoke an audition's passes" {
@@ -57,5 +73,6 @@ test "a removed organizer's data is deleted, and nobody else's is" {
   var state = sample_state(), tx = saved_state.fake_tx("ann", Moment.epoch())
   state.remove_member(edit tx, "ann")
   expect state.auditions.all().keys() == [("bo", "camp")]
+  expect state.rounds.all().keys() == [("bo", "camp", 1)]
   expect state.passes.all().keys() == ["bo's teacher"]
 }

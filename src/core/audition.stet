@@ -28,6 +28,17 @@ pub data Entry { dancer: DancerNumber, role: Role }
 pub data Audition { setup: Setup, dancers: List<Dancer> = [], teachers: List<Teacher> = [] }
   where dancers.size <= max_dancers and teachers.size <= max_teachers
 
+// How a dancer or a teacher is shown to others.
+pub data Person is Json { number: Int, name: Text }
+
+pub fn Audition.dancer(self, number: DancerNumber) -> Person {
+  Person { number, name: @dancers[number - 1].name }
+}
+
+pub fn Audition.teacher(self, number: TeacherNumber) -> Person {
+  Person { number, name: @teachers[number - 1].name }
+}
+
 // Returns the new dancer's number, or none if there's no room.
 pub fn Audition.add_dancer(edit self, take dancer: Dancer) -> DancerNumber? {
   number = try DancerNumber.of(@dancers.size + 1)

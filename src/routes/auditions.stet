@@ -4,7 +4,7 @@ import server/http { Created, Reply, Request, Response, SignedIn }
 import server/verbs { Verbs }
 import /src/core/audition { Audition }
 import /src/core/setup { Setup }
-import /src/state { database }
+import /src/state { State, database }
 
 pub fn add_routes(edit router: http.Router<Text>) {
   router.write("POST /auditions", create)
@@ -14,17 +14,20 @@ pub fn add_routes(edit router: http.Router<Text>) {
   router.write("DELETE /auditions/:id", delete)
 }
 
-data AuditionReply is Json { id: Text, setup: Setup }
+data AuditionReply is Json { id: Text, setup: Setup, rounds: Int }
 
-fn reply_for(id: Str, audition: Audition) -> AuditionReply {
-  AuditionReply { id, setup: audition.setup }
+fn reply_for(state: State, caller: SignedIn<Text>, id: Str) -> AuditionReply {
+  AuditionReply {
+    id,
+    setup: state.audition(caller, id).setup,
+    rounds: state.round_count(caller, id),
+  }
 }
 
 fn create(caller: SignedIn<Text>, request: Request, new: Setup) -> Response {
   database.write(request, caller, (state, tx) => {
-    audition = Audition { setup: new }
-    id = state.add_audition(edit tx, audition)
-    Created(reply_for(id, audition)).respond()
+    id = state.add_audition(edit tx, Audition { setup: new })
+    Created(reply_for(state, caller, id)).respond()
   })
 }
 
@@ -32,13 +35,12 @@ data AuditionList is Json { auditions: List<AuditionReply> }
 
 fn list(caller: SignedIn<Text>, request: Request) -> AuditionList {
   database.read(request, state => {
-    auditions = state.auditions_of(caller).map(((id, audition)) => reply_for(id, audition))
-    AuditionList { auditions }
+    AuditionList { auditions: state.audition_ids(caller).map(id => reply_for(state, caller, id)) }
   })
 }
 
 fn show(caller: SignedIn<Text>, request: Request, id: Str) -> AuditionReply {
-  database.read(request, state => reply_for(id, state.audition(caller, id)))
+  database.read(request, state => reply_for(state, caller, id))
 }
 
 // Class sizes and requirements often have to change once it's clear who has come.
@@ -47,7 +49,7 @@ fn change_setup(caller: SignedIn<Text>, request: Request, id: Str, new: Setup) -
     var audition = state.audition_to_change(tx, id)
     audition.setup = new
     state.save_audition(tx, id, audition)
-    http.json_of(200, reply_for(id, audition))
+    http.json_of(200, reply_for(state, caller, id))
   })
 }
 

@@ -3,7 +3,7 @@
 import json { Json }
 import server/http { Request, SignedIn }
 import server/verbs { Verbs }
-import /src/state { database }
+import /src/state { DancerView, database }
 
 pub fn add_routes(edit router: http.Router<Text>) {
   router.with(http.Options { caller_kinds: ["pass"] }, group => {
@@ -14,11 +14,8 @@ pub fn add_routes(edit router: http.Router<Text>) {
 
 data PersonReply is Json { number: Int, name: Text }
 
-fn show_dancer(caller: SignedIn<Text>, request: Request) -> PersonReply {
-  database.read(request, state => {
-    view = state.dancer_view(caller)
-    PersonReply { number: view.number, name: view.name }
-  })
+fn show_dancer(caller: SignedIn<Text>, request: Request) -> DancerView {
+  database.read(request, state => state.dancer_view(caller))
 }
 
 fn show_teacher(caller: SignedIn<Text>, request: Request) -> PersonReply {
