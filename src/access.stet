@@ -109,11 +109,43 @@ pub fn State.dancer_view(self, caller: SignedIn<Text>) -> DancerView {
 
 // ## Teachers
 
-// All that a teacher may see.
-pub data TeacherView { number: TeacherNumber, name: Text }
+pub data Assignment { leader: Person, follower: Person, scores: Scores? }
+pub Assignment is Json { writes_null = true }
 
-pub fn State.teacher_view(self, caller: SignedIn<Text>) -> TeacherView {
+// All that a teacher may see. It has no estimates and nobody else's scores, which would sway
+// theirs.
+pub data TeacherView is Json { me: Person, round: Int, couples: List<Assignment> }
+
+// With no `round`, it shows the latest.
+pub fn State.teacher_view(self, caller: SignedIn<Text>, round: RoundNumber?) -> TeacherView {
   (pass, audition) = @pass(caller.id)
-  :teacher(number) = pass.holder else fail error.forbidden(code: "teachers_only")
-  TeacherView { number, name: audition.teachers[number - 1].name }
+  :teacher(me) = pass.holder else fail error.forbidden(code: "teachers_only")
+  var view = TeacherView {
+    me: audition.teacher(me),
+    round: round else @latest_round(pass),
+    couples: [],
+  }
+
+  if view.round == 0 { return view }
+
+  shown = error.found(@rounds.get((pass.organizer, pass.audition, view.round)))
+  view.couples = shown.watches.filter(watch => watch.teacher == me).map(watch => Assignment {
+    leader: audition.dancer(watch.couple.leader),
+    follower: audition.dancer(watch.couple.follower),
+    scores: watch.scores,
+  })
+
+  view
+}
+
+pub fn State.rate(edit self, tx: Tx, number: RoundNumber, leader: DancerNumber, scores: Scores) {
+  (pass, _) = @pass(tx.user_id)
+  :teacher(me) = pass.holder else fail error.forbidden(code: "teachers_only")
+  key = (pass.organizer, pass.audition, number)
+  var round = error.found(@rounds.get(key))
+  if not round.rate(me, leader, scores) {
+    fail error.new(404, "You weren't told to watch that couple.", code: "not_watching")
+  }
+
+  @rounds.put(key, round)
 }

@@ -4,6 +4,7 @@ import tasks
 import server/access_test { Customer }
 import server/request_search
 import server/scenarios { Reply, TestClient, anonymous, as_user, day, kill, start, wait }
+import server/two_worlds
 
 fn with_server(scenario: fn()) { scenarios.run(main, scenario) }
 
@@ -57,6 +58,24 @@ fn role_names(letter: u8) -> List<Text> {
 }
 
 fn Camp.start_round(self, number: Int) -> Reply { @organizer.put("{@path}/rounds/{number}", "") }
+
+// Sends a teacher's scores for one couple in their `view`. Each dancer's score is their own number.
+fn rate_couple(teacher: TestClient, view: Reply, at: Int) -> Reply {
+  (leader, follower) =
+    (view.int_at("couples.{at}.leader.number"), view.int_at("couples.{at}.follower.number"))
+  body = json.object().put("leader", leader).put("follower", follower).finish()
+  teacher.put("/teacher/rounds/{view.int_at("round")}/couples/{leader}", body)
+}
+
+// Has every teacher rate all of their couples in the latest round.
+fn Camp.rate_all(self) {
+  for teacher in @teachers {
+    view = teacher.get("/teacher")
+    for at in 0..view.int_at("couples.size") {
+      expect rate_couple(teacher, view, at).status() == 204
+    }
+  }
+}
 
 // ## Setting up
 
@@ -160,7 +179,7 @@ test "a pass works only on its holder's routes" with scenarios {
     camp = open_camp("ann", two_levels, "LF", 1)
     (dancer, teacher) = (camp.dancers[1], camp.teachers[0])
     expect dancer.get("/dancer").text_at("me.name") == "ann dancer 2"
-    expect teacher.get("/teacher").text_at("name") == "ann teacher 1"
+    expect teacher.get("/teacher").text_at("me.name") == "ann teacher 1"
     expect dancer.get("/teacher").status() == 403 and teacher.get("/dancer").status() == 403
     expect camp.organizer.get("/dancer").status() == 401
     for holder in [dancer, teacher] {
@@ -239,6 +258,70 @@ test "when three requests start the same round, it starts once" with scenarios {
   })
 }
 
+// ## Ratings
+
+test "a teacher rates and corrects only the couples that they were told to watch" with scenarios {
+  with_server(() => {
+    camp = open_camp("ann", one_look.replace("]", `],"couples_per_teacher":1`), "LLFF", 2)
+    (tom, uma) = (camp.teachers[0], camp.teachers[1])
+    expect tom.get("/teacher").int_at("couples.size") == 0
+    expect camp.start_round(1).text_at("couples.0.watches.0.teacher.name") == "ann teacher 1"
+    expect tom.get("/teacher").int_at("couples.size") == 1
+    expect tom.get("/teacher").json_at("couples.0.scores") == "null"
+
+    (path, scores) = ("/teacher/rounds/1/couples/1", `{"leader":7,"follower":4}`)
+    expect uma.put(path, scores).text_at("error") == "not_watching"
+    expect camp.dancers[0].put(path, scores).status() == 403
+    expect tom.put("/teacher/rounds/2/couples/1", scores).status() == 404
+    for bad in ["0", "11", "null"] {
+      expect tom.put(path, scores.replace("7", bad)).status() == 400
+    }
+
+    expect tom.put(path, scores.replace("7", "2")).status() == 204
+
+    // The correction comes after the next song has started.
+    expect camp.start_round(2).status() == 201
+    expect tom.put(path, scores).status() == 204
+    expect tom.get("/teacher").int_at("round") == 2 and tom.get("/teacher/rounds/3").status() == 404
+    expect tom.get("/teacher/rounds/1").json_at("couples.0.scores") == scores
+    expect camp.organizer.get("{camp.path}/rounds/1").json_at("couples.0.watches.0.scores")
+      == scores
+  })
+}
+
+// This runs with a crash, a power loss, a full disk or a failed sync at each write in turn.
+test "teachers rate at the same time, and whatever fails an acknowledged score is kept"
+    with scenarios {
+  with_server(() => {
+    camp = open_camp("ann", one_look, "LF", 3)
+    expect camp.start_round(1).int_at("couples.0.watches.size") == 3
+    views = camp.teachers.map(teacher => teacher.get("/teacher"))
+    replies = simulate(() => tasks.map_index(3, at => rate_couple(camp.teachers[at], views[at], 0)))
+    for at, reply in replies {
+      if reply.end is :status(204) {
+        expect camp.teachers[at].get("/teacher").int_at("couples.0.scores.follower") == 2
+      }
+    }
+
+    camp.rate_all()
+    expect not camp.organizer.get("{camp.path}/rounds/1").contains("null")
+  })
+}
+
+test "nobody but the organizer can tell what score a teacher gave" with scenarios {
+  two_worlds.run(with_server, worlds => {
+    camp = open_camp("ann", one_look, "LF", 2)
+    expect camp.start_round(1).status() == 201
+    (tom, path) = (camp.teachers[0], "/teacher/rounds/1/couples/1")
+    _ = worlds.secretly_either(
+      owner: tom,
+      outsiders: camp.dancers + [camp.teachers[1], sign_up("bo"), anonymous()],
+      () => tom.put(path, `{"leader":9,"follower":2}`),
+      () => tom.put(path, `{"leader":3,"follower":8}`),
+    )
+  })
+}
+
 // ## Every route
 // The next tests find each route by themselves. The set-up sends the requests that they can't
 // guess.
@@ -249,6 +332,7 @@ fn set_up_customer(name: Str) -> Customer {
   both = json.object().put("name", "{name} both").put("roles", role_names('B')).finish()
   expect organizer.put("{camp.path}/dancers/3", both).status() == 200
   expect camp.start_round(1).status() == 201
+  camp.rate_all()
 
   spare = log_in(name)
   Customer {

@@ -9,7 +9,7 @@ import server/http { SignedIn }
 import server/saved_state { Tx }
 import server/store
 import ./core/audition { Audition, DancerNumber, Person, Role, TeacherNumber }
-import ./core/round { Round }
+import ./core/round { Round, RoundNumber, Scores }
 
 pub type Holder = dancer(DancerNumber) | teacher(TeacherNumber)
 
@@ -66,10 +66,21 @@ pub State is saved_state.Stored {
     tx.guard_rule("only its organizer can change an audition", only_own_auditions)
 
     only_own_rounds = rounds.all_changes(before.rounds, ((organizer, _, _), was, now) => {
-      (was is none or now is none) and organizer == tx.user_id
+      (was is not none and now is not none) or organizer == tx.user_id
     })
 
     tx.guard_rule("only its organizer can add or remove an audition's rounds", only_own_rounds)
+
+    only_own_scores = rounds.all_changes(before.rounds, ((organizer, id, _), was, now) => {
+      (some(old_round), some(new_round)) = (was, now) else return true
+      before.passes.get(tx.user_id) is some(pass)
+        and pass.organizer == organizer
+        and pass.audition == id
+        and pass.holder is :teacher(teacher)
+        and new_round.is_same_apart_from_scores_of(teacher, old_round)
+    })
+
+    tx.guard_rule("a round changes only by a teacher setting their own scores", only_own_scores)
 
     only_own_passes = passes.all_old_rows(before.passes, pass => pass.organizer == tx.user_id)
       and passes.all_new_values(before.passes, pass => pass.organizer, id => id == tx.user_id)

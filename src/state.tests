@@ -1,6 +1,6 @@
 // These tests break each rule in `State.rules` on purpose. The routes never do, so nothing else
 // would notice if a rule were weakened or removed.
-import ./core/samples { round_of, unrated }
+import ./core/samples { rated, round_of, unrated }
 import ./core/setup { Level, Setup }
 
 fn new_audition() -> Audition {
@@ -50,6 +50,31 @@ test "only its organizer can add or remove an audition's rounds" {
   ) == (user == "ann")
   expect is_allowed(sample_state(), user, state => state.rounds.remove(("ann", "camp", 1)))
     == (user == "ann")
+}
+
+test "a round changes only by a teacher setting their own scores" {
+  var before = sample_state()
+  before.passes.put("ann's dancer", new_pass("ann", :dancer(1)))
+  before.passes.put("elsewhere", Pass {
+    ..new_pass("ann", :teacher(1)),
+    audition: "other",
+    hash: "",
+  })
+
+  key = ("ann", "camp", 1)
+
+  user = each("ann's teacher", "bo's teacher", "ann's dancer", "elsewhere", "ann")
+  first_rated = round_of([rated(1, (1, 2), (5, 5)), unrated(2, (1, 2))])
+  expect is_allowed(before, user, state => state.rounds.put(key, first_rated))
+    == (user == "ann's teacher")
+
+  for wrong in [
+    round_of([unrated(1, (1, 2)), rated(2, (1, 2), (5, 5))]),
+    round_of([unrated(1, (1, 3)), unrated(2, (1, 3))]),
+    round_of([unrated(1, (1, 2))]),
+  ] {
+    expect not is_allowed(before, user, state => state.rounds.put(key, wrong))
+  }
 }
 
 test "only its organizer can issue or revoke an audition's passes" {

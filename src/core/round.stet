@@ -3,6 +3,8 @@ import json { Json }
 import server/store
 import ./audition { DancerNumber, Role, TeacherNumber }
 
+pub type RoundNumber = Int where it >= 1
+
 pub data Couple { leader: DancerNumber, follower: DancerNumber }
 
 pub fn Couple.dancer(self, role: Role) -> DancerNumber {

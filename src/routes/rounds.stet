@@ -5,7 +5,7 @@ import server/http { Request, Response, SignedIn }
 import server/verbs { Verbs }
 import /src/core/audition { Audition, Person, Role }
 import /src/core/planner { NoRound }
-import /src/core/round { Round, Scores }
+import /src/core/round { Round, RoundNumber, Scores }
 import /src/core/setup { max_rounds }
 import /src/state { database }
 
@@ -38,8 +38,6 @@ fn reply_for(number: Int, round: Round, audition: Audition) -> RoundReply {
     sitting_out: round.sitting_out.map(dancer => audition.dancer(dancer)),
   }
 }
-
-type RoundNumber = Int where it >= 1
 
 fn show(caller: SignedIn<Text>, request: Request, id: Str, number: RoundNumber) -> RoundReply {
   database.read(request, state => {
