@@ -44,6 +44,10 @@ pub fn State.round(self, caller: SignedIn<Text>, id: Str, number: Int) -> Round 
   error.found(@rounds.get((caller.id, id, number)))
 }
 
+pub fn State.rounds_of(self, caller: SignedIn<Text>, id: Str) -> List<Round> {
+  @rounds.all().under((caller.id, id)).values()
+}
+
 pub fn State.rounds_to_add_to(self, tx: Tx, id: Str) -> List<Round> {
   @rounds.all().under((tx.user_id, id)).values()
 }

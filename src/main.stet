@@ -14,6 +14,7 @@ import server/saved_state
 import ./routes/accounts
 import ./routes/auditions
 import ./routes/floor
+import ./routes/results
 import ./routes/roster
 import ./routes/rounds
 import ./state { database }
@@ -23,6 +24,7 @@ fn add_routes(edit router: http.Router<Text>) {
   auditions.add_routes(edit router)
   roster.add_routes(edit router)
   rounds.add_routes(edit router)
+  results.add_routes(edit router)
   floor.add_routes(edit router)
   router.health("/healthz", () => true)
 }

@@ -313,12 +313,41 @@ test "nobody but the organizer can tell what score a teacher gave" with scenario
     camp = open_camp("ann", one_look, "LF", 2)
     expect camp.start_round(1).status() == 201
     (tom, path) = (camp.teachers[0], "/teacher/rounds/1/couples/1")
+    outsiders = camp.dancers + [camp.teachers[1], sign_up("bo"), anonymous()]
     _ = worlds.secretly_either(
       owner: tom,
-      outsiders: camp.dancers + [camp.teachers[1], sign_up("bo"), anonymous()],
+      outsiders,
       () => tom.put(path, `{"leader":9,"follower":2}`),
       () => tom.put(path, `{"leader":3,"follower":8}`),
     )
+
+    // The test can't make this request up by itself.
+    for outsider in outsiders {
+      _ = outsider.put("{camp.path}/dancers/1", `{"name":"Dee","roles":["leader"]}`)
+    }
+  })
+}
+
+// ## Results
+
+test "the standings give a level only to those who have been seen enough" with scenarios {
+  with_server(() => {
+    camp = open_camp("ann", one_look, "FLFLF", 1)
+    expect camp.organizer.get("{camp.path}/standings").json_at("teachers.0.strictness") == "0"
+    expect camp.start_round(1).int_at("sitting_out.0.number") == 1
+    camp.rate_all()
+
+    standings = camp.organizer.get("{camp.path}/standings")
+    expect standings.int_at("leaders.0.dancer.number") == 4
+    expect standings.text_at("leaders.0.level") == "Upper"
+    expect standings.text_at("leaders.1.level") == "Lower"
+    expect standings.int_at("leaders.1.partners") == 1
+
+    // With no scores, the follower who sat out is taken to be average.
+    expect standings.int_at("followers.1.dancer.number") == 1
+    expect standings.text_at("followers.1.status") == "needs_seeing"
+    expect standings.json_at("followers.1.level") == "null"
+    expect standings.json_at("roles_that_do_not_fit") == "[]"
   })
 }
 

@@ -1,0 +1,74 @@
+// The routes by which an organizer follows the estimates.
+import json { Json }
+import server/http { Request, SignedIn }
+import server/verbs { Verbs }
+import /src/core/audition { Audition, Entry, Person, Role }
+import /src/core/standings { Standings, Status }
+import /src/state { database }
+
+pub fn add_routes(edit router: http.Router<Text>) {
+  router.with(http.Options { cpu: 1s }, group => {
+    group.read("GET /auditions/:id/standings", show_standings)
+  })
+}
+
+// `partners`, `teachers` and `songs` count the different ones that the entry has been rated with.
+data StandingReply {
+  dancer: Person,
+  status: Status,
+  level: Text?,
+  ability: F64,
+  uncertainty: F64,
+  partners: Int,
+  teachers: Int,
+  songs: Int,
+}
+
+StandingReply is Json { writes_null = true }
+
+data StrictnessReply is Json { teacher: Person, strictness: F64 }
+
+data StandingsReply is Json {
+  leaders: List<StandingReply>,
+  followers: List<StandingReply>,
+  teachers: List<StrictnessReply>,
+  partner_influence: F64,
+  roles_that_do_not_fit: List<Role>,
+}
+
+fn show_standings(caller: SignedIn<Text>, request: Request, id: Str) -> StandingsReply {
+  database.read(request, state => {
+    audition = state.audition(caller, id)
+    so_far = Standings.of(audition, state.rounds_of(caller, id))
+    StandingsReply {
+      leaders: strongest_first(audition, so_far, :leader),
+      followers: strongest_first(audition, so_far, :follower),
+      teachers: List.filled_by(audition.teachers.size, at => StrictnessReply {
+        teacher: audition.teacher(at + 1),
+        strictness: rounded(so_far.fitted.strictness(at + 1)),
+      }),
+      partner_influence: rounded(so_far.fitted.influence),
+      roles_that_do_not_fit: so_far.misfits,
+    }
+  })
+}
+
+fn strongest_first(audition: Audition, so_far: Standings, role: Role) -> List<StandingReply> {
+  entries = audition.dancers_in(role).map(dancer => Entry { dancer, role })
+  entries.sorted_by(entry => -so_far.fitted.ability(entry)).map(entry => {
+    standing = so_far.entries[entry]
+    StandingReply {
+      dancer: audition.dancer(entry.dancer),
+      status: standing.status,
+      level: standing.level.map(at => copy audition.setup.levels[at].name),
+      ability: rounded(so_far.fitted.ability(entry)),
+      uncertainty: rounded(so_far.fitted.uncertainty(entry)),
+      partners: standing.seen.partners.size,
+      teachers: standing.seen.teachers.size,
+      songs: standing.seen.songs.size,
+    }
+  })
+}
+
+// To two places. Adding 0 turns -0 into 0.
+fn rounded(points: F64) -> F64 { (points * 100.0).round() / 100.0 + 0.0 }
