@@ -22,7 +22,14 @@ pub fn State.add_audition(edit self, edit tx: Tx, take audition: Audition) -> Te
 }
 
 pub fn State.audition_to_change(self, tx: Tx, id: Str) -> Audition {
+  @check_not_published(tx.user_id, id)
   error.found(@auditions.get((tx.user_id, id)))
+}
+
+fn State.check_not_published(self, organizer: Str, id: Str) {
+  if @placements.has((organizer, id)) {
+    fail error.conflict("The classes have been published, and are final.", code: "published")
+  }
 }
 
 pub fn State.save_audition(edit self, tx: Tx, id: Str, take audition: Audition) {
@@ -32,6 +39,7 @@ pub fn State.save_audition(edit self, tx: Tx, id: Str, take audition: Audition) 
 pub fn State.remove_audition(edit self, tx: Tx, id: Str) {
   if not @auditions.has((tx.user_id, id)) { fail error.not_found() }
   @auditions.remove((tx.user_id, id))
+  @placements.remove((tx.user_id, id))
   _ = @rounds.remove_range(:under((tx.user_id, id)))
   _ = @passes.remove_range_by(it => it.audition, :under((tx.user_id, id)))
 }
@@ -54,6 +62,21 @@ pub fn State.rounds_to_add_to(self, tx: Tx, id: Str) -> List<Round> {
 
 pub fn State.add_round(edit self, tx: Tx, id: Str, take round: Round) {
   @rounds.insert((tx.user_id, id, @rounds.count_under((tx.user_id, id)) + 1), round)
+}
+
+// Returns none until the audition is published.
+pub fn State.placement(self, caller: SignedIn<Text>, id: Str) -> Placement? {
+  @placements.get((caller.id, id))
+}
+
+// Places everyone by the stored rounds, unless that has been done already.
+pub fn State.publish(edit self, tx: Tx, id: Str) -> Placement {
+  if @placements.get((tx.user_id, id)) is some(published) { return published }
+
+  placed =
+    placement.place(@audition_to_change(tx, id), @rounds.all().under((tx.user_id, id)).values())
+  @placements.insert((tx.user_id, id), placed)
+  placed
 }
 
 // ## Passes
@@ -93,22 +116,37 @@ fn State.latest_round(self, pass: Pass) -> Int {
 // `role` is the one that the dancer takes, and not the partner.
 pub data Dance { role: Role, partner: Person }
 
+pub data Place { role: Role, level: Text }
+
 // All that a dancer may see. It doesn't say why they have no partner, since that would tell them
 // whether they're near a boundary.
-pub data DancerView { me: Person, round: Int, next: Dance? }
+pub data DancerView { me: Person, round: Int, next: Dance? = none, placement: List<Place>? = none }
 pub DancerView is Json { writes_null = true }
 
 pub fn State.dancer_view(self, caller: SignedIn<Text>) -> DancerView {
   (pass, audition) = @pass(caller.id)
   :dancer(me) = pass.holder else fail error.forbidden(code: "dancers_only")
-  var view = DancerView { me: audition.dancer(me), round: @latest_round(pass), next: none }
-  if @rounds.get((pass.organizer, pass.audition, view.round)) is some(round)
-      and round.couples.first_where(couple => couple.has(me)) is some(couple) {
-    role: Role = if couple.leader == me { :leader } else { :follower }
-    view.next = Dance { role, partner: audition.dancer(couple.dancer(role.other())) }
+  var view = DancerView { me: audition.dancer(me), round: @latest_round(pass) }
+  if @placements.get((pass.organizer, pass.audition)) is some(placed) {
+    view.placement = places_of(me, placed, audition)
+  } else if @rounds.get((pass.organizer, pass.audition, view.round)) is some(round) {
+    view.next = dance_of(me, round, audition)
   }
 
   view
+}
+
+fn dance_of(dancer: DancerNumber, round: Round, audition: Audition) -> Dance? {
+  couple = try round.couples.first_where(couple => couple.has(dancer))
+  role: Role = if couple.leader == dancer { :leader } else { :follower }
+  Dance { role, partner: audition.dancer(couple.dancer(role.other())) }
+}
+
+fn places_of(dancer: DancerNumber, placed: Placement, audition: Audition) -> List<Place> {
+  Role.all.filter_map(role => {
+    at = try placed.level_of(Entry { dancer, role })
+    Place { role, level: audition.setup.levels[at].name }
+  })
 }
 
 // ## Teachers
@@ -145,6 +183,7 @@ pub fn State.teacher_view(self, caller: SignedIn<Text>, round: RoundNumber?) -> 
 pub fn State.rate(edit self, tx: Tx, number: RoundNumber, leader: DancerNumber, scores: Scores) {
   (pass, _) = @pass(tx.user_id)
   :teacher(me) = pass.holder else fail error.forbidden(code: "teachers_only")
+  @check_not_published(pass.organizer, pass.audition)
   key = (pass.organizer, pass.audition, number)
   var round = error.found(@rounds.get(key))
   if not round.rate(me, leader, scores) {

@@ -31,7 +31,10 @@ data Camp {
 // Each letter of `roles` is a dancer: L leads, F follows and B does both. Everyone's name has the
 // organizer's in it.
 fn open_camp(name: Str, setup: Str, roles: Str, teacher_count: Int) -> Camp {
-  organizer = sign_up(name)
+  add_camp(sign_up(name), name, setup, roles, teacher_count)
+}
+
+fn add_camp(organizer: TestClient, name: Str, setup: Str, roles: Str, teacher_count: Int) -> Camp {
   path = "/auditions/{organizer.post("/auditions", setup).text_at("id")}"
   var camp = Camp { organizer, path, dancers: [], teachers: [] }
   for at, letter in roles.bytes {
@@ -76,6 +79,8 @@ fn Camp.rate_all(self) {
     }
   }
 }
+
+fn Camp.publish(self) -> Reply { @organizer.put("{@path}/classes", "") }
 
 // ## Setting up
 
@@ -211,7 +216,7 @@ test "each dancer sees the partner that the round gave them, and sitting out rot
   with_server(() => {
     camp = open_camp("ann", two_levels, "LLLFFFF", 2)
     expect camp.dancers[0].get("/dancer").body
-      == `{"me":{"number":1,"name":"ann dancer 1"},"round":0,"next":null}`
+      == `{"me":{"number":1,"name":"ann dancer 1"},"round":0,"next":null,"placement":null}`
 
     for number in 1..=4 {
       round = camp.start_round(number)
@@ -321,9 +326,10 @@ test "nobody but the organizer can tell what score a teacher gave" with scenario
       () => tom.put(path, `{"leader":3,"follower":8}`),
     )
 
-    // The test can't make this request up by itself.
+    // The test can't make these requests up by itself.
     for outsider in outsiders {
       _ = outsider.put("{camp.path}/dancers/1", `{"name":"Dee","roles":["leader"]}`)
+      _ = outsider.put("{camp.path}/classes", "")
     }
   })
 }
@@ -351,6 +357,96 @@ test "the standings give a level only to those who have been seen enough" with s
   })
 }
 
+fn numbers_in(reply: Reply, path: Str) -> List<Int> {
+  List.filled_by(reply.int_at("{path}.size"), at => reply.int_at("{path}.{at}.number"))
+}
+
+test "a whole evening, from the first song to the classes" with scenarios {
+  with_server(() => {
+    // Dancer 5 is the strongest leader, and the weakest follower.
+    camp = open_camp("ann", two_levels, "LLLLBFFFF", 2)
+    expect camp.publish().text_at("error") == "not_seen_enough"
+    expect camp.organizer.get("{camp.path}/classes").text_at("error") == "not_published"
+
+    var number = 1
+    while camp.start_round(number).status() == 201 {
+      camp.rate_all()
+      number += 1
+    }
+
+    expect camp.start_round(number).text_at("error") == "all_settled"
+    expect camp.dancers[4].get("/dancer").json_at("placement") == "null"
+    expect camp.publish().status() == 201
+
+    kill()
+    start([])
+    classes = camp.organizer.get("{camp.path}/classes")
+    expect classes.text_at("classes.0.level") == "Lower"
+    expect numbers_in(classes, "classes.0.leaders") == [1, 2, 3]
+    expect numbers_in(classes, "classes.1.leaders") == [4, 5]
+    expect numbers_in(classes, "classes.0.followers") == [5, 6, 7]
+    expect numbers_in(classes, "classes.1.followers") == [8, 9]
+    expect camp.dancers[4].get("/dancer").json_at("placement")
+      == `[{"role":"leader","level":"Upper"},{"role":"follower","level":"Lower"}]`
+    expect camp.dancers.all(dancer => dancer.get("/dancer").json_at("next") == "null")
+  })
+}
+
+test "published classes are final" with scenarios {
+  with_server(() => {
+    camp = open_camp("ann", one_look, "LLFFF", 1)
+    expect camp.start_round(1).status() == 201
+    camp.rate_all()
+
+    // The follower who sat out goes home, and no longer holds up the others.
+    (ann, path, withdrawn) = (camp.organizer, camp.path, `{"name":"Dee","roles":[]}`)
+    expect camp.publish().text_at("message") == "Dancer 3 hasn't been seen enough as a follower."
+    expect ann.put("{path}/dancers/3", withdrawn).status() == 200
+    first = camp.publish()
+    expect first.status() == 201 and camp.dancers[2].get("/dancer").json_at("placement") == "[]"
+
+    for refused in [
+      camp.start_round(2),
+      ann.put("{path}/setup", two_levels),
+      ann.put("{path}/dancers/1", withdrawn),
+      ann.post("{path}/teachers", `{"name":"Uma"}`),
+      rate_couple(camp.teachers[0], camp.teachers[0].get("/teacher"), 0),
+    ] {
+      expect refused.text_at("error") == "published"
+    }
+
+    again = camp.publish()
+    expect again.status() == 200 and again.body == first.body
+    expect ann.get(path).json_at("is_published") == "true" and ann.delete(path).status() == 204
+  })
+}
+
+test "classes that would be too small aren't published" with scenarios {
+  with_server(() => {
+    camp = open_camp("ann", one_look, "LF", 1)
+    expect camp.start_round(1).status() == 201
+    camp.rate_all()
+    expect camp.publish().text_at("message")
+      == "The number of leaders doesn't fit the levels' limits."
+    expect camp.start_round(2).text_at("error") == "does_not_fit"
+  })
+}
+
+test "a latecomer who registers as the classes are published is either waited for or refused"
+    with scenarios {
+  with_server(() => {
+    camp = open_camp("ann", one_look, "LLFF", 1)
+    expect camp.start_round(1).status() == 201
+    camp.rate_all()
+    statuses = simulate(only: [], () => tasks.map_index(2, at => {
+      if at == 0 { return camp.publish().status() }
+      camp.organizer.post("{camp.path}/dancers", `{"name":"Dee","roles":["leader"]}`).status()
+    }))
+
+    expect statuses.sorted() == [201, 409]
+  })
+}
+
 // ## Every route
 // The next tests find each route by themselves. The set-up sends the requests that they can't
 // guess.
@@ -362,6 +458,12 @@ fn set_up_customer(name: Str) -> Customer {
   expect organizer.put("{camp.path}/dancers/3", both).status() == 200
   expect camp.start_round(1).status() == 201
   camp.rate_all()
+
+  finished = add_camp(organizer, "{name} finished", one_look.replace("Camp", name), "LLFF", 1)
+  expect finished.start_round(1).status() == 201
+  finished.rate_all()
+  expect finished.publish().status() == 201
+  expect organizer.get("{finished.path}/classes").status() == 200
 
   spare = log_in(name)
   Customer {

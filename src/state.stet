@@ -8,7 +8,8 @@ import json { Json }
 import server/http { SignedIn }
 import server/saved_state { Tx }
 import server/store
-import ./core/audition { Audition, DancerNumber, Person, Role, TeacherNumber }
+import ./core/audition { Audition, DancerNumber, Entry, Person, Role, TeacherNumber }
+import ./core/placement { Placement }
 import ./core/round { Round, RoundNumber, Scores }
 
 pub type Holder = dancer(DancerNumber) | teacher(TeacherNumber)
@@ -30,6 +31,8 @@ pub type State {
   auditions: store.Table<(Text, Text), Audition> = store.Table(),
   // By organizer, audition and number, which counts from 1.
   rounds: store.Table<(Text, Text, Int), Round> = store.Table(),
+  // By organizer and audition. An audition that has one is published.
+  placements: store.Table<(Text, Text), Placement> = store.Table(),
   // By the id that the holder signs in as.
   passes: store.Table<Text, Pass, store.InMemory, PassIndexes> = store.Table(),
 }
@@ -41,9 +44,10 @@ pub const database = saved_state.Database<State>.new()
 // Deletes a removed organizer's auditions. The library calls it as that organizer.
 pub fn State.remove_member(edit self, edit tx: Tx, _member_id: Str) {
   // A new table won't compile until it's listed here.
-  State { auditions: _, rounds: _, passes: _ } = self
+  State { auditions: _, rounds: _, placements: _, passes: _ } = self
   _ = @auditions.remove_range(:under(tx.user_id))
   _ = @rounds.remove_range(:under(tx.user_id))
+  _ = @placements.remove_range(:under(tx.user_id))
   _ = @passes.remove_range_by(it => it.audition, :under(tx.user_id))
 }
 
@@ -59,7 +63,7 @@ pub State is saved_state.Stored {
   // This runs after every change. If a rule is broken, nothing is saved.
   fn rules(before: State, after: State, edit tx: Tx) {
     // A new table won't compile until it's listed here.
-    State { auditions, rounds, passes } = after
+    State { auditions, rounds, placements, passes } = after
 
     only_own_auditions =
       auditions.all_changes(before.auditions, ((organizer, _), _, _) => organizer == tx.user_id)
@@ -82,6 +86,21 @@ pub State is saved_state.Stored {
 
     tx.guard_rule("a round changes only by a teacher setting their own scores", only_own_scores)
 
+    only_own_placements =
+      placements.all_changes(before.placements, ((organizer, _), _, _) => organizer == tx.user_id)
+    tx.guard_rule("only its organizer can publish an audition", only_own_placements)
+
+    published_is_final = auditions.all_changes(
+      before.auditions,
+      (key, _, _) => after.may_differ(before, key),
+    )
+      and rounds.all_changes(
+        before.rounds,
+        ((organizer, id, _), _, _) => after.may_differ(before, (organizer, id)),
+      )
+      and placements.all_changes(before.placements, (key, _, _) => after.may_differ(before, key))
+    tx.guard_rule("a published audition can only be deleted", published_is_final)
+
     only_own_passes = passes.all_old_rows(before.passes, pass => pass.organizer == tx.user_id)
       and passes.all_new_values(before.passes, pass => pass.organizer, id => id == tx.user_id)
     tx.guard_rule("only its organizer can issue or revoke an audition's passes", only_own_passes)
@@ -93,4 +112,9 @@ pub State is saved_state.Stored {
       message: "You have too many auditions. Delete an old one first.",
     )
   }
+}
+
+// Whether an audition wasn't yet published before a change, or is deleted by it.
+fn State.may_differ(self, before: State, key: (Text, Text)) -> Bool {
+  not before.placements.has(key) or not @auditions.has(key)
 }

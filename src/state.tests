@@ -77,6 +77,47 @@ test "a round changes only by a teacher setting their own scores" {
   }
 }
 
+// With nobody in it, an audition can be published at once.
+fn empty_placement() -> Placement {
+  setup = Setup { name: "Camp", levels: [Level { name: "All", min_per_role: 0 }] }
+  placement.place(Audition { setup }, []) catch _ { panic("it has room for nobody") }
+}
+
+test "only its organizer can publish an audition" {
+  user = each("ann", "bo", "ann's teacher")
+  expect is_allowed(
+    sample_state(),
+    user,
+    state => state.placements.put(("ann", "camp"), empty_placement()),
+  ) == (user == "ann")
+}
+
+test "a published audition can only be deleted" {
+  var before = sample_state()
+  key = ("ann", "camp")
+  before.placements.put(key, empty_placement())
+  expect not is_allowed(before, "ann", state => state.placements.remove(key))
+  expect not is_allowed(before, "ann", state => state.rounds.put(("ann", "camp", 2), first_round()))
+  expect not is_allowed(
+    before,
+    "ann",
+    state => _ = state.auditions.update(key, audition => audition.setup.max_songs = 1),
+  )
+
+  first_rated = round_of([rated(1, (1, 2), (5, 5)), unrated(2, (1, 2))])
+  expect not is_allowed(
+    before,
+    "ann's teacher",
+    state => state.rounds.put(("ann", "camp", 1), first_rated),
+  )
+
+  var after = copy before, tx = saved_state.fake_tx("ann", Moment.epoch())
+  after.remove_audition(tx, "camp")
+  saved_state.run_rules(before, after, edit tx)
+  expect tx.broken_rule is none and after.placements.size() == 0
+  expect after.rounds.size() == 1 and after.passes.size() == 1
+}
+
 test "only its organizer can issue or revoke an audition's passes" {
   user = each("ann", "bo", "ann's teacher")
   pass = new_pass("ann", :dancer(1))
@@ -96,8 +137,10 @@ test "an organizer has at most 50 auditions" {
 
 test "a removed organizer's data is deleted, and nobody else's is" {
   var state = sample_state(), tx = saved_state.fake_tx("ann", Moment.epoch())
+  for organizer in ["ann", "bo"] { state.placements.put((organizer, "camp"), empty_placement()) }
   state.remove_member(edit tx, "ann")
   expect state.auditions.all().keys() == [("bo", "camp")]
   expect state.rounds.all().keys() == [("bo", "camp", 1)]
+  expect state.placements.all().keys() == [("bo", "camp")]
   expect state.passes.all().keys() == ["bo's teacher"]
 }

@@ -14,13 +14,14 @@ pub fn add_routes(edit router: http.Router<Text>) {
   router.write("DELETE /auditions/:id", delete)
 }
 
-data AuditionReply is Json { id: Text, setup: Setup, rounds: Int }
+data AuditionReply is Json { id: Text, setup: Setup, rounds: Int, is_published: Bool }
 
 fn reply_for(state: State, caller: SignedIn<Text>, id: Str) -> AuditionReply {
   AuditionReply {
     id,
     setup: state.audition(caller, id).setup,
     rounds: state.round_count(caller, id),
+    is_published: state.placement(caller, id) is not none,
   }
 }
 

@@ -1,16 +1,24 @@
-// The routes by which an organizer follows the estimates.
+// The routes by which an organizer follows the estimates, and publishes the classes.
+import error
 import json { Json }
-import server/http { Request, SignedIn }
+import server/http { Request, Response, SignedIn }
 import server/verbs { Verbs }
 import /src/core/audition { Audition, Entry, Person, Role }
+import /src/core/placement { Placement, Refusal }
 import /src/core/standings { Standings, Status }
 import /src/state { database }
+import ./rounds
 
 pub fn add_routes(edit router: http.Router<Text>) {
   router.with(http.Options { cpu: 1s }, group => {
     group.read("GET /auditions/:id/standings", show_standings)
+    group.write("PUT /auditions/:id/classes", publish)
   })
+
+  router.read("GET /auditions/:id/classes", show_classes)
 }
+
+// ## Standings
 
 // `partners`, `teachers` and `songs` count the different ones that the entry has been rated with.
 data StandingReply {
@@ -72,3 +80,51 @@ fn strongest_first(audition: Audition, so_far: Standings, role: Role) -> List<St
 
 // To two places. Adding 0 turns -0 into 0.
 fn rounded(points: F64) -> F64 { (points * 100.0).round() / 100.0 + 0.0 }
+
+// ## Classes
+
+data ClassReply is Json { level: Text, leaders: List<Person>, followers: List<Person> }
+data ClassesReply is Json { classes: List<ClassReply> }
+
+// A class list may be pinned to a wall, so it's in the order of the dancers' numbers and not of
+// ability.
+fn classes_reply(audition: Audition, placed: Placement) -> ClassesReply {
+  classes = List.filled_by(audition.setup.levels.size, at => ClassReply {
+    level: audition.setup.levels[at].name,
+    leaders: placed.classes(:leader)[at].sorted().map(dancer => audition.dancer(dancer)),
+    followers: placed.classes(:follower)[at].sorted().map(dancer => audition.dancer(dancer)),
+  })
+
+  ClassesReply { classes }
+}
+
+// It doesn't wait for those near a boundary, since the evening may have run out.
+fn publish(caller: SignedIn<Text>, request: Request, id: Str) -> Response {
+  database.write(request, caller, (state, tx) => {
+    is_repeat = state.placement(caller, id) is not none
+    placed = state.publish(tx, id) catch Refusal(refusal) { fail error_for(refusal) }
+    http.json_of(
+      if is_repeat { 200 } else { 201 },
+      classes_reply(state.audition(caller, id), placed),
+    )
+  })
+}
+
+fn error_for(refusal: Refusal) -> error.Error {
+  match refusal {
+    :not_seen_enough(Entry { dancer, role }) => error.conflict(
+      "Dancer {dancer} hasn't been seen enough as a {role}.",
+      code: "not_seen_enough",
+    )
+    :does_not_fit(role) => rounds.does_not_fit(role)
+  }
+}
+
+fn show_classes(caller: SignedIn<Text>, request: Request, id: Str) -> ClassesReply {
+  database.read(request, state => {
+    audition = state.audition(caller, id)
+    placed = state.placement(caller, id)
+      else fail error.new(404, "The classes haven't been published.", code: "not_published")
+    classes_reply(audition, placed)
+  })
+}
