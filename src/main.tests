@@ -465,6 +465,12 @@ fn set_up_customer(name: Str) -> Customer {
   expect finished.publish().status() == 201
   expect organizer.get("{finished.path}/classes").status() == 200
 
+  // The search can't repeat all of those steps, but it can publish an audition that has nobody in
+  // it.
+  empty =
+    add_camp(organizer, name, `{"name":"Camp","levels":[{"name":"All","min_per_role":0}]}`, "", 0)
+  expect empty.publish().status() == 201
+
   spare = log_in(name)
   Customer {
     people: [organizer, teacher, dancer],

@@ -67,13 +67,17 @@ pub State is saved_state.Stored {
 
     only_own_auditions =
       auditions.all_changes(before.auditions, ((organizer, _), _, _) => organizer == tx.user_id)
-    tx.guard_rule("only its organizer can change an audition", only_own_auditions)
+    kept_only_own_auditions =
+      tx.keeps_rule("only its organizer can change an audition", only_own_auditions)
+    proved require kept_only_own_auditions
 
     only_own_rounds = rounds.all_changes(before.rounds, ((organizer, _, _), was, now) => {
       (was is not none and now is not none) or organizer == tx.user_id
     })
 
-    tx.guard_rule("only its organizer can add or remove an audition's rounds", only_own_rounds)
+    kept_only_own_rounds =
+      tx.keeps_rule("only its organizer can add or remove an audition's rounds", only_own_rounds)
+    proved require kept_only_own_rounds
 
     only_own_scores = rounds.all_changes(before.rounds, ((organizer, id, _), was, now) => {
       (some(old_round), some(new_round)) = (was, now) else return true
@@ -84,22 +88,28 @@ pub State is saved_state.Stored {
         and new_round.is_same_apart_from_scores_of(teacher, old_round)
     })
 
-    tx.guard_rule("a round changes only by a teacher setting their own scores", only_own_scores)
+    kept_only_own_scores =
+      tx.keeps_rule("a round changes only by a teacher setting their own scores", only_own_scores)
+    proved require kept_only_own_scores
 
     only_own_placements =
       placements.all_changes(before.placements, ((organizer, _), _, _) => organizer == tx.user_id)
-    tx.guard_rule("only its organizer can publish an audition", only_own_placements)
+    kept_only_own_placements =
+      tx.keeps_rule("only its organizer can publish an audition", only_own_placements)
+    proved require kept_only_own_placements
 
     published_is_final = auditions.all_changes(
       before.auditions,
-      (key, _, _) => after.may_differ(before, key),
+      (key, was, _) => was is none or after.may_differ(before, key),
     )
       and rounds.all_changes(
         before.rounds,
         ((organizer, id, _), _, _) => after.may_differ(before, (organizer, id)),
       )
       and placements.all_changes(before.placements, (key, _, _) => after.may_differ(before, key))
-    tx.guard_rule("a published audition can only be deleted", published_is_final)
+    kept_published_is_final =
+      tx.keeps_rule("a published audition can only be deleted", published_is_final)
+    proved require kept_published_is_final
 
     only_own_passes = passes.all_old_rows(before.passes, pass => pass.organizer == tx.user_id)
       and passes.all_new_values(before.passes, pass => pass.organizer, id => id == tx.user_id)
