@@ -1,35 +1,26 @@
-// Runs the built server on real sockets and files. It starts in an empty folder, with the program's
-// path in PROGRAM, a free port in PORT, and its address in URL.
-import exec
-import json { Json }
-import settings
-import unix
-import web
+// Plays an ordinary evening, and one with as many people as the limits allow.
+import ./evening { Evening }
 
-data Login is Json { name: Text, password: Text }
-data Joined is Json { token: Text }
-data Made is Json { id: Text }
-
-// Starts the server, and waits until it says that it's ready.
-fn start() -> exec.Child {
-  program = settings.program("PROGRAM") else panic("PROGRAM isn't set")
-  options = exec.Start { output: :pipe, error: :inherit, overrides: exec.any_environment() }
-  :started(server) = exec.start(program, options) else panic("the server didn't start")
-  if Exec.stream(server, :output)?.next() is none { panic("the server didn't start") }
-  server
+fn roles_for(at: Int) -> List<Text> {
+  if at < 40 { ["leader"] } else if at < 94 { ["follower"] } else { ["leader", "follower"] }
 }
 
 fn main() {
-  url = settings.url("URL") else panic("URL isn't set")
-  var api = web.Client { site: web.site(url) }, server = start()
-  login = Login { name: "ann", password: "a long password" }
-  token = api.post_json<Joined>("/join", json.encode(login)).token
-  api.auth = web.bearer_from_secret(copy token, url)
-  _ = api.post_json<Made>("/auditions", `{"name":"Camp","levels":[{"name":"All"}]}`)
-
-  // On Windows, :term is a kill.
-  stopped = exec.stop(server, :term, 10s)
-  if stopped is not :exited(0) and Process.system() is not :windows {
-    panic("the server didn't stop cleanly")
+  ordinary = Evening {
+    roles: List.filled_by(100, at => roles_for(at)),
+    teachers: 8,
+    levels: 4,
+    options: `"required_partners":3`,
   }
+
+  if ordinary.play() > 20 { panic("the ordinary evening is too long") }
+
+  crowded = Evening {
+    roles: List.filled(500, ["leader", "follower"]),
+    teachers: 40,
+    levels: 20,
+    options: `"couples_per_teacher":10`,
+  }
+
+  if crowded.play() > 25 { panic("the crowded evening is too long") }
 }
