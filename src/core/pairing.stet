@@ -80,16 +80,12 @@ fn cost_of(
 
   couple = Couple { leader: leader.dancer, follower: follower.dancer }
   var cost = repeat_cost * (danced.together.get(couple) else 0)
-  for (role, Candidate { dancer, is_helper }) in [
-    (Role.leader, leader),
-    (Role.follower, follower),
-  ] {
+  for role in Role.all {
+    Candidate { dancer, is_helper } = if role is :leader { leader } else { follower }
+    seen = so_far.entries[Entry { dancer, role }].seen
     if is_helper {
       cost += helper_cost + call_back_cost + (danced.songs.get(dancer) else 0)
-    } else if so_far.entries[Entry { dancer, role }].seen.needs_someone_other_than(
-      couple.dancer(role.other()),
-      setup,
-    ) {
+    } else if seen.needs_someone_other_than(couple.dancer(role.other()), setup) {
       cost += no_progress_cost
     }
   }
