@@ -24,3 +24,29 @@
 6. A dancer sees only their own next partner and final placement, and never a score.
 7. A score is changed only by the teacher who was told to watch that couple, and nothing changes
    once the classes are published.
+
+## Other rules
+
+- A dance counts toward the required partners and teachers only once a teacher has rated it. It still
+  counts if that partner or teacher leaves.
+- The next to sit out is whoever has gone longest without doing so. Someone who has never sat out
+  goes first, by number, so a latecomer may sit out their first song.
+- A dancer who isn't being assessed may be called as a helper, and the one who has danced least is
+  preferred. A helper takes nobody's place, unless someone who lacks partners has already been rated
+  with everyone who is being assessed in that role. Then one place is kept for a helper.
+- Someone in both roles dances the one in which it's more urgent to see them, or else the one that's
+  short of dancers. They may be switched if they're the only useful partner for someone else.
+- A couple isn't repeated if the same dancers, or a helper, can be paired so that everyone who lacks
+  partners does as well.
+- A dancer who can't be seen enough by those who are here isn't assessed, and holds up publishing,
+  until the organizer adds people, lowers the requirement or withdraws them.
+- A boundary is halfway between the strongest of one class and the weakest of the next. A dancer is
+  near it if it's within their `uncertainty`. A settled dancer is called again if it moves near them.
+- While a role doesn't fit the levels' limits it has no boundaries, and nobody in it has a level.
+- A place that two levels have an equal claim to goes to the lower level. Of two dancers with exactly
+  the same estimate, the one who registered first counts as the stronger.
+- A round doesn't change once it has started. A withdrawal or a new setup applies from the next.
+- A dancer isn't told why they have no partner, since that would show whether they're near a boundary.
+- A teacher sees no estimates, and nobody else's scores.
+- Tokens can still be replaced after publishing. Deleting an audition or an organizer's account ends
+  them all.
