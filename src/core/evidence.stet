@@ -129,11 +129,7 @@ pub proof fn enough_is_seen_enough(
     every sighting in sightings { took_place(sighting, rounds) }
   claim if seen.is_enough(setup) { was_seen_enough(entry, rounds, setup) }
 
-  prove every partner in seen.partners { was_rated_with(entry, partner, rounds) }
-  prove every teacher in seen.teachers { was_rated_by(entry, teacher, rounds) }
-
-  prove every partner in seen.partners { 1 <= partner <= max_dancers }
-  prove every teacher in seen.teachers { 1 <= teacher <= max_teachers }
+  // Each one is among the numbers that `partners_of` and `teachers_of` look through.
   prove every partner in seen.partners { range_list(1, max_dancers + 1)[partner - 1] == partner }
   prove every teacher in seen.teachers { range_list(1, max_teachers + 1)[teacher - 1] == teacher }
 

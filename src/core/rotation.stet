@@ -35,8 +35,6 @@ fn place_in_queue(dancer: DancerNumber, rounds: [Round]) -> (Int, Int) {
   claim result.0 == last_sat_out(dancer, rounds)
 
   for at, round in reverse rounds {
-    invariant last_sat_out(dancer, rounds[..at]) == last_sat_out(dancer, rounds)
-
     if round.sitting_out.find(dancer) is some(position) { return (at + 1, position) }
   }
 
