@@ -82,6 +82,10 @@ fn Camp.rate_all(self) {
 
 fn Camp.publish(self) -> Reply { @organizer.put("{@path}/classes", "") }
 
+fn numbers_in(reply: Reply, path: Str, field: Str = "number") -> List<Int> {
+  List.filled_by(reply.int_at("{path}.size"), at => reply.int_at("{path}.{at}.{field}"))
+}
+
 // ## Setting up
 
 test "an audition is saved once for each idempotency key, and survives a crash" with scenarios {
@@ -263,6 +267,94 @@ test "when three requests start the same round, it starts once" with scenarios {
   })
 }
 
+// ## Dancers in both roles
+
+// A camp in which dancer 1 has both roles, 2 to 4 take `scarce`, and 5 to 10 take the other role.
+// In `scarce`, dancers 1 to 4 always get `scores`. Every other score is 5.
+data LopsidedCamp { camp: Camp, scarce: Text, scores: [Int; 4] }
+
+fn open_lopsided_camp(scarce: Str, scores: [Int; 4]) -> LopsidedCamp {
+  roles = if scarce == "leader" { "BLLLFFFFFF" } else { "BFFFLLLLLL" }
+  LopsidedCamp { camp: open_camp("ann", one_look, roles, 1), scarce, scores }
+}
+
+// Starts a round, and has the teacher rate all of their couples.
+fn LopsidedCamp.play(self, number: Int) -> Reply {
+  round = @camp.start_round(number)
+  if round.status() != 201 { return round }
+
+  teacher = @camp.teachers[0]
+  view = teacher.get("/teacher")
+  for at in 0..view.int_at("couples.size") {
+    score = @scores[view.int_at("couples.{at}.{@scarce}.number") - 1]
+    (lead, follow) = if @scarce == "leader" { (score, 5) } else { (5, score) }
+    path = "/teacher/rounds/{number}/couples/{view.int_at("couples.{at}.leader.number")}"
+    body = json.object().put("leader", lead).put("follower", follow).finish()
+    expect teacher.put(path, body).status() == 204
+  }
+
+  round
+}
+
+fn Camp.status_of(self, dancer: Int, role: Str) -> Text {
+  standings = @organizer.get("{@path}/standings")
+  at = numbers_in(standings, "{role}s", "dancer.number").find(dancer) else panic("they audition")
+  standings.text_at("{role}s.{at}.status")
+}
+
+fn dancing_as(role: Str, round: Reply) -> List<Int> {
+  numbers_in(round, "couples", "{role}.number").sorted()
+}
+
+test "someone whose turn it is to sit out dances their other role before a helper does"
+    with scenarios {
+  (scarce, crowded) = each(("leader", "follower"), ("follower", "leader"))
+  is_restarted = each(false, true)
+  with_server(() => {
+    evening = open_lopsided_camp(scarce, [5, 5, 1, 10])
+    camp = evening.camp
+    first = evening.play(1)
+    expect dancing_as(scarce, first) == [1, 2, 3, 4] and numbers_in(first, "sitting_out") == [5, 6]
+    expect camp.status_of(1, scarce) == "near_boundary"
+    expect camp.status_of(1, crowded) == "needs_seeing"
+    expect camp.status_of(3, scarce) == "settled" and camp.status_of(4, scarce) == "settled"
+
+    second = evening.play(2)
+    expect dancing_as(scarce, second) == [1, 2, 3, 4]
+    expect numbers_in(second, "sitting_out") == [7, 8]
+    at = numbers_in(second, "couples", "{scarce}.number").find(1) else panic("they dance")
+    view = camp.dancers[0].get("/dancer")
+    expect view.text_at("next.role") == scarce
+    expect view.json_at("next.partner") == second.json_at("couples.{at}.{crowded}")
+
+    if is_restarted {
+      kill()
+      start([])
+    }
+
+    // That song was their turn off in the crowded role.
+    expect camp.organizer.get("{camp.path}/rounds/2").body == second.body
+    expect dancing_as(crowded, evening.play(3)).has(1)
+
+    var number = 4
+    while evening.play(number).status() == 201 { number += 1 }
+    expect camp.start_round(number).text_at("error") == "all_settled"
+    expect camp.publish().status() == 201
+  })
+}
+
+test "someone who is settled in their other role sits out in their turn" with scenarios {
+  with_server(() => {
+    evening = open_lopsided_camp("leader", [1, 5, 5, 10])
+    expect evening.play(1).status() == 201
+    expect evening.camp.status_of(1, "leader") == "settled"
+
+    second = evening.play(2)
+    expect dancing_as("leader", second) == [2, 3, 4]
+    expect numbers_in(second, "sitting_out") == [1, 7, 8, 9]
+  })
+}
+
 // ## Ratings
 
 test "a teacher rates and corrects only the couples that they were told to watch" with scenarios {
@@ -355,10 +447,6 @@ test "the standings give a level only to those who have been seen enough" with s
     expect standings.json_at("followers.1.level") == "null"
     expect standings.json_at("roles_that_do_not_fit") == "[]"
   })
-}
-
-fn numbers_in(reply: Reply, path: Str) -> List<Int> {
-  List.filled_by(reply.int_at("{path}.size"), at => reply.int_at("{path}.{at}.number"))
 }
 
 test "a whole evening, from the first song to the classes" with scenarios {
