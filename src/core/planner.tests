@@ -72,13 +72,22 @@ fn Evening.check(self, round: Round) {
     expect if so_far.is_assessing(number) { dancing + sitting == 1 } else { sitting == 0 }
   }
 
+  // It's each sitter's turn, and no helper has a place that they need in either of their roles.
   for sitter in round.sitting_out {
     expect dancers[sitter - 1].roles.any(role => @is_turn_to_sit(sitter, role, round, so_far))
+    for role in Role.all {
+      if so_far.urgency(Entry { dancer: sitter, role }) == 0 { continue }
+      expect helpers_in(role, round, so_far) <= Int(@is_place_kept(sitter, role, round, so_far))
+    }
   }
 }
 
+fn helpers_in(role: Role, round: Round, so_far: Standings) -> Int {
+  round.couples.count(couple => not so_far.is_assessing(couple.dancer(role)))
+}
+
 // Whether everyone who is being assessed, and dances in `role`, has sat out since `sitter` did. One
-// helper may dance too, but only if someone needs a new partner and has already met the sitter.
+// helper may dance too, but only in the kept place.
 fn Evening.is_turn_to_sit(
   self,
   sitter: DancerNumber,
@@ -86,17 +95,26 @@ fn Evening.is_turn_to_sit(
   round: Round,
   so_far: Standings,
 ) -> Bool {
-  is_new_partner_needed = round.couples.any(couple => {
+  assessed =
+    round.couples.map(couple => couple.dancer(role)).filter(dancer => so_far.is_assessing(dancer))
+  helpers_in(role, round, so_far) <= Int(@is_place_kept(sitter, role, round, so_far))
+    and assessed.all(dancer => @last_sat_out(dancer) >= @last_sat_out(sitter))
+}
+
+// Whether someone who dances opposite `role` needs a new partner, and has already met the sitter.
+fn Evening.is_place_kept(
+  self,
+  sitter: DancerNumber,
+  role: Role,
+  round: Round,
+  so_far: Standings,
+) -> Bool {
+  round.couples.any(couple => {
     met = so_far.entries[
       Entry { dancer: couple.dancer(role.other()), role: role.other() }
     ].seen.partners
     met.size < @audition.setup.required_partners and met.has(sitter)
   })
-
-  assessed =
-    round.couples.map(couple => couple.dancer(role)).filter(dancer => so_far.is_assessing(dancer))
-  assessed.size + Int(is_new_partner_needed) >= round.couples.size
-    and assessed.all(dancer => @last_sat_out(dancer) >= @last_sat_out(sitter))
 }
 
 fn Evening.last_sat_out(self, dancer: DancerNumber) -> Int {
@@ -133,6 +151,16 @@ test "a hundred dancers are sorted in one evening" {
   expect misses.size == 106
     and misses.all(miss => miss <= 1)
     and misses.count(miss => miss == 0) >= 85
+}
+
+test "a camp that's short of one role makes good use of those who have both" {
+  set_time_limit(120s)
+  (scarce, crowded) = each(("L", "F"), ("F", "L"))
+  levels = List.filled_by(5, at => Level { name: "Level {at}" })
+  roles = scarce.repeat(35) + crowded.repeat(55) + "B".repeat(10)
+  var evening = evening_of(audition_of(Setup { name: "Camp", levels }, roles, 6), each(1, 2))
+  expect evening.play_to_the_end() == :all_settled
+  expect placement.place(evening.audition, evening.rounds) succeeds
 }
 
 test "there's no round without dancers, partners or teachers" {
