@@ -14,6 +14,9 @@
 6. A dancer sees only their own next partner and final placement, and never a score.
 7. A score is changed only by the teacher who was told to watch that couple, and nothing changes
    once the classes are published. They're final, and the organizer can't overrule a placement.
+8. Nobody sits out while a helper dances a role in which they're still being assessed, apart from the
+   one kept place.
+9. An evening ends, with everyone seen enough in each of their roles where that's possible.
 
 ## Other rules
 
@@ -23,13 +26,18 @@
   in each role. Both roles are split by the same shares, and nothing limits the gap between them.
 - A dance counts toward the required partners and teachers only once a teacher has rated it. It still
   counts if that partner or teacher leaves.
-- The next to sit out is whoever has gone longest without doing so. Someone who has never sat out
+- The next to sit out is whoever has gone longest without a turn off. Someone who has never had one
   goes first, by number, so a latecomer may sit out their first song.
-- A dancer who isn't being assessed may be called as a helper, and the one who has danced least is
-  preferred. A helper takes nobody's place, unless someone who lacks partners has already been rated
-  with everyone who is being assessed in that role. Then one place is kept for a helper.
+- A dancer who isn't being assessed in any role may be called as a helper, and the one who has danced
+  least is preferred. A helper takes nobody's place, unless someone who lacks partners has already
+  been rated with everyone who is being assessed in that role. Then one place is kept for a helper.
 - Someone in both roles dances the one in which it's more urgent to see them, or else the one that's
   short of dancers. They may be switched if they're the only useful partner for someone else.
+- When it's their turn to sit out in one role and they're still being assessed in the other, they
+  cross over to it, if they'd replace a helper there or partner someone who would otherwise sit out.
+  Those first in line cross first, and the last in line gets the place that this makes.
+- Someone who crosses over isn't listed as sitting out. That song is their turn off in the role that
+  they missed, and only in that one. A song that they sit out is a turn off in both.
 - A couple isn't repeated if the same dancers, or a helper, can be paired so that everyone who lacks
   partners does as well.
 - A dancer who can't be seen enough by those who are here isn't assessed, and holds up publishing,

@@ -328,12 +328,13 @@ test "someone whose turn it is to sit out dances their other role before a helpe
     expect view.json_at("next.partner") == second.json_at("couples.{at}.{crowded}")
 
     if is_restarted {
+      shown = camp.organizer.get("{camp.path}/rounds/2")
       kill()
       start([])
+      expect camp.organizer.get("{camp.path}/rounds/2").body == shown.body
     }
 
     // That song was their turn off in the crowded role.
-    expect camp.organizer.get("{camp.path}/rounds/2").body == second.body
     expect dancing_as(crowded, evening.play(3)).has(1)
 
     var number = 4

@@ -1,11 +1,11 @@
 // Puts the next round together: roles, then turns, then partners, and then who watches.
 import ./attention
-import ./audition { Audition, Role }
+import ./audition { Audition, DancerNumber, Role }
 import ./pairing
 import ./rotation
 import ./round { Round }
-import ./setup { max_rounds }
-import ./sides
+import ./setup { Setup, max_rounds }
+import ./sides { Sides }
 import ./standings { Standings }
 
 // Why there's no next round. With `:all_settled`, the classes are ready to be published.
@@ -24,23 +24,36 @@ pub fn next_round(audition: Audition, rounds: [Round]) -> Round {
   if rounds.size >= max_rounds { fail NoRound.too_many_rounds }
 
   var called = sides.choose(audition, so_far, seed: rounds.size)
-  leading = rotation.take_turns(
-    called.leaders.assessed,
-    called.places(:leader, so_far, audition.setup),
-    rounds,
-  )
-  following = rotation.take_turns(
-    called.followers.assessed,
-    called.places(:follower, so_far, audition.setup),
-    rounds,
-  )
-  called.leaders.assessed = leading.dancing
-  called.followers.assessed = following.dancing
+
+  // At most one role has too many dancers, so it doesn't matter which comes first.
+  var turns_off = List<DancerNumber>()
+  for role in Role.all {
+    turns_off += give_turns_off(edit called, role, so_far, audition.setup, rounds)
+  }
 
   couples = pairing.pair(called, so_far, audition.setup, rounds)
   watches = attention.assign(couples, teachers, so_far, audition.setup)
-  Round.of(couples, leading.sitting_out + following.sitting_out, watches)
+  Round.of(couples, turns_off, watches)
     else panic("each dancer is on one side, and is matched once")
+}
+
+// Leaves no more assessed dancers in `role` than it has places for. Returns those whose turn off it
+// is, in order, whether they sit out or cross over.
+fn give_turns_off(
+  edit called: Sides,
+  role: Role,
+  so_far: Standings,
+  setup: Setup,
+  rounds: [Round],
+) -> List<DancerNumber> {
+  places = called.places(role, so_far, setup)
+  due = rotation.take_turns(called.side(role).assessed, role, places, rounds).sitting_out
+  crossings = called.cross_over(due, role, so_far, setup)
+
+  // Each one who crossed over is another partner for those who stayed.
+  turns = rotation.take_turns(called.side(role).assessed, role, places + crossings, rounds)
+  called.side(role).assessed = turns.dancing
+  due.filter(dancer => not turns.dancing.has(dancer))
 }
 
 fn why_finished(so_far: Standings) -> NoRound {

@@ -2,8 +2,8 @@
 import random
 import ./audition { DancerNumber, Entry }
 import ./placement
-import ./round { Score, Scores }
-import ./samples { audition_of, two_levels }
+import ./round { Couple, Score, Scores }
+import ./samples { audition_of, rated, round_of, two_levels }
 import ./setup { Level, Setup }
 
 // An audition whose true abilities are known. `abilities` has each dancer's, by role.
@@ -66,18 +66,27 @@ fn Evening.check(self, round: Round) {
 
   // Everyone who is being assessed has one partner or sits out, and nobody else sits out.
   so_far = Standings.of(@audition, @rounds)
+  sitting_out = round.sitting_out()
   for number in 1..=dancers.size {
     dancing = round.couples.count(couple => couple.has(number))
-    sitting = round.sitting_out.count(sitter => sitter == number)
+    sitting = sitting_out.count(sitter => sitter == number)
     expect if so_far.is_assessing(number) { dancing + sitting == 1 } else { sitting == 0 }
   }
 
   // It's each sitter's turn, and no helper has a place that they need in either of their roles.
-  for sitter in round.sitting_out {
+  for sitter in sitting_out {
     expect dancers[sitter - 1].roles.any(role => @is_turn_to_sit(sitter, role, round, so_far))
     for role in Role.all {
       if so_far.urgency(Entry { dancer: sitter, role }) == 0 { continue }
       expect helpers_in(role, round, so_far) <= Int(@is_place_kept(sitter, role, round, so_far))
+    }
+  }
+
+  // Someone who dances in their turn off takes a role in which they're being assessed.
+  for couple in round.couples {
+    for role in Role.all {
+      dancer = couple.dancer(role)
+      if round.turns_off.has(dancer) { expect so_far.urgency(Entry { dancer, role }) > 0 }
     }
   }
 }
@@ -86,8 +95,8 @@ fn helpers_in(role: Role, round: Round, so_far: Standings) -> Int {
   round.couples.count(couple => not so_far.is_assessing(couple.dancer(role)))
 }
 
-// Whether everyone who is being assessed, and dances in `role`, has sat out since `sitter` did. One
-// helper may dance too, but only in the kept place.
+// Whether everyone who is being assessed, and dances in `role`, has had a turn off since `sitter`
+// did. One helper may dance too, but only in the kept place.
 fn Evening.is_turn_to_sit(
   self,
   sitter: DancerNumber,
@@ -98,7 +107,7 @@ fn Evening.is_turn_to_sit(
   assessed =
     round.couples.map(couple => couple.dancer(role)).filter(dancer => so_far.is_assessing(dancer))
   helpers_in(role, round, so_far) <= Int(@is_place_kept(sitter, role, round, so_far))
-    and assessed.all(dancer => @last_sat_out(dancer) >= @last_sat_out(sitter))
+    and assessed.all(dancer => @last_turn_off(dancer, role) >= @last_turn_off(sitter, role))
 }
 
 // Whether someone who dances opposite `role` needs a new partner, and has already met the sitter.
@@ -117,8 +126,10 @@ fn Evening.is_place_kept(
   })
 }
 
-fn Evening.last_sat_out(self, dancer: DancerNumber) -> Int {
-  @rounds.find_last_where(round => round.sitting_out.has(dancer)) else -1
+fn Evening.last_turn_off(self, dancer: DancerNumber, role: Role) -> Int {
+  @rounds.find_last_where(round => {
+    round.turns_off.has(dancer) and not round.couples.any(couple => couple.dancer(role) == dancer)
+  }) else -1
 }
 
 test "a hundred dancers are sorted in one evening" {
@@ -161,6 +172,19 @@ test "a camp that's short of one role makes good use of those who have both" {
   var evening = evening_of(audition_of(Setup { name: "Camp", levels }, roles, 6), each(1, 2))
   expect evening.play_to_the_end() == :all_settled
   expect placement.place(evening.audition, evening.rounds) succeeds
+}
+
+test "someone crosses over to partner a dancer who would sit out, but not to unseat one" {
+  // Both leaders are near the boundary, and dancer 1 has yet to be seen as a follower.
+  setup = Setup { ..two_levels(), required_partners: 1, required_teachers: 1 }
+  rounds = [round_of([rated(1, (1, 3), (5, 5))]), round_of([rated(1, (2, 3), (5, 5))])]
+
+  partnered = next_round(audition_of(setup, "BL-FF", 1), rounds)
+  expect partnered.couples.map(couple => couple.leader) == [1, 2]
+  expect partnered.turns_off == [1] and partnered.sitting_out().is_empty()
+
+  alone = next_round(audition_of(setup, "BL-F", 1), rounds)
+  expect alone.couples == [Couple { leader: 2, follower: 4 }] and alone.sitting_out() == [1]
 }
 
 test "there's no round without dancers, partners or teachers" {

@@ -1,41 +1,46 @@
 // Who sits out when a role has more dancers to assess than the other has partners for them.
-import ./audition { DancerNumber }
+import ./audition { DancerNumber, Role }
 import ./round { Round }
 
 pub data Turns { sitting_out: List<DancerNumber>, dancing: List<DancerNumber> }
 
-// Those who sit out are the ones who have gone longest without doing so.
-pub fn take_turns(assessed: [DancerNumber], places: Size, rounds: [Round]) -> Turns {
+// Those who sit out are the ones who have gone longest without a turn off in `role`.
+pub fn take_turns(assessed: [DancerNumber], role: Role, places: Size, rounds: [Round]) -> Turns {
   claim is_permutation(result.sitting_out + result.dancing, assessed)
   claim result.dancing.size == min(places, assessed.size)
 
-  // Nobody sits out again while another dances who hasn't sat out since they last did.
+  // Nobody sits out again while another dances who hasn't had a turn off since they last did.
   claim every sitter in result.sitting_out {
-    every dancer in result.dancing { last_sat_out(sitter, rounds) <= last_sat_out(dancer, rounds) }
+    every dancer in result.dancing {
+      last_turn_off(sitter, role, rounds) <= last_turn_off(dancer, role, rounds)
+    }
   }
 
-  queue = assessed.sorted_by(dancer => place_in_queue(dancer, rounds))
+  queue = assessed.sorted_by(dancer => place_in_queue(dancer, role, rounds))
   surplus = queue.size - min(places, queue.size)
   Turns { sitting_out: queue[..surplus], dancing: queue[surplus..] }
 }
 
-// The number of the latest round that they sat out, or 0 if there's none.
-spec fn last_sat_out(dancer: DancerNumber, rounds: [Round]) -> Int {
+// The number of the latest round that was their turn off in `role`, or 0 if there's none. Sitting
+// out counts in both roles, and crossing over only in the one that they missed.
+spec fn last_turn_off(dancer: DancerNumber, role: Role, rounds: [Round]) -> Int {
   latest = rounds.last() else return 0
-  if latest.sitting_out.has(dancer) {
+  missed_role = every couple in latest.couples { couple.dancer(role) != dancer }
+  if latest.turns_off.has(dancer) and missed_role {
     rounds.size
   } else {
-    last_sat_out(dancer, rounds[..rounds.size - 1])
+    last_turn_off(dancer, role, rounds[..rounds.size - 1])
   }
 }
 
-// Sitting out sends a dancer to the back of the queue. Those who sit out together keep their order,
+// A turn off sends a dancer to the back of the queue. Those who have one together keep their order,
 // or one of them could be passed over twice running.
-fn place_in_queue(dancer: DancerNumber, rounds: [Round]) -> (Int, Int) {
-  claim result.0 == last_sat_out(dancer, rounds)
+fn place_in_queue(dancer: DancerNumber, role: Role, rounds: [Round]) -> (Int, Int) {
+  claim result.0 == last_turn_off(dancer, role, rounds)
 
   for at, round in reverse rounds {
-    if round.sitting_out.find(dancer) is some(position) { return (at + 1, position) }
+    position = round.turns_off.find(dancer) else continue
+    if round.couples.all(couple => couple.dancer(role) != dancer) { return (at + 1, position) }
   }
 
   (0, dancer)

@@ -23,11 +23,11 @@ pub fn Scores.of(self, role: Role) -> Score {
 // A teacher who is told to watch a couple. It has no scores until they rate it.
 pub data Watch { teacher: TeacherNumber, couple: Couple, scores: Scores? = none }
 
-// `sitting_out` has those who are still being assessed and got no partner, in the order that their
-// turns came.
+// `turns_off` has those whose turn it was to sit out, in the order that their turns came. Any who
+// are also in a couple crossed over to their other role instead.
 pub type Round {
   pub readonly couples: List<Couple>,
-  pub readonly sitting_out: List<DancerNumber>,
+  pub readonly turns_off: List<DancerNumber>,
   pub readonly watches: List<Watch>,
 }
   // No dancer has two partners, or is their own.
@@ -39,12 +39,12 @@ pub type Round {
     }
   }
 
-pub Round is store.Row
+pub Round is store.Row { turns_off as "sitting_out" }
 
 // Returns none if someone would dance twice.
 pub fn Round.of(
   take couples: List<Couple>,
-  take sitting_out: List<DancerNumber>,
+  take turns_off: List<DancerNumber>,
   take watches: List<Watch>,
 ) -> Round? {
   for i, couple in couples {
@@ -54,7 +54,12 @@ pub fn Round.of(
     }
   }
 
-  Round { couples, sitting_out, watches }
+  Round { couples, turns_off, watches }
+}
+
+// Those who are still being assessed and got no partner.
+pub fn Round.sitting_out(self) -> List<DancerNumber> {
+  @turns_off.filter(dancer => not @couples.any(couple => couple.has(dancer)))
 }
 
 // Records or corrects a teacher's scores for the couple that `leader` leads. Returns false if they
@@ -72,7 +77,7 @@ pub fn Round.rate(edit self, teacher: TeacherNumber, leader: DancerNumber, score
 
 pub fn Round.is_same_apart_from_scores_of(self, teacher: TeacherNumber, before: Round) -> Bool {
   @couples == before.couples
-    and @sitting_out == before.sitting_out
+    and @turns_off == before.turns_off
     and @watches.size == before.watches.size
     and every i, watch in @watches {
       was = before.watches[i]

@@ -13,10 +13,14 @@ pub fn Side.size(self) -> Size { @assessed.size + @helpers.size }
 
 pub data Sides { leaders: Side = Side {}, followers: Side = Side {} }
 
+pub fn Sides.side(self, role: Role) -> edit Side {
+  if role is :leader { @leaders } else { @followers }
+}
+
 // How many of the assessed dancers in `role` can have a partner. They come before helpers, but one
 // place is kept back if someone who lacks partners has already been rated with all of them.
 pub fn Sides.places(self, role: Role, so_far: Standings, setup: Setup) -> Size {
-  (own, other) = if role is :leader { (@leaders, @followers) } else { (@followers, @leaders) }
+  (own, other) = (@side(role), @side(role.other()))
   is_helper_needed = other.assessed.any(dancer => {
     Standing { seen, status, .. } = so_far.entries[Entry { dancer, role: role.other() }]
     status is :needs_seeing
@@ -25,6 +29,39 @@ pub fn Sides.places(self, role: Role, so_far: Standings, setup: Setup) -> Size {
   })
 
   other.size() - Int(is_helper_needed)
+}
+
+// `due` has those whose turn it is to sit out in `role`, in order. Any who are being assessed in
+// the other role move there, if they'd replace a helper or partner someone who would sit out too.
+// Returns how many moved.
+pub fn Sides.cross_over(
+  edit self,
+  due: [DancerNumber],
+  role: Role,
+  so_far: Standings,
+  setup: Setup,
+) -> Size {
+  other = role.other()
+  var waiting = copy due, crossings = 0
+  while waiting.find_where(dancer => so_far.urgency(Entry { dancer, role: other }) > 0)
+      is some(at) {
+    dancer = waiting.remove(at)
+    var after = self
+    after.side(role).assessed.retain(each => each != dancer)
+    after.side(other).assessed.push(dancer)
+
+    // The last in line gets the place that this makes. If nobody else is waiting, there has to be a
+    // helper to replace, whose place isn't the kept one.
+    if waiting.pop() is none {
+      has_room = after.side(other).assessed.size <= after.places(other, so_far, setup)
+      if @side(other).helpers.is_empty() or not has_room { break }
+    }
+
+    self = after
+    crossings += 1
+  }
+
+  crossings
 }
 
 pub fn choose(audition: Audition, so_far: Standings, seed: Int) -> Sides {
@@ -40,7 +77,7 @@ pub fn choose(audition: Audition, so_far: Standings, seed: Int) -> Sides {
   var sides = Sides {}
   for dancer in roles.keys().sorted() {
     role = roles[dancer]
-    edit side = if role is :leader { sides.leaders } else { sides.followers }
+    edit side = sides.side(role)
     if so_far.is_assessing(dancer) { side.assessed.push(dancer) } else { side.helpers.push(dancer) }
   }
 

@@ -34,3 +34,31 @@ test "if the only useful partner wants the same role, they cross over" {
   sides = sides_for("BB--L", 2, rounds)
   expect (sides.followers.assessed, sides.leaders.assessed) is ([1], [2]) | ([2], [1])
 }
+
+// Returns who is to lead, once the followers in `due` have had the chance to cross over. Dancers 1
+// to 3 have both roles, 4 and 5 lead, and 6 and 7 follow.
+fn leaders_after(take called: Sides, due: [DancerNumber], rounds: [Round]) -> List<DancerNumber> {
+  audition = audition_of(two_levels(), "BBBLLFF", 2)
+  _ = called.cross_over(due, :follower, Standings.of(audition, rounds), audition.setup)
+  called.leaders.assessed
+}
+
+test "those who are first in line cross over, until everyone has a partner" {
+  called = Sides { leaders: Side { assessed: [4] }, followers: Side { assessed: [1, 2, 3, 6, 7] } }
+  expect leaders_after(called, [3, 6, 1, 2], []) == [4, 3, 1]
+  expect leaders_after(called, [6, 7, 1, 2], []) == [4, 1]
+}
+
+test "the only one who would sit out takes a helper's place, unless it's the kept one" {
+  called = Sides {
+    leaders: Side { assessed: [4], helpers: [5] },
+    followers: Side { assessed: [1, 6, 7] },
+  }
+
+  expect leaders_after(called, [1], []) == [4, 1]
+
+  // Follower 6 has been rated with one leader, and then with both.
+  rounds = [4, 1].map(lead => round_of([rated(1, (lead, 6), (5, 5))]))
+  expect leaders_after(called, [1], rounds[..1]) == [4, 1]
+  expect leaders_after(called, [1], rounds) == [4]
+}

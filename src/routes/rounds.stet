@@ -35,7 +35,7 @@ fn reply_for(number: Int, round: Round, audition: Audition) -> RoundReply {
   RoundReply {
     number,
     couples,
-    sitting_out: round.sitting_out.map(dancer => audition.dancer(dancer)),
+    sitting_out: round.sitting_out().map(dancer => audition.dancer(dancer)),
   }
 }
 
