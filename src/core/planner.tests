@@ -187,6 +187,16 @@ test "someone crosses over to partner a dancer who would sit out, but not to uns
   expect alone.couples == [Couple { leader: 2, follower: 4 }] and alone.sitting_out() == [1]
 }
 
+test "no place is kept for a helper while a new partner is being assessed in that role" {
+  // Leader 1 has met followers 3 and 4, but not 2, who leads this time. Follower 5 is settled.
+  setup = Setup { name: "Camp", levels: [Level { name: "All" }], required_teachers: 1 }
+  met = [(1, 3), (1, 4), (6, 3), (6, 4), (6, 2), (7, 2), (6, 5), (7, 5), (8, 5)]
+  rounds = met.map(((lead, follow)) => round_of([rated(1, (lead, follow), (5, 5))]))
+  round = next_round(audition_of(setup, "LBFFF---", 1), rounds)
+  expect round.couples.map(couple => couple.leader) == [1, 2]
+  expect round.couples.map(couple => couple.follower).sorted() == [3, 4]
+}
+
 test "there's no round without dancers, partners or teachers" {
   expect next_round(audition_of(two_levels(), "", 2), []) fails :does_not_fit(:leader)
   expect next_round(audition_of(two_levels(), "LLFF", 2), []) fails :too_few_partners
