@@ -110,7 +110,8 @@ fn Evening.is_turn_to_sit(
     and assessed.all(dancer => @last_turn_off(dancer, role) >= @last_turn_off(sitter, role))
 }
 
-// Whether someone who dances opposite `role` needs a new partner, and has already met the sitter.
+// Whether someone who dances opposite `role` needs a new partner, and has already met the sitter
+// and everyone else who is being assessed in it.
 fn Evening.is_place_kept(
   self,
   sitter: DancerNumber,
@@ -118,11 +119,13 @@ fn Evening.is_place_kept(
   round: Round,
   so_far: Standings,
 ) -> Bool {
+  assessed = @audition.dancers_in(role).filter(dancer => so_far.urgency(Entry { dancer, role }) > 0)
   round.couples.any(couple => {
-    met = so_far.entries[
-      Entry { dancer: couple.dancer(role.other()), role: role.other() }
-    ].seen.partners
-    met.size < @audition.setup.required_partners and met.has(sitter)
+    dancer = couple.dancer(role.other())
+    met = so_far.entries[Entry { dancer, role: role.other() }].seen.partners
+    met.size < @audition.setup.required_partners
+      and met.has(sitter)
+      and assessed.all(partner => partner == dancer or met.has(partner))
   })
 }
 
@@ -251,6 +254,21 @@ test "every mix of roles is placed, if it has enough partners for everyone" {
   } else {
     expect evening.play_to_the_end() == :too_few_partners
     expect placement.place(evening.audition, evening.rounds) fails :not_seen_enough(_)
+  }
+}
+
+// A place is seldom kept for a helper unless partners are nearly used up, so this takes many camps.
+test "camps in which someone has to meet nearly every partner are placed" {
+  set_time_limit(120s)
+  for seed in 0..1_000 {
+    var rng = random.new(seed)
+    (leaders, followers, both) = (rng.below(5), rng.below(5), 3 + rng.below(3))
+    partners = min(leaders, followers) + both - 1 - rng.below(2)
+    roles = "L".repeat(leaders) + "B".repeat(both) + "F".repeat(followers)
+    setup = Setup { ..small_setup(1, 1, 1 + rng.below(4)), required_partners: partners }
+    var evening = evening_of(audition_of(setup, roles, 1), seed)
+    expect evening.play_to_the_end() == :all_settled
+    expect placement.place(evening.audition, evening.rounds) succeeds
   }
 }
 
