@@ -30,7 +30,8 @@
   goes first, by number, so a latecomer may sit out their first song.
 - A dancer who isn't being assessed in any role may be called as a helper, and the one who has danced
   least is preferred. A helper takes nobody's place, unless someone who lacks partners has already
-  been rated with everyone who is being assessed in that role. Then one place is kept for a helper.
+  been rated with everyone who is being assessed in that role, whichever role they take in this
+  round. Then one place is kept for a helper.
 - Someone in both roles dances the one in which it's more urgent to see them, or else the one that's
   short of dancers. They may be switched if they're the only useful partner for someone else.
 - When it's their turn to sit out in one role and they're still being assessed in the other, they

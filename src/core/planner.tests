@@ -198,6 +198,10 @@ test "no place is kept for a helper while a new partner is being assessed in tha
   round = next_round(audition_of(setup, "LBFFF---", 1), rounds)
   expect round.couples.map(couple => couple.leader) == [1, 2]
   expect round.couples.map(couple => couple.follower).sorted() == [3, 4]
+
+  // If 2 only leads, the helper is the one new partner that 1 can have.
+  kept = next_round(audition_of(setup, "LLFFF---", 1), rounds)
+  expect kept.couples.has(Couple { leader: 1, follower: 5 }) and kept.sitting_out() == [3]
 }
 
 test "there's no round without dancers, partners or teachers" {

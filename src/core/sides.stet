@@ -18,13 +18,18 @@ pub fn Sides.side(self, role: Role) -> edit Side {
 }
 
 // How many of the assessed dancers in `role` can have a partner. They come before helpers, but one
-// place is kept back if someone who lacks partners has already been rated with all of them.
+// place is kept back if someone who lacks partners has already been rated with all of them. That
+// includes any who are taking their other role, and can be met in a later round.
 pub fn Sides.places(self, role: Role, so_far: Standings, setup: Setup) -> Size {
   (own, other) = (@side(role), @side(role.other()))
+  partners =
+    own.assessed + other.assessed.filter(dancer => so_far.urgency(Entry { dancer, role }) > 0)
   is_helper_needed = other.assessed.any(dancer => {
     Standing { seen, status, .. } = so_far.entries[Entry { dancer, role: role.other() }]
     status is :needs_seeing
-      and own.assessed.all(partner => seen.needs_someone_other_than(partner, setup))
+      and partners.all(
+        partner => partner == dancer or seen.needs_someone_other_than(partner, setup)
+      )
       and own.helpers.any(partner => not seen.needs_someone_other_than(partner, setup))
   })
 
