@@ -1,5 +1,12 @@
 # Notes
 
+## Open questions about the spec
+
+- **Is someone a helper if they're switched to a role in which they're settled?** That happens when a
+  dancer has no useful partner on the other side. Here they aren't, as long as they're being assessed
+  in their other role. So they take turns like anyone else, and may dance while someone sits out who
+  is being assessed in that role.
+
 ## Rules that must always hold
 
 1. Nobody is placed until they've been seen with the required number of different partners and
