@@ -45,6 +45,8 @@ spec fn teachers_of(entry: Entry, rounds: [Round]) -> [Int] {
 
 // The rule for being placed, in terms of the stored rounds alone.
 pub spec fn was_seen_enough(entry: Entry, rounds: [Round], setup: Setup) -> Bool {
+  opaque
+
   partners_of(entry, rounds).size >= setup.required_partners
     and teachers_of(entry, rounds).size >= setup.required_teachers
 }

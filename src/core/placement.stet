@@ -54,14 +54,43 @@ pub fn place(audition: Audition, rounds: [Round]) -> Placement {
     }
   }
 
+  // The classes follow the abilities that are estimated from these rounds.
+  claim if succeeds {
+    follows_abilities(result.classes(:leader), estimate_for(audition, rounds), :leader)
+      and follows_abilities(result.classes(:follower), estimate_for(audition, rounds), :follower)
+  }
+
   check_seen_enough(audition, rounds, :leader)
   check_seen_enough(audition, rounds, :follower)
-  fitted =
-    estimate.fit(evidence.sightings_in(rounds), audition.dancers.size, audition.teachers.size)
-  Placement {
-    leaders: classes_for(audition, fitted, :leader) else fail Refusal.does_not_fit(:leader),
-    followers: classes_for(audition, fitted, :follower) else fail Refusal.does_not_fit(:follower),
+  fitted = estimate_for(audition, rounds)
+  leaders = classes_for(audition, fitted, :leader) else fail Refusal.does_not_fit(:leader)
+  followers = classes_for(audition, fitted, :follower) else fail Refusal.does_not_fit(:follower)
+  prove follows_abilities(leaders, estimate_for(audition, rounds), :leader)
+  prove follows_abilities(followers, estimate_for(audition, rounds), :follower)
+  Placement { leaders, followers }
+}
+
+fn estimate_for(audition: Audition, rounds: [Round]) -> Estimate {
+  estimate.fit(evidence.sightings_in(rounds), audition.dancers.size, audition.teachers.size)
+}
+
+// Nobody is in a lower class than someone weaker, or than someone as strong who registered later.
+spec fn follows_abilities(by_level: [List<DancerNumber>], fitted: Estimate, role: Role) -> Bool {
+  opaque
+
+  every higher, class in by_level {
+    every lower in 0..higher {
+      every above in class {
+        every below in by_level[lower] { not outranks(below, above, fitted, role) }
+      }
+    }
   }
+}
+
+spec fn outranks(dancer: DancerNumber, rival: DancerNumber, fitted: Estimate, role: Role) -> Bool {
+  own = fitted.ability(Entry { dancer, role })
+  other = fitted.ability(Entry { dancer: rival, role })
+  own > other or (own == other and dancer < rival)
 }
 
 fn check_seen_enough(audition: Audition, rounds: [Round], role: Role) {
@@ -84,7 +113,45 @@ fn check_seen_enough(audition: Audition, rounds: [Round], role: Role) {
 // The classes that the estimate gives for one role, whether or not everyone has been seen. In an
 // exact tie, whoever registered first counts as the stronger.
 pub fn classes_for(audition: Audition, fitted: Estimate, role: Role) -> List<List<DancerNumber>>? {
+  claim (result is not none)
+    == classes.has_room(audition.setup.levels, audition.dancers_in(role).size)
+  claim if result is some(by_level) {
+    is_permutation(by_level.flat_map(class => class), audition.dancers_in(role))
+      and (every class in by_level {
+        every dancer in class { audition.dancers_in(role).has(dancer) }
+      })
+      and follows_abilities(by_level, fitted, role)
+  }
+
   ranked =
     audition.dancers_in(role).sorted_by(dancer => (fitted.ability(Entry { dancer, role }), -dancer))
-  classes.divide(audition.setup.levels, ranked)
+  prove is_ranked(ranked, fitted, role)
+  by_level = try classes.divide(audition.setup.levels, ranked)
+  proof cutting_keeps_order(by_level, fitted, role)
+  by_level
+}
+
+spec fn is_ranked(dancers: [DancerNumber], fitted: Estimate, role: Role) -> Bool {
+  every j in 0..dancers.size {
+    every i in 0..j { not outranks(dancers[i], dancers[j], fitted, role) }
+  }
+}
+
+proof fn cutting_keeps_order(by_level: [List<DancerNumber>], fitted: Estimate, role: Role) {
+  require is_ranked(by_level.flat_map(class => class), fitted, role)
+  claim follows_abilities(by_level, fitted, role)
+
+  top = by_level.last() else return
+  rest = by_level[..by_level.size - 1]
+  below = rest.flat_map(class => class)
+  prove by_level.flat_map(class => class) == below + top
+  prove is_ranked(below, fitted, role)
+  cutting_keeps_order(rest, fitted, role)
+  prove every class in rest {
+    every dancer in class { below.has(dancer) }
+  }
+
+  prove every low in below {
+    every high in top { not outranks(low, high, fitted, role) }
+  }
 }

@@ -1,5 +1,7 @@
-import ./samples { audition_of, follower, leader, rated, round_of, two_levels }
-import ./setup { Setup }
+import ./round { Score }
+import ./samples { audition_of, follower, leader, random_rounds, rated, round_of, two_levels }
+import ./setup { Level, Setup }
+import ./standings { Standings }
 
 fn needing(required_partners: Int, required_teachers: Int) -> Setup {
   Setup { ..two_levels(), required_partners, required_teachers }
@@ -53,4 +55,38 @@ test "in an exact tie, whoever registered first goes higher" {
   rounds = [round_of([rated(1, (1, 3), (5, 5)), rated(1, (2, 4), (5, 5))])]
   expect place(audition_of(needing(1, 1), "LLFF", 1), rounds)
     == Placement { leaders: [[2], [1]], followers: [[4], [3]] }
+}
+
+// The claim on the order of the classes would also hold if an ability were NaN.
+test "whatever the scores, the published classes are the ones that the standings showed" (
+  seed: u16,
+) {
+  levels = List.filled_by(3, at => Level { name: "Level {at}", share: at + 1 })
+  audition = audition_of(Setup { ..needing(1, 1), levels }, "BBBBBB", 3)
+  rounds = random_rounds(6, 3, 20, seed)
+  so_far = Standings.of(audition, rounds)
+  placed = place(audition, rounds) catch refusal {
+    expect refusal is :not_seen_enough(entry) and so_far.entries[entry].level is none
+    return
+  }
+
+  for entry, standing in so_far.entries {
+    expect placed.level_of(entry) == standing.level
+    expect -10.0 < so_far.fitted.ability(entry) < 20.0
+    expect 0.0 < so_far.fitted.uncertainty(entry) < 10.0
+  }
+}
+
+test "of two who dance alike with the same partners, the one with better scores is placed higher" (
+  scores: (Score, Score, Score),
+  follower_score: Score,
+) {
+  (first, second, shared_score) = scores
+  rounds = [
+    round_of([rated(1, (1, 3), (first, follower_score)), rated(1, (2, 4), (shared_score, 5))]),
+    round_of([rated(1, (2, 3), (second, follower_score)), rated(1, (1, 4), (shared_score, 5))]),
+  ]
+
+  placed = place(audition_of(needing(2, 1), "LLFF", 1), rounds)
+  if first != second { expect placed.level_of(leader(1)) == Int(first > second) }
 }

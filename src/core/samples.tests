@@ -1,4 +1,5 @@
 // Short ways to write auditions and rounds in tests.
+import random
 import ./audition { Audition, Dancer, DancerNumber, Entry, Teacher, TeacherNumber }
 import ./round { Couple, Round, Score, Scores, Watch }
 import ./setup { Level, Setup }
@@ -44,4 +45,34 @@ pub fn round_of(watches: [Watch]) -> Round {
   var couples = List<Couple>()
   for watch in watches { couples.push_unique(watch.couple) }
   Round.of(couples, [], watches) else panic("someone dances twice")
+}
+
+// Songs in which dancers take either role, and get any score at all. Some couples are watched by
+// several teachers and some by none, and one rating in five is forgotten.
+pub fn random_rounds(
+  dancer_count: Size,
+  teacher_count: Size,
+  songs: Size,
+  seed: Int,
+) -> List<Round> {
+  var rng = random.new(seed), order = List.filled_by(dancer_count, at => at + 1)
+  var rounds = List<Round>()
+  for _ in 0..songs {
+    rng.shuffle(edit order)
+    var watches = List<Watch>()
+    for at in 0..dancer_count / 2 {
+      couple = (order[2 * at], order[2 * at + 1])
+      for teacher in 1..=teacher_count {
+        if rng.chance(0.5) { continue }
+        scores = (1 + rng.below(10), 1 + rng.below(10))
+        watches.push(
+          if rng.chance(0.2) { unrated(teacher, couple) } else { rated(teacher, couple, scores) }
+        )
+      }
+    }
+
+    rounds.push(round_of(watches))
+  }
+
+  rounds
 }
