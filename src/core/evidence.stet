@@ -51,14 +51,37 @@ pub spec fn was_seen_enough(entry: Entry, rounds: [Round], setup: Setup) -> Bool
     and teachers_of(entry, rounds).size >= setup.required_teachers
 }
 
+// Whether the sighting is of this watch, and has the score that was given for the entry's own role.
+pub spec fn is_sighting_of(sighting: Sighting, watch: Watch) -> Bool {
+  is_rating(watch, sighting.entry, sighting.partner, sighting.teacher)
+    and watch.scores is some(scores)
+    and sighting.score == match sighting.entry.role {
+      :leader => scores.leader
+      :follower => scores.follower
+    }
+}
+
 pub spec fn took_place(sighting: Sighting, rounds: [Round]) -> Bool {
-  sighting.song < rounds.size and any watch in rounds[sighting.song].watches {
-    is_rating(watch, sighting.entry, sighting.partner, sighting.teacher)
-  }
+  sighting.song < rounds.size
+    and any watch in rounds[sighting.song].watches { is_sighting_of(sighting, watch) }
+}
+
+// Whether both scores of a rated watch are among the sightings.
+pub spec fn is_recorded(watch: Watch, sightings: [Sighting]) -> Bool {
+  watch.scores is none
+    or ((any sighting in sightings {
+      sighting.entry.role is :leader and is_sighting_of(sighting, watch)
+    })
+      and any sighting in sightings {
+        sighting.entry.role is :follower and is_sighting_of(sighting, watch)
+      })
 }
 
 pub fn sightings_in(rounds: [Round]) -> List<Sighting> {
   claim every sighting in result { took_place(sighting, rounds) }
+  claim every round in rounds {
+    every watch in round.watches { is_recorded(watch, result) }
+  }
 
   var sightings = List<Sighting>()
   for song, round in rounds {
@@ -104,9 +127,16 @@ pub spec fn is_backed(seen: Seen, entry: Entry, sightings: [Sighting]) -> Bool {
     }
 }
 
+pub spec fn is_counted(sighting: Sighting, seen: Seen) -> Bool {
+  seen.partners.has(sighting.partner) and seen.teachers.has(sighting.teacher)
+}
+
 // An entry that has never been rated is left out.
 pub fn seen_by_entry(sightings: [Sighting]) -> Map<Entry, Seen> {
   claim every entry, seen in result { is_backed(seen, entry, sightings) }
+  claim every sighting in sightings {
+    result.get(sighting.entry) is some(seen) and is_counted(sighting, seen)
+  }
 
   var by_entry = Map<Entry, Seen>()
   for sighting in sightings {
@@ -119,7 +149,7 @@ pub fn seen_by_entry(sightings: [Sighting]) -> Map<Entry, Seen> {
   by_entry
 }
 
-// Counting what's in `seen` is a safe way to apply the rule for being placed.
+// Counting what's in `seen` is an exact way to apply the rule for being placed.
 pub proof fn enough_is_seen_enough(
   seen: Seen,
   entry: Entry,
@@ -129,7 +159,12 @@ pub proof fn enough_is_seen_enough(
 ) {
   require is_backed(seen, entry, sightings),
     every sighting in sightings { took_place(sighting, rounds) }
-  claim if seen.is_enough(setup) { was_seen_enough(entry, rounds, setup) }
+  require every sighting in sightings { sighting.entry != entry or is_counted(sighting, seen) }
+  require every round in rounds {
+    every watch in round.watches { is_recorded(watch, sightings) }
+  }
+
+  claim seen.is_enough(setup) == was_seen_enough(entry, rounds, setup)
 
   // Each one is among the numbers that `partners_of` and `teachers_of` look through.
   prove every partner in seen.partners { range_list(1, max_dancers + 1)[partner - 1] == partner }
@@ -137,6 +172,11 @@ pub proof fn enough_is_seen_enough(
 
   subset_is_no_larger(seen.partners, partners_of(entry, rounds))
   subset_is_no_larger(seen.teachers, teachers_of(entry, rounds))
+
+  prove every partner in partners_of(entry, rounds) { seen.partners.has(partner) }
+  prove every teacher in teachers_of(entry, rounds) { seen.teachers.has(teacher) }
+  pigeonhole(partners_of(entry, rounds), number => number, seen.partners.keys())
+  pigeonhole(teachers_of(entry, rounds), number => number, seen.teachers.keys())
 }
 
 proof fn subset_is_no_larger(subset: Set<Int>, whole: [Int]) {

@@ -23,6 +23,9 @@ pub fn Placement.level_of(self, entry: Entry) -> Size? {
 pub type Refusal = not_seen_enough(Entry) | does_not_fit(Role)
 
 pub fn place(audition: Audition, rounds: [Round]) -> Placement {
+  // It refuses only if someone hasn't been seen enough, or a role can't fit the levels' limits.
+  claim succeeds == (is_ready(audition, rounds, :leader) and is_ready(audition, rounds, :follower))
+
   // Nobody is placed until they've been seen with enough partners and teachers, in that role.
   claim if succeeds {
     every role: Role {
@@ -94,20 +97,27 @@ spec fn outranks(dancer: DancerNumber, rival: DancerNumber, fitted: Estimate, ro
 }
 
 fn check_seen_enough(audition: Audition, rounds: [Round], role: Role) {
-  claim if succeeds {
-    every dancer in audition.dancers_in(role) {
-      evidence.was_seen_enough(Entry { dancer, role }, rounds, audition.setup)
-    }
-  }
+  claim succeeds == are_all_seen_enough(audition, rounds, role)
 
   sightings = evidence.sightings_in(rounds)
   by_entry = evidence.seen_by_entry(sightings)
   for dancer in audition.dancers_in(role) {
     entry = Entry { dancer, role }
-    seen = by_entry.get(entry) else fail Refusal.not_seen_enough(entry)
-    if not seen.is_enough(audition.setup) { fail Refusal.not_seen_enough(entry) }
+    seen = by_entry.get(entry) else Seen {}
     proof evidence.enough_is_seen_enough(seen, entry, sightings, rounds, audition.setup)
+    if not seen.is_enough(audition.setup) { fail Refusal.not_seen_enough(entry) }
   }
+}
+
+spec fn are_all_seen_enough(audition: Audition, rounds: [Round], role: Role) -> Bool {
+  every dancer in audition.dancers_in(role) {
+    evidence.was_seen_enough(Entry { dancer, role }, rounds, audition.setup)
+  }
+}
+
+spec fn is_ready(audition: Audition, rounds: [Round], role: Role) -> Bool {
+  are_all_seen_enough(audition, rounds, role)
+    and classes.has_room(audition.setup.levels, audition.dancers_in(role).size)
 }
 
 // The classes that the estimate gives for one role, whether or not everyone has been seen. In an
