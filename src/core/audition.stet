@@ -53,11 +53,18 @@ pub fn Audition.add_teacher(edit self, take teacher: Teacher) -> TeacherNumber? 
   number
 }
 
+// Whether the dancer is registered in that role.
+pub spec fn Audition.has(self, entry: Entry) -> Bool {
+  entry.dancer <= @dancers.size and @dancers[entry.dancer - 1].roles.has(entry.role)
+}
+
 pub fn Audition.dancers_in(self, role: Role) -> List<DancerNumber> {
   claim every dancer: DancerNumber {
     result.count(each => each == dancer)
       == Int(dancer <= @dancers.size and @dancers[dancer - 1].roles.has(role))
   }
+
+  claim every dancer: DancerNumber { result.has(dancer) == @has(Entry { dancer, role }) }
 
   var numbers = List<DancerNumber>()
   for at, dancer in @dancers {

@@ -149,6 +149,15 @@ pub fn seen_by_entry(sightings: [Sighting]) -> Map<Entry, Seen> {
   by_entry
 }
 
+// Whether `seen` has just the partners that the entry has been rated with.
+pub spec fn has_rated_partners(seen: Seen, entry: Entry, rounds: [Round]) -> Bool {
+  opaque
+
+  every partner: DancerNumber {
+    seen.partners.has(partner) == was_rated_with(entry, partner, rounds)
+  }
+}
+
 // Counting what's in `seen` is an exact way to apply the rule for being placed.
 pub proof fn enough_is_seen_enough(
   seen: Seen,
@@ -165,6 +174,7 @@ pub proof fn enough_is_seen_enough(
   }
 
   claim seen.is_enough(setup) == was_seen_enough(entry, rounds, setup)
+  claim has_rated_partners(seen, entry, rounds)
 
   // Each one is among the numbers that `partners_of` and `teachers_of` look through.
   prove every partner in seen.partners { range_list(1, max_dancers + 1)[partner - 1] == partner }

@@ -5,6 +5,7 @@ import ./estimate { Estimate }
 import ./evidence { Seen }
 import ./placement
 import ./round { Round }
+import ./setup { Setup }
 
 // An entry is still being assessed if its `urgency` isn't 0. The last two cases can't be seen
 // enough by those who are here, so more rounds won't help until the organizer changes something.
@@ -30,19 +31,39 @@ pub data Standings {
 }
 
 pub fn Standings.of(audition: Audition, rounds: [Round]) -> Standings {
+  claim every entry: Entry { result.entries.has(entry) == audition.has(entry) }
+  claim every entry, standing in result.entries {
+    is_earned(standing, entry, rounds, audition.setup)
+  }
+
   sightings = evidence.sightings_in(rounds)
   seen_by_entry = evidence.seen_by_entry(sightings)
   fitted = estimate.fit(sightings, audition.dancers.size, audition.teachers.size)
   var standings = Standings { fitted }
-  for role in Role.all {
+  for done, role in Role.all {
+    invariant every entry: Entry {
+      standings.entries.has(entry) == (audition.has(entry) and Int(entry.role) < done)
+    }
+
     classes = placement.classes_for(audition, fitted, role)
     if classes is none { standings.misfits.push(role) }
     boundaries = boundaries_between(classes else [], fitted, role)
     possible_partners = audition.dancers_in(role.other())
 
-    for dancer in audition.dancers_in(role) {
+    dancers = audition.dancers_in(role)
+    for at, dancer in dancers {
+      invariant every entry: Entry {
+        standings.entries.has(entry)
+          == if entry.role == role {
+            dancers[..at].has(entry.dancer)
+          } else {
+            audition.has(entry) and Int(entry.role) < done
+          }
+      }
+
       entry = Entry { dancer, role }
       seen = seen_by_entry.get(entry) else Seen {}
+      proof evidence.enough_is_seen_enough(seen, entry, sightings, rounds, audition.setup)
       partners = possible_partners.filter(partner => partner != dancer)
       standings.entries[entry] = if seen.is_enough(audition.setup) {
         is_in_doubt = is_near(boundaries, fitted.ability(entry), fitted.uncertainty(entry))
@@ -63,6 +84,15 @@ pub fn Standings.of(audition: Audition, rounds: [Round]) -> Standings {
   }
 
   standings
+}
+
+// Only the ratings in an entry's own role decide whether it has been seen enough. Until it has, it
+// isn't settled, and has no level.
+pub spec fn is_earned(standing: Standing, entry: Entry, rounds: [Round], setup: Setup) -> Bool {
+  is_seen = evidence.was_seen_enough(entry, rounds, setup)
+  is_seen == (standing.status is :near_boundary | :settled)
+    and (is_seen or standing.level is none)
+    and evidence.has_rated_partners(standing.seen, entry, rounds)
 }
 
 // It's 0 for a role that the dancer doesn't audition in.
