@@ -6,6 +6,11 @@
   dancer has no useful partner on the other side. Here they aren't, as long as they're being assessed
   in their other role. So they take turns like anyone else, and may dance while someone sits out who
   is being assessed in that role.
+- **How independent do the two results of someone in both roles have to be?** Here they're the results
+  that two different people would get. But a teacher's strictness and a partner's help are worked out
+  from everyone's scores, so scores in one role can move the other as they move anyone else. In a
+  camp of 100, going from all 1s to all 10s moves the other role by about 0.05 points, which changes
+  its level in a near tie. With few or erratic scores it can be a point.
 
 ## Rules that must always hold
 

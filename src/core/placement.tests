@@ -1,5 +1,7 @@
 import ./round { Score }
-import ./samples { audition_of, follower, leader, random_rounds, rated, round_of, two_levels }
+import ./samples {
+  Songs, audition_of, follower, leader, random_rounds, rated, round_of, two_levels,
+}
 import ./setup { Level, Setup }
 import ./standings { Standings }
 
@@ -59,11 +61,12 @@ test "in an exact tie, whoever registered first goes higher" {
 
 // The claim on the order of the classes would also hold if an ability were NaN.
 test "whatever the scores, the published classes are the ones that the standings showed" (
+  songs: Songs,
   seed: u16,
 ) {
   levels = List.filled_by(3, at => Level { name: "Level {at}", share: at + 1 })
   audition = audition_of(Setup { ..needing(1, 1), levels }, "BBBBBB", 3)
-  rounds = random_rounds(6, 3, 20, seed)
+  rounds = random_rounds(6, 3, songs, seed)
   so_far = Standings.of(audition, rounds)
   placed = place(audition, rounds) catch refusal {
     expect refusal is :not_seen_enough(entry) and so_far.entries[entry].level is none

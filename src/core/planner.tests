@@ -3,7 +3,7 @@ import random
 import ./audition { DancerNumber, Entry }
 import ./placement
 import ./round { Couple, Score, Scores }
-import ./samples { audition_of, rated, round_of, two_levels }
+import ./samples { audition_of, rated, rescored, round_of, two_levels }
 import ./setup { Level, Setup }
 
 // An audition whose true abilities are known. `abilities` has each dancer's, by role.
@@ -165,6 +165,22 @@ test "a hundred dancers are sorted in one evening" {
   expect misses.size == 106
     and misses.all(miss => miss <= 1)
     and misses.count(miss => miss == 0) >= 85
+}
+
+test "in a full camp, going from the worst scores to the best in one role hardly moves the other" {
+  set_time_limit(120s)
+  roles = "B".repeat(6) + "L".repeat(40) + "F".repeat(54)
+  var evening = evening_of(audition_of(two_levels(), roles, 8), each(1, 2))
+  expect evening.play_to_the_end() == :all_settled
+  for dancer in 1..=6 {
+    for role in Role.all {
+      (own, other) = (Entry { dancer, role }, Entry { dancer, role: role.other() })
+      worst = Standings.of(evening.audition, rescored(evening.rounds, own, 1)).fitted
+      best = Standings.of(evening.audition, rescored(evening.rounds, own, 10)).fitted
+      expect best.ability(own) - worst.ability(own) > 7.0
+      expect (best.ability(other) - worst.ability(other)).abs() < 0.2
+    }
+  }
 }
 
 test "a camp that's short of one role makes good use of those who have both" {

@@ -47,12 +47,14 @@ pub fn round_of(watches: [Watch]) -> Round {
   Round.of(couples, [], watches) else panic("someone dances twice")
 }
 
+pub type Songs = Int where 0 <= it <= 20
+
 // Songs in which dancers take either role, and get any score at all. Some couples are watched by
 // several teachers and some by none, and one rating in five is forgotten.
 pub fn random_rounds(
   dancer_count: Size,
   teacher_count: Size,
-  songs: Size,
+  songs: Songs,
   seed: Int,
 ) -> List<Round> {
   var rng = random.new(seed), order = List.filled_by(dancer_count, at => at + 1)
@@ -75,4 +77,22 @@ pub fn random_rounds(
   }
 
   rounds
+}
+
+// The same songs, with each watch changed.
+pub fn rewritten(rounds: [Round], change: fn(edit Watch)) -> List<Round> {
+  rounds.map(round => {
+    var watches = copy round.watches
+    for edit watch in watches { change(edit watch) }
+    round_of(watches)
+  })
+}
+
+// The same songs, in which every score that the entry got is `score`.
+pub fn rescored(rounds: [Round], entry: Entry, score: Score) -> List<Round> {
+  rewritten(rounds, watch => {
+    if watch.couple.dancer(entry.role) != entry.dancer { return }
+    edit scores = watch.scores else return
+    if entry.role is :leader { scores.leader = score } else { scores.follower = score }
+  })
 }

@@ -1,4 +1,8 @@
-import ./samples { audition_of, follower, leader, rated, round_of, two_levels }
+import ./round { Score }
+import ./samples {
+  Songs, audition_of, follower, leader, random_rounds, rated, rescored, rewritten, round_of,
+  two_levels,
+}
 import ./setup { Level, Setup }
 
 fn statuses(audition: Audition, rounds: [Round]) -> List<Status> {
@@ -68,4 +72,64 @@ test "a partner or a teacher who has left still counts" {
   standings = Standings.of(audition, [round_of([rated(1, (1, 2), (5, 5))])])
   expect standings.entries[leader(1)].status == :needs_seeing
   expect standings.misfits == [:leader, :follower]
+}
+
+// ## Two independent results
+// A teacher's strictness and a partner's ability are worked out from everyone's scores, so any
+// score can move any estimate a little. What mustn't matter is that two entries are the same
+// person.
+
+test "someone in both roles gets just the results that two different people would" (
+  songs: Songs,
+  seed: u16,
+  role: Role,
+  score: Score,
+) {
+  drawn = random_rounds(6, 3, songs, seed)
+  rounds = each(drawn, rescored(drawn, Entry { dancer: 1, role }, score))
+  together = Standings.of(audition_of(two_levels(), "BBBBBB", 3), rounds)
+
+  // Dancers 7 to 12 do the following for dancers 1 to 6.
+  apart = Standings.of(
+    audition_of(two_levels(), "LLLLLLFFFFFF", 3),
+    rewritten(rounds, watch => watch.couple.follower += 6),
+  )
+
+  for dancer in 1..=6 {
+    for (entry, same) in [
+      (leader(dancer), leader(dancer)),
+      (follower(dancer), follower(dancer + 6)),
+    ] {
+      expect together.fitted.ability(entry) == apart.fitted.ability(same)
+      expect together.fitted.uncertainty(entry) == apart.fitted.uncertainty(same)
+      expect together.entries[entry].level == apart.entries[same].level
+      expect together.entries[entry].status == apart.entries[same].status
+    }
+  }
+}
+
+test "new scores in one role affect the other no more than a twin who doesn't dance the first" (
+  songs: Songs,
+  seed: u16,
+  role: Role,
+  score: Score,
+) {
+  // Dancer 7 repeats each dance of dancer 1's in the other role, and gets the same scores.
+  (own, twin) = (Entry { dancer: 1, role: role.other() }, Entry { dancer: 7, role: role.other() })
+  var rounds = random_rounds(6, 3, songs, seed)
+  for round in copy rounds {
+    var watches = round.watches.filter(watch => watch.couple.dancer(own.role) == 1)
+    for edit watch in watches {
+      if role is :leader { watch.couple.follower = 7 } else { watch.couple.leader = 7 }
+    }
+
+    rounds.push(round_of(watches))
+  }
+
+  audition = audition_of(two_levels(), if role is :leader { "BBBBBBF" } else { "BBBBBBL" }, 3)
+  after = Standings.of(audition, rescored(rounds, Entry { dancer: 1, role }, score))
+  expect after.fitted.ability(own) == after.fitted.ability(twin)
+  expect after.fitted.uncertainty(own) == after.fitted.uncertainty(twin)
+  expect after.entries[own].status == after.entries[twin].status
+  expect after.entries[own].seen == Standings.of(audition, rounds).entries[own].seen
 }
