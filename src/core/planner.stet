@@ -47,13 +47,9 @@ fn give_turns_off(
   rounds: [Round],
 ) -> List<DancerNumber> {
   places = called.places(role, so_far, setup)
-  due = rotation.take_turns(called.side(role).assessed, role, places, rounds).sitting_out
-  crossings = called.cross_over(due, role, so_far, setup)
-
-  // Each one who crossed over is another partner for those who stayed.
-  turns = rotation.take_turns(called.side(role).assessed, role, places + crossings, rounds)
+  turns = rotation.take_turns(called.side(role).assessed, role, places, rounds)
   called.side(role).assessed = turns.dancing
-  due.filter(dancer => not turns.dancing.has(dancer))
+  called.cross_over(turns.sitting_out, role, so_far, setup)
 }
 
 fn why_finished(so_far: Standings) -> NoRound {

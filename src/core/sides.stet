@@ -36,37 +36,38 @@ pub fn Sides.places(self, role: Role, so_far: Standings, setup: Setup) -> Size {
   other.size() - Int(is_helper_needed)
 }
 
-// `due` has those whose turn it is to sit out in `role`, in order. Any who are being assessed in
-// the other role move there, if they'd replace a helper or partner someone who would sit out too.
-// Returns how many moved.
+// `due` has those whose turn it is to sit out in `role`, in order. They've been taken off its side.
+// Any who are being assessed in the other role move there, if they'd replace a helper or partner
+// someone who would sit out too. Returns those who still have a turn off in `role`, in order.
 pub fn Sides.cross_over(
   edit self,
   due: [DancerNumber],
   role: Role,
   so_far: Standings,
   setup: Setup,
-) -> Size {
+) -> List<DancerNumber> {
   other = role.other()
-  var waiting = copy due, crossings = 0
+  var waiting = copy due
   while waiting.find_where(dancer => so_far.urgency(Entry { dancer, role: other }) > 0)
       is some(at) {
-    dancer = waiting.remove(at)
     var after = self
-    after.side(role).assessed.retain(each => each != dancer)
-    after.side(other).assessed.push(dancer)
+    after.side(other).assessed.push(waiting[at])
 
-    // The last in line gets the place that this makes. If nobody else is waiting, there has to be a
-    // helper to replace, whose place isn't the kept one.
-    if waiting.pop() is none {
+    // If nobody else is waiting, there has to be a helper to replace, whose place isn't the kept
+    // one.
+    if waiting.size == 1 {
       has_room = after.side(other).assessed.size <= after.places(other, so_far, setup)
       if @side(other).helpers.is_empty() or not has_room { break }
     }
 
     self = after
-    crossings += 1
+    _ = waiting.remove(at)
+
+    // The last in line gets the place that this makes.
+    if waiting.pop() is some(last) { @side(role).assessed.insert(0, last) }
   }
 
-  crossings
+  due.filter(dancer => not @side(role).assessed.has(dancer))
 }
 
 pub fn choose(audition: Audition, so_far: Standings, seed: Int) -> Sides {

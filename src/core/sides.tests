@@ -39,6 +39,7 @@ test "if the only useful partner wants the same role, they cross over" {
 // to 3 have both roles, 4 and 5 lead, and 6 and 7 follow.
 fn leaders_after(take called: Sides, due: [DancerNumber], rounds: [Round]) -> List<DancerNumber> {
   audition = audition_of(two_levels(), "BBBLLFF", 2)
+  called.followers.assessed.retain(dancer => not due.has(dancer))
   _ = called.cross_over(due, :follower, Standings.of(audition, rounds), audition.setup)
   called.leaders.assessed
 }
