@@ -17,6 +17,10 @@ pub fn assign(
   so_far: Standings,
   setup: Setup,
 ) -> List<Watch> {
+  claim every watch in result {
+    couples.has(watch.couple) and teachers.has(watch.teacher) and watch.scores is none
+  }
+
   var watchers = List.filled(couples.size, List<TeacherNumber>())
   var loads = List.filled(teachers.size, 0)
 
@@ -24,6 +28,10 @@ pub fn assign(
   var values =
     couples.map(couple => teachers.map(teacher => value_of(couple, teacher, [], so_far, setup)))
   while best_watch(values, loads, setup) is some((at, who)) {
+    invariant every chosen in watchers {
+      every teacher in chosen { teachers.has(teacher) }
+    }
+
     watchers[at].push(teachers[who])
     loads[who] += 1
     values[at] =
@@ -32,6 +40,10 @@ pub fn assign(
 
   var watches = List<Watch>()
   for at, couple in couples {
+    invariant every watch in watches {
+      couples.has(watch.couple) and teachers.has(watch.teacher) and watch.scores is none
+    }
+
     for teacher in watchers[at] { watches.push(Watch { teacher, couple }) }
   }
 

@@ -75,6 +75,10 @@ pub fn Audition.dancers_in(self, role: Role) -> List<DancerNumber> {
 }
 
 pub fn Audition.watching_teachers(self) -> List<TeacherNumber> {
+  claim every number in result {
+    number <= @teachers.size and @teachers[number - 1].is_watching
+  }
+
   var numbers = List<TeacherNumber>()
   for at, teacher in @teachers {
     if teacher.is_watching { numbers.push(at + 1) }

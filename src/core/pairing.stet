@@ -49,6 +49,10 @@ fn candidates(side: Side) -> List<Candidate> {
 // Returns a couple for everyone who is being assessed, as long as the other side has enough
 // dancers. They're in the order of the leaders' numbers.
 pub fn pair(called: Sides, so_far: Standings, setup: Setup, rounds: [Round]) -> List<Couple> {
+  claim every couple in result {
+    called.leaders.has(couple.leader) and called.followers.has(couple.follower)
+  }
+
   (leaders, followers) = (candidates(called.leaders), candidates(called.followers))
   danced = danced_in(rounds)
   var costs = List<u32>(), rng = random.new(rounds.size)

@@ -1,6 +1,6 @@
 // Puts the next round together: roles, then turns, then partners, and then who watches.
 import ./attention
-import ./audition { Audition, DancerNumber, Role }
+import ./audition { Audition, DancerNumber, Entry, Role }
 import ./pairing
 import ./rotation
 import ./round { Round }
@@ -17,6 +17,24 @@ pub type NoRound =
   | too_many_rounds
 
 pub fn next_round(audition: Audition, rounds: [Round]) -> Round {
+  // Everyone dances a role that they're registered for, so nobody who has withdrawn is called.
+  claim if succeeds {
+    every couple in result.couples {
+      audition.has(Entry { dancer: couple.leader, role: :leader })
+        and audition.has(Entry { dancer: couple.follower, role: :follower })
+    }
+  }
+
+  // Only teachers who are watching are told to, only couples who dance are watched, and there are
+  // no scores yet.
+  claim if succeeds {
+    every watch in result.watches {
+      audition.watching_teachers().has(watch.teacher)
+        and result.couples.has(watch.couple)
+        and watch.scores is none
+    }
+  }
+
   so_far = Standings.of(audition, rounds)
   if so_far.entries.all((_, standing) => standing.status.urgency == 0) { fail why_finished(so_far) }
   teachers = audition.watching_teachers()
@@ -28,6 +46,8 @@ pub fn next_round(audition: Audition, rounds: [Round]) -> Round {
   // At most one role has too many dancers, so it doesn't matter which comes first.
   var turns_off = List<DancerNumber>()
   for role in Role.all {
+    invariant called.are_registered(audition)
+
     turns_off += give_turns_off(edit called, role, so_far, audition.setup, rounds)
   }
 
@@ -46,6 +66,14 @@ fn give_turns_off(
   setup: Setup,
   rounds: [Round],
 ) -> List<DancerNumber> {
+  claim every side: Role {
+    every dancer: DancerNumber {
+      not called.side(side).has(dancer)
+        or (old called).side(side).has(dancer)
+        or so_far.urgency(Entry { dancer, role: side }) > 0
+    }
+  }
+
   places = called.places(role, so_far, setup)
   turns = rotation.take_turns(called.side(role).assessed, role, places, rounds)
   called.side(role).assessed = turns.dancing

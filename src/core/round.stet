@@ -47,6 +47,10 @@ pub fn Round.of(
   take turns_off: List<DancerNumber>,
   take watches: List<Watch>,
 ) -> Round? {
+  claim if result is some(round) {
+    round.couples == couples and round.turns_off == turns_off and round.watches == watches
+  }
+
   for i, couple in couples {
     if couple.leader == couple.follower { return none }
     if couples[..i].any(earlier => earlier.has(couple.leader) or earlier.has(couple.follower)) {

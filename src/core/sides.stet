@@ -11,10 +11,23 @@ pub data Side { assessed: List<DancerNumber> = [], helpers: List<DancerNumber> =
 
 pub fn Side.size(self) -> Size { @assessed.size + @helpers.size }
 
+pub spec fn Side.has(self, dancer: DancerNumber) -> Bool {
+  @assessed.has(dancer) or @helpers.has(dancer)
+}
+
 pub data Sides { leaders: Side = Side {}, followers: Side = Side {} }
 
 pub fn Sides.side(self, role: Role) -> edit Side {
   if role is :leader { @leaders } else { @followers }
+}
+
+// Whether everyone on a side is registered in its role.
+pub spec fn Sides.are_registered(self, audition: Audition) -> Bool {
+  every role: Role {
+    every dancer: DancerNumber {
+      not @side(role).has(dancer) or audition.has(Entry { dancer, role })
+    }
+  }
 }
 
 // How many of the assessed dancers in `role` can have a partner. They come before helpers, but one
@@ -46,6 +59,17 @@ pub fn Sides.cross_over(
   so_far: Standings,
   setup: Setup,
 ) -> List<DancerNumber> {
+  claim @side(role).helpers == (old self).side(role).helpers
+  claim @side(role.other()).helpers == (old self).side(role.other()).helpers
+  claim every dancer in @side(role).assessed {
+    (old self).side(role).assessed.has(dancer) or due.has(dancer)
+  }
+
+  claim every dancer in @side(role.other()).assessed {
+    (old self).side(role.other()).assessed.has(dancer)
+      or (due.has(dancer) and so_far.urgency(Entry { dancer, role: role.other() }) > 0)
+  }
+
   other = role.other()
   var waiting = copy due
   while waiting.find_where(dancer => so_far.urgency(Entry { dancer, role: other }) > 0)
@@ -71,6 +95,8 @@ pub fn Sides.cross_over(
 }
 
 pub fn choose(audition: Audition, so_far: Standings, seed: Int) -> Sides {
+  claim result.are_registered(audition)
+
   // Whoever comes first gets their way. A fixed order can fall in step with the rotation, so that
   // two who need each other are only ever on opposite sides when one of them is about to sit out.
   var order: List<DancerNumber> = List.filled_by(audition.dancers.size, at => at + 1)
@@ -97,8 +123,16 @@ fn preferred_roles(
   audition: Audition,
   so_far: Standings,
 ) -> Map<DancerNumber, Role> {
+  claim every dancer, role in result { audition.has(Entry { dancer, role }) }
+
   var roles = Map<DancerNumber, Role>(), undecided = List<DancerNumber>(), counts = [0, 0]
   for dancer in order {
+    invariant every each, role in roles { audition.has(Entry { dancer: each, role }) }
+    invariant every each in undecided {
+      audition.has(Entry { dancer: each, role: :leader })
+        and audition.has(Entry { dancer: each, role: :follower })
+    }
+
     choices = audition.dancers[dancer - 1].roles
     urgency = Role.all.map(role => so_far.urgency(Entry { dancer, role }))
     if choices.size == 2 and urgency[0] == urgency[1] {
@@ -125,6 +159,10 @@ fn find_everyone_a_partner(
   audition: Audition,
   so_far: Standings,
 ) {
+  claim if every dancer, role in old roles { audition.has(Entry { dancer, role }) } {
+    every dancer, role in roles { audition.has(Entry { dancer, role }) }
+  }
+
   dancers_by_role = Role.all.map(role => audition.dancers_in(role))
   var must_stay = Set<DancerNumber>()
   for dancer in roles.keys() {
