@@ -1,9 +1,12 @@
 // Puts the next round together: roles, then turns, then partners, and then who watches.
+part proofs/planner
+
 import ./attention
 import ./audition { Audition, DancerNumber, Entry, Role }
+import ./fairness
 import ./pairing
 import ./rotation
-import ./round { Round }
+import ./round { Couple, Round }
 import ./setup { Setup, max_rounds }
 import ./sides { Sides }
 import ./standings { Standings }
@@ -35,6 +38,11 @@ pub fn next_round(audition: Audition, rounds: [Round]) -> Round {
     }
   }
 
+  // Sitting out rotates, and each turn off is recorded for the next round to go by.
+  claim if succeeds {
+    fairness.is_fair(result, audition, Standings.of(audition, rounds), rounds)
+  }
+
   so_far = Standings.of(audition, rounds)
   if so_far.entries.all((_, standing) => standing.status.urgency == 0) { fail why_finished(so_far) }
   teachers = audition.watching_teachers()
@@ -43,41 +51,103 @@ pub fn next_round(audition: Audition, rounds: [Round]) -> Round {
 
   var called = sides.choose(audition, so_far, seed: rounds.size)
 
-  // At most one role has too many dancers, so it doesn't matter which comes first.
-  var turns_off = List<DancerNumber>()
-  for role in Role.all {
-    invariant called.are_registered(audition)
-
-    turns_off += give_turns_off(edit called, role, so_far, audition.setup, rounds)
+  turns_off = give_turns_off(edit called, audition, so_far, rounds)
+  couples = pairing.pair(called, so_far, audition.setup, rounds)
+  if not is_everyone_paired(called, couples) {
+    panic("each side has partners for the other's assessed dancers")
   }
 
-  couples = pairing.pair(called, so_far, audition.setup, rounds)
   watches = attention.assign(couples, teachers, so_far, audition.setup)
-  Round.of(couples, turns_off, watches)
+  round = Round.of(couples, turns_off, watches)
     else panic("each dancer is on one side, and is matched once")
+  proof pairing_keeps_turns(round, called, audition, so_far, rounds)
+  prove fairness.is_fair(round, audition, Standings.of(audition, rounds), rounds)
+  round
 }
 
-// Leaves no more assessed dancers in `role` than it has places for. Returns those whose turn off it
-// is, in order, whether they sit out or cross over.
+// Leaves no more assessed dancers in either role than it has places for. Returns those whose turn
+// off it is, in order, whether they sit out or cross over.
 fn give_turns_off(
   edit called: Sides,
-  role: Role,
+  audition: Audition,
   so_far: Standings,
-  setup: Setup,
   rounds: [Round],
 ) -> List<DancerNumber> {
-  claim every side: Role {
+  proved require every entry: Entry { so_far.entries.has(entry) == audition.has(entry) }
+  proved require called.are_registered(audition), called.call_everyone(so_far)
+  claim is_fair_cut(called, result, :leader, audition, so_far, rounds)
+    or is_fair_cut(called, result, :follower, audition, so_far, rounds)
+
+  spec chosen = called
+  leaders = cut_side(edit called, :leader, audition, so_far, rounds)
+  spec between = called
+  proof if leaders.is_empty() {
+    no_cut_calls_everyone(called, :leader, audition, so_far, rounds)
+  }
+
+  // At most one role has too many dancers, so it doesn't matter which comes first.
+  followers = cut_side(edit called, :follower, audition, so_far, rounds)
+  prove leaders.is_empty() or followers.is_empty()
+  proof if not leaders.is_empty() {
+    order_is_ignored(between, called, leaders, audition, so_far, rounds)
+  }
+
+  prove leaders + followers == if leaders.is_empty() { followers } else { leaders }
+  leaders + followers
+}
+
+fn cut_side(
+  edit called: Sides,
+  role: Role,
+  audition: Audition,
+  so_far: Standings,
+  rounds: [Round],
+) -> List<DancerNumber> {
+  proved require every entry: Entry { so_far.entries.has(entry) == audition.has(entry) }
+  proved require every dancer: DancerNumber { called.times_called(dancer) <= 1 }
+  claim if (old called).are_registered(audition) and (old called).call_everyone(so_far) {
+    is_fair_cut(called, result, role, audition, so_far, rounds)
+  }
+
+  claim if has_places(old called, role, so_far, audition.setup) {
+    result.is_empty() and has_same_dancers(called, old called)
+  }
+
+  claim result.is_empty() or has_places(called, role.other(), so_far, audition.setup)
+  claim every dancer: DancerNumber { called.times_called(dancer) <= 1 }
+
+  spec before = called
+  places = called.places(role, so_far, audition.setup)
+  turns = rotation.take_turns(called.side(role).assessed, role, places, rounds)
+  spec due = turns.sitting_out
+  called.side(role).assessed = turns.dancing
+  spec cut = called
+  prove is_split(cut, due, before, role, rounds)
+  turns_off = called.cross_over(turns.sitting_out, role, so_far, audition.setup)
+  proof if before.are_registered(audition) and before.call_everyone(so_far) {
+    crossing_keeps_turns(before, cut, called, due, turns_off, role, audition, so_far, rounds)
+  }
+
+  prove if has_places(before, role, so_far, audition.setup) { due.is_empty() }
+  prove if due.is_empty() {
     every dancer: DancerNumber {
-      not called.side(side).has(dancer)
-        or (old called).side(side).has(dancer)
-        or so_far.urgency(Entry { dancer, role: side }) > 0
+      called.leaders.assessed.count_of(dancer) == cut.leaders.assessed.count_of(dancer)
+        and called.followers.assessed.count_of(dancer) == cut.followers.assessed.count_of(dancer)
     }
   }
 
-  places = called.places(role, so_far, setup)
-  turns = rotation.take_turns(called.side(role).assessed, role, places, rounds)
-  called.side(role).assessed = turns.dancing
-  called.cross_over(turns.sitting_out, role, so_far, setup)
+  prove if due.is_empty() { turns_off.is_empty() and has_same_dancers(called, before) }
+  proof if not due.is_empty() {
+    one_role_is_crowded(before, cut, called, role, so_far, audition.setup)
+  }
+
+  turns_off
+}
+
+// Anyone whom the matching left out would miss a song that isn't recorded as their turn off.
+fn is_everyone_paired(called: Sides, couples: [Couple]) -> Bool {
+  called.leaders.assessed.all(dancer => couples.any(couple => couple.leader == dancer))
+    and called.followers.assessed.all(dancer => couples.any(couple => couple.follower == dancer))
 }
 
 fn why_finished(so_far: Standings) -> NoRound {

@@ -5,6 +5,7 @@ import ./placement
 import ./round { Couple, Score, Scores }
 import ./samples { audition_of, rated, rescored, round_of, two_levels }
 import ./setup { Level, Setup }
+import ./sides { Side }
 
 // An audition whose true abilities are known. `abilities` has each dancer's, by role.
 data Evening {
@@ -218,6 +219,18 @@ test "no place is kept for a helper while a new partner is being assessed in tha
   // If 2 only leads, the helper is the one new partner that 1 can have.
   kept = next_round(audition_of(setup, "LLFFF---", 1), rounds)
   expect kept.couples.has(Couple { leader: 1, follower: 5 }) and kept.sitting_out() == [3]
+}
+
+test "a matching that leaves out someone who is being assessed is caught" {
+  called = Sides {
+    leaders: Side { assessed: [1], helpers: [2] },
+    followers: Side { assessed: [3], helpers: [4] },
+  }
+
+  expect is_everyone_paired(called, [Couple { leader: 1, follower: 3 }])
+  for (leader, follower) in [(2, 3), (1, 4), (3, 1)] {
+    expect not is_everyone_paired(called, [Couple { leader, follower }])
+  }
 }
 
 test "there's no round without dancers, partners or teachers" {

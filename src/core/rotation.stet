@@ -16,6 +16,13 @@ pub fn take_turns(assessed: [DancerNumber], role: Role, places: Size, rounds: [R
     }
   }
 
+  // Those who sit out are in the order that their turns came.
+  claim every j, later in result.sitting_out {
+    every earlier in result.sitting_out[..j] {
+      last_turn_off(earlier, role, rounds) <= last_turn_off(later, role, rounds)
+    }
+  }
+
   queue = assessed.sorted_by(dancer => place_in_queue(dancer, role, rounds))
   surplus = queue.size - min(places, queue.size)
   Turns { sitting_out: queue[..surplus], dancing: queue[surplus..] }
@@ -23,7 +30,7 @@ pub fn take_turns(assessed: [DancerNumber], role: Role, places: Size, rounds: [R
 
 // The number of the latest round that was their turn off in `role`, or 0 if there's none. Sitting
 // out counts in both roles, and crossing over only in the one that they missed.
-spec fn last_turn_off(dancer: DancerNumber, role: Role, rounds: [Round]) -> Int {
+pub spec fn last_turn_off(dancer: DancerNumber, role: Role, rounds: [Round]) -> Int {
   latest = rounds.last() else return 0
   missed_role = every couple in latest.couples { couple.dancer(role) != dancer }
   if latest.turns_off.has(dancer) and missed_role {

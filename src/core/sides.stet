@@ -30,10 +30,29 @@ pub spec fn Sides.are_registered(self, audition: Audition) -> Bool {
   }
 }
 
+// How many times a dancer is among those who are being assessed.
+pub spec fn Sides.times_called(self, dancer: DancerNumber) -> Int {
+  @leaders.assessed.count_of(dancer) + @followers.assessed.count_of(dancer)
+}
+
+// Whether everyone who is being assessed takes one role, and none of them is a helper.
+pub spec fn Sides.call_everyone(self, so_far: Standings) -> Bool {
+  every dancer: DancerNumber {
+    is_helper = @leaders.helpers.has(dancer) or @followers.helpers.has(dancer)
+    if so_far.is_assessing(dancer) {
+      @times_called(dancer) == 1 and not is_helper
+    } else {
+      @times_called(dancer) == 0
+    }
+  }
+}
+
 // How many of the assessed dancers in `role` can have a partner. They come before helpers, but one
 // place is kept back if someone who lacks partners has already been rated with all of them. That
 // includes any who are taking their other role, and can be met in a later round.
 pub fn Sides.places(self, role: Role, so_far: Standings, setup: Setup) -> Size {
+  claim result == @place_count(role, so_far, setup)
+
   (own, other) = (@side(role), @side(role.other()))
   partners =
     own.assessed + other.assessed.filter(dancer => so_far.urgency(Entry { dancer, role }) > 0)
@@ -49,6 +68,32 @@ pub fn Sides.places(self, role: Role, so_far: Standings, setup: Setup) -> Size {
   other.size() - Int(is_helper_needed)
 }
 
+pub spec fn Sides.place_count(self, role: Role, so_far: Standings, setup: Setup) -> Int {
+  @side(role.other()).size() - Int(@keeps_place(role, so_far, setup))
+}
+
+pub spec fn Sides.keeps_place(self, role: Role, so_far: Standings, setup: Setup) -> Bool {
+  opaque
+
+  claim if result { not @side(role).helpers.is_empty() }
+
+  any dancer in @side(role.other()).assessed {
+    so_far.entries.get(Entry { dancer, role: role.other() }) is some(standing)
+      and standing.status is :needs_seeing
+      and (every partner in @side(role).assessed {
+        partner == dancer or standing.seen.needs_someone_other_than(partner, setup)
+      })
+      and (every partner in @side(role.other()).assessed {
+        partner == dancer
+          or so_far.urgency(Entry { dancer: partner, role }) <= 0
+          or standing.seen.needs_someone_other_than(partner, setup)
+      })
+      and any helper in @side(role).helpers {
+        not standing.seen.needs_someone_other_than(helper, setup)
+      }
+  }
+}
+
 // `due` has those whose turn it is to sit out in `role`, in order. They've been taken off its side.
 // Any who are being assessed in the other role move there, if they'd replace a helper or partner
 // someone who would sit out too. Returns those who still have a turn off in `role`, in order.
@@ -59,21 +104,46 @@ pub fn Sides.cross_over(
   so_far: Standings,
   setup: Setup,
 ) -> List<DancerNumber> {
-  claim @side(role).helpers == (old self).side(role).helpers
-  claim @side(role.other()).helpers == (old self).side(role.other()).helpers
-  claim every dancer in @side(role).assessed {
-    (old self).side(role).assessed.has(dancer) or due.has(dancer)
+  proved require every dancer: DancerNumber { due.count_of(dancer) + @times_called(dancer) <= 1 }
+  claim @gained_only(due, old self, role, so_far)
+  claim result.size <= due.size
+  claim every dancer: DancerNumber {
+    result.has(dancer) == (due.has(dancer) and not @side(role).assessed.has(dancer))
   }
 
-  claim every dancer in @side(role.other()).assessed {
-    (old self).side(role.other()).assessed.has(dancer)
-      or (due.has(dancer) and so_far.urgency(Entry { dancer, role: role.other() }) > 0)
+  // Nobody gets a place ahead of someone who is later in line and still sits out.
+  claim every sitter in due {
+    @times_called(sitter) > 0
+      or every dancer in @side(role).assessed { place_in(due, sitter) < place_in(due, dancer) }
   }
+
+  // Each crossing makes a place, except that the last may replace a helper, and leave nobody out.
+  claim @has_grown_evenly(old self)
+    or ((every dancer in due { @times_called(dancer) > 0 })
+      and @side(role.other()).assessed.size <= @place_count(role.other(), so_far, setup))
 
   other = role.other()
   var waiting = copy due
   while waiting.find_where(dancer => so_far.urgency(Entry { dancer, role: other }) > 0)
       is some(at) {
+    invariant @gained_only(due, old self, role, so_far)
+    invariant every dancer: DancerNumber {
+      waiting.count_of(dancer) + @times_called(dancer)
+        == due.count_of(dancer) + (old self).times_called(dancer)
+    }
+
+    invariant every dancer in waiting { due.has(dancer) }
+    invariant every j in 0..waiting.size {
+      every i in 0..j { place_in(due, waiting[i]) < place_in(due, waiting[j]) }
+    }
+
+    invariant every sitter in waiting {
+      every dancer in @side(role).assessed { place_in(due, sitter) < place_in(due, dancer) }
+    }
+
+    invariant @has_grown_evenly(old self)
+      or (waiting.is_empty() and @side(other).assessed.size <= @place_count(other, so_far, setup))
+
     var after = self
     after.side(other).assessed.push(waiting[at])
 
@@ -94,8 +164,40 @@ pub fn Sides.cross_over(
   due.filter(dancer => not @side(role).assessed.has(dancer))
 }
 
+// Whether the sides only differ from `before` by some of those in `due`, who have each joined one.
+// It's the other role's only if they're being assessed in that.
+pub spec fn Sides.gained_only(
+  self,
+  due: [DancerNumber],
+  before: Sides,
+  role: Role,
+  so_far: Standings,
+) -> Bool {
+  other = role.other()
+  @leaders.helpers == before.leaders.helpers
+    and @followers.helpers == before.followers.helpers
+    and every dancer: DancerNumber {
+      before.side(role).assessed.count_of(dancer) <= @side(role).assessed.count_of(dancer)
+        and before.side(other).assessed.count_of(dancer) <= @side(other).assessed.count_of(dancer)
+        and @times_called(dancer) <= before.times_called(dancer) + due.count_of(dancer)
+        and (before.side(other).assessed.count_of(dancer) == @side(other).assessed.count_of(dancer)
+          or so_far.urgency(Entry { dancer, role: other }) > 0)
+    }
+}
+
+pub spec fn Sides.has_grown_evenly(self, before: Sides) -> Bool {
+  @leaders.size() - before.leaders.size() == @followers.size() - before.followers.size()
+}
+
+// Those who aren't in the line come after all who are.
+pub spec fn place_in(line: [DancerNumber], dancer: DancerNumber) -> Int {
+  line.find(dancer) else line.size
+}
+
 pub fn choose(audition: Audition, so_far: Standings, seed: Int) -> Sides {
+  proved require every entry: Entry { so_far.entries.has(entry) == audition.has(entry) }
   claim result.are_registered(audition)
+  claim result.call_everyone(so_far)
 
   // Whoever comes first gets their way. A fixed order can fall in step with the rotation, so that
   // two who need each other are only ever on opposite sides when one of them is about to sit out.
@@ -106,8 +208,21 @@ pub fn choose(audition: Audition, so_far: Standings, seed: Int) -> Sides {
   var roles = preferred_roles(order, audition, so_far)
   find_everyone_a_partner(edit roles, audition, so_far)
 
+  prove every dancer: DancerNumber { dancer > audition.dancers.size or order.has(dancer) }
+  prove every dancer: DancerNumber { roles.has(dancer) or not so_far.is_assessing(dancer) }
   var sides = Sides {}
-  for dancer in roles.keys().sorted() {
+  present = roles.keys().sorted()
+  prove every dancer: DancerNumber { roles.keys().count_of(dancer) == Int(roles.has(dancer)) }
+  prove every dancer: DancerNumber { present.count_of(dancer) == Int(roles.has(dancer)) }
+  for at, dancer in present {
+    invariant every each: DancerNumber {
+      sides.times_called(each)
+        == if so_far.is_assessing(each) { present[..at].count_of(each) } else { 0 }
+    }
+
+    invariant every each in sides.leaders.helpers { not so_far.is_assessing(each) }
+    invariant every each in sides.followers.helpers { not so_far.is_assessing(each) }
+
     role = roles[dancer]
     edit side = sides.side(role)
     if so_far.is_assessing(dancer) { side.assessed.push(dancer) } else { side.helpers.push(dancer) }
@@ -124,9 +239,16 @@ fn preferred_roles(
   so_far: Standings,
 ) -> Map<DancerNumber, Role> {
   claim every dancer, role in result { audition.has(Entry { dancer, role }) }
+  claim every dancer in order {
+    result.has(dancer) or audition.dancers[dancer - 1].roles.is_empty()
+  }
 
   var roles = Map<DancerNumber, Role>(), undecided = List<DancerNumber>(), counts = [0, 0]
-  for dancer in order {
+  for at, dancer in order {
+    invariant every each in order[..at] {
+      roles.has(each) or undecided.has(each) or audition.dancers[each - 1].roles.is_empty()
+    }
+
     invariant every each, role in roles { audition.has(Entry { dancer: each, role }) }
     invariant every each in undecided {
       audition.has(Entry { dancer: each, role: :leader })
@@ -143,7 +265,11 @@ fn preferred_roles(
     }
   }
 
-  for dancer in undecided {
+  for at, dancer in undecided {
+    invariant every each in order {
+      roles.has(each) or undecided[at..].has(each) or audition.dancers[each - 1].roles.is_empty()
+    }
+
     role = Role.all.min_by(role => counts[Int(role)]) else panic("there are two roles")
     roles[dancer] = role
     counts[Int(role)] += 1
@@ -162,6 +288,8 @@ fn find_everyone_a_partner(
   claim if every dancer, role in old roles { audition.has(Entry { dancer, role }) } {
     every dancer, role in roles { audition.has(Entry { dancer, role }) }
   }
+
+  claim every dancer: DancerNumber { roles.has(dancer) or not (old roles).has(dancer) }
 
   dancers_by_role = Role.all.map(role => audition.dancers_in(role))
   var must_stay = Set<DancerNumber>()

@@ -1,0 +1,67 @@
+// The rules on who sits out, in terms of a round as it's stored. `planner.next_round` claims them.
+import ./audition { Audition, DancerNumber, Entry, Role }
+import ./rotation { last_turn_off }
+import ./round { Round }
+import ./standings { Standings }
+
+pub spec fn is_fair(round: Round, audition: Audition, so_far: Standings, earlier: [Round]) -> Bool {
+  opaque
+
+  accounts_for_everyone(round, so_far)
+    and (takes_turns_in(:leader, round, audition, so_far, earlier)
+      or takes_turns_in(:follower, round, audition, so_far, earlier))
+}
+
+pub spec fn dances(dancer: DancerNumber, role: Role, round: Round) -> Bool {
+  any couple in round.couples { couple.dancer(role) == dancer }
+}
+
+pub spec fn has_partner(dancer: DancerNumber, round: Round) -> Bool {
+  dances(dancer, :leader, round) or dances(dancer, :follower, round)
+}
+
+// Everyone who is being assessed dances or has a turn off recorded, and nobody else has a turn off.
+pub spec fn accounts_for_everyone(round: Round, so_far: Standings) -> Bool {
+  every dancer: DancerNumber {
+    if round.turns_off.has(dancer) {
+      so_far.is_assessing(dancer)
+    } else {
+      has_partner(dancer, round) or not so_far.is_assessing(dancer)
+    }
+  }
+}
+
+// All of the round's turns off are in `role`. Whoever has one either dances their other role and
+// is being assessed in it, or sits out in their turn.
+pub spec fn takes_turns_in(
+  role: Role,
+  round: Round,
+  audition: Audition,
+  so_far: Standings,
+  earlier: [Round],
+) -> Bool {
+  every dancer in round.turns_off {
+    audition.has(Entry { dancer, role })
+      and not dances(dancer, role, round)
+      and if has_partner(dancer, round) {
+        so_far.urgency(Entry { dancer, role: role.other() }) > 0
+      } else {
+        is_turn_of(dancer, role, round, so_far, earlier)
+      }
+  }
+}
+
+// Nobody who is being assessed dances `role`, and has gone longer without a turn off in it.
+spec fn is_turn_of(
+  sitter: DancerNumber,
+  role: Role,
+  round: Round,
+  so_far: Standings,
+  earlier: [Round],
+) -> Bool {
+  every couple in round.couples {
+    dancer = couple.dancer(role)
+    not so_far.is_assessing(dancer)
+      or last_turn_off(sitter, role, earlier) <= last_turn_off(dancer, role, earlier)
+  }
+}
