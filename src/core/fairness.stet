@@ -2,12 +2,14 @@
 import ./audition { Audition, DancerNumber, Entry, Role }
 import ./rotation { last_turn_off }
 import ./round { Round }
+import ./setup { Setup }
 import ./standings { Standings }
 
 pub spec fn is_fair(round: Round, audition: Audition, so_far: Standings, earlier: [Round]) -> Bool {
   opaque
 
   accounts_for_everyone(round, so_far)
+    and helpers_unseat_nobody(round, so_far, audition.setup)
     and (takes_turns_in(:leader, round, audition, so_far, earlier)
       or takes_turns_in(:follower, round, audition, so_far, earlier))
 }
@@ -64,4 +66,27 @@ spec fn is_turn_of(
     not so_far.is_assessing(dancer)
       or last_turn_off(sitter, role, earlier) <= last_turn_off(dancer, role, earlier)
   }
+}
+
+// Nobody sits out while a helper dances a role in which they're being assessed, apart from the one
+// kept place.
+pub spec fn helpers_unseat_nobody(round: Round, so_far: Standings, setup: Setup) -> Bool {
+  every dancer in round.turns_off {
+    has_partner(dancer, round) or every role: Role {
+      so_far.urgency(Entry { dancer, role }) == 0 or has_no_spare_helper(role, round, so_far, setup)
+    }
+  }
+}
+
+pub spec fn has_no_spare_helper(role: Role, round: Round, so_far: Standings, setup: Setup) -> Bool {
+  opaque
+
+  is_place_kept = any couple in round.couples {
+    so_far.has_met_everyone(
+      Entry { dancer: couple.dancer(role.other()), role: role.other() },
+      setup,
+    )
+  }
+
+  round.couples.count(couple => not so_far.is_assessing(couple.dancer(role))) <= Int(is_place_kept)
 }

@@ -60,7 +60,13 @@ pub fn next_round(audition: Audition, rounds: [Round]) -> Round {
   watches = attention.assign(couples, teachers, so_far, audition.setup)
   round = Round.of(couples, turns_off, watches)
     else panic("each dancer is on one side, and is matched once")
-  proof pairing_keeps_turns(round, called, audition, so_far, rounds)
+  spec crowded: Role = if is_fair_cut(called, round.turns_off, :leader, audition, so_far, rounds) {
+    :leader
+  } else {
+    :follower
+  }
+
+  proof pairing_keeps_turns(round, called, crowded, audition, so_far, rounds)
   prove fairness.is_fair(round, audition, Standings.of(audition, rounds), rounds)
   round
 }
@@ -125,6 +131,15 @@ fn cut_side(
   prove is_split(cut, due, before, role, rounds)
   turns_off = called.cross_over(turns.sitting_out, role, so_far, audition.setup)
   proof if before.are_registered(audition) and before.call_everyone(so_far) {
+    prove every dancer: DancerNumber {
+      due.count_of(dancer) + cut.times_called(dancer) == Int(so_far.is_assessing(dancer))
+    }
+
+    if not due.is_empty() {
+      crowded_role_is_full(before, cut, called, due, role, so_far, audition.setup, rounds)
+    }
+
+    prove leaves_no_place(called, turns_off, role, so_far, audition.setup)
     crossing_keeps_turns(before, cut, called, due, turns_off, role, audition, so_far, rounds)
   }
 

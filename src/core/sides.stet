@@ -94,6 +94,34 @@ pub spec fn Sides.keeps_place(self, role: Role, so_far: Standings, setup: Setup)
   }
 }
 
+// Whether the assessed dancers in `role` take all of the other side, apart from a kept place.
+pub spec fn Sides.is_full(self, role: Role, so_far: Standings, setup: Setup) -> Bool {
+  is_place_kept = any dancer in @side(role.other()).assessed {
+    so_far.has_met_everyone(Entry { dancer, role: role.other() }, setup)
+  }
+
+  @side(role.other()).size() <= @side(role).assessed.size + Int(is_place_kept)
+}
+
+pub proof fn kept_place_is_needed(
+  called: Sides,
+  role: Role,
+  sitter: DancerNumber,
+  so_far: Standings,
+  setup: Setup,
+) {
+  require every dancer: DancerNumber {
+    called.times_called(dancer) == Int(so_far.is_assessing(dancer))
+  }
+
+  require called.side(role).assessed.has(sitter)
+  claim if called.keeps_place(role, so_far, setup) {
+    any dancer in called.side(role.other()).assessed {
+      so_far.has_met_everyone(Entry { dancer, role: role.other() }, setup)
+    }
+  }
+}
+
 // `due` has those whose turn it is to sit out in `role`, in order. They've been taken off its side.
 // Any who are being assessed in the other role move there, if they'd replace a helper or partner
 // someone who would sit out too. Returns those who still have a turn off in `role`, in order.
@@ -121,6 +149,18 @@ pub fn Sides.cross_over(
   claim @has_grown_evenly(old self)
     or ((every dancer in due { @times_called(dancer) > 0 })
       and @side(role.other()).assessed.size <= @place_count(role.other(), so_far, setup))
+
+  // Anyone who could have crossed over, and hasn't, had no helper to replace.
+  claim if every dancer: DancerNumber {
+    due.count_of(dancer) + (old self).times_called(dancer) == Int(so_far.is_assessing(dancer))
+  } {
+    every sitter in due {
+      @times_called(sitter) > 0
+        or so_far.urgency(Entry { dancer: sitter, role: role.other() }) == 0
+        or @side(role.other()).helpers.is_empty()
+        or @is_full(role.other(), so_far, setup)
+    }
+  }
 
   other = role.other()
   var waiting = copy due
@@ -151,6 +191,13 @@ pub fn Sides.cross_over(
     // one.
     if waiting.size == 1 {
       has_room = after.side(other).assessed.size <= after.places(other, so_far, setup)
+      proof if every dancer: DancerNumber {
+        due.count_of(dancer) + (old self).times_called(dancer) == Int(so_far.is_assessing(dancer))
+      } {
+        kept_place_is_needed(after, other, waiting[at], so_far, setup)
+        prove has_room or @is_full(other, so_far, setup)
+      }
+
       if @side(other).helpers.is_empty() or not has_room { break }
     }
 

@@ -103,6 +103,20 @@ pub fn Standings.is_assessing(self, dancer: DancerNumber) -> Bool {
   Role.all.any(role => @urgency(Entry { dancer, role }) > 0)
 }
 
+// Whether the entry lacks partners, and has been rated with everyone who is being assessed in the
+// other role.
+pub spec fn Standings.has_met_everyone(self, entry: Entry, setup: Setup) -> Bool {
+  opaque
+
+  @entries.get(entry) is some(standing)
+    and standing.seen.partners.size < setup.required_partners
+    and every partner: DancerNumber {
+      partner == entry.dancer
+        or @urgency(Entry { dancer: partner, role: entry.role.other() }) == 0
+        or standing.seen.partners.has(partner)
+    }
+}
+
 // A boundary is halfway between the strongest of one class and the weakest of the next.
 fn boundaries_between(classes: [List<DancerNumber>], fitted: Estimate, role: Role) -> List<F64> {
   var boundaries = List<F64>(), strongest_below: F64? = none

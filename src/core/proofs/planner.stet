@@ -26,6 +26,7 @@ spec fn is_fair_cut(
 
   called.are_registered(audition)
     and is_accounted_for(called, turns_off, so_far)
+    and leaves_no_place(called, turns_off, role, so_far, audition.setup)
     and every dancer in turns_off {
       audition.has(Entry { dancer, role })
         and not called.side(role).assessed.has(dancer)
@@ -38,6 +39,23 @@ spec fn is_fair_cut(
           }
         }
     }
+}
+
+// A helper can't have the place of anyone who sits out, in either of their roles.
+spec fn leaves_no_place(
+  called: Sides,
+  turns_off: [DancerNumber],
+  role: Role,
+  so_far: Standings,
+  setup: Setup,
+) -> Bool {
+  every dancer in turns_off {
+    called.times_called(dancer) > 0
+      or (called.is_full(role, so_far, setup)
+        and (so_far.urgency(Entry { dancer, role: role.other() }) == 0
+          or called.side(role.other()).helpers.is_empty()
+          or called.is_full(role.other(), so_far, setup)))
+  }
 }
 
 spec fn is_accounted_for(called: Sides, turns_off: [DancerNumber], so_far: Standings) -> Bool {
@@ -73,22 +91,79 @@ proof fn order_is_ignored(
   claim is_fair_cut(called, turns_off, :leader, audition, so_far, rounds)
 }
 
+spec fn is_pairing_of(round: Round, called: Sides) -> Bool {
+  (every couple in round.couples {
+    called.leaders.has(couple.leader) and called.followers.has(couple.follower)
+  })
+    and (every dancer in called.leaders.assessed { fairness.dances(dancer, :leader, round) })
+    and every dancer in called.followers.assessed { fairness.dances(dancer, :follower, round) }
+}
+
 proof fn pairing_keeps_turns(
   round: Round,
   called: Sides,
+  role: Role,
   audition: Audition,
   so_far: Standings,
   rounds: [Round],
 ) {
-  require is_fair_cut(called, round.turns_off, :leader, audition, so_far, rounds)
-    or is_fair_cut(called, round.turns_off, :follower, audition, so_far, rounds)
-  require every couple in round.couples {
-    called.leaders.has(couple.leader) and called.followers.has(couple.follower)
-  }
-
-  require is_everyone_paired(called, round.couples)
+  require is_fair_cut(called, round.turns_off, role, audition, so_far, rounds),
+    is_pairing_of(round, called)
   claim fairness.is_fair(round, audition, so_far, rounds)
   claim called.are_registered(audition)
+
+  prove is_accounted_for(called, round.turns_off, so_far)
+  prove every dancer: DancerNumber {
+    not so_far.is_assessing(dancer)
+      or (fairness.dances(dancer, :leader, round) == called.leaders.assessed.has(dancer)
+        and fairness.dances(dancer, :follower, round) == called.followers.assessed.has(dancer))
+  }
+
+  prove every dancer in round.turns_off {
+    fairness.has_partner(dancer, round) == (called.times_called(dancer) > 0)
+  }
+
+  prove every couple in round.couples {
+    not so_far.is_assessing(couple.dancer(role))
+      or called.side(role).assessed.has(couple.dancer(role))
+  }
+
+  prove fairness.accounts_for_everyone(round, so_far)
+  prove fairness.takes_turns_in(role, round, audition, so_far, rounds)
+
+  full_side_has_no_spare_helper(round, called, :leader, so_far, audition.setup)
+  full_side_has_no_spare_helper(round, called, :follower, so_far, audition.setup)
+  prove fairness.helpers_unseat_nobody(round, so_far, audition.setup)
+}
+
+// There are no more couples than the other side has dancers, and each assessed dancer is in one.
+proof fn full_side_has_no_spare_helper(
+  round: Round,
+  called: Sides,
+  role: Role,
+  so_far: Standings,
+  setup: Setup,
+) {
+  require is_accounted_for(called, round.turns_off, so_far), is_pairing_of(round, called)
+  claim if called.side(role).helpers.is_empty() or called.is_full(role, so_far, setup) {
+    fairness.has_no_spare_helper(role, round, so_far, setup)
+  }
+
+  other = called.side(role.other())
+  pigeonhole(round.couples, couple => couple.dancer(role.other()), other.assessed + other.helpers)
+  assessed = round.couples.filter(couple => so_far.is_assessing(couple.dancer(role)))
+  prove every dancer in called.side(role).assessed {
+    called.side(role).assessed.count_of(dancer) <= 1
+  }
+
+  pigeonhole(
+    called.side(role).assessed,
+    dancer => dancer,
+    assessed.map(couple => couple.dancer(role)),
+  )
+  helper_count = round.couples.count(couple => not so_far.is_assessing(couple.dancer(role)))
+  prove helper_count + assessed.size == round.couples.size
+  prove if called.side(role).helpers.is_empty() { helper_count == 0 }
 }
 
 // `cut` is `before` without those in `due`, who are the first in line for a turn off in `role`.
@@ -138,6 +213,7 @@ proof fn crossing_keeps_turns(
     }
   }
 
+  require leaves_no_place(called, turns_off, role, so_far, audition.setup)
   claim is_fair_cut(called, turns_off, role, audition, so_far, rounds)
 
   prove every dancer: DancerNumber {
@@ -181,4 +257,25 @@ proof fn one_role_is_crowded(
     cut.side(role.other()) == before.side(role.other())
   require called.has_grown_evenly(cut) or has_places(called, role.other(), so_far, setup)
   claim has_places(called, role.other(), so_far, setup)
+}
+
+proof fn crowded_role_is_full(
+  before: Sides,
+  cut: Sides,
+  called: Sides,
+  due: [DancerNumber],
+  role: Role,
+  so_far: Standings,
+  setup: Setup,
+  rounds: [Round],
+) {
+  require before.call_everyone(so_far), is_split(cut, due, before, role, rounds), not due.is_empty()
+  require cut.side(role).assessed.size == before.place_count(role, so_far, setup)
+  require called.gained_only(due, cut, role, so_far)
+  claim if called.has_grown_evenly(cut) { called.is_full(role, so_far, setup) }
+
+  sides.kept_place_is_needed(before, role, due[0], so_far, setup)
+  prove every dancer in before.side(role.other()).assessed {
+    called.side(role.other()).assessed.has(dancer)
+  }
 }
