@@ -22,6 +22,10 @@ pub spec fn has_partner(dancer: DancerNumber, round: Round) -> Bool {
   dances(dancer, :leader, round) or dances(dancer, :follower, round)
 }
 
+pub spec fn sits_out(dancer: DancerNumber, round: Round) -> Bool {
+  round.turns_off.has(dancer) and not has_partner(dancer, round)
+}
+
 // Everyone who is being assessed dances or has a turn off recorded, and nobody else has a turn off.
 pub spec fn accounts_for_everyone(round: Round, so_far: Standings) -> Bool {
   every dancer: DancerNumber {
@@ -49,6 +53,7 @@ pub spec fn takes_turns_in(
         so_far.urgency(Entry { dancer, role: role.other() }) > 0
       } else {
         is_turn_of(dancer, role, round, so_far, earlier)
+          and is_short_of(role.other(), round, audition)
       }
   }
 }
@@ -65,6 +70,45 @@ spec fn is_turn_of(
     dancer = couple.dancer(role)
     not so_far.is_assessing(dancer)
       or last_turn_off(sitter, role, earlier) <= last_turn_off(dancer, role, earlier)
+  }
+}
+
+// Of those who only dance `role`, everyone has a partner, apart from at most one. Without this, a
+// round in which a whole role sat out would count as fair.
+pub spec fn is_short_of(role: Role, round: Round, audition: Audition) -> Bool {
+  opaque
+
+  every first: DancerNumber {
+    every second: DancerNumber {
+      first == second
+        or not is_spare(first, role, round, audition)
+        or not is_spare(second, role, round, audition)
+    }
+  }
+}
+
+pub spec fn is_spare(dancer: DancerNumber, role: Role, round: Round, audition: Audition) -> Bool {
+  audition.has(Entry { dancer, role })
+    and not audition.has(Entry { dancer, role: role.other() })
+    and not dances(dancer, role, round)
+}
+
+// Nobody sits out two songs running while a rival dances in both of them.
+pub proof fn nobody_is_passed_over_twice(
+  role: Role,
+  round: Round,
+  audition: Audition,
+  so_far: Standings,
+  earlier: [Round],
+  sitter: DancerNumber,
+  rival: DancerNumber,
+) {
+  require takes_turns_in(role, round, audition, so_far, earlier)
+  require so_far.is_assessing(rival) and dances(rival, role, round)
+  claim if earlier.last() is some(previous)
+      and sits_out(sitter, previous)
+      and sits_out(sitter, round) {
+    not dances(rival, role, previous)
   }
 }
 

@@ -83,8 +83,8 @@ fn give_turns_off(
   proved require called.are_registered(audition), called.call_everyone(so_far)
   claim is_fair_cut(called, result, :leader, audition, so_far, rounds)
     or is_fair_cut(called, result, :follower, audition, so_far, rounds)
+  claim has_same_helpers(called, old called)
 
-  spec chosen = called
   leaders = cut_side(edit called, :leader, audition, so_far, rounds)
   spec between = called
   proof if leaders.is_empty() {
@@ -119,6 +119,7 @@ fn cut_side(
     result.is_empty() and has_same_dancers(called, old called)
   }
 
+  claim has_same_helpers(called, old called)
   claim result.is_empty() or has_places(called, role.other(), so_far, audition.setup)
   claim every dancer: DancerNumber { called.times_called(dancer) <= 1 }
 

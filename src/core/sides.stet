@@ -47,6 +47,16 @@ pub spec fn Sides.call_everyone(self, so_far: Standings) -> Bool {
   }
 }
 
+// Whether everyone who is registered, and isn't being assessed, is a helper.
+pub spec fn Sides.have_every_helper(self, audition: Audition, so_far: Standings) -> Bool {
+  every entry: Entry {
+    not audition.has(entry)
+      or so_far.is_assessing(entry.dancer)
+      or @leaders.helpers.has(entry.dancer)
+      or @followers.helpers.has(entry.dancer)
+  }
+}
+
 // How many of the assessed dancers in `role` can have a partner. They come before helpers, but one
 // place is kept back if someone who lacks partners has already been rated with all of them. That
 // includes any who are taking their other role, and can be met in a later round.
@@ -245,6 +255,7 @@ pub fn choose(audition: Audition, so_far: Standings, seed: Int) -> Sides {
   proved require every entry: Entry { so_far.entries.has(entry) == audition.has(entry) }
   claim result.are_registered(audition)
   claim result.call_everyone(so_far)
+  claim result.have_every_helper(audition, so_far)
 
   // Whoever comes first gets their way. A fixed order can fall in step with the rotation, so that
   // two who need each other are only ever on opposite sides when one of them is about to sit out.
@@ -257,6 +268,7 @@ pub fn choose(audition: Audition, so_far: Standings, seed: Int) -> Sides {
 
   prove every dancer: DancerNumber { dancer > audition.dancers.size or order.has(dancer) }
   prove every dancer: DancerNumber { roles.has(dancer) or not so_far.is_assessing(dancer) }
+  prove every entry: Entry { roles.has(entry.dancer) or not audition.has(entry) }
   var sides = Sides {}
   present = roles.keys().sorted()
   prove every dancer: DancerNumber { roles.keys().count_of(dancer) == Int(roles.has(dancer)) }
@@ -265,6 +277,12 @@ pub fn choose(audition: Audition, so_far: Standings, seed: Int) -> Sides {
     invariant every each: DancerNumber {
       sides.times_called(each)
         == if so_far.is_assessing(each) { present[..at].count_of(each) } else { 0 }
+    }
+
+    invariant every each in present[..at] {
+      so_far.is_assessing(each)
+        or sides.leaders.helpers.has(each)
+        or sides.followers.helpers.has(each)
     }
 
     invariant every each in sides.leaders.helpers { not so_far.is_assessing(each) }

@@ -9,7 +9,11 @@ spec fn has_places(called: Sides, role: Role, so_far: Standings, setup: Setup) -
 spec fn has_same_dancers(called: Sides, before: Sides) -> Bool {
   is_permutation(called.leaders.assessed, before.leaders.assessed)
     and is_permutation(called.followers.assessed, before.followers.assessed)
-    and called.leaders.helpers == before.leaders.helpers
+    and has_same_helpers(called, before)
+}
+
+spec fn has_same_helpers(called: Sides, before: Sides) -> Bool {
+  called.leaders.helpers == before.leaders.helpers
     and called.followers.helpers == before.followers.helpers
 }
 
@@ -109,6 +113,7 @@ proof fn pairing_keeps_turns(
 ) {
   require is_fair_cut(called, round.turns_off, role, audition, so_far, rounds),
     is_pairing_of(round, called)
+  require called.have_every_helper(audition, so_far)
   claim fairness.is_fair(round, audition, so_far, rounds)
   claim called.are_registered(audition)
 
@@ -129,6 +134,15 @@ proof fn pairing_keeps_turns(
   }
 
   prove fairness.accounts_for_everyone(round, so_far)
+  prove every dancer: DancerNumber {
+    not fairness.is_spare(dancer, role.other(), round, audition)
+      or called.side(role.other()).has(dancer)
+  }
+
+  if called.is_full(role, so_far, audition.setup) {
+    full_side_uses_every_partner(round, called, role, audition, so_far)
+  }
+
   prove fairness.takes_turns_in(role, round, audition, so_far, rounds)
 
   full_side_has_no_spare_helper(round, called, :leader, so_far, audition.setup)
@@ -277,5 +291,48 @@ proof fn crowded_role_is_full(
   sides.kept_place_is_needed(before, role, due[0], so_far, setup)
   prove every dancer in before.side(role.other()).assessed {
     called.side(role.other()).assessed.has(dancer)
+  }
+}
+
+proof fn full_side_uses_every_partner(
+  round: Round,
+  called: Sides,
+  role: Role,
+  audition: Audition,
+  so_far: Standings,
+) {
+  require is_accounted_for(called, round.turns_off, so_far), is_pairing_of(round, called)
+  require called.is_full(role, so_far, audition.setup)
+  require every dancer: DancerNumber {
+    not fairness.is_spare(dancer, role.other(), round, audition)
+      or called.side(role.other()).has(dancer)
+  }
+
+  claim fairness.is_short_of(role.other(), round, audition)
+
+  other = role.other()
+  prove every dancer in called.side(role).assessed {
+    called.side(role).assessed.count_of(dancer) <= 1
+  }
+
+  pigeonhole(
+    called.side(role).assessed,
+    dancer => dancer,
+    round.couples.map(couple => couple.dancer(role)),
+  )
+  busy = round.couples.map(couple => couple.dancer(other))
+  prove busy.all_distinct(dancer => dancer)
+  prove every first: DancerNumber {
+    every second: DancerNumber {
+      first == second
+        or not fairness.is_spare(first, other, round, audition)
+        or not fairness.is_spare(second, other, round, audition)
+    }
+  } by {
+    pigeonhole(
+      busy + [first, second],
+      dancer => dancer,
+      called.side(other).assessed + called.side(other).helpers,
+    )
   }
 }
