@@ -75,6 +75,7 @@ pub fn Audition.dancers_in(self, role: Role) -> List<DancerNumber> {
 }
 
 pub fn Audition.watching_teachers(self) -> List<TeacherNumber> {
+  claim result.size == @teachers.count(teacher => teacher.is_watching)
   claim every number in result {
     number <= @teachers.size and @teachers[number - 1].is_watching
   }

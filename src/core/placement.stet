@@ -115,7 +115,7 @@ spec fn are_all_seen_enough(audition: Audition, rounds: [Round], role: Role) -> 
   }
 }
 
-spec fn is_ready(audition: Audition, rounds: [Round], role: Role) -> Bool {
+pub spec fn is_ready(audition: Audition, rounds: [Round], role: Role) -> Bool {
   are_all_seen_enough(audition, rounds, role)
     and classes.has_room(audition.setup.levels, audition.dancers_in(role).size)
 }

@@ -5,6 +5,7 @@ import ./attention
 import ./audition { Audition, DancerNumber, Entry, Role }
 import ./fairness
 import ./pairing
+import ./placement
 import ./rotation
 import ./round { Couple, Round }
 import ./setup { Setup, max_rounds }
@@ -20,6 +21,18 @@ pub type NoRound =
   | too_many_rounds
 
 pub fn next_round(audition: Audition, rounds: [Round]) -> Round {
+  // There's a round whenever someone is being assessed, a teacher is watching and the limit allows.
+  claim succeeds
+    == ((any _, standing in Standings.of(audition, rounds).entries { standing.status.urgency > 0 })
+      and audition.teachers.any(teacher => teacher.is_watching)
+      and rounds.size < max_rounds)
+
+  // When it says that everyone is settled, the classes can be published.
+  claim if fails :all_settled {
+    placement.is_ready(audition, rounds, :leader)
+      and placement.is_ready(audition, rounds, :follower)
+  }
+
   // Everyone dances a role that they're registered for, so nobody who has withdrawn is called.
   claim if succeeds {
     every couple in result.couples {
@@ -167,6 +180,12 @@ fn is_everyone_paired(called: Sides, couples: [Couple]) -> Bool {
 }
 
 fn why_finished(so_far: Standings) -> NoRound {
+  claim if result is :all_settled {
+    so_far.misfits.is_empty() and every _, standing in so_far.entries {
+      standing.status is not :too_few_partners | :too_few_teachers
+    }
+  }
+
   statuses = so_far.entries.map((_, standing) => standing.status)
   if statuses.has(:too_few_partners) { return :too_few_partners }
   if statuses.has(:too_few_teachers) { return :too_few_teachers }

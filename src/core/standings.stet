@@ -1,6 +1,7 @@
 // Where each entry stands so far, and whether the teachers need to see more of it.
 import json { Json }
 import ./audition { Audition, DancerNumber, Entry, Role }
+import ./classes
 import ./estimate { Estimate }
 import ./evidence { Seen }
 import ./placement
@@ -36,6 +37,11 @@ pub fn Standings.of(audition: Audition, rounds: [Round]) -> Standings {
     is_earned(standing, entry, rounds, audition.setup)
   }
 
+  claim every role: Role {
+    result.misfits.has(role)
+      or classes.has_room(audition.setup.levels, audition.dancers_in(role).size)
+  }
+
   sightings = evidence.sightings_in(rounds)
   seen_by_entry = evidence.seen_by_entry(sightings)
   fitted = estimate.fit(sightings, audition.dancers.size, audition.teachers.size)
@@ -45,9 +51,9 @@ pub fn Standings.of(audition: Audition, rounds: [Round]) -> Standings {
       standings.entries.has(entry) == (audition.has(entry) and Int(entry.role) < done)
     }
 
-    classes = placement.classes_for(audition, fitted, role)
-    if classes is none { standings.misfits.push(role) }
-    boundaries = boundaries_between(classes else [], fitted, role)
+    by_level = placement.classes_for(audition, fitted, role)
+    if by_level is none { standings.misfits.push(role) }
+    boundaries = boundaries_between(by_level else [], fitted, role)
     possible_partners = audition.dancers_in(role.other())
 
     dancers = audition.dancers_in(role)
@@ -70,7 +76,7 @@ pub fn Standings.of(audition: Audition, rounds: [Round]) -> Standings {
         may_dance_again = seen.songs.size < audition.setup.max_songs and not partners.is_empty()
         Standing {
           seen,
-          level: if classes is some(found) {
+          level: if by_level is some(found) {
             found.find_where(class => class.has(dancer))
           } else {
             none
@@ -118,9 +124,9 @@ pub spec fn Standings.has_met_everyone(self, entry: Entry, setup: Setup) -> Bool
 }
 
 // A boundary is halfway between the strongest of one class and the weakest of the next.
-fn boundaries_between(classes: [List<DancerNumber>], fitted: Estimate, role: Role) -> List<F64> {
+fn boundaries_between(by_level: [List<DancerNumber>], fitted: Estimate, role: Role) -> List<F64> {
   var boundaries = List<F64>(), strongest_below: F64? = none
-  for class in classes {
+  for class in by_level {
     abilities = class.map(dancer => fitted.ability(Entry { dancer, role }))
     weakest = abilities.first() else continue
     if strongest_below is some(below) { boundaries.push((below + weakest) / 2.0) }
