@@ -6,3 +6,6 @@ limits src/main.stet
   may read $BACKUP_SENT
   // `including` lets an operator link a subfolder to another disk, which they name in MORE_DATA.
   may edit ($DATA or data) including $MORE_DATA
+  // Every stored round and placement comes from the functions whose claims are proved.
+  only src/core/planner may use src/core/round.Round.of
+  only src/state may use src/core/planner.next_round, src/core/placement.place

@@ -53,15 +53,27 @@ pub fn State.round(self, caller: SignedIn<Text>, id: Str, number: Int) -> Round 
 }
 
 pub fn State.rounds_of(self, caller: SignedIn<Text>, id: Str) -> List<Round> {
-  @rounds.all().under((caller.id, id)).values()
+  @stored_rounds(caller.id, id)
 }
 
-pub fn State.rounds_to_add_to(self, tx: Tx, id: Str) -> List<Round> {
-  @rounds.all().under((tx.user_id, id)).values()
-}
+// Plans the next round from the stored roster and rounds, and saves it.
+pub fn State.add_round(edit self, tx: Tx, id: Str) -> Round {
+  claim if succeeds {
+    (old self).auditions.row((tx.user_id, id)) is some(audition)
+      and result == planner.next_round(audition, (old self).stored_rounds(tx.user_id, id))
+  }
 
-pub fn State.add_round(edit self, tx: Tx, id: Str, take round: Round) {
+  claim if succeeds {
+    @rounds.row((tx.user_id, id, (old @rounds).count_in(:under((tx.user_id, id))) + 1)) == result
+  }
+
+  round = planner.next_round(@audition_to_change(tx, id), @stored_rounds(tx.user_id, id))
   @rounds.insert((tx.user_id, id, @rounds.count_under((tx.user_id, id)) + 1), round)
+  round
+}
+
+fn State.stored_rounds(self, organizer: Str, id: Str) -> List<Round> {
+  @rounds.all().under((organizer, id)).values()
 }
 
 // Returns none until the audition is published.
@@ -71,10 +83,15 @@ pub fn State.placement(self, caller: SignedIn<Text>, id: Str) -> Placement? {
 
 // Places everyone by the stored rounds, unless that has been done already.
 pub fn State.publish(edit self, tx: Tx, id: Str) -> Placement {
+  claim if succeeds { @placements.row((tx.user_id, id)) == result }
+  claim if succeeds and (old @placements).row((tx.user_id, id)) is none {
+    (old self).auditions.row((tx.user_id, id)) is some(audition)
+      and result == placement.place(audition, (old self).stored_rounds(tx.user_id, id))
+  }
+
   if @placements.get((tx.user_id, id)) is some(published) { return published }
 
-  placed =
-    placement.place(@audition_to_change(tx, id), @rounds.all().under((tx.user_id, id)).values())
+  placed = placement.place(@audition_to_change(tx, id), @stored_rounds(tx.user_id, id))
   @placements.insert((tx.user_id, id), placed)
   placed
 }

@@ -10,6 +10,7 @@ import server/saved_state { Tx }
 import server/store
 import ./core/audition { Audition, DancerNumber, Entry, Person, Role, TeacherNumber }
 import ./core/placement { Placement }
+import ./core/planner
 import ./core/round { Round, RoundNumber, Scores }
 
 pub type Holder = dancer(DancerNumber) | teacher(TeacherNumber)

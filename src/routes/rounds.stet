@@ -50,18 +50,16 @@ fn show(caller: SignedIn<Text>, request: Request, id: Str, number: RoundNumber) 
 fn start(caller: SignedIn<Text>, request: Request, id: Str, number: RoundNumber) -> Response {
   database.write(request, caller, (state, tx) => {
     audition = state.audition_to_change(tx, id)
-    rounds = state.rounds_to_add_to(tx, id)
-    if rounds.get(number - 1) is some(started) {
-      return http.json_of(200, reply_for(number, started, audition))
+    next = state.round_count(caller, id) + 1
+    if number < next {
+      return http.json_of(200, reply_for(number, state.round(caller, id, number), audition))
     }
 
-    next = rounds.size + 1
-    if number != next {
+    if number > next {
       fail error.conflict("The next round is {next}.", code: "not_next")
     }
 
-    round = planner.next_round(audition, rounds) catch reason { fail error_for(reason) }
-    state.add_round(tx, id, round)
+    round = state.add_round(tx, id) catch NoRound(reason) { fail error_for(reason) }
     http.json_of(201, reply_for(number, round, audition))
   })
 }
