@@ -93,6 +93,22 @@ pub State is saved_state.Stored {
       tx.keeps_rule("a round changes only by a teacher setting their own scores", only_own_scores)
     proved require kept_only_own_scores
 
+    // Otherwise an organizer could make scores up, or erase them, a round at a time.
+    no_scores_forged = rounds.all_changes(
+      before.rounds,
+      ((organizer, id, _), was, now) => match (was, now) {
+        (none, some(added)) => added.watches.all(watch => watch.scores is none)
+        (some(_), none) => not auditions.has((organizer, id))
+        else => true
+      },
+    )
+
+    kept_no_scores_forged = tx.keeps_rule(
+      "a round starts with no scores, and is removed only with its audition",
+      no_scores_forged,
+    )
+    proved require kept_no_scores_forged
+
     only_own_placements =
       placements.all_changes(before.placements, ((organizer, _), _, _) => organizer == tx.user_id)
     kept_only_own_placements =

@@ -48,8 +48,23 @@ test "only its organizer can add or remove an audition's rounds" {
     user,
     state => state.rounds.put(("ann", "camp", 2), first_round()),
   ) == (user == "ann")
-  expect is_allowed(sample_state(), user, state => state.rounds.remove(("ann", "camp", 1)))
+
+  // Its audition is already gone, so no other rule is in the way.
+  var before = sample_state()
+  before.auditions.remove(("ann", "camp"))
+  expect is_allowed(before, user, state => state.rounds.remove(("ann", "camp", 1)))
     == (user == "ann")
+}
+
+test "a round starts with no scores, and is removed only with its audition" {
+  before = sample_state()
+  forged = round_of([unrated(1, (1, 2)), rated(2, (1, 2), (10, 10))])
+  expect not is_allowed(before, "ann", state => state.rounds.put(("ann", "camp", 2), forged))
+  expect not is_allowed(before, "ann", state => state.rounds.remove(("ann", "camp", 1)))
+  expect is_allowed(before, "ann", state => {
+    state.rounds.remove(("ann", "camp", 1))
+    state.auditions.remove(("ann", "camp"))
+  })
 }
 
 test "a round changes only by a teacher setting their own scores" {

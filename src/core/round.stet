@@ -63,6 +63,12 @@ pub fn Round.of(
 
 // Those who are still being assessed and got no partner.
 pub fn Round.sitting_out(self) -> List<DancerNumber> {
+  claim every dancer: DancerNumber {
+    result.has(dancer)
+      == (@turns_off.has(dancer)
+        and every couple in @couples { couple.leader != dancer and couple.follower != dancer })
+  }
+
   @turns_off.filter(dancer => not @couples.any(couple => couple.has(dancer)))
 }
 
@@ -72,6 +78,12 @@ pub fn Round.rate(edit self, teacher: TeacherNumber, leader: DancerNumber, score
   claim result
     == (old @watches).any(watch => watch.teacher == teacher and watch.couple.leader == leader)
   claim @is_same_apart_from_scores_of(teacher, old self)
+
+  // The scores go to that couple, and to no other.
+  claim result == @watches.any(
+    watch => watch.teacher == teacher and watch.couple.leader == leader and watch.scores == scores
+  )
+  claim every i, watch in @watches { watch.couple.leader == leader or watch == (old @watches)[i] }
 
   at = @watches.find_where(watch => watch.teacher == teacher and watch.couple.leader == leader)
     else return false
