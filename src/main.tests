@@ -296,10 +296,12 @@ fn LopsidedCamp.play(self, number: Int) -> Reply {
   round
 }
 
-fn Camp.status_of(self, dancer: Int, role: Str) -> Text {
+fn Camp.status_of(self, dancer: Int, role: Str) -> Text { @standing_of(dancer, role, "status") }
+
+fn Camp.standing_of(self, dancer: Int, role: Str, field: Str) -> Text {
   standings = @organizer.get("{@path}/standings")
   at = numbers_in(standings, "{role}s", "dancer.number").find(dancer) else panic("they audition")
-  standings.text_at("{role}s.{at}.status")
+  standings.text_at("{role}s.{at}.{field}")
 }
 
 fn dancing_as(role: Str, round: Reply) -> List<Int> {
@@ -419,11 +421,7 @@ test "nobody but the organizer can tell what score a teacher gave" with scenario
       () => tom.put(path, `{"leader":3,"follower":8}`),
     )
 
-    // The test can't make these requests up by itself.
-    for outsider in outsiders {
-      _ = outsider.put("{camp.path}/dancers/1", `{"name":"Dee","roles":["leader"]}`)
-      _ = outsider.put("{camp.path}/classes", "")
-    }
+    camp.try_organizers_writes(outsiders)
   })
 }
 
@@ -533,6 +531,116 @@ test "a latecomer who registers as the classes are published is either waited fo
     }))
 
     expect statuses.sorted() == [201, 409]
+  })
+}
+
+// ## What a dancer can't tell
+
+// Has the first teacher give each dancer in the first round their score, and returns the last
+// reply.
+fn Camp.give_scores(self, scores: [Int]) -> Reply {
+  view = @teachers[0].get("/teacher/rounds/1")
+  var replies = List.filled_by(view.int_at("couples.size"), at => {
+    (leader, follower) =
+      (view.int_at("couples.{at}.leader.number"), view.int_at("couples.{at}.follower.number"))
+    body =
+      json.object().put("leader", scores[leader - 1]).put("follower", scores[follower - 1]).finish()
+    @teachers[0].put("/teacher/rounds/1/couples/{leader}", body)
+  })
+
+  expect replies.all(reply => reply.status() == 204)
+  replies.pop() else panic("they have couples to watch")
+}
+
+// `two_worlds` can't make these requests up by itself.
+fn Camp.try_organizers_writes(self, outsiders: [TestClient]) {
+  for outsider in outsiders {
+    _ = outsider.put("{@path}/dancers/1", `{"name":"Dee","roles":["leader"]}`)
+    _ = outsider.put("{@path}/teachers/1", `{"name":"Tom"}`)
+    _ = outsider.put("{@path}/setup", one_look)
+    _ = outsider.put("{@path}/classes", "")
+  }
+}
+
+test "no dancer or other teacher can tell a provisional level or a status" with scenarios {
+  set_time_limit(5m)
+  two_worlds.run(with_server, worlds => {
+    camp = open_camp("ann", one_look, "LLLLFFFF", 2)
+    expect camp.start_round(1).status() == 201
+    outsiders = camp.dancers[..2] + [camp.dancers[4], camp.teachers[1]]
+    _ = worlds.secretly_either(
+      owner: camp.organizer,
+      outsiders,
+      () => {
+        reply = camp.give_scores([1, 5, 5, 10, 5, 5, 5, 5])
+        expect camp.standing_of(1, "leader", "level") == "Lower"
+          and camp.status_of(1, "leader") == "settled"
+        reply
+      },
+      () => {
+        reply = camp.give_scores([6, 10, 1, 5, 5, 5, 5, 5])
+        expect camp.standing_of(1, "leader", "level") == "Upper"
+          and camp.status_of(1, "leader") == "near_boundary"
+        reply
+      },
+    )
+
+    camp.try_organizers_writes(outsiders)
+  })
+}
+
+test "a dancer with no partner can't tell whether they're settled or sitting out" with scenarios {
+  set_time_limit(5m)
+  two_worlds.run(with_server, worlds => {
+    camp = open_camp("ann", one_look, "LLLLFF", 1)
+    expect dancing_as("leader", camp.start_round(1)) == [3, 4]
+    outsiders = camp.dancers[2..4]
+    _ = worlds.secretly_either(
+      owner: camp.organizer,
+      outsiders,
+      () => {
+        _ = camp.give_scores([0, 0, 5, 5, 5, 5])
+        round = camp.start_round(2)
+        expect numbers_in(round, "sitting_out") == [3, 4]
+        round
+      },
+      () => {
+        _ = camp.give_scores([0, 0, 1, 10, 5, 5])
+        round = camp.start_round(2)
+        expect numbers_in(round, "sitting_out").is_empty()
+        round
+      },
+    )
+
+    camp.try_organizers_writes(outsiders)
+  })
+}
+
+test "a dancer can't tell another's placement, or their own rank in their class" with scenarios {
+  set_time_limit(5m)
+  two_worlds.run(with_server, worlds => {
+    camp = open_camp("ann", one_look, "LLLLFFFF", 2)
+    expect camp.start_round(1).status() == 201
+    outsiders = [camp.dancers[0], camp.dancers[3], camp.dancers[4], camp.teachers[1]]
+    _ = worlds.secretly_either(
+      owner: camp.organizer,
+      outsiders,
+      () => {
+        _ = camp.give_scores([1, 3, 8, 10, 1, 1, 10, 10])
+        classes = camp.publish()
+        expect numbers_in(classes, "classes.0.leaders") == [1, 2]
+        classes
+      },
+      () => {
+        _ = camp.give_scores([3, 10, 1, 8, 1, 1, 10, 10])
+        classes = camp.publish()
+        expect numbers_in(classes, "classes.0.leaders") == [1, 3]
+        classes
+      },
+    )
+
+    expect camp.dancers[0].get("/dancer").text_at("placement.0.level") == "Lower"
+    camp.try_organizers_writes(outsiders)
   })
 }
 
