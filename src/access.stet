@@ -154,12 +154,27 @@ pub fn State.dancer_view(self, caller: SignedIn<Text>) -> DancerView {
 }
 
 fn dance_of(dancer: DancerNumber, round: Round, audition: Audition) -> Dance? {
+  claim (result is none) == (not round.couples.any(couple => couple.has(dancer)))
+  claim if result is some(Dance { role, partner }) {
+    every couple in round.couples {
+      not couple.has(dancer)
+        or (couple.dancer(role) == dancer and couple.dancer(role.other()) == partner.number)
+    }
+  }
+
   couple = try round.couples.first_where(couple => couple.has(dancer))
   role: Role = if couple.leader == dancer { :leader } else { :follower }
   Dance { role, partner: audition.dancer(couple.dancer(role.other())) }
 }
 
 fn places_of(dancer: DancerNumber, placed: Placement, audition: Audition) -> List<Place> {
+  claim result.map(place => place.role)
+    == Role.all.filter(role => placed.level_of(Entry { dancer, role }) is not none)
+  claim every place in result {
+    placed.level_of(Entry { dancer, role: place.role }) is some(at)
+      and place.level == audition.setup.levels[at].name
+  }
+
   Role.all.filter_map(role => {
     at = try placed.level_of(Entry { dancer, role })
     Place { role, level: audition.setup.levels[at].name }

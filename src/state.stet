@@ -1,6 +1,6 @@
 // The stored data, and the rules that every change follows. The tables are private, so routes reach
 // them only through access.stet.
-part access
+part access, privacy
 
 import codec
 import error
@@ -11,7 +11,7 @@ import server/store
 import ./core/audition { Audition, DancerNumber, Entry, Person, Role, TeacherNumber }
 import ./core/placement { Placement }
 import ./core/planner
-import ./core/round { Round, RoundNumber, Scores }
+import ./core/round { Couple, Round, RoundNumber, Scores }
 
 pub type Holder = dancer(DancerNumber) | teacher(TeacherNumber)
 

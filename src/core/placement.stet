@@ -17,6 +17,12 @@ pub fn Placement.classes(self, role: Role) -> [List<DancerNumber>] {
 
 // The position of the entry's level, or none if it wasn't in the audition.
 pub fn Placement.level_of(self, entry: Entry) -> Size? {
+  claim if result is some(at) {
+    at < @classes(entry.role).size and @classes(entry.role)[at].has(entry.dancer)
+  } else {
+    every class in @classes(entry.role) { not class.has(entry.dancer) }
+  }
+
   @classes(entry.role).find_where(class => class.has(entry.dancer))
 }
 
