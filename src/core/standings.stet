@@ -144,10 +144,12 @@ fn is_near(boundaries: [F64], ability: F64, uncertainty: F64) -> Bool {
 // The status of an entry that hasn't been seen enough, and could still dance with `partners`.
 fn prospect(audition: Audition, seen: Seen, partners: [DancerNumber]) -> Status {
   new_partners = partners.count(partner => not seen.partners.has(partner))
-  new_teachers = audition.watching_teachers().count(teacher => not seen.teachers.has(teacher))
+  teachers = audition.watching_teachers()
+  new_teachers = teachers.count(teacher => not seen.teachers.has(teacher))
   if partners.is_empty() or seen.partners.size + new_partners < audition.setup.required_partners {
     :too_few_partners
-  } else if seen.teachers.size + new_teachers < audition.setup.required_teachers {
+  } else if teachers.is_empty()
+      or seen.teachers.size + new_teachers < audition.setup.required_teachers {
     :too_few_teachers
   } else {
     :needs_seeing

@@ -65,6 +65,14 @@ test "an entry that can't be seen enough says why" {
     .all(status => status is :too_few_partners)
 }
 
+test "an entry that only lacks partners can't be seen once every teacher has left" {
+  var audition = audition_of(Setup { ..one_look(), required_partners: 2 }, "LLFF", 1)
+  rounds = [round_of([rated(1, (1, 3), (5, 5)), rated(1, (2, 4), (5, 5))])]
+  expect statuses(audition, rounds).all(status => status is :needs_seeing)
+  audition.teachers[0].is_watching = false
+  expect statuses(audition, rounds).all(status => status is :too_few_teachers)
+}
+
 test "a partner or a teacher who has left still counts" {
   setup = Setup { ..two_levels(), required_partners: 2, required_teachers: 2 }
   var audition = audition_of(setup, "L-F", 2)
