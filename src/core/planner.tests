@@ -258,7 +258,14 @@ type Kinds = List<Kind> where it.size <= 7
 type Few = Int where 1 <= it <= 4
 
 // Something that happens during the evening.
-type Event = song | careless_song | change_roles(Few, Kind) | toggle_teacher(Few)
+type Event =
+  | song
+  | careless_song
+  | change_roles(Few, Kind)
+  | toggle_teacher(Few)
+  | latecomer(Kind)
+  | change_limits(Few, Few, Few)
+
 type Events = List<Event> where it.size <= 8
 
 fn small_setup(required_partners: Few, required_teachers: Few, couples_per_teacher: Few) -> Setup {
@@ -305,6 +312,31 @@ test "camps in which someone has to meet nearly every partner are placed" {
   }
 }
 
+// A dancer has been seen enough, unless those who are here couldn't make up what's missing. Then
+// the standings say so.
+fn Evening.check_seen_if_possible(self, dancer: DancerNumber, role: Role) {
+  ratings = @rounds.flat_map(
+    round => round.watches.filter(
+      watch => watch.scores is not none and watch.couple.dancer(role) == dancer
+    )
+  )
+  var partners = Set.of(ratings.map(watch => watch.couple.dancer(role.other())))
+  var teachers = Set.of(ratings.map(watch => watch.teacher))
+  Setup { required_partners, required_teachers, .. } = @audition.setup
+  if partners.size >= required_partners and teachers.size >= required_teachers { return }
+
+  status = Standings.of(@audition, @rounds).entries[Entry { dancer, role }].status
+  expect status is :too_few_partners | :too_few_teachers
+
+  present = @audition.dancers_in(role.other()).filter(partner => partner != dancer)
+  partners.extend(present)
+  teachers.extend(@audition.watching_teachers())
+  expect present.is_empty()
+    or @audition.watching_teachers().is_empty()
+    or partners.size < required_partners
+    or teachers.size < required_teachers
+}
+
 test "an evening ends whoever comes and goes" (
   kinds: Kinds,
   limits: (Few, Few, Few),
@@ -324,11 +356,21 @@ test "an evening ends whoever comes and goes" (
         edit teacher = evening.audition.teachers[number - 1]
         teacher.is_watching = not teacher.is_watching
       }
+      :latecomer(kind) => {
+        evening.audition.dancers += audition_of(setup, kind.letter, 0).dancers
+        evening.abilities.push([evening.rng.normal(), evening.rng.normal()])
+      }
+      :change_limits(partners, teachers, couples) =>
+        evening.audition.setup = small_setup(partners, teachers, couples)
     }
   }
 
   reason = evening.play_to_the_end()
   expect reason != :too_many_rounds
+  for role in Role.all {
+    for dancer in evening.audition.dancers_in(role) { evening.check_seen_if_possible(dancer, role) }
+  }
+
   if reason is :all_settled {
     expect placement.place(evening.audition, evening.rounds) succeeds
   }
