@@ -65,8 +65,6 @@ pub proof fn dancer_learns_nothing_else(
       same_levels_same_places(a, b, first, second, me)
     }
   }
-
-  cases request
 }
 
 proof fn same_partner_same_dance(
@@ -83,8 +81,6 @@ proof fn same_partner_same_dance(
   }
 
   unfold dance_of
-  prove one.couples.first_where(couple => couple.has(me))
-    == other.couples.first_where(couple => couple.has(me))
 }
 
 proof fn same_levels_same_places(

@@ -51,7 +51,7 @@ pub fn next_round(audition: Audition, rounds: [Round]) -> Round {
     }
   }
 
-  // Sitting out rotates, and each turn off is recorded for the next round to go by.
+  // Sitting out rotates, each turn off is recorded, and no helper has a sitter's place.
   claim if succeeds {
     fairness.is_fair(result, audition, Standings.of(audition, rounds), rounds)
   }
@@ -63,7 +63,6 @@ pub fn next_round(audition: Audition, rounds: [Round]) -> Round {
   if rounds.size >= max_rounds { fail NoRound.too_many_rounds }
 
   var called = sides.choose(audition, so_far, seed: rounds.size)
-
   turns_off = give_turns_off(edit called, audition, so_far, rounds)
   couples = pairing.pair(called, so_far, audition.setup, rounds)
   if not is_everyone_paired(called, couples) {
@@ -100,21 +99,17 @@ fn give_turns_off(
 
   leaders = cut_side(edit called, :leader, audition, so_far, rounds)
   spec between = called
-  proof if leaders.is_empty() {
-    no_cut_calls_everyone(called, :leader, audition, so_far, rounds)
-  }
 
   // At most one role has too many dancers, so it doesn't matter which comes first.
   followers = cut_side(edit called, :follower, audition, so_far, rounds)
-  prove leaders.is_empty() or followers.is_empty()
   proof if not leaders.is_empty() {
     order_is_ignored(between, called, leaders, audition, so_far, rounds)
   }
 
-  prove leaders + followers == if leaders.is_empty() { followers } else { leaders }
   leaders + followers
 }
 
+// Gives the turns off in one role. It only reorders a side that has places for everyone.
 fn cut_side(
   edit called: Sides,
   role: Role,
@@ -142,7 +137,6 @@ fn cut_side(
   spec due = turns.sitting_out
   called.side(role).assessed = turns.dancing
   spec cut = called
-  prove is_split(cut, due, before, role, rounds)
   turns_off = called.cross_over(turns.sitting_out, role, so_far, audition.setup)
   proof if before.are_registered(audition) and before.call_everyone(so_far) {
     prove every dancer: DancerNumber {
@@ -155,19 +149,6 @@ fn cut_side(
 
     prove leaves_no_place(called, turns_off, role, so_far, audition.setup)
     crossing_keeps_turns(before, cut, called, due, turns_off, role, audition, so_far, rounds)
-  }
-
-  prove if has_places(before, role, so_far, audition.setup) { due.is_empty() }
-  prove if due.is_empty() {
-    every dancer: DancerNumber {
-      called.leaders.assessed.count_of(dancer) == cut.leaders.assessed.count_of(dancer)
-        and called.followers.assessed.count_of(dancer) == cut.followers.assessed.count_of(dancer)
-    }
-  }
-
-  prove if due.is_empty() { turns_off.is_empty() and has_same_dancers(called, before) }
-  proof if not due.is_empty() {
-    one_role_is_crowded(before, cut, called, role, so_far, audition.setup)
   }
 
   turns_off

@@ -57,6 +57,8 @@ pub spec fn Sides.have_every_helper(self, audition: Audition, so_far: Standings)
   }
 }
 
+// ## Places
+
 // How many of the assessed dancers in `role` can have a partner. They come before helpers, but one
 // place is kept back if someone who lacks partners has already been rated with all of them. That
 // includes any who are taking their other role, and can be met in a later round.
@@ -78,6 +80,7 @@ pub fn Sides.places(self, role: Role, so_far: Standings, setup: Setup) -> Size {
   other.size() - Int(is_helper_needed)
 }
 
+// What `places` returns, in a form that can't panic, for other claims to use.
 pub spec fn Sides.place_count(self, role: Role, so_far: Standings, setup: Setup) -> Int {
   @side(role.other()).size() - Int(@keeps_place(role, so_far, setup))
 }
@@ -131,6 +134,8 @@ pub proof fn kept_place_is_needed(
     }
   }
 }
+
+// ## Crossing over
 
 // `due` has those whose turn it is to sit out in `role`, in order. They've been taken off its side.
 // Any who are being assessed in the other role move there, if they'd replace a helper or partner
@@ -197,6 +202,12 @@ pub fn Sides.cross_over(
     var after = self
     after.side(other).assessed.push(waiting[at])
 
+    // These steps keep the proof of the first invariant short.
+    proof {
+      prove waiting.count_of(waiting[at]) > 0
+      prove after.gained_only(due, old self, role, so_far)
+    }
+
     // If nobody else is waiting, there has to be a helper to replace, whose place isn't the kept
     // one.
     if waiting.size == 1 {
@@ -250,6 +261,8 @@ pub spec fn Sides.has_grown_evenly(self, before: Sides) -> Bool {
 pub spec fn place_in(line: [DancerNumber], dancer: DancerNumber) -> Int {
   line.find(dancer) else line.size
 }
+
+// ## Choosing roles
 
 pub fn choose(audition: Audition, so_far: Standings, seed: Int) -> Sides {
   proved require every entry: Entry { so_far.entries.has(entry) == audition.has(entry) }

@@ -71,17 +71,6 @@ spec fn is_accounted_for(called: Sides, turns_off: [DancerNumber], so_far: Stand
   }
 }
 
-proof fn no_cut_calls_everyone(
-  called: Sides,
-  role: Role,
-  audition: Audition,
-  so_far: Standings,
-  rounds: [Round],
-) {
-  require is_fair_cut(called, [], role, audition, so_far, rounds)
-  claim called.are_registered(audition) and called.call_everyone(so_far)
-}
-
 proof fn order_is_ignored(
   before: Sides,
   called: Sides,
@@ -118,26 +107,12 @@ proof fn pairing_keeps_turns(
   claim called.are_registered(audition)
 
   prove is_accounted_for(called, round.turns_off, so_far)
-  prove every dancer: DancerNumber {
-    not so_far.is_assessing(dancer)
-      or (fairness.dances(dancer, :leader, round) == called.leaders.assessed.has(dancer)
-        and fairness.dances(dancer, :follower, round) == called.followers.assessed.has(dancer))
-  }
 
   prove every dancer in round.turns_off {
     fairness.has_partner(dancer, round) == (called.times_called(dancer) > 0)
   }
 
-  prove every couple in round.couples {
-    not so_far.is_assessing(couple.dancer(role))
-      or called.side(role).assessed.has(couple.dancer(role))
-  }
-
   prove fairness.accounts_for_everyone(round, so_far)
-  prove every dancer: DancerNumber {
-    not fairness.is_spare(dancer, role.other(), round, audition)
-      or called.side(role.other()).has(dancer)
-  }
 
   if called.is_full(role, so_far, audition.setup) {
     full_side_uses_every_partner(round, called, role, audition, so_far)
@@ -145,9 +120,9 @@ proof fn pairing_keeps_turns(
 
   prove fairness.takes_turns_in(role, round, audition, so_far, rounds)
 
+  // A sitter may be assessed in both roles, so neither can have a helper in their place.
   full_side_has_no_spare_helper(round, called, :leader, so_far, audition.setup)
   full_side_has_no_spare_helper(round, called, :follower, so_far, audition.setup)
-  prove fairness.helpers_unseat_nobody(round, so_far, audition.setup)
 }
 
 // There are no more couples than the other side has dancers, and each assessed dancer is in one.
@@ -176,7 +151,6 @@ proof fn full_side_has_no_spare_helper(
     assessed.map(couple => couple.dancer(role)),
   )
   helper_count = round.couples.count(couple => not so_far.is_assessing(couple.dancer(role)))
-  prove helper_count + assessed.size == round.couples.size
   prove if called.side(role).helpers.is_empty() { helper_count == 0 }
 }
 
@@ -231,24 +205,15 @@ proof fn crossing_keeps_turns(
   claim is_fair_cut(called, turns_off, role, audition, so_far, rounds)
 
   prove every dancer: DancerNumber {
-    due.count_of(dancer) + cut.side(role).assessed.count_of(dancer)
-      == before.side(role).assessed.count_of(dancer)
-  }
-
-  prove every dancer: DancerNumber {
     due.count_of(dancer) + cut.times_called(dancer) == before.times_called(dancer)
   }
 
-  prove every dancer in due { audition.has(Entry { dancer, role }) }
   prove every dancer in called.side(role).assessed {
     due.has(dancer) or cut.side(role).assessed.has(dancer)
   }
 
   prove called.are_registered(audition)
   prove is_accounted_for(called, turns_off, so_far)
-  prove every dancer in turns_off {
-    called.times_called(dancer) == 0 or so_far.urgency(Entry { dancer, role: role.other() }) > 0
-  }
 
   prove every sitter in turns_off {
     called.times_called(sitter) > 0 or every dancer in called.side(role).assessed {
@@ -257,22 +222,7 @@ proof fn crossing_keeps_turns(
   }
 }
 
-// A role that has filled its places has a partner for each assessed dancer in the other.
-proof fn one_role_is_crowded(
-  before: Sides,
-  cut: Sides,
-  called: Sides,
-  role: Role,
-  so_far: Standings,
-  setup: Setup,
-) {
-  require cut.side(role).assessed.size == before.place_count(role, so_far, setup)
-  require cut.side(role).helpers == before.side(role).helpers,
-    cut.side(role.other()) == before.side(role.other())
-  require called.has_grown_evenly(cut) or has_places(called, role.other(), so_far, setup)
-  claim has_places(called, role.other(), so_far, setup)
-}
-
+// The crowded role starts out full, and each crossing adds a dancer to both sides.
 proof fn crowded_role_is_full(
   before: Sides,
   cut: Sides,
@@ -294,6 +244,7 @@ proof fn crowded_role_is_full(
   }
 }
 
+// Two spare partners wouldn't fit on the other side, along with those who dance.
 proof fn full_side_uses_every_partner(
   round: Round,
   called: Sides,
@@ -311,9 +262,6 @@ proof fn full_side_uses_every_partner(
   claim fairness.is_short_of(role.other(), round, audition)
 
   other = role.other()
-  prove every dancer in called.side(role).assessed {
-    called.side(role).assessed.count_of(dancer) <= 1
-  }
 
   pigeonhole(
     called.side(role).assessed,
@@ -321,7 +269,6 @@ proof fn full_side_uses_every_partner(
     round.couples.map(couple => couple.dancer(role)),
   )
   busy = round.couples.map(couple => couple.dancer(other))
-  prove busy.all_distinct(dancer => dancer)
   prove every first: DancerNumber {
     every second: DancerNumber {
       first == second
