@@ -102,10 +102,19 @@ pub spec fn is_earned(standing: Standing, entry: Entry, rounds: [Round], setup: 
 }
 
 // It's 0 for a role that the dancer doesn't audition in.
-pub fn Standings.urgency(self, entry: Entry) -> Int { @entries.get(entry)?.status.urgency else 0 }
+pub fn Standings.urgency(self, entry: Entry) -> Int {
+  claim result >= 0
+  claim (result > 0) == (@entries.get(entry)?.status is some(:needs_seeing | :near_boundary))
+
+  @entries.get(entry)?.status.urgency else 0
+}
 
 // Whether the dancer is still being assessed in either role.
 pub fn Standings.is_assessing(self, dancer: DancerNumber) -> Bool {
+  claim result
+    == (@urgency(Entry { dancer, role: :leader }) > 0
+      or @urgency(Entry { dancer, role: :follower }) > 0)
+
   Role.all.any(role => @urgency(Entry { dancer, role }) > 0)
 }
 
