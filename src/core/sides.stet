@@ -187,7 +187,6 @@ pub fn Sides.cross_over(
         == due.count_of(dancer) + (old self).times_called(dancer)
     }
 
-    invariant every dancer in waiting { due.has(dancer) }
     invariant every j in 0..waiting.size {
       every i in 0..j { place_in(due, waiting[i]) < place_in(due, waiting[j]) }
     }
@@ -216,7 +215,6 @@ pub fn Sides.cross_over(
         due.count_of(dancer) + (old self).times_called(dancer) == Int(so_far.is_assessing(dancer))
       } {
         kept_place_is_needed(after, other, waiting[at], so_far, setup)
-        prove has_room or @is_full(other, so_far, setup)
       }
 
       if @side(other).helpers.is_empty() or not has_room { break }

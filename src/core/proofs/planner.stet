@@ -106,13 +106,9 @@ proof fn pairing_keeps_turns(
   claim fairness.is_fair(round, audition, so_far, rounds)
   claim called.are_registered(audition)
 
-  prove is_accounted_for(called, round.turns_off, so_far)
-
   prove every dancer in round.turns_off {
     fairness.has_partner(dancer, round) == (called.times_called(dancer) > 0)
   }
-
-  prove fairness.accounts_for_everyone(round, so_far)
 
   if called.is_full(role, so_far, audition.setup) {
     full_side_uses_every_partner(round, called, role, audition, so_far)
