@@ -26,9 +26,12 @@
 6. A dancer sees only their own next partner and final placement, and never a score.
 7. A score is changed only by the teacher who was told to watch that couple, and nothing changes
    once the classes are published. They're final, and the organizer can't overrule a placement.
+   A round starts with no scores, and is removed only with its audition.
 8. Nobody sits out while a helper dances a role in which they're still being assessed, apart from the
    one kept place.
 9. An evening ends, with everyone seen enough in each of their roles where that's possible.
+10. The classes follow the estimated abilities.
+11. Everyone in a round dances a role that they're registered for when it starts.
 
 ## Other rules
 
