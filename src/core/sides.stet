@@ -133,6 +133,18 @@ pub proof fn kept_place_is_needed(
       so_far.has_met_everyone(Entry { dancer, role: role.other() }, setup)
     }
   }
+
+  // Everyone who is being assessed in `role` is on one of the sides that `keeps_place` looks at.
+  prove every partner: DancerNumber {
+    so_far.urgency(Entry { dancer: partner, role }) == 0
+      or called.side(role).assessed.has(partner)
+      or called.side(role.other()).assessed.has(partner)
+  }
+
+  // The sitter is someone else whom they've met, which shows that they lack partners.
+  prove not called.side(role.other()).assessed.has(sitter)
+
+  unfold called.keeps_place(role, so_far, setup)
 }
 
 // ## Crossing over
