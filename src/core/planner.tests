@@ -221,6 +221,21 @@ test "no place is kept for a helper while a new partner is being assessed in tha
   expect kept.couples.has(Couple { leader: 1, follower: 5 }) and kept.sitting_out() == [3]
 }
 
+test "someone who has yet to follow isn't kept leading for those who are near a boundary" {
+  // Dancers 1 and 2 are settled as leaders. Followers 2 and 3 are alike, and 1 has never followed.
+  setup = Setup { ..two_levels(), required_partners: 1, required_teachers: 1 }
+  audition = audition_of(setup, "BBF", 1)
+  var rounds = [(1, 2), (1, 3), (2, 3)].map(((lead, follow)) => round_of([
+    rated(1, (lead, follow), (if lead == 1 { 10 } else { 1 }, 5)),
+  ]))
+
+  // Nothing more is rated, so 2 should lead, and 1 and 3 should take turns to follow.
+  for _ in 0..12 { rounds.push(next_round(audition, rounds)) }
+  couples = rounds[3..].flat_map(round => round.couples)
+  expect couples.count(couple => couple.leader == 1) == 0
+  expect couples.count(couple => couple.follower == 1) == 6
+}
+
 test "a matching that leaves out someone who is being assessed is caught" {
   called = Sides {
     leaders: Side { assessed: [1], helpers: [2] },
