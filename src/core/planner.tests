@@ -90,6 +90,21 @@ fn Evening.check(self, round: Round) {
       if round.turns_off.has(dancer) { expect so_far.urgency(Entry { dancer, role }) > 0 }
     }
   }
+
+  // Outside their turn off, nobody gives up their more urgent role for someone who is less urgent.
+  for couple in round.couples {
+    for role in Role.all {
+      (dancer, missed) = (couple.dancer(role), role.other())
+      urgency = so_far.urgency(Entry { dancer, role: missed })
+      if round.turns_off.has(dancer) or so_far.urgency(Entry { dancer, role }) >= urgency {
+        continue
+      }
+
+      expect @audition.dancers_in(missed).any(other => {
+        other != dancer and so_far.urgency(Entry { dancer: other, role: missed }) >= urgency
+      })
+    }
+  }
 }
 
 fn helpers_in(role: Role, round: Round, so_far: Standings) -> Int {
@@ -324,6 +339,38 @@ test "camps in which someone has to meet nearly every partner are placed" {
     var evening = evening_of(audition_of(setup, roles, 1), seed)
     expect evening.play_to_the_end() == :all_settled
     expect placement.place(evening.audition, evening.rounds) succeeds
+  }
+}
+
+// How many partners and teachers are still missing, for those who can be seen enough.
+fn Evening.steps_left(self) -> Int {
+  Setup { required_partners, required_teachers, .. } = @audition.setup
+  Standings.of(@audition, @rounds).entries
+    .values()
+    .filter(standing => standing.status is :needs_seeing)
+    .sum(standing => {
+      max(required_partners - standing.seen.partners.size, 0)
+        + max(required_teachers - standing.seen.teachers.size, 0)
+    })
+}
+
+// Sitting out goes all the way round in as many songs as there are dancers.
+test "no whole rotation goes by without a step toward everyone being seen enough" {
+  set_time_limit(120s)
+  for seed in 0..300 {
+    var rng = random.new(seed)
+    (scarce, crowded) = if rng.chance(0.5) { ("L", "F") } else { ("F", "L") }
+    roles =
+      scarce.repeat(rng.below(2)) + "B".repeat(2 + rng.below(4)) + crowded.repeat(rng.below(10))
+    setup = small_setup(1 + rng.below(3), 1 + rng.below(2), 1 + rng.below(4))
+    var evening = evening_of(audition_of(Setup { ..setup, max_songs: 200 }, roles, 2), seed)
+    var left = evening.steps_left(), wasted = 0
+    while left > 0 {
+      evening.play_song()
+      before = replace(edit left, evening.steps_left())
+      wasted = if left < before { 0 } else { wasted + 1 }
+      expect wasted < roles.size
+    }
   }
 }
 
