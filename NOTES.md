@@ -48,7 +48,9 @@
   been rated with everyone who is being assessed in that role, whichever role they take in this
   round. Then one place is kept for a helper.
 - Someone in both roles dances the one in which it's more urgent to see them, or else the one that's
-  short of dancers. They may be switched if they're the only useful partner for someone else.
+  short of dancers. They may be switched for someone who would otherwise have no useful partner, and
+  whom it's at least as urgent to see. The least urgent is switched, and of those the one who is
+  next to sit out.
 - When it's their turn to sit out in one role and they're still being assessed in the other, they
   cross over to it, if they'd replace a helper there or partner someone who would otherwise sit out.
   Those first in line cross first, and the last in line gets the place that this makes.

@@ -62,7 +62,7 @@ pub fn next_round(audition: Audition, rounds: [Round]) -> Round {
   if teachers.is_empty() { fail NoRound.too_few_teachers }
   if rounds.size >= max_rounds { fail NoRound.too_many_rounds }
 
-  var called = sides.choose(audition, so_far, seed: rounds.size)
+  var called = sides.choose(audition, so_far, rounds)
   turns_off = give_turns_off(edit called, audition, so_far, rounds)
   couples = pairing.pair(called, so_far, audition.setup, rounds)
   if not is_everyone_paired(called, couples) {

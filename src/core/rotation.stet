@@ -42,7 +42,7 @@ pub spec fn last_turn_off(dancer: DancerNumber, role: Role, rounds: [Round]) -> 
 
 // A turn off sends a dancer to the back of the queue. Those who have one together keep their order,
 // or one of them could be passed over twice running.
-fn place_in_queue(dancer: DancerNumber, role: Role, rounds: [Round]) -> (Int, Int) {
+pub fn place_in_queue(dancer: DancerNumber, role: Role, rounds: [Round]) -> (Int, Int) {
   claim result.0 == last_turn_off(dancer, role, rounds)
 
   for at, round in reverse rounds {

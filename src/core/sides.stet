@@ -2,6 +2,8 @@
 // auditions in both is only ever offered one partner.
 import random
 import ./audition { Audition, DancerNumber, Entry, Role }
+import ./rotation
+import ./round { Round }
 import ./setup { Setup }
 import ./standings { Standing, Standings }
 
@@ -274,7 +276,7 @@ pub spec fn place_in(line: [DancerNumber], dancer: DancerNumber) -> Int {
 
 // ## Choosing roles
 
-pub fn choose(audition: Audition, so_far: Standings, seed: Int) -> Sides {
+pub fn choose(audition: Audition, so_far: Standings, rounds: [Round]) -> Sides {
   proved require every entry: Entry { so_far.entries.has(entry) == audition.has(entry) }
   claim result.are_registered(audition)
   claim result.call_everyone(so_far)
@@ -283,11 +285,11 @@ pub fn choose(audition: Audition, so_far: Standings, seed: Int) -> Sides {
   // Whoever comes first gets their way. A fixed order can fall in step with the rotation, so that
   // two who need each other are only ever on opposite sides when one of them is about to sit out.
   var order: List<DancerNumber> = List.filled_by(audition.dancers.size, at => at + 1)
-  var rng = random.new(seed)
+  var rng = random.new(rounds.size)
   rng.shuffle(edit order)
 
   var roles = preferred_roles(order, audition, so_far)
-  find_everyone_a_partner(edit roles, audition, so_far)
+  find_everyone_a_partner(edit roles, audition, so_far, rounds)
 
   prove every dancer: DancerNumber { dancer > audition.dancers.size or order.has(dancer) }
   prove every dancer: DancerNumber { roles.has(dancer) or not so_far.is_assessing(dancer) }
@@ -367,11 +369,12 @@ fn preferred_roles(
 }
 
 // The only partners who are any use to a dancer may have chosen the same side, and would do so
-// again in every round. Then one of them crosses over.
+// again in every round. Then one of them is switched, but only for someone who has more to lose.
 fn find_everyone_a_partner(
   edit roles: Map<DancerNumber, Role>,
   audition: Audition,
   so_far: Standings,
+  rounds: [Round],
 ) {
   claim if every dancer, role in old roles { audition.has(Entry { dancer, role }) } {
     every dancer, role in roles { audition.has(Entry { dancer, role }) }
@@ -379,9 +382,17 @@ fn find_everyone_a_partner(
 
   claim every dancer: DancerNumber { roles.has(dancer) or not (old roles).has(dancer) }
 
+  // From whoever loses least by being switched to whoever loses most. A switch isn't a turn off, so
+  // it sends a dancer toward the front of the queue to sit out. It's therefore best given to
+  // someone who is there already, or else two could keep each other from ever dancing the role.
+  by_loss = roles.keys().sorted_by(dancer => {
+    role = roles[dancer]
+    (so_far.urgency(Entry { dancer, role }), rotation.place_in_queue(dancer, role, rounds))
+  })
+
   dancers_by_role = Role.all.map(role => audition.dancers_in(role))
   var must_stay = Set<DancerNumber>()
-  for dancer in roles.keys() {
+  for at, dancer in reverse by_loss {
     entry = Entry { dancer, role: roles[dancer] }
     if so_far.urgency(entry) == 0 { continue }
 
@@ -392,7 +403,7 @@ fn find_everyone_a_partner(
     })
 
     partner = useful.first_where(partner => roles[partner] == other)
-      else useful.first_where(partner => not must_stay.has(partner))
+      else by_loss[..at].first_where(partner => not must_stay.has(partner) and useful.has(partner))
       else continue
     roles[partner] = other
     must_stay.extend([dancer, partner])

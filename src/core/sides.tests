@@ -12,7 +12,7 @@ fn sides_for(roles: Str, required_partners: PartnerCount, rounds: [Round]) -> Si
   }
 
   audition = audition_of(setup, roles, 1)
-  choose(audition, Standings.of(audition, rounds), seed: 0)
+  choose(audition, Standings.of(audition, rounds), rounds)
 }
 
 test "someone in both roles takes the one that's short of dancers" {
