@@ -43,6 +43,6 @@ test "two who have met get a helper each, but a helper takes nobody's place" {
 }
 
 test "the helper who has danced least is called" {
-  rounds = List.filled(12, round_of([unrated(1, (2, 5)), unrated(1, (3, 7))]))
+  rounds = List.filled(each(1..=12), round_of([unrated(1, (2, 5)), unrated(1, (3, 7))]))
   expect pair_up(Side { assessed: [1] }, Side { helpers: [5, 6, 7] }, rounds) == [(1, 6)]
 }
