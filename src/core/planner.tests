@@ -105,6 +105,41 @@ fn Evening.check(self, round: Round) {
       })
     }
   }
+
+  for role in Role.all { @check_choice_of_helpers(role, round, so_far) }
+}
+
+// No helper is called while a better one, who only dances `role`, is left idle.
+fn Evening.check_choice_of_helpers(self, role: Role, round: Round, so_far: Standings) {
+  idle = @audition.dancers_in(role).filter(dancer => {
+    @audition.dancers[dancer - 1].roles.size == 1
+      and not so_far.is_assessing(dancer)
+      and not round.couples.any(couple => couple.has(dancer))
+  })
+
+  for couple in round.couples {
+    if so_far.is_assessing(couple.dancer(role)) { continue }
+    partner = Entry { dancer: couple.dancer(role.other()), role: role.other() }
+    chosen = @drawbacks_of(couple.dancer(role), partner, so_far)
+    expect idle.all(helper => @drawbacks_of(helper, partner, so_far) >= chosen)
+  }
+}
+
+// From the worst to the least: that the dance wouldn't count, how often these two have danced
+// together, and how much the helper has danced.
+fn Evening.drawbacks_of(
+  self,
+  helper: DancerNumber,
+  partner: Entry,
+  so_far: Standings,
+) -> (Bool, Int, Int) {
+  met = so_far.entries[partner].seen.partners
+  dances = @rounds.filter_map(round => round.couples.first_where(couple => couple.has(helper)))
+  (
+    met.size < @audition.setup.required_partners and met.has(helper),
+    dances.count(couple => couple.dancer(partner.role) == partner.dancer),
+    dances.size,
+  )
 }
 
 fn helpers_in(role: Role, round: Round, so_far: Standings) -> Int {
