@@ -186,11 +186,11 @@ fn Evening.last_turn_off(self, dancer: DancerNumber, role: Role) -> Int {
   }) else -1
 }
 
-test "a hundred dancers are sorted in one evening" {
-  set_time_limit(120s)
+// Plays an evening, and returns how many of its 106 entries get their true level.
+fn sort_a_hundred(seed: Int) -> Int {
   levels = List.filled_by(4, at => Level { name: "Level {at}", min_per_role: 8, max_per_role: 18 })
   roles = "L".repeat(40) + "F".repeat(54) + "B".repeat(6)
-  var evening = evening_of(audition_of(Setup { name: "Camp", levels }, roles, 8), each(1, 2, 3))
+  var evening = evening_of(audition_of(Setup { name: "Camp", levels }, roles, 8), seed)
   expect evening.play_to_the_end() == :all_settled
   expect evening.rounds.size <= 20
 
@@ -213,9 +213,14 @@ test "a hundred dancers are sorted in one evening" {
     }
   }
 
-  expect misses.size == 106
-    and misses.all(miss => miss <= 1)
-    and misses.count(miss => miss == 0) >= 85
+  expect misses.size == 106 and misses.all(miss => miss <= 1)
+  misses.count(miss => miss == 0)
+}
+
+// One evening gets 90 right, give or take 4 by luck, so the accuracy is judged over ten.
+test "a hundred dancers are sorted in one evening" {
+  set_time_limit(120s)
+  expect List.filled_by(10, at => sort_a_hundred(at + 1)).sum() >= 10 * 87
 }
 
 test "in a full camp, going from the worst scores to the best in one role hardly moves the other" {
