@@ -58,6 +58,8 @@
   they missed, and only in that one. A song that they sit out is a turn off in both.
 - A couple isn't repeated if the same dancers, or a helper, can be paired so that everyone who lacks
   partners does as well.
+- Roles are settled before partners. So a helper in both roles is only considered for the one that's
+  short of dancers, even if they'd be a new partner in the other, or have danced less.
 - A dancer who can't be seen enough by those who are here isn't assessed, and holds up publishing,
   until the organizer adds people, lowers the requirement or withdraws them.
 - A boundary is halfway between the strongest of one class and the weakest of the next. A dancer is

@@ -4,7 +4,7 @@ import graph
 import random
 import ./audition { DancerNumber, Entry, Role }
 import ./round { Couple, Round }
-import ./setup { Setup }
+import ./setup { Setup, max_rounds }
 import ./sides { Side, Sides }
 import ./standings { Standings }
 
@@ -16,13 +16,19 @@ const helper_cost = 1_000_000_000
 const no_progress_cost = 100_000_000
 
 // - Repeating a couple, since it's a change of partner that shows whose ability is whose.
-const repeat_cost = 1_000
+const repeat_cost = 10_000
 
-// - Calling a helper to the floor at all. It costs 1 more for each song that they've danced.
+// - Calling a helper to the floor at all.
 const call_back_cost = 200
+
+// - Each song that a helper has danced. A change of helper changes the jitter of two places.
+const song_cost = 2 * max_jitter
 
 // - Following the order of registration, in which friends stand next to each other.
 const max_jitter = 10
+
+// Two helpers are called before a couple is repeated, however much they've danced.
+expect repeat_cost > 2 * (call_back_cost + song_cost * max_rounds + max_jitter)
 
 // How often each couple, and each dancer, has been on the floor.
 data Danced { together: Map<Couple, Int> = Map(), songs: Map<DancerNumber, Int> = Map() }
@@ -88,7 +94,7 @@ fn cost_of(
     Candidate { dancer, is_helper } = if role is :leader { leader } else { follower }
     seen = so_far.entries[Entry { dancer, role }].seen
     if is_helper {
-      cost += helper_cost + call_back_cost + (danced.songs.get(dancer) else 0)
+      cost += helper_cost + call_back_cost + song_cost * (danced.songs.get(dancer) else 0)
     } else if seen.needs_someone_other_than(couple.dancer(role.other()), setup) {
       cost += no_progress_cost
     }
