@@ -2,6 +2,26 @@
 
 ## Open questions about the spec
 
+- **May someone who would sit out dance a role in which they're settled, to partner another who
+  would?** Here they don't, as the owner asked for a camp with one such dancer. But if most of the
+  leaders also follow, they all queue to follow once they're settled as leaders, and the floor
+  shrinks to a few couples. The same goes with the roles swapped. These are the songs that it takes
+  until everyone has been seen enough, with eight teachers and the default requirements. The last
+  camp can reach the limit of 200 first, which breaks rule 9.
+
+  | Lead | Both | Follow | As built | If they may |
+  |-|-|-|-|-|
+  | 35 | 10 | 55 | 9 | 9 |
+  | 5 | 25 | 70 | 35 | 14 |
+  | 0 | 30 | 70 | 70 | 20 |
+  | 0 | 4 | 96 | 190 | 100 |
+
+- **Should an organizer be able to act as a teacher?** Here they can, since they hand out the tokens
+  and can replace them. So before publishing they can rewrite a teacher's scores, and move a dancer
+  to another class. The alternative is for teachers to have accounts of their own.
+- **Who may become an organizer?** Here anyone who can reach the service may, and one account can
+  fill about 300 MB of memory in a few minutes. A service on the open internet would need
+  invitations or a smaller quota.
 - **Is someone a helper if they're switched to a role in which they're settled?** That happens when a
   dancer has no useful partner on the other side. Here they aren't, as long as they're being assessed
   in their other role. So they take turns like anyone else, and may dance while someone sits out who
