@@ -296,7 +296,7 @@ pub fn choose(audition: Audition, so_far: Standings, rounds: [Round]) -> Sides {
   prove every entry: Entry { roles.has(entry.dancer) or not audition.has(entry) }
   var sides = Sides {}
   present = roles.keys().sorted()
-  prove every dancer: DancerNumber { roles.keys().count_of(dancer) == Int(roles.has(dancer)) }
+  proof each_is_listed_once(roles)
   prove every dancer: DancerNumber { present.count_of(dancer) == Int(roles.has(dancer)) }
   for at, dancer in present {
     invariant every each: DancerNumber {
@@ -319,6 +319,10 @@ pub fn choose(audition: Audition, so_far: Standings, rounds: [Round]) -> Sides {
   }
 
   sides
+}
+
+proof fn each_is_listed_once(roles: Map<DancerNumber, Role>) {
+  claim every dancer: DancerNumber { roles.keys().count_of(dancer) == Int(roles.has(dancer)) }
 }
 
 // Each dancer takes the role in which it's more urgent to see them. If there's no difference, they
