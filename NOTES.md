@@ -16,22 +16,6 @@
   | 0 | 30 | 70 | 70 | 20 |
   | 0 | 4 | 96 | 190 | 100 |
 
-- **Should an organizer be able to act as a teacher?** Here they can, since they hand out the tokens
-  and can replace them. So before publishing they can rewrite a teacher's scores, and move a dancer
-  to another class. The alternative is for teachers to have accounts of their own.
-- **Who may become an organizer?** Here anyone who can reach the service may, and one account can
-  fill about 300 MB of memory in a few minutes. A service on the open internet would need
-  invitations or a smaller quota.
-- **Is someone a helper if they're switched to a role in which they're settled?** That happens when a
-  dancer has no useful partner on the other side. Here they aren't, as long as they're being assessed
-  in their other role. So they take turns like anyone else, and may dance while someone sits out who
-  is being assessed in that role.
-- **How independent do the two results of someone in both roles have to be?** Here they're the results
-  that two different people would get. But a teacher's strictness and a partner's help are worked out
-  from everyone's scores, so scores in one role can move the other as they move anyone else. In a
-  camp of 100, going from all 1s to all 10s moves the other role by about 0.05 points, which changes
-  its level in a near tie. With few or erratic scores it can be a point.
-
 ## Rules that must always hold
 
 1. Nobody is placed until they've been seen with the required number of different partners and
@@ -39,8 +23,8 @@
 2. No dancer has two partners in one round, even if they audition in both roles.
 3. Sitting out rotates: nobody who is still being assessed sits out while someone in that role
    dances whose turn it was to sit.
-4. Someone who auditions in both roles gets two independent results, and takes a place in each of
-   the two classes.
+4. Someone who auditions in both roles gets two independent results, which are those that two
+   different people would get, and takes a place in each of the two classes.
 5. Every dancer gets one class for each of their roles, and no class has too few or too many in
    either role.
 6. A dancer sees only their own next partner and final placement, and never a score.
@@ -57,6 +41,8 @@
 
 - Each dancer in a couple gets their own score, from 1 to 10, and the estimate takes the partner's
   help or hindrance out of it.
+- A teacher's strictness and a partner's help are worked out from everyone's scores. So a dancer's
+  scores in one role can move their other estimate, as they move anyone else's.
 - Class sizes are decided by each level's share of the dancers, and the fewest and most that it takes
   in each role. Both roles are split by the same shares, and nothing limits the gap between them.
 - A dance counts toward the required partners and teachers only once a teacher has rated it. It still
@@ -76,6 +62,8 @@
   Those first in line cross first, and the last in line gets the place that this makes.
 - Someone who crosses over isn't listed as sitting out. That song is their turn off in the role that
   they missed, and only in that one. A song that they sit out is a turn off in both.
+- Someone who is switched, or crosses, to a role in which they're settled isn't a helper while
+  they're being assessed in their other role.
 - A couple isn't repeated if the same dancers, or a helper, can be paired so that everyone who lacks
   partners does as well.
 - Roles are settled before partners. So a helper in both roles is only considered for the one that's
@@ -89,6 +77,9 @@
   the same estimate, the one who registered first counts as the stronger.
 - A round doesn't change once it has started. A withdrawal or a new setup applies from the next.
 - A dancer isn't told why they have no partner, since that would show whether they're near a boundary.
+- Being called back may hint at how a dancer is doing. Nobody is called as a decoy.
 - A teacher sees no estimates, and nobody else's scores.
+- Anyone who can reach the service may become an organizer.
+- The organizer is trusted with the teachers' tokens, and so could score in a teacher's name.
 - Tokens can still be replaced after publishing. Deleting an audition or an organizer's account ends
   them all.
