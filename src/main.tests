@@ -346,15 +346,81 @@ test "someone whose turn it is to sit out dances their other role before a helpe
   })
 }
 
-test "someone who is settled in their other role sits out in their turn" with scenarios {
+test "someone who is settled in their other role crosses over to partner a sitter" with scenarios {
   with_server(() => {
     evening = open_lopsided_camp("leader", [1, 5, 5, 10])
     expect evening.play(1).status() == 201
     expect evening.camp.status_of(1, "leader") == "settled"
 
-    second = evening.play(2)
-    expect dancing_as("leader", second) == [2, 3, 4]
-    expect numbers_in(second, "sitting_out") == [1, 7, 8, 9]
+    expect floor_of(evening.play(2), "leader") is ([1, 2, 3, 4], _, [7, 8])
+    expect dancing_as("follower", evening.play(3)).has(1)
+  })
+}
+
+// Returns who dances `role`, who dances the other role, and who sits out.
+fn floor_of(round: Reply, role: Str) -> (List<Int>, List<Int>, List<Int>) {
+  other = if role == "leader" { "follower" } else { "leader" }
+  (dancing_as(role, round), dancing_as(other, round), numbers_in(round, "sitting_out"))
+}
+
+// With one level there's no boundary, so one rating settles a dancer in that role.
+const one_level = one_look.replace(`{"name":"Lower"},`, "")
+
+// Starts a round, in which the first teacher gives 5 and 5 to all of their couples.
+fn Camp.play_evenly(self, number: Int) -> Reply {
+  round = @start_round(number)
+  expect round.status() == 201
+  for leader in numbers_in(@teachers[0].get("/teacher"), "couples", "leader.number") {
+    path = "/teacher/rounds/{number}/couples/{leader}"
+    expect @teachers[0].put(path, `{"leader":5,"follower":5}`).status() == 204
+  }
+
+  round
+}
+
+test "the floor stays full when everyone in the scarce role also has the other" with scenarios {
+  (roles, scarce) = each(("BBFFFF", "leader"), ("BBLLLL", "follower"))
+  with_server(() => {
+    camp = open_camp("ann", one_level, roles, 1)
+    expect floor_of(camp.play_evenly(1), scarce) == ([1, 2], [5, 6], [3, 4])
+    expect floor_of(camp.play_evenly(2), scarce) == ([1, 2], [3, 4], [])
+
+    last_two = [3, 4].map(number => floor_of(camp.play_evenly(number), scarce))
+    expect last_two.sorted() == [([1], [2], []), ([2], [1], [])]
+    expect camp.start_round(5).text_at("error") == "all_settled"
+  })
+}
+
+test "the last in line gets the place that a settled dancer makes by crossing" with scenarios {
+  is_restarted = each(false, true)
+  with_server(() => {
+    camp = open_camp("ann", one_level, "BLFFFFF", 1)
+    expect floor_of(camp.play_evenly(1), "leader") == ([1, 2], [6, 7], [3, 4, 5])
+    expect floor_of(camp.play_evenly(2), "leader") == ([1, 2], [4, 5], [3])
+    expect camp.dancers[0].get("/dancer").text_at("next.role") == "leader"
+
+    if is_restarted {
+      kill()
+      start([])
+    }
+
+    // That song was their turn off as a follower, and their scores in it count as a leader's.
+    expect floor_of(camp.play_evenly(3), "leader") == ([2], [3], [1])
+    expect floor_of(camp.play_evenly(4), "leader") == ([2], [1], [])
+    expect camp.start_round(5).text_at("error") == "all_settled"
+    standings = camp.organizer.get("{camp.path}/standings")
+    at = numbers_in(standings, "leaders", "dancer.number").find(1) else panic("they lead")
+    expect standings.int_at("leaders.{at}.partners") == 2
+  })
+}
+
+test "someone who is settled in their other role doesn't cross just to replace a helper"
+    with scenarios {
+  with_server(() => {
+    camp = open_camp("ann", one_level, "BLFFF", 1)
+    expect floor_of(camp.play_evenly(1), "leader") == ([1, 2], [4, 5], [3])
+    expect floor_of(camp.play_evenly(2), "leader") == ([2], [3], [1])
+    expect floor_of(camp.play_evenly(3), "leader") == ([2], [1], [])
   })
 }
 

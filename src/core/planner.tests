@@ -249,6 +249,17 @@ test "a camp that's short of one role makes good use of those who have both" {
   expect placement.place(evening.audition, evening.rounds) succeeds
 }
 
+test "a camp is seen in good time when everyone in the scarce role also has the other" {
+  set_time_limit(120s)
+  (both, songs) = each((30, 25), (4, 120))
+  levels = List.filled_by(4, at => Level { name: "Level {at}" })
+  roles = "B".repeat(both) + each("F", "L").repeat(100 - both)
+  var evening = evening_of(audition_of(Setup { name: "Camp", levels }, roles, 8), 1)
+  while evening.steps_left() > 0 { evening.play_song() }
+  expect evening.rounds.size <= songs
+  expect evening.play_to_the_end() == :all_settled
+}
+
 test "someone crosses over to partner a dancer who would sit out, but not to unseat one" {
   // Both leaders are near the boundary, and dancer 1 has yet to be seen as a follower.
   setup = Setup { ..two_levels(), required_partners: 1, required_teachers: 1 }
