@@ -9,6 +9,7 @@ pub spec fn is_fair(round: Round, audition: Audition, so_far: Standings, earlier
   opaque
 
   accounts_for_everyone(round, so_far)
+    and leaves_no_couple_out(round, audition)
     and helpers_unseat_nobody(round, so_far, audition.setup)
     and (takes_turns_in(:leader, round, audition, so_far, earlier)
       or takes_turns_in(:follower, round, audition, so_far, earlier))
@@ -33,6 +34,19 @@ pub spec fn accounts_for_everyone(round: Round, so_far: Standings) -> Bool {
       so_far.is_assessing(dancer)
     } else {
       has_partner(dancer, round) or not so_far.is_assessing(dancer)
+    }
+  }
+}
+
+// No two dancers sit out a song that they could dance together.
+pub spec fn leaves_no_couple_out(round: Round, audition: Audition) -> Bool {
+  every leader in round.turns_off {
+    every follower in round.turns_off {
+      leader == follower
+        or has_partner(leader, round)
+        or has_partner(follower, round)
+        or not audition.has(Entry { dancer: leader, role: :leader })
+        or not audition.has(Entry { dancer: follower, role: :follower })
     }
   }
 }

@@ -51,7 +51,8 @@ pub fn next_round(audition: Audition, rounds: [Round]) -> Round {
     }
   }
 
-  // Sitting out rotates, each turn off is recorded, and no helper has a sitter's place.
+  // Sitting out rotates, each turn off is recorded, no helper has a sitter's place, and no two
+  // sitters could dance together.
   claim if succeeds {
     fairness.is_fair(result, audition, Standings.of(audition, rounds), rounds)
   }

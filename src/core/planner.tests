@@ -74,6 +74,12 @@ fn Evening.check(self, round: Round) {
     expect if so_far.is_assessing(number) { dancing + sitting == 1 } else { sitting == 0 }
   }
 
+  // No two who sit out could dance together.
+  could_follow = sitting_out.filter(sitter => dancers[sitter - 1].roles.has(:follower))
+  for leader in sitting_out.filter(sitter => dancers[sitter - 1].roles.has(:leader)) {
+    expect could_follow.all(follower => follower == leader)
+  }
+
   // It's each sitter's turn, and no helper has a place that they need in either of their roles.
   for sitter in sitting_out {
     expect dancers[sitter - 1].roles.any(role => @is_turn_to_sit(sitter, role, round, so_far))
