@@ -2,19 +2,7 @@
 
 ## Open questions about the spec
 
-- **May someone who would sit out dance a role in which they're settled, to partner another who
-  would?** Here they don't, as the owner asked for a camp with one such dancer. But if most of the
-  leaders also follow, they all queue to follow once they're settled as leaders, and the floor
-  shrinks to a few couples. The same goes with the roles swapped. These are the songs that it takes
-  until everyone has been seen enough, with eight teachers and the default requirements. The last
-  camp can reach the limit of 200 first, which breaks rule 9.
-
-  | Lead | Both | Follow | As built | If they may |
-  |-|-|-|-|-|
-  | 35 | 10 | 55 | 9 | 9 |
-  | 5 | 25 | 70 | 35 | 14 |
-  | 0 | 30 | 70 | 70 | 20 |
-  | 0 | 4 | 96 | 190 | 100 |
+None.
 
 ## Rules that must always hold
 
@@ -36,6 +24,8 @@
 9. An evening ends, with everyone seen enough in each of their roles where that's possible.
 10. The classes follow the estimated abilities.
 11. Everyone in a round dances a role that they're registered for when it starts.
+12. No two dancers sit out a song that they could dance together. A helper who isn't called doesn't
+    count as sitting out.
 
 ## Other rules
 
@@ -57,11 +47,14 @@
   short of dancers. They may be switched for someone who would otherwise have no useful partner, and
   whom it's at least as urgent to see. The least urgent is switched, and of those the one who is
   next to sit out.
-- When it's their turn to sit out in one role and they're still being assessed in the other, they
-  cross over to it, if they'd replace a helper there or partner someone who would otherwise sit out.
-  Those first in line cross first, and the last in line gets the place that this makes.
+- When it's their turn to sit out in one role, they cross over to the other to partner someone who
+  would otherwise sit out. If they're being assessed in it, they also cross to replace a helper.
+  If they aren't, they never take a helper's place, or an assessed dancer's.
+- Those who are being assessed in the other role cross first, and then the others. Among each, the
+  first in line goes first. The last in line gets each place that this makes.
 - Someone who crosses over isn't listed as sitting out. That song is their turn off in the role that
-  they missed, and only in that one. A song that they sit out is a turn off in both.
+  they missed, and only in that one. Its scores count like any others. A song that they sit out is a
+  turn off in both.
 - Someone who is switched, or crosses, to a role in which they're settled isn't a helper while
   they're being assessed in their other role.
 - A couple isn't repeated if the same dancers, or a helper, can be paired so that everyone who lacks

@@ -51,8 +51,9 @@ pub spec fn leaves_no_couple_out(round: Round, audition: Audition) -> Bool {
   }
 }
 
-// All of the round's turns off are in `role`. Whoever has one either dances their other role and
-// is being assessed in it, or sits out in their turn.
+// All of the round's turns off are in `role`. Whoever has one either dances their other role, or
+// sits out in their turn. If they aren't being assessed in that other role, it's short of dancers,
+// and nobody sits out who is being assessed in it.
 pub spec fn takes_turns_in(
   role: Role,
   round: Round,
@@ -65,10 +66,18 @@ pub spec fn takes_turns_in(
       and not dances(dancer, role, round)
       and if has_partner(dancer, round) {
         so_far.urgency(Entry { dancer, role: role.other() }) > 0
+          or (is_short_of(role.other(), round, audition, so_far)
+            and seats_nobody_assessed_in(role.other(), round, so_far))
       } else {
         is_turn_of(dancer, role, round, so_far, earlier)
-          and is_short_of(role.other(), round, audition)
+          and is_short_of(role.other(), round, audition, so_far)
       }
+  }
+}
+
+spec fn seats_nobody_assessed_in(role: Role, round: Round, so_far: Standings) -> Bool {
+  every dancer in round.turns_off {
+    has_partner(dancer, round) or so_far.urgency(Entry { dancer, role }) == 0
   }
 }
 
@@ -87,14 +96,14 @@ spec fn is_turn_of(
   }
 }
 
-// Of those who only dance `role`, everyone has a partner, apart from at most one. Without this, a
-// round in which a whole role sat out would count as fair.
-pub spec fn is_short_of(role: Role, round: Round, audition: Audition) -> Bool {
+// Of those who only dance `role`, everyone has a partner, apart from one if a place is kept
+// opposite them. Without this, a round in which a whole role sat out would count as fair.
+pub spec fn is_short_of(role: Role, round: Round, audition: Audition, so_far: Standings) -> Bool {
   opaque
 
   every first: DancerNumber {
     every second: DancerNumber {
-      first == second
+      (first == second and is_place_kept(role.other(), round, so_far, audition.setup))
         or not is_spare(first, role, round, audition)
         or not is_spare(second, role, round, audition)
     }
@@ -139,12 +148,16 @@ pub spec fn helpers_unseat_nobody(round: Round, so_far: Standings, setup: Setup)
 pub spec fn has_no_spare_helper(role: Role, round: Round, so_far: Standings, setup: Setup) -> Bool {
   opaque
 
-  is_place_kept = any couple in round.couples {
+  round.couples.count(couple => not so_far.is_assessing(couple.dancer(role)))
+    <= Int(is_place_kept(role, round, so_far, setup))
+}
+
+// Whether someone who dances opposite `role` can only get a new partner from among its helpers.
+pub spec fn is_place_kept(role: Role, round: Round, so_far: Standings, setup: Setup) -> Bool {
+  any couple in round.couples {
     so_far.has_met_everyone(
       Entry { dancer: couple.dancer(role.other()), role: role.other() },
       setup,
     )
   }
-
-  round.couples.count(couple => not so_far.is_assessing(couple.dancer(role))) <= Int(is_place_kept)
 }

@@ -89,11 +89,15 @@ fn Evening.check(self, round: Round) {
     }
   }
 
-  // Someone who dances in their turn off takes a role in which they're being assessed.
+  // Someone who dances in their turn off takes a role in which they're being assessed, or else one
+  // in which they have nobody's place.
   for couple in round.couples {
     for role in Role.all {
       dancer = couple.dancer(role)
-      if round.turns_off.has(dancer) { expect so_far.urgency(Entry { dancer, role }) > 0 }
+      if not round.turns_off.has(dancer) or so_far.urgency(Entry { dancer, role }) > 0 { continue }
+      expect sitting_out.all(sitter => so_far.urgency(Entry { dancer: sitter, role }) == 0)
+      expect @idle_helpers(role, round, so_far).is_empty()
+      expect so_far.is_assessing(couple.dancer(role.other()))
     }
   }
 
@@ -115,14 +119,17 @@ fn Evening.check(self, round: Round) {
   for role in Role.all { @check_choice_of_helpers(role, round, so_far) }
 }
 
+// The helpers who could dance `role`, and have no partner.
+fn Evening.idle_helpers(self, role: Role, round: Round, so_far: Standings) -> List<DancerNumber> {
+  @audition.dancers_in(role).filter(dancer => {
+    not so_far.is_assessing(dancer) and not round.couples.any(couple => couple.has(dancer))
+  })
+}
+
 // No helper is called while a better one, who only dances `role`, is left idle.
 fn Evening.check_choice_of_helpers(self, role: Role, round: Round, so_far: Standings) {
-  idle = @audition.dancers_in(role).filter(dancer => {
-    @audition.dancers[dancer - 1].roles.size == 1
-      and not so_far.is_assessing(dancer)
-      and not round.couples.any(couple => couple.has(dancer))
-  })
-
+  idle = @idle_helpers(role, round, so_far)
+    .filter(dancer => @audition.dancers[dancer - 1].roles.size == 1)
   for couple in round.couples {
     if so_far.is_assessing(couple.dancer(role)) { continue }
     partner = Entry { dancer: couple.dancer(role.other()), role: role.other() }

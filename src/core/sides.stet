@@ -152,8 +152,9 @@ pub proof fn kept_place_is_needed(
 // ## Crossing over
 
 // `due` has those whose turn it is to sit out in `role`, in order. They've been taken off its side.
-// Any who are being assessed in the other role move there, if they'd replace a helper or partner
-// someone who would sit out too. Returns those who still have a turn off in `role`, in order.
+// Any who also have the other role move there, to partner someone who would sit out too. If they're
+// being assessed in it, they may replace a helper instead. Returns those who still have a turn off
+// in `role`, in order.
 pub fn Sides.cross_over(
   edit self,
   due: [DancerNumber],
@@ -179,7 +180,15 @@ pub fn Sides.cross_over(
     or ((every dancer in due { @times_called(dancer) > 0 })
       and @side(role.other()).assessed.size <= @place_count(role.other(), so_far, setup))
 
-  // Anyone who could have crossed over, and hasn't, had no helper to replace.
+  // Someone who isn't being assessed in the other role only crosses to make a place, and only once
+  // everyone who is has a partner.
+  claim @side(role.other()).took_only_assessed(due, role.other(), so_far)
+    or (@has_grown_evenly(old self) and @calls_all_assessed(due, role.other(), so_far))
+
+  // Anyone who could have crossed over, and hasn't, had nobody to partner.
+  claim @leaves_no_couple_out(due, role, so_far)
+
+  // If they're being assessed in the other role, they had no helper to replace either.
   claim if every dancer: DancerNumber {
     due.count_of(dancer) + (old self).times_called(dancer) == Int(so_far.is_assessing(dancer))
   } {
@@ -193,8 +202,7 @@ pub fn Sides.cross_over(
 
   other = role.other()
   var waiting = copy due
-  while waiting.find_where(dancer => so_far.urgency(Entry { dancer, role: other }) > 0)
-      is some(at) {
+  while next_to_cross(waiting, other, so_far) is some(at) {
     invariant @gained_only(due, old self, role, so_far)
     invariant every dancer: DancerNumber {
       waiting.count_of(dancer) + @times_called(dancer)
@@ -211,6 +219,10 @@ pub fn Sides.cross_over(
 
     invariant @has_grown_evenly(old self)
       or (waiting.is_empty() and @side(other).assessed.size <= @place_count(other, so_far, setup))
+
+    invariant @side(other).took_only_assessed(due, other, so_far)
+      or (@has_grown_evenly(old self)
+        and every dancer in waiting { so_far.urgency(Entry { dancer, role: other }) == 0 })
 
     var after = self
     after.side(other).assessed.push(waiting[at])
@@ -244,8 +256,54 @@ pub fn Sides.cross_over(
   due.filter(dancer => not @side(role).assessed.has(dancer))
 }
 
+// The position in `waiting` of the next who may cross over to `role`. Those who are being assessed
+// in it come first. The others only cross while there's someone left for them to partner.
+fn next_to_cross(waiting: [DancerNumber], role: Role, so_far: Standings) -> Size? {
+  assessed = waiting.find_where(dancer => so_far.urgency(Entry { dancer, role }) > 0)
+  if assessed is not none or waiting.size < 2 { return assessed }
+  waiting.find_where(dancer => so_far.entries.has(Entry { dancer, role }))
+}
+
+// Whether those in `due` who have crossed to this side are all being assessed in its `role`.
+pub spec fn Side.took_only_assessed(
+  self,
+  due: [DancerNumber],
+  role: Role,
+  so_far: Standings,
+) -> Bool {
+  every dancer in due {
+    not @assessed.has(dancer) or so_far.urgency(Entry { dancer, role }) > 0
+  }
+}
+
+// Whether those in `due` who are being assessed in `role` are each on a side.
+pub spec fn Sides.calls_all_assessed(
+  self,
+  due: [DancerNumber],
+  role: Role,
+  so_far: Standings,
+) -> Bool {
+  every dancer in due {
+    @times_called(dancer) > 0 or so_far.urgency(Entry { dancer, role }) == 0
+  }
+}
+
+// Whether anyone in `due` who sits out, and could have crossed over from `role`, sits out alone.
+pub spec fn Sides.leaves_no_couple_out(
+  self,
+  due: [DancerNumber],
+  role: Role,
+  so_far: Standings,
+) -> Bool {
+  every sitter in due {
+    @times_called(sitter) > 0
+      or not so_far.entries.has(Entry { dancer: sitter, role: role.other() })
+      or every dancer in due { dancer == sitter or @times_called(dancer) > 0 }
+  }
+}
+
 // Whether the sides only differ from `before` by some of those in `due`, who have each joined one.
-// It's the other role's only if they're being assessed in that.
+// It's the other role's only if they audition in that.
 pub spec fn Sides.gained_only(
   self,
   due: [DancerNumber],
@@ -261,7 +319,7 @@ pub spec fn Sides.gained_only(
         and before.side(other).assessed.count_of(dancer) <= @side(other).assessed.count_of(dancer)
         and @times_called(dancer) <= before.times_called(dancer) + due.count_of(dancer)
         and (before.side(other).assessed.count_of(dancer) == @side(other).assessed.count_of(dancer)
-          or so_far.urgency(Entry { dancer, role: other }) > 0)
+          or so_far.entries.has(Entry { dancer, role: other }))
     }
 }
 

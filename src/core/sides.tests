@@ -3,15 +3,12 @@ import ./samples { audition_of, rated, round_of, two_levels }
 import ./setup { Level, PartnerCount }
 
 // With one level there's no boundary, so whoever has been seen enough is settled.
-fn sides_for(roles: Str, required_partners: PartnerCount, rounds: [Round]) -> Sides {
-  setup = Setup {
-    name: "Camp",
-    levels: [Level { name: "All" }],
-    required_partners,
-    required_teachers: 1,
-  }
+fn one_level(required_partners: PartnerCount) -> Setup {
+  Setup { name: "Camp", levels: [Level { name: "All" }], required_partners, required_teachers: 1 }
+}
 
-  audition = audition_of(setup, roles, 1)
+fn sides_for(roles: Str, required_partners: PartnerCount, rounds: [Round]) -> Sides {
+  audition = audition_of(one_level(required_partners), roles, 1)
   choose(audition, Standings.of(audition, rounds), rounds)
 }
 
@@ -62,4 +59,22 @@ test "the only one who would sit out takes a helper's place, unless it's the kep
   rounds = [4, 1].map(lead => round_of([rated(1, (lead, 6), (5, 5))]))
   expect leaders_after(called, [1], rounds[..1]) == [4, 1]
   expect leaders_after(called, [1], rounds) == [4]
+}
+
+// Returns who crosses over from `due`, and which followers get a place. Dancers 1 and 2 are settled
+// as leaders, 3 has yet to lead, 4 stands by to lead, and 5 to 7 only follow.
+fn crossings(due: [DancerNumber]) -> (List<DancerNumber>, List<DancerNumber>) {
+  audition = audition_of(one_level(1), "BBBLFFF--", 1)
+  so_far = Standings.of(audition, [round_of([rated(1, (1, 8), (5, 5)), rated(1, (2, 9), (5, 5))])])
+  var called = Sides { leaders: Side { helpers: [4] } }
+  _ = called.cross_over(due, :follower, so_far, audition.setup)
+  (called.leaders.assessed, called.followers.assessed)
+}
+
+test "those who are being assessed cross first, and then the others while they'd have a partner" {
+  expect crossings([2, 1, 3, 5]) == ([3, 2], [1, 5])
+  expect crossings([5, 2, 1, 6, 7]) == ([2, 1], [6, 7])
+  expect crossings([1, 3, 5]) == ([3], [5])
+  expect crossings([5, 1]) == ([1], [5])
+  expect crossings([1]) == ([], [])
 }

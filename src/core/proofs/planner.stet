@@ -31,18 +31,29 @@ spec fn is_fair_cut(
   called.are_registered(audition)
     and is_accounted_for(called, turns_off, so_far)
     and leaves_no_place(called, turns_off, role, so_far, audition.setup)
+    and called.leaves_no_couple_out(turns_off, role, so_far)
+    and crosses_for_cause(called, turns_off, role, so_far, audition.setup)
     and every dancer in turns_off {
       audition.has(Entry { dancer, role })
         and not called.side(role).assessed.has(dancer)
-        and if called.times_called(dancer) > 0 {
-          so_far.urgency(Entry { dancer, role: role.other() }) > 0
-        } else {
-          every other in called.side(role).assessed {
-            rotation.last_turn_off(dancer, role, rounds)
-              <= rotation.last_turn_off(other, role, rounds)
-          }
-        }
+        and (called.times_called(dancer) > 0 or every other in called.side(role).assessed {
+          rotation.last_turn_off(dancer, role, rounds)
+            <= rotation.last_turn_off(other, role, rounds)
+        })
     }
+}
+
+// Those who cross over are being assessed in the other role, or else take nobody's place in it.
+spec fn crosses_for_cause(
+  called: Sides,
+  turns_off: [DancerNumber],
+  role: Role,
+  so_far: Standings,
+  setup: Setup,
+) -> Bool {
+  called.side(role.other()).took_only_assessed(turns_off, role.other(), so_far)
+    or (called.is_full(role, so_far, setup)
+      and called.calls_all_assessed(turns_off, role.other(), so_far))
 }
 
 // A helper can't have the place of anyone who sits out, in either of their roles.
@@ -103,6 +114,7 @@ proof fn pairing_keeps_turns(
   require is_fair_cut(called, round.turns_off, role, audition, so_far, rounds),
     is_pairing_of(round, called)
   require called.have_every_helper(audition, so_far)
+  require every entry: Entry { so_far.entries.has(entry) == audition.has(entry) }
   claim fairness.is_fair(round, audition, so_far, rounds)
   claim called.are_registered(audition)
 
@@ -198,6 +210,8 @@ proof fn crossing_keeps_turns(
   }
 
   require leaves_no_place(called, turns_off, role, so_far, audition.setup)
+  require called.leaves_no_couple_out(due, role, so_far)
+  require crosses_for_cause(called, due, role, so_far, audition.setup)
   claim is_fair_cut(called, turns_off, role, audition, so_far, rounds)
 
   prove every dancer: DancerNumber {
@@ -240,7 +254,8 @@ proof fn crowded_role_is_full(
   }
 }
 
-// Two spare partners wouldn't fit on the other side, along with those who dance.
+// A spare partner only fits on the other side, along with those who dance, if a place is kept. Two
+// never do.
 proof fn full_side_uses_every_partner(
   round: Round,
   called: Sides,
@@ -255,7 +270,7 @@ proof fn full_side_uses_every_partner(
       or called.side(role.other()).has(dancer)
   }
 
-  claim fairness.is_short_of(role.other(), round, audition)
+  claim fairness.is_short_of(role.other(), round, audition, so_far)
 
   other = role.other()
 
@@ -265,6 +280,17 @@ proof fn full_side_uses_every_partner(
     round.couples.map(couple => couple.dancer(role)),
   )
   busy = round.couples.map(couple => couple.dancer(other))
+  prove every spare: DancerNumber {
+    not fairness.is_spare(spare, other, round, audition)
+      or fairness.is_place_kept(role, round, so_far, audition.setup)
+  } by {
+    pigeonhole(
+      busy + [spare],
+      dancer => dancer,
+      called.side(other).assessed + called.side(other).helpers,
+    )
+  }
+
   prove every first: DancerNumber {
     every second: DancerNumber {
       first == second
