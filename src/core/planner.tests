@@ -300,6 +300,20 @@ test "no place is kept for a helper while a new partner is being assessed in tha
   expect kept.couples.has(Couple { leader: 1, follower: 5 }) and kept.sitting_out() == [3]
 }
 
+test "someone who crosses to a role that they aren't assessed in doesn't take the kept helper" {
+  // Leader 2 has met followers 1 and 3, and needs helper 4. As a leader, dancer 1 has met only 3,
+  // and can never have enough partners. Followers 1 and 3 still lack a teacher.
+  setup = Setup { name: "Camp", levels: [Level { name: "All" }] }
+  met = [(2, 1), (5, 1), (6, 1), (2, 3), (5, 3), (1, 3), (1, 3), (5, 4), (6, 4), (7, 4)]
+  rounds = met.map(((lead, follow)) => round_of([
+    rated(if lead == 7 { 2 } else { 1 }, (lead, follow), (5, 5)),
+  ]))
+
+  round = next_round(audition_of(setup, "BLFF---", 2), rounds)
+  expect round.turns_off == [1]
+  expect round.couples == [Couple { leader: 1, follower: 3 }, Couple { leader: 2, follower: 4 }]
+}
+
 test "someone who has yet to follow isn't kept leading for those who are near a boundary" {
   // Dancers 1 and 2 are settled as leaders. Followers 2 and 3 are alike, and 1 has never followed.
   setup = Setup { ..two_levels(), required_partners: 1, required_teachers: 1 }
