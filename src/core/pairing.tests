@@ -1,4 +1,5 @@
-import ./samples { audition_of, rated, round_of, two_levels, unrated }
+import ./samples { audition_of, random_rounds, rated, round_of, two_levels, unrated }
+import ./standings { Standing }
 
 // Dancers 1 to 4 lead, and 5 to 8 follow.
 fn pair_up(leaders: Side, followers: Side, rounds: [Round]) -> List<(Int, Int)> {
@@ -23,6 +24,29 @@ test "a partner who would count comes before one who has been danced with less" 
   missed = round_of([unrated(1, (1, 6))])
   rounds = [round_of([rated(1, (1, 5), (5, 5))]), missed, missed, missed]
   expect pair_up(Side { assessed: [1] }, Side { helpers: [5, 6] }, rounds) == [(1, 6)]
+}
+
+// How many dancers in `couples` are being assessed in their role, lack partners, and get an old
+// one.
+fn held_back(couples: [Couple], so_far: Standings, setup: Setup) -> Int {
+  couples.sum(couple => Role.all.count(role => {
+    Standing { seen, status, .. } = so_far.entries[Entry { dancer: couple.dancer(role), role }]
+    status is :needs_seeing
+      and seen.partners.size < setup.required_partners
+      and seen.partners.has(couple.dancer(role.other()))
+  }))
+}
+
+test "a swap of partners never helps those who are being assessed" {
+  for seed in 0..500 {
+    setup = Setup { ..two_levels(), required_partners: 3 + seed % 2 }
+    rounds = random_rounds(6, 2, 1 + seed % 7, seed)
+    so_far = Standings.of(audition_of(setup, "BLBF--", 2), rounds)
+    called = Sides { leaders: Side { assessed: [1, 2] }, followers: Side { assessed: [3, 4] } }
+    couples = pair(called, so_far, setup, rounds)
+    swapped = [0, 1].map(at => Couple { ..couples[at], follower: couples[1 - at].follower })
+    expect held_back(couples, so_far, setup) <= held_back(swapped, so_far, setup)
+  }
 }
 
 test "helpers dance only when they're needed" {
