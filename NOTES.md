@@ -58,7 +58,7 @@ None.
 - Someone who is switched, or crosses, to a role in which they're settled isn't a helper while
   they're being assessed in their other role.
 - A couple isn't repeated if the same dancers, or a helper, can be paired so that everyone who lacks
-  partners does as well.
+  partners does as well. That counts only those who are being assessed in the role that they dance.
 - Roles are settled before partners. So a helper in both roles is only considered for the one that's
   short of dancers, even if they'd be a new partner in the other, or have danced less.
 - A dancer who can't be seen enough by those who are here isn't assessed, and holds up publishing,

@@ -6,13 +6,14 @@ import ./audition { DancerNumber, Entry, Role }
 import ./round { Couple, Round }
 import ./setup { Setup, max_rounds }
 import ./sides { Side, Sides }
-import ./standings { Standings }
+import ./standings { Standing, Standings }
 
 // What to avoid, from the worst thing to the least.
 // - Giving a helper a place that someone who is being assessed could have.
 const helper_cost = 1_000_000_000
 
-// - Giving someone who lacks partners one whom they've already been rated with.
+// - Giving someone who lacks partners, and is being assessed in their role, one whom they've
+//   already been rated with.
 const no_progress_cost = 100_000_000
 
 // - Repeating a couple, since it's a change of partner that shows whose ability is whose.
@@ -92,10 +93,11 @@ fn cost_of(
   var cost = repeat_cost * (danced.together.get(couple) else 0)
   for role in Role.all {
     Candidate { dancer, is_helper } = if role is :leader { leader } else { follower }
-    seen = so_far.entries[Entry { dancer, role }].seen
+    Standing { seen, status, .. } = so_far.entries[Entry { dancer, role }]
     if is_helper {
       cost += helper_cost + call_back_cost + song_cost * (danced.songs.get(dancer) else 0)
-    } else if seen.needs_someone_other_than(couple.dancer(role.other()), setup) {
+    } else if status is :needs_seeing
+        and seen.needs_someone_other_than(couple.dancer(role.other()), setup) {
       cost += no_progress_cost
     }
   }

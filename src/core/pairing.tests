@@ -1,5 +1,4 @@
 import ./samples { audition_of, random_rounds, rated, round_of, two_levels, unrated }
-import ./standings { Standing }
 
 // Dancers 1 to 4 lead, and 5 to 8 follow.
 fn pair_up(leaders: Side, followers: Side, rounds: [Round]) -> List<(Int, Int)> {
