@@ -61,6 +61,8 @@ None.
   partners does as well. That counts only those who are being assessed in the role that they dance.
 - Roles are settled before partners. So a helper in both roles is only considered for the one that's
   short of dancers, even if they'd be a new partner in the other, or have danced less.
+  Which role is short is judged before anyone is switched, so after a switch they may be left idle
+  while someone sits out.
 - A dancer who can't be seen enough by those who are here isn't assessed, and holds up publishing,
   until the organizer adds people, lowers the requirement or withdraws them.
 - A boundary is halfway between the strongest of one class and the weakest of the next. A dancer is

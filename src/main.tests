@@ -424,6 +424,22 @@ test "someone who is settled in their other role doesn't cross just to replace a
   })
 }
 
+test "helpers in both roles take the one that's short of dancers" with scenarios {
+  role = each("leader", "follower")
+  with_server(() => {
+    camp = open_camp("ann", one_level, "BB", 1)
+    for number in 1..=2 { _ = camp.play_evenly(number) }
+    expect camp.start_round(3).text_at("error") == "all_settled"
+
+    latecomer = json.object().put("name", "Dee").put("roles", [role]).finish()
+    for _ in 0..2 {
+      expect camp.organizer.post("{camp.path}/dancers", latecomer).status() == 201
+    }
+
+    expect floor_of(camp.play_evenly(3), role) == ([3, 4], [1, 2], [])
+  })
+}
+
 // ## Ratings
 
 test "a teacher rates and corrects only the couples that they were told to watch" with scenarios {

@@ -89,6 +89,15 @@ fn Evening.check(self, round: Round) {
     }
   }
 
+  // Nobody sits out beside an idle helper who could take the role that's short of dancers. Helpers
+  // choose their roles before anyone is switched, so a switch can leave one on the wrong side.
+  if not sitting_out.is_empty() and not @may_need_switch(so_far) {
+    expect Role.all.any(role => {
+      sitting_out.all(sitter => dancers[sitter - 1].roles.has(role))
+        and @idle_helpers(role.other(), round, so_far).is_empty()
+    })
+  }
+
   // Someone who dances in their turn off takes a role in which they're being assessed, or else one
   // in which they have nobody's place.
   for couple in round.couples {
@@ -117,6 +126,19 @@ fn Evening.check(self, round: Round) {
   }
 
   for role in Role.all { @check_choice_of_helpers(role, round, so_far) }
+}
+
+// Whether someone who lacks partners has begun to use them up, and has none left among those who
+// only dance the opposite role.
+fn Evening.may_need_switch(self, so_far: Standings) -> Bool {
+  so_far.entries.any((entry, standing) => {
+    met = standing.seen.partners
+    standing.status is :needs_seeing
+      and 0 < met.size < @audition.setup.required_partners
+      and @audition.dancers_in(entry.role.other()).all(partner => {
+        met.has(partner) or @audition.dancers[partner - 1].roles.size == 2
+      })
+  })
 }
 
 // The helpers who could dance `role`, and have no partner.

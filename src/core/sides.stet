@@ -390,9 +390,17 @@ fn preferred_roles(
   audition: Audition,
   so_far: Standings,
 ) -> Map<DancerNumber, Role> {
+  proved require order.all_distinct(dancer => dancer)
   claim every dancer, role in result { audition.has(Entry { dancer, role }) }
   claim every dancer in order {
     result.has(dancer) or audition.dancers[dancer - 1].roles.is_empty()
+  }
+
+  // Nobody who could take either role, whether or not they're a helper, is in one that has two more
+  // dancers than the other.
+  claim every dancer, role in result {
+    not has_no_preference(dancer, audition, so_far)
+      or count_in(role, result) <= count_in(role.other(), result) + 1
   }
 
   var roles = Map<DancerNumber, Role>(), undecided = List<DancerNumber>(), counts = [0, 0]
@@ -406,6 +414,14 @@ fn preferred_roles(
       audition.has(Entry { dancer: each, role: :leader })
         and audition.has(Entry { dancer: each, role: :follower })
     }
+
+    invariant counts[0] == count_in(:leader, roles) and counts[1] == count_in(:follower, roles)
+    invariant every each, _ in roles {
+      order[..at].has(each) and not has_no_preference(each, audition, so_far)
+    }
+
+    invariant undecided.all_distinct(each => each)
+    invariant every each in undecided { order[..at].has(each) and not roles.has(each) }
 
     choices = audition.dancers[dancer - 1].roles
     urgency = Role.all.map(role => so_far.urgency(Entry { dancer, role }))
@@ -422,12 +438,30 @@ fn preferred_roles(
       roles.has(each) or undecided[at..].has(each) or audition.dancers[each - 1].roles.is_empty()
     }
 
+    invariant counts[0] == count_in(:leader, roles) and counts[1] == count_in(:follower, roles)
+    invariant every each in undecided[at..] { not roles.has(each) }
+    invariant every each, role in roles {
+      not has_no_preference(each, audition, so_far)
+        or counts[Int(role)] <= counts[Int(role.other())] + 1
+    }
+
     role = Role.all.min_by(role => counts[Int(role)]) else panic("there are two roles")
     roles[dancer] = role
     counts[Int(role)] += 1
   }
 
   roles
+}
+
+spec fn has_no_preference(dancer: DancerNumber, audition: Audition, so_far: Standings) -> Bool {
+  (leader, follower) = (Entry { dancer, role: :leader }, Entry { dancer, role: :follower })
+  audition.has(leader)
+    and audition.has(follower)
+    and so_far.urgency(leader) == so_far.urgency(follower)
+}
+
+spec fn count_in(role: Role, roles: Map<DancerNumber, Role>) -> Int {
+  roles.values().count(each => each == role)
 }
 
 // The only partners who are any use to a dancer may have chosen the same side, and would do so
