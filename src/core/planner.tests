@@ -252,10 +252,13 @@ fn sort_a_hundred(seed: Int) -> Int {
   misses.count(miss => miss == 0)
 }
 
-// One evening gets 90 right, give or take 4 by luck, so the accuracy is judged over ten.
+// One evening gets 90 right, give or take 4 by luck, so the accuracy is judged over ten. Each
+// also has a floor, so that nine good evenings can't hide a bad one.
 test "a hundred dancers are sorted in one evening" {
   set_time_limit(120s)
-  expect List.filled_by(10, at => sort_a_hundred(at + 1)).sum() >= 10 * 87
+  right = List.filled_by(10, at => sort_a_hundred(at + 1))
+  expect right.sum() >= 10 * 87
+  expect right.all(count => count >= 74)
 }
 
 test "in a full camp, going from the worst scores to the best in one role hardly moves the other" {
