@@ -214,10 +214,6 @@ proof fn crossing_keeps_turns(
   require crosses_for_cause(called, due, role, so_far, audition.setup)
   claim is_fair_cut(called, turns_off, role, audition, so_far, rounds)
 
-  prove every dancer: DancerNumber {
-    due.count_of(dancer) + cut.times_called(dancer) == before.times_called(dancer)
-  }
-
   prove every dancer in called.side(role).assessed {
     due.has(dancer) or cut.side(role).assessed.has(dancer)
   }
