@@ -17,15 +17,19 @@ None.
    either role.
 6. A dancer sees only their own next partner and final placement, and never a score.
 7. A score is changed only by the teacher who was told to watch that couple, and nothing changes
-   once the classes are published. They're final, and the organizer can't overrule a placement.
-   A round starts with no scores, and is removed only with its audition.
+   once the classes are published. They're final: the organizer can decide a level only before
+   then. A round starts with no scores, and is removed only with its audition.
 8. Nobody sits out while a helper dances a role in which they're still being assessed, apart from the
    one kept place.
 9. An evening ends, with everyone seen enough in each of their roles where that's possible.
-10. The classes follow the estimated abilities.
+10. Apart from decided dancers, the classes follow the estimated abilities.
 11. Everyone in a round dances a role that they're registered for when it starts.
 12. No two dancers sit out a song that they could dance together. A helper who isn't called doesn't
     count as sitting out.
+13. A decided dancer is published in exactly that level, and nobody else moves unless a limit forces
+    it. Rules 1 and 5 hold for them too.
+14. A decision never reaches the dancer's other role.
+15. Dancers, teachers and the published lists are never shown a reason, or who was decided.
 
 ## Other rules
 
@@ -67,10 +71,27 @@ None.
   until the organizer adds people, lowers the requirement or withdraws them.
 - A boundary is halfway between the strongest of one class and the weakest of the next. A dancer is
   near it if it's within their `uncertainty`. A settled dancer is called again if it moves near them.
-- While a role doesn't fit the levels' limits it has no boundaries, and nobody in it has a level.
+  Boundaries come from the starting classes, which are those that the estimates alone give.
+- While a role doesn't fit the levels' limits it has no boundaries, and nobody in it has a level, even
+  if they're `decided`. It also doesn't fit if later limits or withdrawals leave no way to honor its
+  decisions.
 - A place that two levels have an equal claim to goes to the lower level. Of two dancers with exactly
   the same estimate, the one who registered first counts as the stronger.
-- A round doesn't change once it has started. A withdrawal or a new setup applies from the next.
+- Each decided dancer is moved from their starting class to their level. If that breaks a limit, the
+  undecided move, keeping their order of ability. They take the fewest steps, where a step is one
+  dancer moving one level. Of equal ways, the class sizes differ least from the starting ones, added
+  over the classes, and then dancers go lower. The order of the decisions doesn't matter.
+- A decided dancer isn't assessed in that role, and is paired as someone settled is. Later scores
+  never undo a decision.
+- If the requirements rise past what a decided dancer has been seen, the decision waits and holds their
+  place. Meanwhile they have no level, take the status of anyone not seen enough, and hold up
+  publishing.
+- Leaving a role ends its decision, even if they come back. In a new setup, decisions follow their
+  level's exact name, and a setup that lacks one is refused, even if that decision is waiting.
+- A decision that's sent again is judged again, so it's refused while it waits or its role doesn't
+  fit, and the earlier one stands. Taking one back is never refused for either of those.
+- A round doesn't change once it has started. A withdrawal, a decision or a new setup applies from
+  the next.
 - A dancer isn't told why they have no partner, since that would show whether they're near a boundary.
 - Being called back may hint at how a dancer is doing. Nobody is called as a decoy.
 - A teacher sees no estimates, and nobody else's scores.
