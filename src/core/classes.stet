@@ -60,7 +60,14 @@ pub fn divide(levels: [Level], ranked: [DancerNumber]) -> List<List<DancerNumber
   // Nobody is left out, is in two classes or is moved past someone stronger.
   claim if result is some(classes) { classes.flat_map(class => class) == ranked }
 
-  sizes = try sizes_for(levels, ranked.size)
+  cut(ranked, try sizes_for(levels, ranked.size))
+}
+
+fn cut(ranked: [DancerNumber], sizes: [Size]) -> List<List<DancerNumber>> {
+  require sizes.sum() == ranked.size
+  claim result.size == sizes.size and every i, size in sizes { result[i].size == size }
+  claim result.flat_map(class => class) == ranked
+
   var classes = List<List<DancerNumber>>(), start = 0
   for at, size in sizes {
     invariant start == sizes[..at].sum() and classes.flat_map(class => class) == ranked[..start]
@@ -70,4 +77,72 @@ pub fn divide(levels: [Level], ranked: [DancerNumber]) -> List<List<DancerNumber
   }
 
   classes
+}
+
+// ## Making room for decided dancers
+
+// A level once the decisions are applied, and before anyone else moves. `undecided` is those who
+// are left of its starting class, from the weakest to the strongest.
+pub data Class {
+  level: Level,
+  starting_size: Size,
+  decided: List<DancerNumber>,
+  undecided: List<DancerNumber>,
+}
+
+// The fewest and the most undecided dancers that the class can have.
+fn Class.fewest(self) -> Size { max(@level.min_per_role - @decided.size, 0) }
+fn Class.most(self) -> Int { @level.max_per_role - @decided.size }
+
+// Returns each class's undecided dancers, who move only if a class is outside its limits, and keep
+// their order. Returns none if no way of moving them meets the limits.
+pub fn make_room(classes: [Class]) -> List<List<DancerNumber>>? {
+  unmoved = classes.map(class => copy class.undecided)
+  if classes.all(class => class.fewest() <= class.undecided.size <= class.most()) { return unmoved }
+
+  ranked = unmoved.flat_map(class => class)
+  cut(ranked, try undecided_sizes(classes, ranked.size))
+}
+
+// Every class starts with its fewest, and each remaining place goes where it upsets the classes
+// least. That ends at the best sizes of all, since the upset is a sum of convex costs on nested
+// groups of classes: each class alone, and all of those below each boundary.
+fn undecided_sizes(classes: [Class], count: Size) -> List<Size>? {
+  var sizes: List<Size> = classes.map(class => class.fewest())
+  if sizes.sum() > count or classes.any(class => class.most() < 0) { return none }
+  for _ in sizes.sum()..count { sizes[try least_upset(classes, sizes)] += 1 }
+
+  sizes
+}
+
+// A tie goes to the lower class. Returns none if every class is full.
+fn least_upset(classes: [Class], sizes: [Size]) -> Size? {
+  require sizes.size == classes.size
+
+  var best: Size? = none, least = (0, 0)
+  for at, class in classes {
+    if sizes[at] >= class.most() { continue }
+    upset = upset_with_one_more(classes, sizes, at)
+    if best is none or upset < least {
+      best = at
+      least = upset
+    }
+  }
+
+  best
+}
+
+// The steps that dancers take, and then how far the sizes are from the starting ones, if the class
+// at `grown` has one more undecided dancer than `sizes` gives it.
+fn upset_with_one_more(classes: [Class], sizes: [Size], grown: Size) -> (Int, Int) {
+  var steps = 0, difference = 0
+  var moving_down = 0  // across the boundary above this class, or up if it's negative
+  for at, class in classes {
+    size = sizes[at] + Int(at == grown)
+    moving_down += size - class.undecided.size
+    steps += moving_down.abs()
+    difference += (size + class.decided.size - class.starting_size).abs()
+  }
+
+  (steps, difference)
 }
