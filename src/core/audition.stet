@@ -1,4 +1,4 @@
-// An audition, apart from its rounds: its setup, and who takes part.
+// An audition, apart from its rounds: its setup, who takes part, and whose level has been decided.
 import json { Json }
 import ./setup { Name, Setup, max_dancers, max_teachers }
 
@@ -25,8 +25,27 @@ pub data Teacher { name: Name, is_watching: Bool }
 // roles has two results.
 pub data Entry { dancer: DancerNumber, role: Role }
 
-pub data Audition { setup: Setup, dancers: List<Dancer> = [], teachers: List<Teacher> = [] }
-  where dancers.size <= max_dancers and teachers.size <= max_teachers
+pub type Reason = Text where it.char_count() <= 200, "must have at most 200 characters"
+
+// The level that the teachers agreed on. It has the level's name, which it follows into a new
+// setup.
+pub data Decision { level: Name, reason: Reason? = none }
+pub Decision is Json { writes_null = true }
+
+pub data Audition {
+  setup: Setup,
+  dancers: List<Dancer> = [],
+  teachers: List<Teacher> = [],
+  decisions: Map<Entry, Decision> = Map(),
+}
+  where dancers.size <= max_dancers
+    and teachers.size <= max_teachers
+    // A decision is for a role that the dancer has, and a level that the setup has.
+    and every entry, decision in decisions {
+      entry.dancer <= dancers.size
+        and dancers[entry.dancer - 1].roles.has(entry.role)
+        and setup.level_named(decision.level) is not none
+    }
 
 // How a dancer or a teacher is shown to others.
 pub data Person is Json { number: Int, name: Text }
@@ -51,6 +70,26 @@ pub fn Audition.add_teacher(edit self, take teacher: Teacher) -> TeacherNumber? 
   number = try TeacherNumber.of(@teachers.size + 1)
   @teachers.push(teacher)
   number
+}
+
+// Returns false if the new setup lacks a level that someone has been decided into.
+pub fn Audition.change_setup(edit self, take setup: Setup) -> Bool {
+  if @decisions.any((_, decision) => setup.level_named(decision.level) is none) { return false }
+  @setup = setup
+  true
+}
+
+// Leaving a role ends its decision.
+pub fn Audition.change_dancer(edit self, number: DancerNumber, take dancer: Dancer) {
+  require number <= @dancers.size
+
+  @decisions.retain((entry, _) => entry.dancer != number or dancer.roles.has(entry.role))
+  @dancers[number - 1] = dancer
+}
+
+// The position of the level that the entry has been decided into.
+pub fn Audition.decided_level(self, entry: Entry) -> Size? {
+  @setup.level_named((try @decisions.get(entry)).level)
 }
 
 // Whether the dancer is registered in that role.

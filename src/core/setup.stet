@@ -42,3 +42,8 @@ pub data Setup is Json {
   // Someone near a boundary is called back until they've been rated in this many songs.
   max_songs: SongCount = 8,
 }
+
+// The position of the level with exactly this name.
+pub fn Setup.level_named(self, name: Str) -> Size? {
+  @levels.find_where(level => level.name == name)
+}

@@ -1,4 +1,5 @@
 // The routes by which an organizer sets up auditions.
+import error
 import json { Json }
 import server/http { Created, Reply, Request, Response, SignedIn }
 import server/verbs { Verbs }
@@ -48,7 +49,13 @@ fn show(caller: SignedIn<Text>, request: Request, id: Str) -> AuditionReply {
 fn change_setup(caller: SignedIn<Text>, request: Request, id: Str, new: Setup) -> Response {
   database.write(request, caller, (state, tx) => {
     var audition = state.audition_to_change(tx, id)
-    audition.setup = new
+    if not audition.change_setup(new) {
+      fail error.conflict(
+        "Someone has been decided into a level that this setup lacks.",
+        code: "level_in_use",
+      )
+    }
+
     state.save_audition(tx, id, audition)
     http.json_of(200, reply_for(state, caller, id))
   })

@@ -73,7 +73,7 @@ fn change_dancer(
     var audition = state.audition_to_change(tx, id)
     if number > audition.dancers.size { fail error.not_found() }
     dancer = Dancer { name: form.name, roles: form.roles }
-    audition.dancers[number - 1] = dancer
+    audition.change_dancer(number, dancer)
     state.save_audition(tx, id, audition)
     http.json_of(200, dancer_reply(number, dancer))
   })
