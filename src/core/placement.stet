@@ -1,12 +1,12 @@
 // The final classes.
 import server/store
 import ./audition { Audition, DancerNumber, Entry, Role }
-import ./classes
+import ./classes { Class }
 import ./estimate { Estimate }
 import ./evidence { Seen }
 import ./round { Round }
 
-// Each role's dancers, by level and from the weakest to the strongest. Only `place` can make one.
+// Each role's dancers, by level. Only `place` can make one.
 pub type Placement { leaders: List<List<DancerNumber>>, followers: List<List<DancerNumber>> }
 
 pub Placement is store.Row
@@ -63,19 +63,23 @@ pub fn place(audition: Audition, rounds: [Round]) -> Placement {
     }
   }
 
-  // The classes follow the abilities that are estimated from these rounds.
+  // The undecided follow the abilities that are estimated from these rounds.
   claim if succeeds {
-    follows_abilities(result.classes(:leader), estimate_for(audition, rounds), :leader)
-      and follows_abilities(result.classes(:follower), estimate_for(audition, rounds), :follower)
+    every role: Role {
+      undecided_follow_abilities(
+        result.classes(role),
+        audition,
+        estimate_for(audition, rounds),
+        role,
+      )
+    }
   }
 
   check_seen_enough(audition, rounds, :leader)
   check_seen_enough(audition, rounds, :follower)
   fitted = estimate_for(audition, rounds)
-  leaders = classes_for(audition, fitted, :leader) else fail Refusal.does_not_fit(:leader)
-  followers = classes_for(audition, fitted, :follower) else fail Refusal.does_not_fit(:follower)
-  prove follows_abilities(leaders, estimate_for(audition, rounds), :leader)
-  prove follows_abilities(followers, estimate_for(audition, rounds), :follower)
+  leaders = final_classes(audition, fitted, :leader) else fail Refusal.does_not_fit(:leader)
+  followers = final_classes(audition, fitted, :follower) else fail Refusal.does_not_fit(:follower)
   Placement { leaders, followers }
 }
 
@@ -91,6 +95,28 @@ spec fn follows_abilities(by_level: [List<DancerNumber>], fitted: Estimate, role
     every lower in 0..higher {
       every above in class {
         every below in by_level[lower] { not outranks(below, above, fitted, role) }
+      }
+    }
+  }
+}
+
+// The same, for just those who aren't decided in this role.
+spec fn undecided_follow_abilities(
+  by_level: [List<DancerNumber>],
+  audition: Audition,
+  fitted: Estimate,
+  role: Role,
+) -> Bool {
+  opaque
+
+  every higher, class in by_level {
+    every lower in 0..higher {
+      every above in class {
+        every below in by_level[lower] {
+          audition.decisions.has(Entry { dancer: above, role })
+            or audition.decisions.has(Entry { dancer: below, role })
+            or not outranks(below, above, fitted, role)
+        }
       }
     }
   }
@@ -122,12 +148,60 @@ spec fn are_all_seen_enough(audition: Audition, rounds: [Round], role: Role) -> 
 }
 
 pub spec fn is_ready(audition: Audition, rounds: [Round], role: Role) -> Bool {
-  are_all_seen_enough(audition, rounds, role)
-    and classes.has_room(audition.setup.levels, audition.dancers_in(role).size)
+  are_all_seen_enough(audition, rounds, role) and fits(audition, role)
 }
 
-// The classes that the estimate gives for one role, whether or not everyone has been seen. In an
-// exact tie, whoever registered first counts as the stronger.
+// Whether any classes could meet the levels' limits, with this role's decided dancers in theirs. No
+// level has too many decided, and there are enough others to bring each up to its minimum.
+pub spec fn fits(audition: Audition, role: Role) -> Bool {
+  opaque
+
+  (levels, count) = (audition.setup.levels, audition.dancers_in(role).size)
+  classes.has_room(levels, count)
+    and (every at, level in levels { decided_count(audition, role, at) <= level.max_per_role })
+    and range_list(0, levels.size)
+        .sum(at => max(levels[at].min_per_role, decided_count(audition, role, at)))
+      <= count
+}
+
+spec fn decided_count(audition: Audition, role: Role, level: Int) -> Int {
+  audition.dancers_in(role).count(dancer => {
+    audition.decided_level(Entry { dancer, role }) is some(at) and at == level
+  })
+}
+
+// The classes for one role, with its decisions honored, whether or not everyone has been seen.
+pub fn final_classes(
+  audition: Audition,
+  fitted: Estimate,
+  role: Role,
+) -> List<List<DancerNumber>>? {
+  honor_decisions(try classes_for(audition, fitted, role), audition, role)
+}
+
+// Puts each decided dancer in their level, and moves others if that breaks a limit.
+fn honor_decisions(
+  starting: [List<DancerNumber>],
+  audition: Audition,
+  role: Role,
+) -> List<List<DancerNumber>>? {
+  require starting.size == audition.setup.levels.size
+
+  decided =
+    audition.dancers_in(role).filter(dancer => audition.decisions.has(Entry { dancer, role }))
+  before = List.filled_by(starting.size, at => Class {
+    level: audition.setup.levels[at],
+    starting_size: starting[at].size,
+    decided: decided.filter(dancer => audition.decided_level(Entry { dancer, role }) == at),
+    undecided: starting[at].filter(dancer => not audition.decisions.has(Entry { dancer, role })),
+  })
+
+  undecided = try classes.make_room(before)
+  List.filled_by(before.size, at => undecided[at] + before[at].decided)
+}
+
+// The classes that the estimate alone gives for one role, each from the weakest to the strongest.
+// In an exact tie, whoever registered first counts as the stronger.
 pub fn classes_for(audition: Audition, fitted: Estimate, role: Role) -> List<List<DancerNumber>>? {
   claim (result is not none)
     == classes.has_room(audition.setup.levels, audition.dancers_in(role).size)

@@ -1,3 +1,4 @@
+import ./audition { Decision }
 import ./round { Score }
 import ./samples {
   Songs, audition_of, follower, leader, random_rounds, rated, round_of, two_levels,
@@ -92,4 +93,22 @@ test "of two who dance alike with the same partners, the one with better scores 
 
   placed = place(audition_of(needing(2, 1), "LLFF", 1), rounds)
   if first != second { expect placed.level_of(leader(1)) == Int(first > second) }
+}
+
+// ## Decisions
+
+test "a decided dancer takes that level in that role alone, and another makes room" {
+  var audition = audition_of(needing(1, 1), "BB", 1)
+  audition.decisions[leader(1)] = Decision { level: "Lower" }
+  rounds = [round_of([rated(1, (1, 2), (9, 8))]), round_of([rated(1, (2, 1), (3, 2))])]
+  expect place(audition, rounds) == Placement { leaders: [[1], [2]], followers: [[1], [2]] }
+
+  audition.decisions[leader(2)] = Decision { level: "Lower" }
+  expect place(audition, rounds) fails :does_not_fit(:leader)
+}
+
+test "a decision doesn't place someone who hasn't been seen enough" {
+  var audition = audition_of(needing(2, 2), "LLFFF", 2)
+  audition.decisions[follower(5)] = Decision { level: "Upper" }
+  expect place(audition, two_songs()) fails :not_seen_enough(Entry { dancer: 5, role: :follower })
 }

@@ -1,7 +1,6 @@
 // Where each entry stands so far, and whether the teachers need to see more of it.
 import json { Json }
 import ./audition { Audition, DancerNumber, Entry, Role }
-import ./classes
 import ./estimate { Estimate }
 import ./evidence { Seen }
 import ./placement
@@ -14,6 +13,7 @@ pub table Status   | urgency: Int {
   needs_seeing     | 2
   near_boundary    | 1
   settled          | 0
+  decided          | 0
   too_few_partners | 0
   too_few_teachers | 0
 }
@@ -27,7 +27,8 @@ pub data Standings {
   fitted: Estimate,
   // Everyone who hasn't withdrawn, in each of their roles.
   entries: Map<Entry, Standing> = Map(),
-  // The roles that have too few or too many dancers for the levels' limits.
+  // The roles that have too few or too many dancers for the levels' limits, or whose decisions
+  // can't be honored within them.
   misfits: List<Role> = [],
 }
 
@@ -37,10 +38,7 @@ pub fn Standings.of(audition: Audition, rounds: [Round]) -> Standings {
     is_earned(standing, entry, rounds, audition.setup)
   }
 
-  claim every role: Role {
-    result.misfits.has(role)
-      or classes.has_room(audition.setup.levels, audition.dancers_in(role).size)
-  }
+  claim every role: Role { result.misfits.has(role) or placement.fits(audition, role) }
 
   sightings = evidence.sightings_in(rounds)
   seen_by_entry = evidence.seen_by_entry(sightings)
@@ -51,9 +49,12 @@ pub fn Standings.of(audition: Audition, rounds: [Round]) -> Standings {
       standings.entries.has(entry) == (audition.has(entry) and Int(entry.role) < done)
     }
 
-    by_level = placement.classes_for(audition, fitted, role)
+    by_level = placement.final_classes(audition, fitted, role)
     if by_level is none { standings.misfits.push(role) }
-    boundaries = boundaries_between(by_level else [], fitted, role)
+
+    // Decisions don't move the boundaries, but a role that doesn't fit has none.
+    starting = if by_level is none { none } else { placement.classes_for(audition, fitted, role) }
+    boundaries = boundaries_between(starting else [], fitted, role)
     possible_partners = audition.dancers_in(role.other())
 
     dancers = audition.dancers_in(role)
@@ -81,7 +82,13 @@ pub fn Standings.of(audition: Audition, rounds: [Round]) -> Standings {
           } else {
             none
           },
-          status: if is_in_doubt and may_dance_again { :near_boundary } else { :settled },
+          status: if audition.decisions.has(entry) {
+            :decided
+          } else if is_in_doubt and may_dance_again {
+            :near_boundary
+          } else {
+            :settled
+          },
         }
       } else {
         Standing { seen, level: none, status: prospect(audition, seen, partners) }
@@ -93,10 +100,10 @@ pub fn Standings.of(audition: Audition, rounds: [Round]) -> Standings {
 }
 
 // Only the ratings in an entry's own role decide whether it has been seen enough. Until it has, it
-// isn't settled, and has no level.
+// isn't settled or decided, and has no level.
 pub spec fn is_earned(standing: Standing, entry: Entry, rounds: [Round], setup: Setup) -> Bool {
   is_seen = evidence.was_seen_enough(entry, rounds, setup)
-  is_seen == (standing.status is :near_boundary | :settled)
+  is_seen == (standing.status is :near_boundary | :settled | :decided)
     and (is_seen or standing.level is none)
     and evidence.has_rated_partners(standing.seen, entry, rounds)
 }

@@ -1,3 +1,5 @@
+import random
+import ./audition { Decision }
 import ./round { Score }
 import ./samples {
   Songs, audition_of, follower, leader, random_rounds, rated, rescored, rewritten, round_of,
@@ -80,6 +82,74 @@ test "a partner or a teacher who has left still counts" {
   standings = Standings.of(audition, [round_of([rated(1, (1, 2), (5, 5))])])
   expect standings.entries[leader(1)].status == :needs_seeing
   expect standings.misfits == [:leader, :follower]
+}
+
+// ## Decisions
+
+test "a decision that waits holds its place, and gives no level" {
+  var audition = audition_of(one_look(), "LLLLFFFFL", 1)
+  audition.setup.levels[1].max_per_role = 2
+  audition.decisions[leader(9)] = Decision { level: "Upper" }
+  standings = Standings.of(audition, [one_song()])
+  expect standings.entries[leader(9)]
+    == Standing { seen: Seen {}, level: none, status: :needs_seeing }
+  expect [1, 2, 3, 4].map(dancer => standings.entries[leader(dancer)].level else -1) == [0, 0, 0, 1]
+}
+
+test "a role whose decisions can't be honored has no boundaries and no levels" {
+  var audition = audition_of(one_look(), "LLLLFFFF", 1)
+  for dancer in [1, 4] {
+    audition.decisions[leader(dancer)] = Decision { level: "Upper" }
+  }
+
+  audition.setup.levels = [Level { name: "Lower" }, Level { name: "Upper", max_per_role: 1 }]
+  standings = Standings.of(audition, [one_song()])
+  expect standings.misfits == [:leader]
+  expect statuses(audition, [one_song()])[..4] == [:decided, :settled, :settled, :decided]
+  expect standings.entries.all((entry, standing) => {
+    (standing.level is none) == (entry.role is :leader)
+  })
+}
+
+test "decisions change only their own statuses and their role's levels, as publishing would" (
+  songs: Songs,
+  seed: u16,
+  role: Role,
+) {
+  levels = List.filled_by(3, at => Level { name: "Level {at}", max_per_role: 3 })
+  plain = audition_of(Setup { ..one_look(), levels }, "BBBBBBBB", 3)
+  var audition = copy plain, rng = random.new(seed)
+  for _ in 0..5 {
+    audition.decisions[Entry { dancer: 1 + rng.below(8), role }] = Decision {
+      level: levels[rng.below(3)].name,
+    }
+  }
+
+  rounds = random_rounds(8, 3, songs, seed)
+  (before, after) = (Standings.of(plain, rounds), Standings.of(audition, rounds))
+  is_overfull =
+    levels.any(level => audition.decisions.count((_, decision) => decision.level == level.name) > 3)
+  expect after.misfits.has(role) == is_overfull and after.fitted == before.fitted
+  for entry, standing in after.entries {
+    was = before.entries[entry]
+    if entry.role != role {
+      expect standing == was
+    } else if is_overfull {
+      expect standing.level is none and standing.status is not :near_boundary
+    } else if audition.decisions.get(entry) is some(decision) and was.level is not none {
+      expect standing.status is :decided
+      expect standing.level is some(at) and levels[at].name == decision.level
+    } else {
+      expect standing.status == was.status and (standing.level is none) == (was.level is none)
+    }
+  }
+
+  placed = placement.place(audition, rounds) catch _ {
+    expect after.entries.any((_, standing) => standing.level is none)
+    return
+  }
+
+  for entry, standing in after.entries { expect placed.level_of(entry) == standing.level }
 }
 
 // ## Two independent results
