@@ -13,6 +13,7 @@ import server/members
 import server/saved_state
 import ./routes/accounts
 import ./routes/auditions
+import ./routes/decisions
 import ./routes/floor
 import ./routes/results
 import ./routes/roster
@@ -24,6 +25,7 @@ fn add_routes(edit router: http.Router<Text>) {
   auditions.add_routes(edit router)
   roster.add_routes(edit router)
   rounds.add_routes(edit router)
+  decisions.add_routes(edit router)
   results.add_routes(edit router)
   floor.add_routes(edit router)
   router.health("/healthz", () => true)

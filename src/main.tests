@@ -616,6 +616,142 @@ test "a latecomer who registers as the classes are published is either waited fo
   })
 }
 
+// ## Decisions
+
+const three_levels = `[{"name":"Low"},{"name":"Mid"},{"name":"High"}]`
+const small_mid = three_levels.replace(`"Mid"`, `"Mid","max_per_role":2`)
+const six_couples = "LLLLLLFFFFFF"
+
+// A setup in which one teacher can see everyone enough in one song.
+fn setup_with(levels: Str) -> Text {
+  one_look.replace(`[{"name":"Lower"},{"name":"Upper"}]`, "{levels},\"couples_per_teacher\":10")
+}
+
+// Plays a song in which each leader scores their number plus 2, and each follower 5.
+fn Camp.play_by_number(self, number: Int) -> Reply {
+  round = @start_round(number)
+  expect round.status() == 201
+  for leader in numbers_in(round, "couples", "leader.number") {
+    expect @score_leader(number, leader, leader + 2).status() == 204
+  }
+
+  round
+}
+
+fn Camp.score_leader(self, round: Int, leader: Int, score: Int) -> Reply {
+  body = json.object().put("leader", score).put("follower", 5).finish()
+  @teachers[0].put("/teacher/rounds/{round}/couples/{leader}", body)
+}
+
+fn after_one_song(levels: Str = three_levels, roles: Str = six_couples) -> Camp {
+  camp = open_camp("ann", setup_with(levels), roles, 1)
+  _ = camp.play_by_number(1)
+  camp
+}
+
+fn Camp.decision_path(self, dancer: Int, role: Str = "leader") -> Text {
+  "{@path}/dancers/{dancer}/decisions/{role}"
+}
+
+fn Camp.decide(self, dancer: Int, level: Str, role: Str = "leader") -> Reply {
+  @organizer.put(@decision_path(dancer, role), json.object().put("level", level).finish())
+}
+
+fn Camp.decide_because(self, dancer: Int, level: Str, reason: Str) -> Reply {
+  body = json.object().put("level", level).put("reason", reason).finish()
+  @organizer.put(@decision_path(dancer), body)
+}
+
+fn Camp.take_back(self, dancer: Int, role: Str = "leader") -> Reply {
+  @organizer.delete(@decision_path(dancer, role))
+}
+
+fn Camp.standings(self) -> Reply { @organizer.get("{@path}/standings") }
+
+// The status, the level and the decision in one row of the standings, as JSON.
+fn Camp.verdict_on(self, dancer: Int, role: Str = "leader") -> Text {
+  standings = @standings()
+  at = numbers_in(standings, "{role}s", "dancer.number").find(dancer) else panic("they audition")
+  ["status", "level", "decision"].map(field => standings.json_at("{role}s.{at}.{field}")).join(" ")
+}
+
+fn is_conflict(reply: Reply, code: Str) -> Bool {
+  reply.status() == 409 and reply.text_at("error") == code
+}
+
+test "a decision replaces the last, and taking it back restores the standings" with scenarios {
+  with_server(() => {
+    camp = after_one_song()
+    before = camp.standings()
+    longest = "é".repeat(200)
+    for _ in 0..2 {
+      expect camp.decide_because(2, "High", longest).status() == 204
+    }
+
+    expect camp.standing_of(2, "leader", "decision.reason") == longest
+    expect camp.decide(2, "Mid").status() == 204
+    expect camp.verdict_on(2) == `"decided" "Mid" {"level":"Mid","reason":null}`
+
+    for _ in 0..2 { expect camp.take_back(2).status() == 204 }
+    expect camp.standings().body == before.body
+  })
+}
+
+test "a decision that's refused changes nothing" with scenarios {
+  with_server(() => {
+    camp = open_camp("ann", setup_with(three_levels), six_couples, 1)
+    expect is_conflict(camp.decide(2, "Mid"), "not_seen_enough")
+    expect camp.verdict_on(2) == `"needs_seeing" null null`
+
+    _ = camp.play_by_number(1)
+    expect camp.decide(3, "Mid").status() == 204
+    before = camp.standings()
+    for (dancer, role) in [(13, "leader"), (501, "leader"), (2, "follower"), (2, "judge")] {
+      expect camp.decide(dancer, "Mid", role).status() == 404
+      expect camp.take_back(dancer, role).status() == 404
+    }
+
+    for level in ["Top", "mid", ""] { expect camp.decide(2, level).status() == 400 }
+    expect camp.decide_because(2, "Mid", "x".repeat(201)).status() == 400
+
+    for (outsider, status) in [
+      (camp.teachers[0], 401),
+      (camp.dancers[1], 401),
+      (sign_up("bo"), 404),
+    ] {
+      expect outsider.put(camp.decision_path(2), `{"level":"Mid"}`).status() == status
+      expect outsider.delete(camp.decision_path(3)).status() == status
+    }
+
+    expect camp.standings().body == before.body
+  })
+}
+
+test "of three who are decided into two places at the same time, one is refused" with scenarios {
+  with_server(() => {
+    camp = after_one_song(small_mid)
+    replies = simulate(only: [], () => tasks.map_index(3, at => camp.decide(at + 1, "Mid")))
+    expect replies.map(reply => reply.status()).sorted() == [204, 204, 409]
+    for at, reply in replies {
+      expect (camp.status_of(at + 1, "leader") == "decided") == (reply.status() == 204)
+    }
+  })
+}
+
+test "a decision that's made as its level is renamed either stops that or is refused"
+    with scenarios {
+  with_server(() => {
+    camp = after_one_song()
+    renamed = setup_with(three_levels.replace("Mid", "Middle"))
+    statuses = simulate(only: [], () => tasks.map_index(2, at => {
+      if at == 0 { return camp.decide(2, "Mid").status() }
+      camp.organizer.put("{camp.path}/setup", renamed).status()
+    }))
+
+    expect statuses == [204, 409] or statuses == [400, 200]
+  })
+}
+
 // ## What a dancer can't tell
 
 // Has the first teacher give each dancer in the first round their score, and returns the last
@@ -641,6 +777,8 @@ fn Camp.try_organizers_writes(self, outsiders: [TestClient]) {
     _ = outsider.put("{@path}/teachers/1", `{"name":"Tom"}`)
     _ = outsider.put("{@path}/setup", one_look)
     _ = outsider.put("{@path}/classes", "")
+    _ = outsider.put(@decision_path(1), `{"level":"Lower"}`)
+    _ = outsider.delete(@decision_path(1))
   }
 }
 
@@ -737,6 +875,13 @@ fn set_up_customer(name: Str) -> Customer {
   expect organizer.put("{camp.path}/dancers/3", both).status() == 200
   expect camp.start_round(1).status() == 201
   camp.rate_all()
+  expect camp.decide_because(1, "Upper", "{name} agreed").status() == 204
+  expect camp.decide(2, "Lower", "follower").status() == 204
+  expect camp.take_back(2, "follower").status() == 204
+
+  // A setup that's made up would lack the decided level.
+  expect organizer.put("{camp.path}/setup", organizer.get(camp.path).json_at("setup")).status()
+    == 200
 
   finished = add_camp(organizer, "{name} finished", one_look.replace("Camp", name), "LLFF", 1)
   expect finished.start_round(1).status() == 201

@@ -3,7 +3,7 @@ import error
 import json { Json }
 import server/http { Request, Response, SignedIn }
 import server/verbs { Verbs }
-import /src/core/audition { Audition, Entry, Person, Role }
+import /src/core/audition { Audition, Decision, Entry, Person, Role }
 import /src/core/placement { Placement, Refusal }
 import /src/core/standings { Standings, Status }
 import /src/state { database }
@@ -30,6 +30,7 @@ data StandingReply {
   partners: Int,
   teachers: Int,
   songs: Int,
+  decision: Decision?,
 }
 
 StandingReply is Json { writes_null = true }
@@ -74,6 +75,7 @@ fn strongest_first(audition: Audition, so_far: Standings, role: Role) -> List<St
       partners: standing.seen.partners.size,
       teachers: standing.seen.teachers.size,
       songs: standing.seen.songs.size,
+      decision: audition.decisions.get(entry),
     }
   })
 }
@@ -110,7 +112,7 @@ fn publish(caller: SignedIn<Text>, request: Request, id: Str) -> Response {
   })
 }
 
-fn error_for(refusal: Refusal) -> error.Error {
+pub fn error_for(refusal: Refusal) -> error.Error {
   match refusal {
     :not_seen_enough(Entry { dancer, role }) => error.conflict(
       "Dancer {dancer} hasn't been seen enough as a {role}.",
