@@ -96,6 +96,11 @@ pub fn State.publish(edit self, tx: Tx, id: Str) -> Placement {
   placed
 }
 
+// What `publish` would return now.
+pub fn State.draft(self, caller: SignedIn<Text>, id: Str) -> Placement {
+  @placement(caller, id) else placement.place(@audition(caller, id), @rounds_of(caller, id))
+}
+
 // ## Passes
 
 // Gives someone a pass with this token's hash. Their earlier token stops working.

@@ -721,6 +721,7 @@ test "a decision that's refused changes nothing" with scenarios {
     ] {
       expect outsider.put(camp.decision_path(2), `{"level":"Mid"}`).status() == status
       expect outsider.delete(camp.decision_path(3)).status() == status
+      expect outsider.get("{camp.path}/draft").status() == status
     }
 
     expect camp.standings().body == before.body
@@ -749,6 +750,192 @@ test "a decision that's made as its level is renamed either stops that or is ref
     }))
 
     expect statuses == [204, 409] or statuses == [400, 200]
+  })
+}
+
+// ## The draft
+
+fn Camp.draft(self) -> Reply { @organizer.get("{@path}/draft") }
+
+// The leaders' classes in the draft, from the lowest up.
+fn Camp.drafted(self) -> List<List<Int>> {
+  draft = @draft()
+  List.filled_by(draft.int_at("classes.size"), at => numbers_in(draft, "classes.{at}.leaders"))
+}
+
+// Each move in the draft, as in "2 leader Low Mid decision".
+fn Camp.moves(self) -> List<Text> {
+  draft = @draft()
+  List.filled_by(draft.int_at("moves.size"), at => {
+    ["dancer.number", "role", "from", "to", "why"]
+      .map(field => draft.json_at("moves.{at}.{field}").replace(`"`, ""))
+      .join(" ")
+  })
+}
+
+fn Camp.decide_all(self, dancers: [Int], level: Str) {
+  for dancer in dancers { expect @decide(dancer, level).status() == 204 }
+}
+
+fn Camp.set_roles(self, dancer: Int, roles: List<Text>) {
+  body = json.object().put("name", "Dee").put("roles", roles).finish()
+  expect @organizer.put("{@path}/dancers/{dancer}", body).status() == 200
+}
+
+test "a decision is drafted, outlasts a restart and is published" with scenarios {
+  with_server(() => {
+    camp = after_one_song()
+    before = camp.standings()
+    expect camp.drafted() == [[1, 2], [3, 4], [5, 6]] and camp.moves().is_empty()
+    expect camp.decide_because(2, "Mid", "Nervous in the first song").status() == 204
+
+    draft = camp.draft()
+    expect camp.drafted() == [[1], [2, 3, 4], [5, 6]]
+    expect draft.json_at("moves")
+      == `[{"dancer":{"number":2,"name":"ann dancer 2"},"role":"leader",`
+        + `"from":"Low","to":"Mid","why":"decision"}]`
+    expect camp.organizer.get("{camp.path}/classes").text_at("error") == "not_published"
+
+    // Leader 2 has the fifth row, and only its status, level and decision change.
+    row = before.json_at("leaders.4")
+    decided_row = row
+      .replace(`"near_boundary","level":"Low"`, `"decided","level":"Mid"`)
+      .replace("null", `{"level":"Mid","reason":"Nervous in the first song"}`)
+    expect camp.standings().body == before.body.replace(row, decided_row)
+
+    kill()
+    start([])
+    published = camp.publish()
+    expect published.status() == 201
+    expect published.body == "\{\"classes\":{draft.json_at("classes")}}"
+    expect camp.dancers[1].get("/dancer").body
+      == `{"me":{"number":2,"name":"ann dancer 2"},"round":1,"next":null,`
+        + `"placement":[{"role":"leader","level":"Mid"}]}`
+    for refused in [camp.decide(2, "Mid"), camp.take_back(2), camp.take_back(3)] {
+      expect is_conflict(refused, "published")
+    }
+
+    expect camp.draft().body == draft.body
+  })
+}
+
+test "a later score doesn't undo a decision" with scenarios {
+  with_server(() => {
+    camp = after_one_song()
+    camp.decide_all([2], "Mid")
+    expect camp.score_leader(1, 2, 10).status() == 204
+    expect camp.drafted() == [[1, 3], [2, 4, 5], [6]]
+    expect camp.moves() == ["2 leader High Mid decision"]
+
+    for _ in 0..2 { expect camp.take_back(2).status() == 204 }
+    expect camp.drafted() == [[1, 3], [4, 5], [2, 6]] and camp.moves().is_empty()
+  })
+}
+
+test "others make room in a full class, whatever the order of the decisions" with scenarios {
+  order = each([1, 6], [6, 1])
+  with_server(() => {
+    camp = after_one_song(small_mid)
+    camp.decide_all(order[..1], "Mid")
+    if order[0] == 1 {
+      expect camp.drafted() == [[2, 3], [1, 4], [5, 6]]
+      expect camp.moves() == ["1 leader Low Mid decision", "3 leader Mid Low room"]
+    } else {
+      expect camp.drafted() == [[1, 2], [3, 6], [4, 5]]
+    }
+
+    camp.decide_all(order[1..], "Mid")
+    expect is_conflict(camp.decide(3, "Mid"), "does_not_fit")
+    expect camp.drafted() == [[2, 3], [1, 6], [4, 5]]
+  })
+}
+
+test "fewer steps come before keeping the sizes, and of equal ways the lower is taken"
+    with scenarios {
+  with_server(() => {
+    levels = `[{"name":"A"},{"name":"B","max_per_role":2},{"name":"C"},{"name":"D"}]`
+    camp = after_one_song(levels, "LLLLLLLLFFFFFFFF")
+    camp.decide_all([8], "B")
+    expect camp.drafted() == [[1, 2, 3], [4, 8], [5, 6], [7]]
+  })
+}
+
+test "others fill a class that's too small, until a withdrawal leaves too few" with scenarios {
+  with_server(() => {
+    camp = after_one_song()
+    camp.decide_all([5, 6], "Low")
+    expect camp.drafted() == [[1, 2, 5, 6], [3], [4]]
+    camp.decide_all([3, 1], "Low")
+    expect camp.drafted() == [[1, 3, 5, 6], [2], [4]]
+    expect numbers_in(camp.draft(), "moves", "dancer.number") == [2, 3, 4, 5, 6]
+    expect is_conflict(camp.decide(2, "Low"), "does_not_fit")
+
+    camp.set_roles(4, [])
+    expect camp.standings().json_at("roles_that_do_not_fit") == `["leader"]`
+    expect is_conflict(camp.draft(), "does_not_fit") and camp.draft().body == camp.publish().body
+    expect camp.publish().status() == 409
+
+    // The other role can still be decided, and this one can be mended in either way.
+    expect camp.decide(7, "High", "follower").status() == 204
+    expect is_conflict(camp.decide(3, "Low"), "does_not_fit")
+    camp.decide_all([3], "High")
+    expect camp.take_back(3).status() == 204
+    expect camp.drafted() == [[1, 5, 6], [2], [3]]
+  })
+}
+
+test "a decided dancer is paired as a settled one is, until it's taken back" with scenarios {
+  with_server(() => {
+    camp = after_one_song()
+    for dancer in 1..=12 {
+      role = if dancer <= 6 { "leader" } else { "follower" }
+      expect camp.decide(dancer, camp.standing_of(dancer, role, "level"), role).status() == 204
+    }
+
+    expect camp.moves().is_empty() and is_conflict(camp.start_round(2), "all_settled")
+    expect camp.take_back(3).status() == 204 and camp.status_of(3, "leader") == "near_boundary"
+    expect floor_of(camp.start_round(2), "leader") is ([3], [_], [])
+  })
+}
+
+test "a decision keeps its level's name, waits for new requirements and ends with its role"
+    with scenarios {
+  with_server(() => {
+    camp = after_one_song()
+    camp.decide_all([2], "Mid")
+    (path, setup) = ("{camp.path}/setup", setup_with(three_levels))
+    expect is_conflict(camp.organizer.put(path, setup.replace("Mid", "Middle")), "level_in_use")
+    expect camp.organizer.put(path, setup.replace(`partners":1`, `partners":2`)).status() == 200
+    expect camp.verdict_on(2) == `"needs_seeing" null {"level":"Mid","reason":null}`
+    expect is_conflict(camp.draft(), "not_seen_enough") and camp.draft().body == camp.publish().body
+
+    _ = camp.play_by_number(2)
+    camp.set_roles(2, ["leader"])  // A new name changes nothing.
+    expect camp.status_of(2, "leader") == "decided" and camp.drafted() == [[1], [2, 3, 4], [5, 6]]
+
+    camp.set_roles(2, [])
+    camp.set_roles(2, ["leader"])
+    expect camp.verdict_on(2).ends_with(`"Low" null`)
+  })
+}
+
+test "a decision doesn't reach the dancer's other role" with scenarios {
+  with_server(() => {
+    camp = open_camp("ann", setup_with(three_levels + `,"max_songs":1`), "BLLLLLFFFFFF", 1)
+    expect dancing_as("leader", camp.play_by_number(1)).has(1)
+    camp.decide_all([1], "High")
+    expect camp.verdict_on(1, "follower") == `"needs_seeing" null null`
+    expect is_conflict(camp.decide(1, "High", "follower"), "not_seen_enough")
+
+    expect dancing_as("follower", camp.play_by_number(2)).has(1)
+    expect camp.drafted() == [[2], [3, 4], [1, 5, 6]]
+    expect camp.moves() == ["1 leader Low High decision"]
+
+    // The leaders' moves come first.
+    camp.decide_all([6], "Mid")
+    other_level = if camp.standing_of(1, "follower", "level") == "Mid" { "Low" } else { "Mid" }
+    expect camp.decide(1, other_level, "follower").status() == 204
+    expect numbers_in(camp.draft(), "moves", "dancer.number") == [1, 6, 1]
   })
 }
 
@@ -875,17 +1062,15 @@ fn set_up_customer(name: Str) -> Customer {
   expect organizer.put("{camp.path}/dancers/3", both).status() == 200
   expect camp.start_round(1).status() == 201
   camp.rate_all()
-  expect camp.decide_because(1, "Upper", "{name} agreed").status() == 204
-  expect camp.decide(2, "Lower", "follower").status() == 204
-  expect camp.take_back(2, "follower").status() == 204
 
-  // A setup that's made up would lack the decided level.
-  expect organizer.put("{camp.path}/setup", organizer.get(camp.path).json_at("setup")).status()
-    == 200
+  // A decision that stayed would get every made-up setup refused, so that one is in `finished`.
+  expect camp.decide_because(1, "Upper", "{name} agreed").status() == 204
+  expect camp.take_back(1).status() == 204
 
   finished = add_camp(organizer, "{name} finished", one_look.replace("Camp", name), "LLFF", 1)
   expect finished.start_round(1).status() == 201
   finished.rate_all()
+  expect finished.decide_because(1, "Upper", "{name} agreed").status() == 204
   expect finished.publish().status() == 201
   expect organizer.get("{finished.path}/classes").status() == 200
 

@@ -83,7 +83,7 @@ pub fn place(audition: Audition, rounds: [Round]) -> Placement {
   Placement { leaders, followers }
 }
 
-fn estimate_for(audition: Audition, rounds: [Round]) -> Estimate {
+pub fn estimate_for(audition: Audition, rounds: [Round]) -> Estimate {
   estimate.fit(evidence.sightings_in(rounds), audition.dancers.size, audition.teachers.size)
 }
 

@@ -1,9 +1,10 @@
-// The routes by which an organizer follows the estimates, and publishes the classes.
+// The routes by which an organizer follows the estimates, and previews and publishes the classes.
 import error
 import json { Json }
 import server/http { Request, Response, SignedIn }
 import server/verbs { Verbs }
 import /src/core/audition { Audition, Decision, Entry, Person, Role }
+import /src/core/decisions { Why }
 import /src/core/placement { Placement, Refusal }
 import /src/core/standings { Standings, Status }
 import /src/state { database }
@@ -12,6 +13,7 @@ import ./rounds
 pub fn add_routes(edit router: http.Router<Text>) {
   router.with(http.Options { cpu: 1s }, group => {
     group.read("GET /auditions/:id/standings", show_standings)
+    group.read("GET /auditions/:id/draft", show_draft)
     group.write("PUT /auditions/:id/classes", publish)
   })
 
@@ -128,5 +130,26 @@ fn show_classes(caller: SignedIn<Text>, request: Request, id: Str) -> ClassesRep
     placed = state.placement(caller, id)
       else fail error.new(404, "The classes haven't been published.", code: "not_published")
     classes_reply(audition, placed)
+  })
+}
+
+// ## The draft
+
+data MoveReply is Json { dancer: Person, role: Role, from: Text, to: Text, why: Why }
+data DraftReply is Json { classes: List<ClassReply>, moves: List<MoveReply> }
+
+fn show_draft(caller: SignedIn<Text>, request: Request, id: Str) -> DraftReply {
+  database.read(request, state => {
+    audition = state.audition(caller, id)
+    placed = state.draft(caller, id) catch Refusal(refusal) { fail error_for(refusal) }
+    moves = decisions.moves(audition, state.rounds_of(caller, id), placed).map(move => MoveReply {
+      dancer: audition.dancer(move.entry.dancer),
+      role: move.entry.role,
+      from: audition.setup.levels[move.from].name,
+      to: audition.setup.levels[move.to].name,
+      why: move.why,
+    })
+
+    DraftReply { classes: classes_reply(audition, placed).classes, moves }
   })
 }
