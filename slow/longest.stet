@@ -9,6 +9,7 @@ fn main() {
     teachers: 40,
     levels: 20,
     options: `"required_partners":50,"required_teachers":40,"couples_per_teacher":10,"max_songs":200`,
+    decided: 481,
   }
 
   if longest.play() != 200 { panic("the evening stopped short") }

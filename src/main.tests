@@ -8,6 +8,13 @@ import server/two_worlds
 
 fn with_server(scenario: fn()) { scenarios.run(main, scenario) }
 
+// Making up each id, number and role for the decisions' routes takes more requests than a test can
+// hold. `try_organizers_writes` sends them for every dancer and role instead.
+fn in_two_worlds(scene: concurrent fn(edit two_worlds.Worlds)) {
+  path = "/auditions/:id/dancers/:number/decisions/:role"
+  two_worlds.run(with_server, scene, except: ["PUT {path}", "DELETE {path}"])
+}
+
 fn sign_up(name: Str) -> TestClient {
   as_user(name).with_login(anonymous().post("/join", "name={name}&password={name}+password", :form))
 }
@@ -491,7 +498,7 @@ test "teachers rate at the same time, and whatever fails an acknowledged score i
 }
 
 test "nobody but the organizer can tell what score a teacher gave" with scenarios {
-  two_worlds.run(with_server, worlds => {
+  in_two_worlds(worlds => {
     camp = open_camp("ann", one_look, "LF", 2)
     expect camp.start_round(1).status() == 201
     (tom, path) = (camp.teachers[0], "/teacher/rounds/1/couples/1")
@@ -753,6 +760,21 @@ test "a decision that's made as its level is renamed either stops that or is ref
   })
 }
 
+// This runs with a crash, a power loss, a full disk or a failed sync at each write in turn.
+test "whatever fails, a decision that's acknowledged is kept, and so is taking one back"
+    with scenarios {
+  with_server(() => {
+    camp = after_one_song(roles: "LLLFFF")
+    expect camp.decide(1, "Low").status() == 204
+    replies = simulate(() => tasks.map_index(2, at => {
+      if at == 0 { camp.take_back(1) } else { camp.decide(2, "Mid") }
+    }))
+
+    if replies[0].end is :status(204) { expect camp.verdict_on(1).ends_with("null") }
+    if replies[1].end is :status(204) { expect camp.status_of(2, "leader") == "decided" }
+  })
+}
+
 // ## The draft
 
 fn Camp.draft(self) -> Reply { @organizer.get("{@path}/draft") }
@@ -964,14 +986,18 @@ fn Camp.try_organizers_writes(self, outsiders: [TestClient]) {
     _ = outsider.put("{@path}/teachers/1", `{"name":"Tom"}`)
     _ = outsider.put("{@path}/setup", one_look)
     _ = outsider.put("{@path}/classes", "")
-    _ = outsider.put(@decision_path(1), `{"level":"Lower"}`)
-    _ = outsider.delete(@decision_path(1))
+    for dancer in 1..=@dancers.size {
+      for role in role_names('B') {
+        _ = outsider.put(@decision_path(dancer, role), `{"level":"Lower"}`)
+        _ = outsider.delete(@decision_path(dancer, role))
+      }
+    }
   }
 }
 
 test "no dancer or other teacher can tell a provisional level or a status" with scenarios {
   set_time_limit(5m)
-  two_worlds.run(with_server, worlds => {
+  in_two_worlds(worlds => {
     camp = open_camp("ann", one_look, "LLLLFFFF", 2)
     expect camp.start_round(1).status() == 201
     outsiders = camp.dancers[..2] + [camp.dancers[4], camp.teachers[1]]
@@ -998,7 +1024,7 @@ test "no dancer or other teacher can tell a provisional level or a status" with 
 
 test "a dancer with no partner can't tell whether they're settled or sitting out" with scenarios {
   set_time_limit(5m)
-  two_worlds.run(with_server, worlds => {
+  in_two_worlds(worlds => {
     camp = open_camp("ann", one_look, "LLLLFF", 1)
     expect dancing_as("leader", camp.start_round(1)) == [3, 4]
     outsiders = camp.dancers[2..4]
@@ -1025,7 +1051,7 @@ test "a dancer with no partner can't tell whether they're settled or sitting out
 
 test "a dancer can't tell another's placement, or their own rank in their class" with scenarios {
   set_time_limit(5m)
-  two_worlds.run(with_server, worlds => {
+  in_two_worlds(worlds => {
     camp = open_camp("ann", one_look, "LLLLFFFF", 2)
     expect camp.start_round(1).status() == 201
     outsiders = [camp.dancers[0], camp.dancers[3], camp.dancers[4], camp.teachers[1]]
@@ -1047,6 +1073,28 @@ test "a dancer can't tell another's placement, or their own rank in their class"
     )
 
     expect camp.dancers[0].get("/dancer").text_at("placement.0.level") == "Lower"
+    camp.try_organizers_writes(outsiders)
+  })
+}
+
+test "no dancer or teacher can tell who was decided, or why" with scenarios {
+  set_time_limit(5m)
+  is_published = each(false, true)
+  in_two_worlds(worlds => {
+    camp = open_camp("ann", one_look.replace(`er"}`, `er","max_per_role":2}`), "LLLLFF", 1)
+    for number in 1..=2 { _ = camp.play_by_number(number) }
+    outsiders = [camp.dancers[1], camp.teachers[0]]
+
+    // Whichever of dancers 2 and 3 is decided, the other makes room, so the classes are the same.
+    _ = worlds.secretly_either(
+      owner: camp.organizer,
+      outsiders,
+      () => camp.decide_because(2, "Upper", "Nervous"),
+      () => camp.decide_because(3, "Lower", "Rushes"),
+    )
+
+    expect camp.drafted() == [[1, 3], [2, 4]]
+    if is_published { expect camp.publish().status() == 201 }
     camp.try_organizers_writes(outsiders)
   })
 }

@@ -18,8 +18,15 @@ data Classes is Json { classes: List<Class> }
 data Place is Json { level: Text }
 data DancerView is Json { placement: List<Place> }
 
-// `roles` has each dancer's, and `options` has more members for the setup's JSON.
-pub data Evening { roles: List<List<Text>>, teachers: Int, levels: Int, options: Text }
+// `roles` has each dancer's, and `options` has more members for the setup's JSON. At the end, the
+// first `decided` dancers are decided into the top level, in each of their roles.
+pub data Evening {
+  roles: List<List<Text>>,
+  teachers: Int,
+  levels: Int,
+  options: Text,
+  decided: Int,
+}
 
 // Starts the server, and waits until it says that it's ready.
 fn start() -> exec.Child {
@@ -63,6 +70,25 @@ fn rate_couples(teacher: web.Client, round: Int, dancer_count: Int, seed: Int) {
   }
 }
 
+// Each decision has the longest reason. Returns how long the slowest took.
+fn Evening.decide(self, organizer: web.Client, id: Str) -> Duration {
+  body = json.object().put("level", "Level {@levels - 1}").put("reason", "💃".repeat(200)).finish()
+  var slowest = 0s
+  for at, roles in @roles[..@decided] {
+    for role in roles {
+      began = Clock.monotonic()
+      _ = organizer.request("/auditions/{id}/dancers/{at + 1}/decisions/{role}", web.Request {
+        method: "PUT",
+        body: :json(body),
+      })
+
+      slowest = max(slowest, Clock.monotonic() - began)
+    }
+  }
+
+  slowest
+}
+
 // Returns the number of rounds that it took.
 pub fn Evening.play(self) -> Int {
   url = settings.url("URL") else panic("URL isn't set")
@@ -95,27 +121,36 @@ pub fn Evening.play(self) -> Int {
     _ = tasks.map_index(teachers.size, at => rate_couples(teachers[at], rounds, dancers.size, at))
   }
 
-  // Every score is really on the disk.
+  slowest_decision = @decide(organizer, id)
+
+  // Every score and decision is really on the disk.
   standings = organizer.get("/auditions/{id}/standings").body
   _ = exec.stop(server, :kill, 0s)
   server = start()
   if organizer.get("/auditions/{id}/standings").body != standings { panic("scores were lost") }
 
+  draft = organizer.get_json<Classes>("/auditions/{id}/draft")
   classes = organizer.request("/auditions/{id}/classes", web.Request {
     method: "PUT",
   }).parse_json<Classes>().classes
 
+  if classes != draft.classes { panic("the classes aren't the draft's") }
   placed = classes.sum(class => class.leaders.size + class.followers.size)
   if placed != @roles.sum(roles => roles.size) { panic("someone has no class") }
   for at, dancer in dancers {
     places = dancer.get_json<DancerView>("/dancer").placement
     if places.size != @roles[at].size { panic("a dancer can't see their placement") }
+    if at < @decided and places.any(place => place.level != "Level {@levels - 1}") {
+      panic("a decided dancer isn't in their level")
+    }
   }
 
   _ = organizer.request("/auditions/{id}", web.Request { method: "DELETE" })
   Console.print(
     "{dancers.size} dancers took {rounds} rounds, and the slowest took {slowest} to plan"
   )
+
+  Console.print("The slowest decision took {slowest_decision}")
 
   // On Windows, :term is a kill.
   stopped = exec.stop(server, :term, 10s)

@@ -11,6 +11,7 @@ fn main() {
     teachers: 8,
     levels: 4,
     options: `"required_partners":3`,
+    decided: 10,
   }
 
   if ordinary.play() > 20 { panic("the ordinary evening is too long") }
@@ -20,6 +21,7 @@ fn main() {
     teachers: 40,
     levels: 20,
     options: `"couples_per_teacher":10`,
+    decided: 481,  // This leaves just one for each of the other levels.
   }
 
   if crowded.play() > 25 { panic("the crowded evening is too long") }
