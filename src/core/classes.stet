@@ -94,9 +94,32 @@ pub data Class {
 fn Class.fewest(self) -> Size { max(@level.min_per_role - @decided.size, 0) }
 fn Class.most(self) -> Int { @level.max_per_role - @decided.size }
 
+// Whether the class is within its limits with this many undecided dancers.
+pub spec fn Class.allows(self, count: Int) -> Bool {
+  @level.min_per_role <= count + @decided.size <= @level.max_per_role
+}
+
+// Whether the limits can be met with this many undecided dancers in all.
+pub spec fn can_take(classes: [Class], count: Int) -> Bool {
+  (every class in classes { class.decided.size <= class.level.max_per_role })
+    and classes.sum(class => max(class.level.min_per_role - class.decided.size, 0)) <= count
+    and count <= classes.sum(class => class.level.max_per_role - class.decided.size)
+}
+
 // Returns each class's undecided dancers, who move only if a class is outside its limits, and keep
 // their order. Returns none if no way of moving them meets the limits.
 pub fn make_room(classes: [Class]) -> List<List<DancerNumber>>? {
+  claim (result is not none) == can_take(classes, classes.flat_map(class => class.undecided).size)
+  claim if result is some(moved) {
+    moved.size == classes.size
+      and (every i, class in classes { class.allows(moved[i].size) })
+      and moved.flat_map(class => class) == classes.flat_map(class => class.undecided)
+  }
+
+  claim if every class in classes { class.allows(class.undecided.size) } {
+    result is some(moved) and every i, class in classes { moved[i] == class.undecided }
+  }
+
   unmoved = classes.map(class => copy class.undecided)
   if classes.all(class => class.fewest() <= class.undecided.size <= class.most()) { return unmoved }
 
@@ -108,6 +131,13 @@ pub fn make_room(classes: [Class]) -> List<List<DancerNumber>>? {
 // least. That ends at the best sizes of all, since the upset is a sum of convex costs on nested
 // groups of classes: each class alone, and all of those below each boundary.
 fn undecided_sizes(classes: [Class], count: Size) -> List<Size>? {
+  claim (result is not none) == can_take(classes, count)
+  claim if result is some(sizes) {
+    sizes.size == classes.size
+      and sizes.sum() == count
+      and every i, class in classes { class.allows(sizes[i]) }
+  }
+
   var sizes: List<Size> = classes.map(class => class.fewest())
   if sizes.sum() > count or classes.any(class => class.most() < 0) { return none }
   for _ in sizes.sum()..count { sizes[try least_upset(classes, sizes)] += 1 }
@@ -118,6 +148,11 @@ fn undecided_sizes(classes: [Class], count: Size) -> List<Size>? {
 // A tie goes to the lower class. Returns none if every class is full.
 fn least_upset(classes: [Class], sizes: [Size]) -> Size? {
   require sizes.size == classes.size
+  claim if result is some(at) {
+    at < classes.size and sizes[at] < classes[at].most()
+  } else {
+    every i, class in classes { sizes[i] >= class.most() }
+  }
 
   var best: Size? = none, least = (0, 0)
   for at, class in classes {

@@ -1,4 +1,6 @@
 // The final classes.
+part proofs/placement
+
 import server/store
 import ./audition { Audition, DancerNumber, Entry, Role }
 import ./classes { Class }
@@ -75,11 +77,28 @@ pub fn place(audition: Audition, rounds: [Round]) -> Placement {
     }
   }
 
+  // A decided dancer is in exactly that level, and nobody else moves unless a limit forces it. Only
+  // a role's own decisions count toward that.
+  claim if succeeds {
+    every role: Role {
+      honors_decisions(result.classes(role), audition, role)
+        and classes_for(audition, estimate_for(audition, rounds), role) is some(starting)
+        and moves_only_if_forced(result.classes(role), starting, audition, role)
+    }
+  }
+
   check_seen_enough(audition, rounds, :leader)
   check_seen_enough(audition, rounds, :follower)
   fitted = estimate_for(audition, rounds)
   leaders = final_classes(audition, fitted, :leader) else fail Refusal.does_not_fit(:leader)
   followers = final_classes(audition, fitted, :follower) else fail Refusal.does_not_fit(:follower)
+  prove identical(fitted, estimate_for(audition, rounds))
+  prove classes_for(audition, estimate_for(audition, rounds), :leader) is some(starting)
+    and moves_only_if_forced(leaders, starting, audition, :leader)
+  prove classes_for(audition, estimate_for(audition, rounds), :follower) is some(starting)
+    and moves_only_if_forced(followers, starting, audition, :follower)
+  proof only_registered_are_in(leaders, audition, :leader)
+  proof only_registered_are_in(followers, audition, :follower)
   Placement { leaders, followers }
 }
 
@@ -151,55 +170,6 @@ pub spec fn is_ready(audition: Audition, rounds: [Round], role: Role) -> Bool {
   are_all_seen_enough(audition, rounds, role) and fits(audition, role)
 }
 
-// Whether any classes could meet the levels' limits, with this role's decided dancers in theirs. No
-// level has too many decided, and there are enough others to bring each up to its minimum.
-pub spec fn fits(audition: Audition, role: Role) -> Bool {
-  opaque
-
-  (levels, count) = (audition.setup.levels, audition.dancers_in(role).size)
-  classes.has_room(levels, count)
-    and (every at, level in levels { decided_count(audition, role, at) <= level.max_per_role })
-    and range_list(0, levels.size)
-        .sum(at => max(levels[at].min_per_role, decided_count(audition, role, at)))
-      <= count
-}
-
-spec fn decided_count(audition: Audition, role: Role, level: Int) -> Int {
-  audition.dancers_in(role).count(dancer => {
-    audition.decided_level(Entry { dancer, role }) is some(at) and at == level
-  })
-}
-
-// The classes for one role, with its decisions honored, whether or not everyone has been seen.
-pub fn final_classes(
-  audition: Audition,
-  fitted: Estimate,
-  role: Role,
-) -> List<List<DancerNumber>>? {
-  honor_decisions(try classes_for(audition, fitted, role), audition, role)
-}
-
-// Puts each decided dancer in their level, and moves others if that breaks a limit.
-fn honor_decisions(
-  starting: [List<DancerNumber>],
-  audition: Audition,
-  role: Role,
-) -> List<List<DancerNumber>>? {
-  require starting.size == audition.setup.levels.size
-
-  decided =
-    audition.dancers_in(role).filter(dancer => audition.decisions.has(Entry { dancer, role }))
-  before = List.filled_by(starting.size, at => Class {
-    level: audition.setup.levels[at],
-    starting_size: starting[at].size,
-    decided: decided.filter(dancer => audition.decided_level(Entry { dancer, role }) == at),
-    undecided: starting[at].filter(dancer => not audition.decisions.has(Entry { dancer, role })),
-  })
-
-  undecided = try classes.make_room(before)
-  List.filled_by(before.size, at => undecided[at] + before[at].decided)
-}
-
 // The classes that the estimate alone gives for one role, each from the weakest to the strongest.
 // In an exact tie, whoever registered first counts as the stronger.
 pub fn classes_for(audition: Audition, fitted: Estimate, role: Role) -> List<List<DancerNumber>>? {
@@ -211,6 +181,7 @@ pub fn classes_for(audition: Audition, fitted: Estimate, role: Role) -> List<Lis
         every dancer in class { audition.dancers_in(role).has(dancer) }
       })
       and follows_abilities(by_level, fitted, role)
+      and is_ranked(by_level.flat_map(class => class), fitted, role)
   }
 
   ranked =
@@ -244,4 +215,119 @@ proof fn cutting_keeps_order(by_level: [List<DancerNumber>], fitted: Estimate, r
   prove every low in below {
     every high in top { not outranks(low, high, fitted, role) }
   }
+}
+
+// ## Decisions
+
+// Whether any classes could meet the levels' limits, with this role's decided dancers in theirs. No
+// level has too many decided, and the others are enough to fill each level, and few enough to fit.
+pub spec fn fits(audition: Audition, role: Role) -> Bool {
+  opaque
+
+  (levels, dancers) = (audition.setup.levels, audition.dancers_in(role))
+  positions = range_list(0, levels.size)
+  classes.has_room(levels, dancers.size)
+    and (every at, level in levels { decided_into(at, audition, role).size <= level.max_per_role })
+    and positions.sum(at => max(levels[at].min_per_role - decided_into(at, audition, role).size, 0))
+      <= undecided_among(dancers, audition, role).size
+    and undecided_among(dancers, audition, role).size
+      <= positions.sum(at => levels[at].max_per_role - decided_into(at, audition, role).size)
+}
+
+spec fn decided_into(level: Int, audition: Audition, role: Role) -> [DancerNumber] {
+  audition.dancers_in(role).filter(dancer => {
+    audition.decided_level(Entry { dancer, role }) is some(at) and at == level
+  })
+}
+
+spec fn undecided_among(dancers: [DancerNumber], audition: Audition, role: Role) -> [DancerNumber] {
+  dancers.filter(dancer => not audition.decisions.has(Entry { dancer, role }))
+}
+
+// Each dancer who is decided in this role is in the class that has their decision's name.
+spec fn honors_decisions(by_level: [List<DancerNumber>], audition: Audition, role: Role) -> Bool {
+  opaque
+
+  every entry, decision in audition.decisions {
+    entry.role != role or any at, level in audition.setup.levels {
+      level.name == decision.level and at < by_level.size and by_level[at].has(entry.dancer)
+    }
+  }
+}
+
+// If putting this role's decided dancers in their levels breaks no limit, everyone else is in their
+// starting class.
+spec fn moves_only_if_forced(
+  by_level: [List<DancerNumber>],
+  starting: [List<DancerNumber>],
+  audition: Audition,
+  role: Role,
+) -> Bool {
+  opaque
+
+  levels = audition.setup.levels
+  if starting.size != levels.size or by_level.size != levels.size { return false }
+
+  is_forced = any at, level in levels {
+    size =
+      undecided_among(starting[at], audition, role).size + decided_into(at, audition, role).size
+    size < level.min_per_role or size > level.max_per_role
+  }
+
+  is_forced or every at, class in starting {
+    every dancer in undecided_among(class, audition, role) { by_level[at].has(dancer) }
+  }
+}
+
+// The classes for one role, with its decisions honored, whether or not everyone has been seen.
+pub fn final_classes(
+  audition: Audition,
+  fitted: Estimate,
+  role: Role,
+) -> List<List<DancerNumber>>? {
+  claim (result is not none) == fits(audition, role)
+  claim if result is some(by_level) {
+    by_level.size == audition.setup.levels.size and every i, level in audition.setup.levels {
+      level.min_per_role <= by_level[i].size <= level.max_per_role
+    }
+  }
+
+  claim if result is some(by_level) {
+    every dancer: DancerNumber {
+      by_level.flat_map(class => class).count(each => each == dancer)
+        == Int(audition.has(Entry { dancer, role }))
+    }
+  }
+
+  claim if result is some(by_level) {
+    honors_decisions(by_level, audition, role)
+      and undecided_follow_abilities(by_level, audition, fitted, role)
+      and classes_for(audition, fitted, role) is some(starting)
+      and moves_only_if_forced(by_level, starting, audition, role)
+  }
+
+  starting = try classes_for(audition, fitted, role)
+  before = apply_decisions(starting, audition, role)
+  proof room_is_fit(before, starting, audition, role)
+  proof undecided_are_kept(before, starting, audition, role)
+  undecided = try classes.make_room(before)
+  by_level = List.filled_by(before.size, at => undecided[at] + before[at].decided)
+  proof everyone_is_in_one_class(by_level, undecided, starting, audition, role)
+  proof undecided_keep_order(by_level, undecided, starting, audition, fitted, role)
+  proof decided_are_in_their_levels(by_level, undecided, audition, role)
+  by_level
+}
+
+// Moves each decided dancer from their starting class to their level.
+fn apply_decisions(starting: [List<DancerNumber>], audition: Audition, role: Role) -> List<Class> {
+  require starting.size == audition.setup.levels.size
+  claim are_applied(result, starting, audition, role)
+
+  dancers = audition.dancers_in(role)
+  List.filled_by(starting.size, at => Class {
+    level: audition.setup.levels[at],
+    starting_size: starting[at].size,
+    decided: dancers.filter(dancer => audition.decided_level(Entry { dancer, role }) == at),
+    undecided: starting[at].filter(dancer => not audition.decisions.has(Entry { dancer, role })),
+  })
 }
