@@ -98,6 +98,15 @@ pub fn State.publish(edit self, tx: Tx, id: Str) -> Placement {
 
 // What `publish` would return now.
 pub fn State.draft(self, caller: SignedIn<Text>, id: Str) -> Placement {
+  claim if succeeds {
+    if @placements.row((caller.id, id)) is some(published) {
+      result == published
+    } else {
+      @auditions.row((caller.id, id)) is some(audition)
+        and result == placement.place(audition, @stored_rounds(caller.id, id))
+    }
+  }
+
   @placement(caller, id) else placement.place(@audition(caller, id), @rounds_of(caller, id))
 }
 

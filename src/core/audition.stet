@@ -74,6 +74,12 @@ pub fn Audition.add_teacher(edit self, take teacher: Teacher) -> TeacherNumber? 
 
 // Returns false if the new setup lacks a level that someone has been decided into.
 pub fn Audition.change_setup(edit self, take setup: Setup) -> Bool {
+  claim result == every _, decision in old @decisions {
+    any level in setup.levels { level.name == decision.level }
+  }
+
+  claim identical(self, Audition { ..old self, setup: if result { setup } else { old @setup } })
+
   if @decisions.any((_, decision) => setup.level_named(decision.level) is none) { return false }
   @setup = setup
   true
@@ -82,6 +88,9 @@ pub fn Audition.change_setup(edit self, take setup: Setup) -> Bool {
 // Leaving a role ends its decision.
 pub fn Audition.change_dancer(edit self, number: DancerNumber, take dancer: Dancer) {
   require number <= @dancers.size
+  claim every entry: Entry {
+    @decisions.get(entry) == if @has(entry) { (old @decisions).get(entry) } else { none }
+  }
 
   @decisions.retain((entry, _) => entry.dancer != number or dancer.roles.has(entry.role))
   @dancers[number - 1] = dancer

@@ -1,21 +1,40 @@
 // The teachers' last word on a dancer's level, as the organizer records it.
 import json { Json }
 import ./audition { Audition, Decision, Entry, Role }
+import ./evidence
 import ./placement { Placement, Refusal }
 import ./round { Round }
 import ./standings { Standings }
 
 // Returns the audition with this decision, in place of any earlier one for the entry.
-pub fn decide(
-  take audition: Audition,
-  rounds: [Round],
-  entry: Entry,
-  take decision: Decision,
-) -> Audition {
-  audition.decisions[entry] = decision
-  so_far = Standings.of(audition, rounds)
+pub fn decide(audition: Audition, rounds: [Round], entry: Entry, decision: Decision) -> Audition {
+  require audition.dancers_in(entry.role).has(entry.dancer)
+  require audition.setup.level_named(decision.level) is not none
+
+  // It's refused exactly if the dancer hasn't been seen enough in that role, or if with it the role
+  // wouldn't fit.
+  claim succeeds
+    == (evidence.was_seen_enough(entry, rounds, audition.setup)
+      and placement.fits(with_decision(audition, entry, decision), entry.role))
+
+  // Nothing else changes, and so the dancer's other role doesn't.
+  claim if succeeds {
+    result.decisions.get(entry) == decision
+      and (every other: Entry {
+        other == entry or result.decisions.get(other) == audition.decisions.get(other)
+      })
+      and identical(result, Audition { ..audition, decisions: result.decisions })
+  }
+
+  decided = with_decision(audition, entry, decision)
+  so_far = Standings.of(decided, rounds)
   if so_far.entries[entry].status is not :decided { fail Refusal.not_seen_enough(entry) }
   if so_far.misfits.has(entry.role) { fail Refusal.does_not_fit(entry.role) }
+  decided
+}
+
+fn with_decision(take audition: Audition, entry: Entry, take decision: Decision) -> Audition {
+  audition.decisions[entry] = decision
   audition
 }
 

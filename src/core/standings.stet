@@ -38,7 +38,12 @@ pub fn Standings.of(audition: Audition, rounds: [Round]) -> Standings {
     is_earned(standing, entry, rounds, audition.setup)
   }
 
-  claim every role: Role { result.misfits.has(role) or placement.fits(audition, role) }
+  claim every entry, standing in result.entries {
+    (standing.status is :decided)
+      == (audition.decisions.has(entry) and evidence.was_seen_enough(entry, rounds, audition.setup))
+  }
+
+  claim every role: Role { result.misfits.has(role) != placement.fits(audition, role) }
 
   sightings = evidence.sightings_in(rounds)
   seen_by_entry = evidence.seen_by_entry(sightings)
