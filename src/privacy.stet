@@ -1,5 +1,5 @@
-// Proves that a dancer learns nothing but their own partner and their own placement. Nothing calls
-// this code.
+// Proves that a dancer learns nothing but their own partner and their own placement, and that
+// nobody with a pass is shown a decision. Nothing calls this code.
 part of state
 
 // Every route that takes a pass. Add a case for each new one.
@@ -28,7 +28,8 @@ fn outcome_of(state: State, caller: SignedIn<Text>, tx: Tx, request: FloorReques
 
 // Two states give a dancer the same reply, or the same refusal, if they agree on the names, the
 // number of rounds, and the dancer's own partner and levels. All else may differ, including every
-// score, the other couples, the turns off, everyone else's class and the order within one.
+// score and decision, the other couples, the turns off, everyone else's class and the order within
+// one.
 pub proof fn dancer_learns_nothing_else(
   one: State,
   other: State,
@@ -65,6 +66,35 @@ pub proof fn dancer_learns_nothing_else(
       same_levels_same_places(a, b, first, second, me)
     }
   }
+}
+
+// Two states give a teacher the same reply, or the same refusal, if they agree on the roster and
+// the rounds, and on whether the classes are published. The decisions and the classes may differ.
+pub proof fn teacher_learns_no_decision(
+  one: State,
+  other: State,
+  caller: SignedIn<Text>,
+  tx: Tx,
+  request: FloorRequest,
+  pass: Pass,
+) {
+  key = (pass.organizer, pass.audition)
+
+  require tx.user_id == caller.id, pass.holder is :teacher(_)
+  require one.passes.row(caller.id) == pass, other.passes.row(caller.id) == pass
+  require identical(one.rounds, other.rounds)
+  require (one.placements.row(key) is none) == (other.placements.row(key) is none)
+  require (one.auditions.row(key), other.auditions.row(key)) is (some(a), some(b))
+    and a.dancers == b.dancers
+    and a.teachers == b.teachers
+
+  claim if outcome_of(one, caller, tx, request) returns reply
+      and outcome_of(other, caller, tx, request) returns other_reply {
+    identical(reply, other_reply)
+  }
+
+  unfold outcome_of
+  unfold State.teacher_view
 }
 
 proof fn same_partner_same_dance(
