@@ -1,6 +1,7 @@
 // These tests play whole evenings, and check each round against the spec's words.
 import random
-import ./audition { DancerNumber, Entry }
+import ./audition { DancerNumber, Decision, Entry }
+import ./decisions
 import ./placement
 import ./round { Couple, Score, Scores }
 import ./samples { audition_of, rated, rescored, round_of, two_levels }
@@ -398,6 +399,7 @@ type Event =
   | toggle_teacher(Few)
   | latecomer(Kind)
   | change_limits(Few, Few, Few)
+  | decide_some
 
 type Events = List<Event> where it.size <= 8
 
@@ -502,6 +504,17 @@ fn Evening.check_seen_if_possible(self, dancer: DancerNumber, role: Role) {
     or teachers.size < required_teachers
 }
 
+// Decides about half of those who have been seen enough, each into any level.
+fn Evening.decide_some(edit self) {
+  for entry, standing in Standings.of(@audition, @rounds).entries {
+    if standing.level is none or @rng.chance(0.5) { continue }
+    level = @audition.setup.levels[@rng.below(@audition.setup.levels.size)].name
+    @audition = decisions.decide(@audition, @rounds, entry, Decision { level }) catch _ {
+      panic("either level has room for everyone")
+    }
+  }
+}
+
 test "an evening ends whoever comes and goes" (
   kinds: Kinds,
   limits: (Few, Few, Few),
@@ -516,7 +529,7 @@ test "an evening ends whoever comes and goes" (
       :song => evening.play_song() catch _ {}
       :careless_song => evening.play_song(forgetting: 0.5) catch _ {}
       :change_roles(number, kind) =>
-        evening.audition.dancers[number - 1] = audition_of(setup, kind.letter, 0).dancers[0]
+        evening.audition.change_dancer(number, audition_of(setup, kind.letter, 0).dancers[0])
       :toggle_teacher(number) => {
         edit teacher = evening.audition.teachers[number - 1]
         teacher.is_watching = not teacher.is_watching
@@ -527,6 +540,7 @@ test "an evening ends whoever comes and goes" (
       }
       :change_limits(partners, teachers, couples) =>
         evening.audition.setup = small_setup(partners, teachers, couples)
+      :decide_some => evening.decide_some()
     }
   }
 
