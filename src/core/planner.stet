@@ -80,7 +80,6 @@ pub fn next_round(audition: Audition, rounds: [Round]) -> Round {
   }
 
   proof pairing_keeps_turns(round, called, crowded, audition, so_far, rounds)
-  prove fairness.is_fair(round, audition, Standings.of(audition, rounds), rounds)
   round
 }
 

@@ -50,6 +50,7 @@ pub fn Standings.of(audition: Audition, rounds: [Round]) -> Standings {
   fitted = estimate.fit(sightings, audition.dancers.size, audition.teachers.size)
   var standings = Standings { fitted }
   for done, role in Role.all {
+    // The entries so far are those of the roles that are done.
     invariant every entry: Entry {
       standings.entries.has(entry) == (audition.has(entry) and Int(entry.role) < done)
     }

@@ -108,6 +108,8 @@ proof fn everyone_is_in_one_class(
     entry = Entry { dancer, role }
     prove starting.flat_map(class => class).count(each => each == dancer)
       == Int(audition.has(entry))
+
+    // They're either once among the undecided, or else decided into one of the levels.
     prove undecided.flat_map(class => class).count(each => each == dancer)
       == Int(audition.has(entry) and not audition.decisions.has(entry))
     prove audition.decisions.has(entry)
