@@ -86,6 +86,7 @@ pub fn Audition.change_setup(edit self, take setup: Setup) -> Bool {
 }
 
 // Leaving a role ends its decision.
+// allow(slow-guard): there are at most 1,000 decisions, and saving the audition goes over them too.
 pub fn Audition.change_dancer(edit self, number: DancerNumber, take dancer: Dancer) {
   require number <= @dancers.size
   claim every entry: Entry {
