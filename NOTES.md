@@ -30,6 +30,10 @@ None.
     it. Rules 1 and 5 hold for them too.
 14. A decision never reaches the dancer's other role.
 15. Dancers, teachers and the published lists are never shown a reason, or who was decided.
+16. No round tells a teacher to watch a dancer who is listed as their student when it starts, in
+    either role, even as a helper.
+17. Changing a list of students changes no score, no estimate and no round that has started.
+18. Only the organizer is shown the lists of students.
 
 ## Other rules
 
@@ -46,7 +50,13 @@ None.
 - A dancer who isn't being assessed in any role may be called as a helper, and the one who has danced
   least is preferred. A helper takes nobody's place, unless someone who lacks partners has already
   been rated with everyone who is being assessed in that role, whichever role they take in this
-  round. Then one place is kept for a helper.
+  round. Then one place is kept for a helper. It's also kept for someone who hasn't been seen enough
+  if each of those dancers is no use to them, for that reason or because of the lists of students.
+- A teacher who steps aside is given other couples, as far as there are any that they may watch.
+- A partner is no use to a dancer if every teacher who is watching would step aside. If the dancer
+  only lacks teachers, that counts just the teachers who haven't rated them. Such couples are avoided
+  before repeats are, and first for those who haven't been seen enough. They still dance if the
+  turns leave nobody better.
 - Someone in both roles dances the one in which it's more urgent to see them, or else the one that's
   short of dancers. They may be switched for someone who would otherwise have no useful partner, and
   whom it's at least as urgent to see. The least urgent is switched, and of those the one who is
@@ -68,10 +78,14 @@ None.
   Which role is short is judged before anyone is switched, so after a switch they may be left idle
   while someone sits out.
 - A dancer who can't be seen enough by those who are here isn't assessed, and holds up publishing,
-  until the organizer adds people, lowers the requirement or withdraws them.
+  until the organizer adds people, shortens a list of students, lowers the requirement or withdraws
+  them. That counts only the couples that a teacher may watch. If there are enough partners, but the
+  lists rule out too many of them, the status is `too_few_teachers`.
 - A boundary is halfway between the strongest of one class and the weakest of the next. A dancer is
   near it if it's within their `uncertainty`. A settled dancer is called again if it moves near them.
   Boundaries come from the starting classes, which are those that the estimates alone give.
+- Someone near a boundary is `settled` if teachers are watching, but all of them would step aside
+  whoever the partner was.
 - While a role doesn't fit the levels' limits it has no boundaries, and nobody in it has a level, even
   if they're `decided`. It also doesn't fit if later limits or withdrawals leave no way to honor its
   decisions.
@@ -90,11 +104,13 @@ None.
   level's exact name, and a setup that lacks one is refused, even if that decision is waiting.
 - A decision that's sent again is judged again, so it's refused while it waits or its role doesn't
   fit, and the earlier one stands. Taking one back is never refused for either of those.
-- A round doesn't change once it has started. A withdrawal, a decision or a new setup applies from
-  the next.
+- A round doesn't change once it has started. A withdrawal, a decision, a new setup or a list of
+  students applies from the next. A teacher may still score the couples that they were told to watch,
+  and their earlier scores for a student count as they did.
 - A dancer isn't told why they have no partner, since that would show whether they're near a boundary.
 - Being called back may hint at how a dancer is doing. Nobody is called as a decoy.
-- A teacher sees no estimates, and nobody else's scores.
+- A teacher sees no estimates, and nobody else's scores. They aren't shown even their own list of
+  students, though whom they're told to watch may hint at it.
 - Anyone who can reach the service may become an organizer.
 - The organizer is trusted with the teachers' tokens, and so could score in a teacher's name.
 - Tokens can still be replaced after publishing. Deleting an audition or an organizer's account ends
