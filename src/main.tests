@@ -169,7 +169,8 @@ test "dancers and teachers register, withdraw and keep their numbers" with scena
     listed = ann.get("{path}/roster")
     expect listed.json_at("dancers.0") == `{"number":1,"name":"Dee","roles":[]}`
     expect listed.json_at("dancers.1") == `{"number":2,"name":"Eli","roles":["leader","follower"]}`
-    expect listed.json_at("teachers") == `[{"number":1,"name":"Tom","is_watching":false}]`
+    expect listed.json_at("teachers")
+      == `[{"number":1,"name":"Tom","is_watching":false,"students":[]}]`
 
     expect ann.put("{path}/dancers/3", `{"name":"Flo","roles":[]}`).status() == 404
     expect ann.put("{path}/teachers/2", `{"name":"Uma"}`).status() == 404
@@ -958,6 +959,87 @@ test "a decision doesn't reach the dancer's other role" with scenarios {
     other_level = if camp.standing_of(1, "follower", "level") == "Mid" { "Low" } else { "Mid" }
     expect camp.decide(1, other_level, "follower").status() == 204
     expect numbers_in(camp.draft(), "moves", "dancer.number") == [1, 6, 1]
+  })
+}
+
+// ## A teacher's own students
+
+const one_class = `{"name":"Camp","levels":[{"name":"Open"}],"couples_per_teacher":10,`
+  + `"required_partners":1,"required_teachers":2}`
+
+fn teacher_with(students: Str) -> Text { `{"name":"Tom","students":` + students + "}" }
+
+fn Camp.give_students(self, students: Str, teacher: Int = 1) -> Reply {
+  @organizer.put("{@path}/teachers/{teacher}", teacher_with(students))
+}
+
+fn Camp.roster(self) -> Reply { @organizer.get("{@path}/roster") }
+
+// Each teacher's students in the roster, as JSON.
+fn Camp.lists(self) -> List<Text> {
+  listed = @roster()
+  List.filled_by(listed.int_at("teachers.size"), at => listed.json_at("teachers.{at}.students"))
+}
+
+test "a list of students is sorted, and kept until another replaces it" with scenarios {
+  with_server(() => {
+    camp = open_camp("ann", one_class, "LLLFFF", 0)
+    replies = [teacher_with("[5,1,5]"), `{"name":"Uma"}`, `{"name":"Val"}`].map(
+      body => camp.organizer.post("{camp.path}/teachers", copy body)
+    )
+    expect replies.map(reply => reply.json_at("students")) == ["[1,5]", "[]", "[]"]
+    expect camp.lists() == ["[1,5]", "[]", "[]"]
+
+    kill()
+    start([])
+    expect camp.lists() == ["[1,5]", "[]", "[]"]
+    expect camp.organizer.put("{camp.path}/teachers/1", `{"name":"Tim"}`).body
+      == `{"number":1,"name":"Tim","is_watching":true,"students":[1,5]}`
+    camp.set_roles(5, [])
+    expect camp.lists() == ["[1,5]", "[]", "[]"]
+
+    expect camp.give_students("[2]").json_at("students") == "[2]"
+    expect as_user("tom").with_login(replies[0]).get("/teacher").body
+      == `{"me":{"number":1,"name":"Tom"},"round":0,"couples":[]}`
+    expect camp.dancers[1].get("/dancer").body
+      == `{"me":{"number":2,"name":"ann dancer 2"},"round":0,"next":null,"placement":null}`
+
+    // Another teacher may list the same dancer, the last one, and one who has withdrawn.
+    expect camp.give_students("[6,5,2]", teacher: 3).status() == 200
+    expect camp.lists() == ["[2]", "[]", "[2,5,6]"]
+    expect camp.give_students("[]").json_at("students") == "[]"
+    expect camp.lists() == ["[]", "[]", "[2,5,6]"]
+  })
+}
+
+test "a list of students that's refused changes nothing" with scenarios {
+  with_server(() => {
+    camp = open_camp("ann", one_class, "LLLFFF", 3)
+    expect camp.give_students("[2]", teacher: 2).status() == 200
+    before = camp.roster()
+    for bad in ["[1,7]", "[7]", "[0]", "[501]", `"1"`, "null"] {
+      for teacher in 1..=2 { expect camp.give_students(bad, teacher).status() == 400 }
+      expect camp.organizer.post("{camp.path}/teachers", teacher_with(bad)).status() == 400
+    }
+
+    expect camp.give_students("[1]", teacher: 4).status() == 404
+    expect camp.start_round(1).status() == 201
+    camp.rate_all()
+    expect camp.publish().status() == 201
+    expect is_conflict(camp.give_students("[1]"), "published")
+    expect camp.roster().body == before.body
+  })
+}
+
+test "a list that's given as its teacher is renamed isn't lost" with scenarios {
+  with_server(() => {
+    camp = open_camp("ann", one_class, "LF", 1)
+    statuses = simulate(only: [], () => tasks.map_index(2, at => {
+      if at == 0 { return camp.give_students("[2]").status() }
+      camp.organizer.put("{camp.path}/teachers/1", `{"name":"Tim"}`).status()
+    }))
+
+    expect statuses == [200, 200] and camp.lists() == ["[2]"]
   })
 }
 

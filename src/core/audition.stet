@@ -19,7 +19,9 @@ pub type Roles = List<Role>
 
 // A dancer who has no roles has withdrawn.
 pub data Dancer { name: Name, roles: Roles }
-pub data Teacher { name: Name, is_watching: Bool }
+
+// `students` has the dancers whom the teacher knows from home, and steps aside for.
+pub data Teacher { name: Name, is_watching: Bool, students: Set<DancerNumber> = Set() }
 
 // One dancer in one role. Entries are what is assessed and placed, so someone who auditions in both
 // roles has two results.
@@ -45,6 +47,10 @@ pub data Audition {
       entry.dancer <= dancers.size
         and dancers[entry.dancer - 1].roles.has(entry.role)
         and setup.level_named(decision.level) is not none
+    }
+    // A student is a dancer who has registered.
+    and every teacher in teachers {
+      every student in teacher.students { student <= dancers.size }
     }
 
 // How a dancer or a teacher is shown to others.

@@ -4,7 +4,7 @@ import json { Json }
 import server/auth
 import server/http { Created, Reply, Request, Response, SignedIn }
 import server/verbs { Verbs }
-import /src/core/audition { Dancer, DancerNumber, Role, Roles, Teacher, TeacherNumber }
+import /src/core/audition { Audition, Dancer, DancerNumber, Role, Roles, Teacher, TeacherNumber }
 import /src/core/setup { Name, max_dancers, max_teachers }
 import /src/state { Holder, database }
 
@@ -19,7 +19,14 @@ pub fn add_routes(edit router: http.Router<Text>) {
 }
 
 data DancerReply is Json { number: Int, name: Text, roles: List<Role> }
-data TeacherReply is Json { number: Int, name: Text, is_watching: Bool }
+
+data TeacherReply is Json {
+  number: Int,
+  name: Text,
+  is_watching: Bool,
+  students: List<DancerNumber>,
+}
+
 data RosterReply is Json { dancers: List<DancerReply>, teachers: List<TeacherReply> }
 
 fn dancer_reply(number: Int, dancer: Dancer) -> DancerReply {
@@ -27,7 +34,12 @@ fn dancer_reply(number: Int, dancer: Dancer) -> DancerReply {
 }
 
 fn teacher_reply(number: Int, teacher: Teacher) -> TeacherReply {
-  TeacherReply { number, name: teacher.name, is_watching: teacher.is_watching }
+  TeacherReply {
+    number,
+    name: teacher.name,
+    is_watching: teacher.is_watching,
+    students: teacher.students.keys().sorted(),
+  }
 }
 
 fn show(caller: SignedIn<Text>, request: Request, id: Str) -> RosterReply {
@@ -81,12 +93,25 @@ fn change_dancer(
 
 // ## Teachers
 
-data TeacherForm is Json { name: Name, is_watching: Bool = true }
+data TeacherForm { name: Name, is_watching: Bool = true, students: List<DancerNumber>? = none }
+
+// A null could mean either to keep the list or to clear it, so it's refused.
+TeacherForm is Json { null_is_none = false }
+
+// The teacher that the form describes. If it has no list of students, they keep `listed`.
+fn TeacherForm.teacher(self, audition: Audition, listed: Set<DancerNumber>) -> Teacher {
+  students = if @students is some(given) { Set.of(given) } else { copy listed }
+  if students.any(student => student > audition.dancers.size) {
+    fail error.bad_request("Each student has to be a dancer in this audition.")
+  }
+
+  Teacher { name: @name, is_watching: @is_watching, students }
+}
 
 fn add_teacher(caller: SignedIn<Text>, request: Request, id: Str, form: TeacherForm) -> Response {
   database.write(request, caller, (state, tx) => {
     var audition = state.audition_to_change(tx, id)
-    teacher = Teacher { name: form.name, is_watching: form.is_watching }
+    teacher = form.teacher(audition, listed: Set())
     number = audition.add_teacher(teacher)
       else fail error.conflict("An audition has at most {max_teachers} teachers.", code: "full")
     state.save_audition(tx, id, audition)
@@ -107,7 +132,7 @@ fn change_teacher(
   database.write(request, caller, (state, tx) => {
     var audition = state.audition_to_change(tx, id)
     if number > audition.teachers.size { fail error.not_found() }
-    teacher = Teacher { name: form.name, is_watching: form.is_watching }
+    teacher = form.teacher(audition, listed: audition.teachers[number - 1].students)
     audition.teachers[number - 1] = teacher
     state.save_audition(tx, id, audition)
     http.json_of(200, teacher_reply(number, teacher))
