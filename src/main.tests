@@ -374,16 +374,21 @@ fn floor_of(round: Reply, role: Str) -> (List<Int>, List<Int>, List<Int>) {
 // With one level there's no boundary, so one rating settles a dancer in that role.
 const one_level = one_look.replace(`{"name":"Lower"},`, "")
 
-// Starts a round, in which the first teacher gives 5 and 5 to all of their couples.
+// Starts a round, in which each teacher gives 5 and 5 to all of their couples.
 fn Camp.play_evenly(self, number: Int) -> Reply {
   round = @start_round(number)
   expect round.status() == 201
-  for leader in numbers_in(@teachers[0].get("/teacher"), "couples", "leader.number") {
-    path = "/teacher/rounds/{number}/couples/{leader}"
-    expect @teachers[0].put(path, `{"leader":5,"follower":5}`).status() == 204
-  }
-
+  @rate_evenly(number)
   round
+}
+
+fn Camp.rate_evenly(self, number: Int) {
+  for teacher in @teachers {
+    for leader in numbers_in(teacher.get("/teacher"), "couples", "leader.number") {
+      path = "/teacher/rounds/{number}/couples/{leader}"
+      expect teacher.put(path, `{"leader":5,"follower":5}`).status() == 204
+    }
+  }
 }
 
 test "the floor stays full when everyone in the scarce role also has the other" with scenarios {
@@ -967,10 +972,13 @@ test "a decision doesn't reach the dancer's other role" with scenarios {
 const one_class = `{"name":"Camp","levels":[{"name":"Open"}],"couples_per_teacher":10,`
   + `"required_partners":1,"required_teachers":2}`
 
-fn teacher_with(students: Str) -> Text { `{"name":"Tom","students":` + students + "}" }
+fn teacher_with(students: Str, name: Str = "Tom") -> Text {
+  "\{\"name\":\"{name}\",\"students\":{students}}"
+}
 
+// The teacher keeps the name that `open_camp` gave them.
 fn Camp.give_students(self, students: Str, teacher: Int = 1) -> Reply {
-  @organizer.put("{@path}/teachers/{teacher}", teacher_with(students))
+  @organizer.put("{@path}/teachers/{teacher}", teacher_with(students, "ann teacher {teacher}"))
 }
 
 fn Camp.roster(self) -> Reply { @organizer.get("{@path}/roster") }
@@ -1000,7 +1008,7 @@ test "a list of students is sorted, and kept until another replaces it" with sce
 
     expect camp.give_students("[2]").json_at("students") == "[2]"
     expect as_user("tom").with_login(replies[0]).get("/teacher").body
-      == `{"me":{"number":1,"name":"Tom"},"round":0,"couples":[]}`
+      == `{"me":{"number":1,"name":"ann teacher 1"},"round":0,"couples":[]}`
     expect camp.dancers[1].get("/dancer").body
       == `{"me":{"number":2,"name":"ann dancer 2"},"round":0,"next":null,"placement":null}`
 
@@ -1040,6 +1048,84 @@ test "a list that's given as its teacher is renamed isn't lost" with scenarios {
     }))
 
     expect statuses == [200, 200] and camp.lists() == ["[2]"]
+  })
+}
+
+// For each teacher, those who dance `role` in the couples that they watch in the latest round.
+fn Camp.watched(self, role: Str) -> List<List<Int>> {
+  @teachers.map(teacher => numbers_in(teacher.get("/teacher"), "couples", "{role}.number").sorted())
+}
+
+// How many teachers have rated each of dancers 1 to 6, of whom the first three lead.
+fn Camp.teacher_counts(self) -> List<Int> {
+  standings = @standings()
+  List.filled_by(6, at => {
+    side = if at < 3 { "leaders" } else { "followers" }
+    row = numbers_in(standings, side, "dancer.number").find(at + 1) else panic("they audition")
+    standings.int_at("{side}.{row}.teachers")
+  })
+}
+
+test "a teacher doesn't watch their student's couple, and can't score it" with scenarios {
+  with_server(() => {
+    camp = open_camp("ann", one_class, "LLLFFF", 3)
+    expect camp.give_students("[1]").status() == 200
+    round = camp.play_evenly(1)
+    expect round.int_at("couples.size") == 3
+    expect camp.watched("leader") == [[2, 3], [1, 2, 3], [1, 2, 3]]
+
+    refused = camp.score_leader(1, 1, 5)
+    expect refused.status() == 404 and refused.text_at("error") == "not_watching"
+    partner = round.int_at("couples.0.follower.number")
+    expect camp.teacher_counts()
+      == [1, 2, 3, 4, 5, 6].map(dancer => if dancer == 1 or dancer == partner { 2 } else { 3 })
+    expect is_conflict(camp.start_round(2), "all_settled")
+  })
+}
+
+test "a teacher steps aside for a student in both of their roles" with scenarios {
+  with_server(() => {
+    camp = open_camp("ann", one_class, "BLLFFF", 3)
+    expect camp.give_students("[1]").status() == 200
+    for (number, role) in [(1, "leader"), (2, "follower")] {
+      expect dancing_as(role, camp.play_evenly(number)).has(1)
+      expect camp.watched(role).map(dancers => dancers.has(1)) == [false, true, true]
+    }
+
+    expect is_conflict(camp.start_round(3), "all_settled")
+  })
+}
+
+test "a teacher who steps aside is given another couple" with scenarios {
+  with_server(() => {
+    camp = open_camp("ann", one_class.replace(":10", ":1"), "LLLFFF", 3)
+    expect camp.give_students("[1,2]").status() == 200
+    _ = camp.play_evenly(1)
+    expect camp.watched("leader") == [[3], [1], [2]]
+  })
+}
+
+test "a change to a list applies from the next round" with scenarios {
+  with_server(() => {
+    camp = open_camp("ann", one_class.replace(`partners":1`, `partners":3`), "LLLFFF", 3)
+    first = camp.start_round(1)
+    expect camp.give_students("[4]").status() == 200
+    expect camp.organizer.get("{camp.path}/rounds/1").body == first.body
+    expect camp.start_round(1).body == first.body
+    camp.rate_evenly(1)
+    expect camp.watched("follower")[0] == [4, 5, 6] and camp.teacher_counts()[3] == 3
+
+    _ = camp.play_evenly(2)
+    expect camp.watched("follower") == [[5, 6], [4, 5, 6], [4, 5, 6]]
+
+    // The teacher may still correct what they gave their student in the first round.
+    at = numbers_in(first, "couples", "follower.number").find(4) else panic("they dance")
+    expect camp.score_leader(1, first.int_at("couples.{at}.leader.number"), 9).status() == 204
+
+    before = camp.standings()
+    expect camp.give_students("[]").status() == 200 and camp.standings().body == before.body
+    _ = camp.play_evenly(3)
+    expect camp.watched("follower")[0] == [4, 5, 6]
   })
 }
 

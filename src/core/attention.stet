@@ -1,6 +1,7 @@
 // Tells each teacher which couples to watch. Watches are handed out one at a time, each time to the
-// teacher and couple from which there's most to learn.
-import ./audition { Entry, Role, TeacherNumber }
+// teacher and couple from which there's most to learn. A teacher steps aside for a couple that has
+// one of their students in it.
+import ./audition { Audition, Entry, Role, TeacherNumber }
 import ./round { Couple, Watch }
 import ./setup { Setup }
 import ./standings { Standings }
@@ -15,7 +16,7 @@ pub fn assign(
   couples: [Couple],
   teachers: [TeacherNumber],
   so_far: Standings,
-  setup: Setup,
+  audition: Audition,
 ) -> List<Watch> {
   claim every watch in result {
     couples.has(watch.couple) and teachers.has(watch.teacher) and watch.scores is none
@@ -26,8 +27,8 @@ pub fn assign(
 
   // What the next watch would be worth, by couple and then by teacher.
   var values =
-    couples.map(couple => teachers.map(teacher => value_of(couple, teacher, [], so_far, setup)))
-  while best_watch(values, loads, setup) is some((at, who)) {
+    couples.map(couple => teachers.map(teacher => value_of(couple, teacher, [], so_far, audition)))
+  while best_watch(values, loads, audition.setup) is some((at, who)) {
     invariant every chosen in watchers {
       every teacher in chosen { teachers.has(teacher) }
     }
@@ -35,7 +36,7 @@ pub fn assign(
     watchers[at].push(teachers[who])
     loads[who] += 1
     values[at] =
-      teachers.map(teacher => value_of(couples[at], teacher, watchers[at], so_far, setup))
+      teachers.map(teacher => value_of(couples[at], teacher, watchers[at], so_far, audition))
   }
 
   var watches = List<Watch>()
@@ -73,10 +74,12 @@ fn value_of(
   teacher: TeacherNumber,
   watchers: [TeacherNumber],
   so_far: Standings,
-  setup: Setup,
+  audition: Audition,
 ) -> Int {
   if watchers.has(teacher) { return 0 }
+  if Role.all.any(role => audition.is_student_of(teacher, couple.dancer(role))) { return 0 }
 
+  setup = audition.setup
   var value = 0
   for role in Role.all {
     entry = Entry { dancer: couple.dancer(role), role }

@@ -129,6 +129,10 @@ pub fn Audition.dancers_in(self, role: Role) -> List<DancerNumber> {
   numbers
 }
 
+pub fn Audition.is_student_of(self, teacher: TeacherNumber, dancer: DancerNumber) -> Bool {
+  @teachers[teacher - 1].students.has(dancer)
+}
+
 pub fn Audition.watching_teachers(self) -> List<TeacherNumber> {
   claim result.size == @teachers.count(teacher => teacher.is_watching)
   claim every number in result {

@@ -70,7 +70,7 @@ pub fn next_round(audition: Audition, rounds: [Round]) -> Round {
     panic("each side has partners for the other's assessed dancers")
   }
 
-  watches = attention.assign(couples, teachers, so_far, audition.setup)
+  watches = attention.assign(couples, teachers, so_far, audition)
   round = Round.of(couples, turns_off, watches)
     else panic("each dancer is on one side, and is matched once")
   spec crowded: Role = if is_fair_cut(called, round.turns_off, :leader, audition, so_far, rounds) {

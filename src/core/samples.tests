@@ -27,6 +27,12 @@ pub fn audition_of(setup: Setup, roles: Str, teacher_count: Size) -> Audition {
   Audition { setup, dancers, teachers }
 }
 
+// `lists` has the students of teacher 1, then of teacher 2, and so on.
+pub fn with_students(take audition: Audition, lists: [List<DancerNumber>]) -> Audition {
+  for at, students in lists { audition.teachers[at].students = Set.of(students) }
+  audition
+}
+
 pub fn unrated(teacher: TeacherNumber, couple: (DancerNumber, DancerNumber)) -> Watch {
   Watch { teacher, couple: Couple { leader: couple.0, follower: couple.1 } }
 }
