@@ -1129,6 +1129,21 @@ test "a change to a list applies from the next round" with scenarios {
   })
 }
 
+test "a student whom too few may watch holds up the classes, and not the evening" with scenarios {
+  with_server(() => {
+    camp = open_camp("ann", one_class, "LLLFFF", 2)
+    expect camp.give_students("[1]").status() == 200
+    expect camp.status_of(1, "leader") == "too_few_teachers"
+    for number in 1..=2 { _ = camp.play_evenly(number) }
+    expect is_conflict(camp.start_round(3), "too_few_teachers")
+    expect camp.publish().text_at("message") == "Dancer 1 hasn't been seen enough as a leader."
+
+    expect camp.give_students("[]").status() == 200
+    expect dancing_as("leader", camp.play_evenly(3)) == [1]
+    expect camp.publish().status() == 201
+  })
+}
+
 // ## What a dancer can't tell
 
 // Has the first teacher give each dancer in the first round their score, and returns the last

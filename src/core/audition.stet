@@ -133,6 +133,26 @@ pub fn Audition.is_student_of(self, teacher: TeacherNumber, dancer: DancerNumber
   @teachers[teacher - 1].students.has(dancer)
 }
 
+// The teachers who could be told to watch `dancer` with at least one of `partners`.
+pub fn Audition.teachers_for(
+  self,
+  dancer: DancerNumber,
+  partners: [DancerNumber],
+) -> List<TeacherNumber> {
+  @watching_teachers().filter(teacher => {
+    not @is_student_of(teacher, dancer)
+      and partners.any(partner => not @is_student_of(teacher, partner))
+  })
+}
+
+// The dancers for whom all of these teachers step aside. With no teachers, there are none.
+pub fn Audition.shared_students(self, teachers: [TeacherNumber]) -> Set<DancerNumber> {
+  first = teachers.first() else return Set()
+  @teachers[first - 1].students.filter(
+    dancer => teachers.all(teacher => @is_student_of(teacher, dancer))
+  )
+}
+
 pub fn Audition.watching_teachers(self) -> List<TeacherNumber> {
   claim result.size == @teachers.count(teacher => teacher.is_watching)
   claim every number in result {

@@ -33,6 +33,13 @@ pub fn with_students(take audition: Audition, lists: [List<DancerNumber>]) -> Au
   audition
 }
 
+// A list for each teacher. In some camps they're nearly empty, and in some they have most dancers.
+pub fn random_lists(edit rng: random.Rng, audition: Audition) -> List<List<DancerNumber>> {
+  chance = 0.7 * rng.float()
+  everyone: List<DancerNumber> = List.filled_by(audition.dancers.size, at => at + 1)
+  audition.teachers.map(_ => everyone.filter(_ => rng.chance(chance)))
+}
+
 pub fn unrated(teacher: TeacherNumber, couple: (DancerNumber, DancerNumber)) -> Watch {
   Watch { teacher, couple: Couple { leader: couple.0, follower: couple.1 } }
 }

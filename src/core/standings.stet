@@ -1,6 +1,6 @@
 // Where each entry stands so far, and whether the teachers need to see more of it.
 import json { Json }
-import ./audition { Audition, DancerNumber, Entry, Role }
+import ./audition { Audition, DancerNumber, Entry, Role, TeacherNumber }
 import ./estimate { Estimate }
 import ./evidence { Seen }
 import ./placement
@@ -48,6 +48,7 @@ pub fn Standings.of(audition: Audition, rounds: [Round]) -> Standings {
   sightings = evidence.sightings_in(rounds)
   seen_by_entry = evidence.seen_by_entry(sightings)
   fitted = estimate.fit(sightings, audition.dancers.size, audition.teachers.size)
+  is_anyone_watching = not audition.watching_teachers().is_empty()
   var standings = Standings { fitted }
   for done, role in Role.all {
     // The entries so far are those of the roles that are done.
@@ -78,9 +79,14 @@ pub fn Standings.of(audition: Audition, rounds: [Round]) -> Standings {
       seen = seen_by_entry.get(entry) else Seen {}
       proof evidence.enough_is_seen_enough(seen, entry, sightings, rounds, audition.setup)
       partners = possible_partners.filter(partner => partner != dancer)
+      teachers = audition.teachers_for(dancer, partners)
       standings.entries[entry] = if seen.is_enough(audition.setup) {
         is_in_doubt = is_near(boundaries, fitted.ability(entry), fitted.uncertainty(entry))
-        may_dance_again = seen.songs.size < audition.setup.max_songs and not partners.is_empty()
+
+        // Someone for whom every teacher steps aside would be called back for ever.
+        may_dance_again = seen.songs.size < audition.setup.max_songs
+          and not partners.is_empty()
+          and not (is_anyone_watching and teachers.is_empty())
         Standing {
           seen,
           level: if by_level is some(found) {
@@ -97,7 +103,7 @@ pub fn Standings.of(audition: Audition, rounds: [Round]) -> Standings {
           },
         }
       } else {
-        Standing { seen, level: none, status: prospect(audition, seen, partners) }
+        Standing { seen, level: none, status: prospect(audition, seen, partners, teachers) }
       }
     }
   }
@@ -163,15 +169,26 @@ fn is_near(boundaries: [F64], ability: F64, uncertainty: F64) -> Bool {
   boundaries.any(boundary => (ability - boundary).abs() < uncertainty)
 }
 
-// The status of an entry that hasn't been seen enough, and could still dance with `partners`.
-fn prospect(audition: Audition, seen: Seen, partners: [DancerNumber]) -> Status {
-  new_partners = partners.count(partner => not seen.partners.has(partner))
-  teachers = audition.watching_teachers()
+// The status of an entry that hasn't been seen enough, and could still dance with `partners` and be
+// watched by `teachers`.
+fn prospect(
+  audition: Audition,
+  seen: Seen,
+  partners: [DancerNumber],
+  teachers: [TeacherNumber],
+) -> Status {
+  Setup { required_partners, required_teachers, .. } = audition.setup
+  new_partners = partners.filter(partner => not seen.partners.has(partner))
   new_teachers = teachers.count(teacher => not seen.teachers.has(teacher))
-  if partners.is_empty() or seen.partners.size + new_partners < audition.setup.required_partners {
+
+  // A new partner only counts once someone has rated the couple.
+  unwatchable = audition.shared_students(teachers)
+  watchable = new_partners.count(partner => not unwatchable.has(partner))
+  if partners.is_empty() or seen.partners.size + new_partners.size < required_partners {
     :too_few_partners
   } else if teachers.is_empty()
-      or seen.teachers.size + new_teachers < audition.setup.required_teachers {
+      or seen.teachers.size + new_teachers < required_teachers
+      or seen.partners.size + watchable < required_partners {
     :too_few_teachers
   } else {
     :needs_seeing

@@ -2,8 +2,8 @@ import random
 import ./audition { Decision }
 import ./round { Score }
 import ./samples {
-  Songs, audition_of, follower, leader, random_rounds, rated, rescored, rewritten, round_of,
-  two_levels,
+  Songs, audition_of, follower, leader, random_lists, random_rounds, rated, rescored, rewritten,
+  round_of, two_levels, with_students,
 }
 import ./setup { Level, Setup }
 
@@ -82,6 +82,67 @@ test "a partner or a teacher who has left still counts" {
   standings = Standings.of(audition, [round_of([rated(1, (1, 2), (5, 5))])])
   expect standings.entries[leader(1)].status == :needs_seeing
   expect standings.misfits == [:leader, :follower]
+}
+
+// ## A teacher's own students
+
+// The dancers who can't be seen enough, for want of teachers. Everyone else has to need seeing.
+fn short_of_teachers(audition: Audition, rounds: [Round] = []) -> List<Int> {
+  entries = Standings.of(audition, rounds).entries
+  expect entries.all((_, standing) => standing.status is :needs_seeing | :too_few_teachers)
+  entries.keys()
+    .filter(entry => entries[entry].status is :too_few_teachers)
+    .map(entry => Int(entry.dancer))
+}
+
+test "a teacher who would step aside, whoever the partner was, can't see a dancer" {
+  audition = audition_of(Setup { ..two_levels(), required_partners: 1 }, "LLFF", 2)
+  expect short_of_teachers(with_students(audition, [[1]])) == [1]
+  expect short_of_teachers(with_students(audition, [[1], [3]])) == [1, 3]
+  expect short_of_teachers(with_students(audition, [[3, 4]])) == [1, 2, 3, 4]
+
+  // What they saw before still counts.
+  rounds = [round_of([rated(1, (1, 3), (5, 5))])]
+  expect short_of_teachers(with_students(audition, [[1, 2]]), rounds) == [2, 4]
+}
+
+test "a partner with whom nobody could watch a dancer doesn't count" {
+  audition = audition_of(Setup { ..one_look(), required_partners: 2 }, "LLFF", 2)
+  expect short_of_teachers(with_students(audition, [[1, 3]])) == []
+  expect short_of_teachers(with_students(audition, [[1], [3]])) == [1, 3]
+  expect short_of_teachers(with_students(audition, [[3], [3]])) == [1, 2, 3]
+
+  rounds = [round_of([rated(1, (1, 3), (5, 5))])]
+  expect short_of_teachers(with_students(audition, [[3], [3]]), rounds) == [2, 3]
+}
+
+fn middle_leaders(audition: Audition) -> List<Status> { statuses(audition, [one_song()])[1..3] }
+
+test "nobody is called back whom every teacher would step aside for" {
+  var audition = audition_of(one_look(), "LLLLFFFF", 2)
+  expect middle_leaders(with_students(audition, [[2], [3]])) == [:near_boundary, :near_boundary]
+  expect middle_leaders(with_students(audition, [[2, 3], [2]])) == [:settled, :near_boundary]
+  expect middle_leaders(with_students(audition, [[2], [5, 6, 7, 8]])) == [:settled, :near_boundary]
+
+  // With nobody watching, they wait for a teacher as anyone does.
+  for edit teacher in audition.teachers { teacher.is_watching = false }
+  expect middle_leaders(with_students(audition, [[2], [2]])) == [:near_boundary, :near_boundary]
+}
+
+test "the lists change no estimate, no level and nothing that has been seen" (
+  songs: Songs,
+  seed: u16,
+) {
+  plain = audition_of(two_levels(), "BBBBBB", 3)
+  var rng = random.new(seed)
+  audition = with_students(plain, random_lists(edit rng, plain))
+  rounds = random_rounds(6, 3, songs, seed)
+  (before, after) = (Standings.of(plain, rounds), Standings.of(audition, rounds))
+  expect after.fitted == before.fitted
+  for entry, standing in after.entries {
+    expect standing.seen == before.entries[entry].seen
+      and standing.level == before.entries[entry].level
+  }
 }
 
 // ## Decisions
