@@ -2,7 +2,13 @@
 
 ## Open questions about the spec
 
-None.
+1. May a camp with no students listed be paired differently, to keep rule 9? One rare state, which
+   is older than the lists, goes on until the limit on rounds. Two dancers in both roles lack
+   partners as leaders, and have used up the two followers, who lack partners too. All four need the
+   same helper. No place is kept, since the two could meet each other, and neither is switched, since
+   the helper could be called. Where lists of students bring this about, one of them is switched.
+   Doing that in every camp should mend it, but with no students listed every answer has to stay as
+   it was. For now, the organizer can end it by lowering `required_partners`.
 
 ## Rules that must always hold
 
@@ -50,17 +56,19 @@ None.
 - A dancer who isn't being assessed in any role may be called as a helper, and the one who has danced
   least is preferred. A helper takes nobody's place, unless someone who lacks partners has already
   been rated with everyone who is being assessed in that role, whichever role they take in this
-  round. Then one place is kept for a helper. It's also kept for someone who hasn't been seen enough
-  if each of those dancers is no use to them, for that reason or because of the lists of students.
+  round. Then one place is kept for a helper. It's also kept for anyone who is being assessed, if
+  each of those dancers is no use to them, for that reason or because of the lists of students.
 - A teacher who steps aside is given other couples, as far as there are any that they may watch.
 - A partner is no use to a dancer if every teacher who is watching would step aside. If the dancer
   only lacks teachers, that counts just the teachers who haven't rated them. Such couples are avoided
   before repeats are, and first for those who haven't been seen enough. They still dance if the
-  turns leave nobody better.
+  turns leave nobody better, so now and then nobody watches a song.
 - Someone in both roles dances the one in which it's more urgent to see them, or else the one that's
   short of dancers. They may be switched for someone who would otherwise have no useful partner, and
   whom it's at least as urgent to see. The least urgent is switched, and of those the one who is
   next to sit out.
+- While the lists rule out a partner for anyone who is being assessed, a useful partner who is being
+  assessed in the role is switched to it before a helper is relied on.
 - When it's their turn to sit out in one role, they cross over to the other to partner someone who
   would otherwise sit out. If they're being assessed in it, they also cross to replace a helper.
   If they aren't, they never take a helper's place, or an assessed dancer's.

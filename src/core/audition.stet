@@ -72,6 +72,7 @@ pub fn Audition.add_dancer(edit self, take dancer: Dancer) -> DancerNumber? {
 }
 
 // Returns the new teacher's number, or none if there's no room.
+// allow(slow-guard): there are at most 20,000 listed students, and saving goes over them too.
 pub fn Audition.add_teacher(edit self, take teacher: Teacher) -> TeacherNumber? {
   number = try TeacherNumber.of(@teachers.size + 1)
   @teachers.push(teacher)

@@ -155,9 +155,6 @@ pub spec fn has_no_spare_helper(role: Role, round: Round, so_far: Standings, set
 // Whether someone who dances opposite `role` can only get a new partner from among its helpers.
 pub spec fn is_place_kept(role: Role, round: Round, so_far: Standings, setup: Setup) -> Bool {
   any couple in round.couples {
-    so_far.has_met_everyone(
-      Entry { dancer: couple.dancer(role.other()), role: role.other() },
-      setup,
-    )
+    so_far.needs_helper(Entry { dancer: couple.dancer(role.other()), role: role.other() }, setup)
   }
 }

@@ -6,15 +6,18 @@ import ./audition { DancerNumber, Entry, Role }
 import ./round { Couple, Round }
 import ./setup { Setup, max_rounds }
 import ./sides { Side, Sides }
-import ./standings { Standing, Standings }
+import ./standings { Standings }
 
 // What to avoid, from the worst thing to the least.
 // - Giving a helper a place that someone who is being assessed could have.
 const helper_cost = 1_000_000_000
 
-// - Giving someone who lacks partners, and is being assessed in their role, one whom they've
-//   already been rated with.
+// - Giving someone who still needs seeing in their role a partner who is no use for that: one whom
+//   they've used up, or one for whom the teachers that they need would step aside.
 const no_progress_cost = 100_000_000
+
+// - Giving someone who is being assessed in their role a partner with whom they can't be watched.
+const out_of_sight_cost = 10_000_000
 
 // - Repeating a couple, since it's a change of partner that shows whose ability is whose.
 const repeat_cost = 10_000
@@ -30,6 +33,9 @@ const max_jitter = 10
 
 // Two helpers are called before a couple is repeated, however much they've danced.
 expect repeat_cost > 2 * (call_back_cost + song_cost * max_rounds + max_jitter)
+
+// Two couples are repeated before one goes unwatched, however often they've danced.
+expect out_of_sight_cost > 2 * repeat_cost * (max_rounds + 1)
 
 // How often each couple, and each dancer, has been on the floor.
 data Danced { together: Map<Couple, Int> = Map(), songs: Map<DancerNumber, Int> = Map() }
@@ -93,12 +99,16 @@ fn cost_of(
   var cost = repeat_cost * (danced.together.get(couple) else 0)
   for role in Role.all {
     Candidate { dancer, is_helper } = if role is :leader { leader } else { follower }
-    Standing { seen, status, .. } = so_far.entries[Entry { dancer, role }]
+    (standing, partner) = (so_far.entries[Entry { dancer, role }], couple.dancer(role.other()))
     if is_helper {
       cost += helper_cost + call_back_cost + song_cost * (danced.songs.get(dancer) else 0)
-    } else if status is :needs_seeing
-        and seen.needs_someone_other_than(couple.dancer(role.other()), setup) {
+    } else if standing.status is :needs_seeing
+        and standing.needs_someone_other_than(partner, setup) {
       cost += no_progress_cost
+    }
+
+    if standing.status.urgency > 0 and standing.out_of_sight.has(partner) {
+      cost += out_of_sight_cost
     }
   }
 

@@ -1,4 +1,5 @@
-import ./samples { audition_of, random_rounds, rated, round_of, two_levels, unrated }
+import ./samples { audition_of, random_rounds, rated, round_of, two_levels, unrated, with_students }
+import ./standings { Standing }
 
 // Dancers 1 to 4 lead, and 5 to 8 follow.
 fn pair_up(leaders: Side, followers: Side, rounds: [Round]) -> List<(Int, Int)> {
@@ -68,4 +69,14 @@ test "two who have met get a helper each, but a helper takes nobody's place" {
 test "the helper who has danced least is called" {
   rounds = List.filled(each(1..=12), round_of([unrated(1, (2, 5)), unrated(1, (3, 7))]))
   expect pair_up(Side { assessed: [1] }, Side { helpers: [5, 6, 7] }, rounds) == [(1, 6)]
+}
+
+test "a couple is repeated before one that the teachers who are needed would step aside for" {
+  // Leader 1 only lacks a second teacher, whose students are followers 6 and 7.
+  setup = Setup { ..two_levels(), required_partners: 1 }
+  audition = with_students(audition_of(setup, "LLLLFFFF", 2), [[], [6, 7]])
+  rounds = List.filled(each(1, 199), round_of([rated(1, (1, 5), (5, 5))]))
+  called = Sides { leaders: Side { assessed: [1] }, followers: Side { helpers: [5, 6, 7] } }
+  expect pair(called, Standings.of(audition, rounds), setup, rounds)
+    == [Couple { leader: 1, follower: 5 }]
 }

@@ -1,11 +1,13 @@
 // These tests play whole evenings, and check each round against the spec's words.
 import random
-import ./audition { DancerNumber, Decision, Entry }
+import ./audition { DancerNumber, Decision, Entry, TeacherNumber }
 import ./decisions
 import ./placement
 import ./round { Couple, Score, Scores }
-import ./samples { audition_of, rated, rescored, round_of, two_levels }
-import ./setup { Level, Setup }
+import ./samples {
+  audition_of, random_lists, random_rounds, rated, rescored, round_of, two_levels, with_students,
+}
+import ./setup { Level, Setup, SongCount }
 import ./sides { Side }
 
 // An audition whose true abilities are known. `abilities` has each dancer's, by role.
@@ -53,7 +55,10 @@ fn Evening.play_to_the_end(edit self) -> NoRound {
 
 fn Evening.check(self, round: Round) {
   dancers = @audition.dancers
-  expect not round.watches.is_empty()
+
+  // It may be the turn off of the only dancer who could have made a couple that can be watched.
+  has_lists = @audition.teachers.any(teacher => not teacher.students.is_empty())
+  expect not round.watches.is_empty() or (has_lists and not round.turns_off.is_empty())
   expect round.couples.all(couple => {
     dancers[couple.leader - 1].roles.has(:leader)
       and dancers[couple.follower - 1].roles.has(:follower)
@@ -68,6 +73,7 @@ fn Evening.check(self, round: Round) {
 
   // Everyone who is being assessed has one partner or sits out, and nobody else sits out.
   so_far = Standings.of(@audition, @rounds)
+  @check_stepping_aside(round, so_far)
   sitting_out = round.sitting_out()
   for number in 1..=dancers.size {
     dancing = round.couples.count(couple => couple.has(number))
@@ -129,10 +135,54 @@ fn Evening.check(self, round: Round) {
   for role in Role.all { @check_choice_of_helpers(role, round, so_far) }
 }
 
+// The teachers who are watching, and have neither of these two as a student.
+fn Evening.free_to_watch(self, one: DancerNumber, other: DancerNumber) -> List<TeacherNumber> {
+  @audition.watching_teachers().filter(teacher => {
+    @audition.teachers[teacher - 1].students.all(student => student != one and student != other)
+  })
+}
+
+// No teacher watches a student, and each watches as many of the other couples as they have room
+// for.
+fn Evening.check_stepping_aside(self, round: Round, so_far: Standings) {
+  worth_watching = round.couples.filter(couple => {
+    Role.all.any(role => so_far.urgency(Entry { dancer: couple.dancer(role), role }) > 0)
+  })
+
+  free = worth_watching.map(couple => @free_to_watch(couple.leader, couple.follower))
+  for teacher in @audition.watching_teachers() {
+    own = round.watches.filter(watch => watch.teacher == teacher)
+    students = @audition.teachers[teacher - 1].students
+    expect own.all(watch => not students.any(student => watch.couple.has(student)))
+    expect own.size
+      == min(free.count(teachers => teachers.has(teacher)), @audition.setup.couples_per_teacher)
+  }
+}
+
+// Whether the lists keep away every teacher whose rating of this couple would help the entry.
+fn Evening.is_out_of_sight(self, entry: Entry, partner: DancerNumber, so_far: Standings) -> Bool {
+  seen = so_far.entries[entry].seen
+  only_lacks_teachers = seen.partners.size >= @audition.setup.required_partners
+    and seen.teachers.size < @audition.setup.required_teachers
+  so_far.urgency(entry) > 0
+    and @free_to_watch(entry.dancer, partner)
+      .all(teacher => only_lacks_teachers and seen.teachers.has(teacher))
+}
+
+fn Evening.is_no_use(self, entry: Entry, partner: DancerNumber, so_far: Standings) -> Bool {
+  met = so_far.entries[entry].seen.partners
+  (met.size < @audition.setup.required_partners and met.has(partner))
+    or @is_out_of_sight(entry, partner, so_far)
+}
+
 // Whether someone who lacks partners has begun to use them up, and has none left among those who
-// only dance the opposite role.
+// only dance the opposite role, or else the lists rule out a partner for someone.
 fn Evening.may_need_switch(self, so_far: Standings) -> Bool {
   so_far.entries.any((entry, standing) => {
+    for partner in 1..=@audition.dancers.size {
+      if @is_out_of_sight(entry, partner, so_far) { return true }
+    }
+
     met = standing.seen.partners
     standing.status is :needs_seeing
       and 0 < met.size < @audition.setup.required_partners
@@ -161,18 +211,18 @@ fn Evening.check_choice_of_helpers(self, role: Role, round: Round, so_far: Stand
   }
 }
 
-// From the worst to the least: that the dance wouldn't count, how often these two have danced
-// together, and how much the helper has danced.
+// From the worst to the least: that the dance wouldn't count, that it wouldn't be watched, how
+// often these two have danced together, and how much the helper has danced.
 fn Evening.drawbacks_of(
   self,
   helper: DancerNumber,
   partner: Entry,
   so_far: Standings,
-) -> (Bool, Int, Int) {
-  met = so_far.entries[partner].seen.partners
+) -> (Bool, Bool, Int, Int) {
   dances = @rounds.filter_map(round => round.couples.first_where(couple => couple.has(helper)))
   (
-    met.size < @audition.setup.required_partners and met.has(helper),
+    so_far.entries[partner].status is :needs_seeing and @is_no_use(partner, helper, so_far),
+    @is_out_of_sight(partner, helper, so_far),
     dances.count(couple => couple.dancer(partner.role) == partner.dancer),
     dances.size,
   )
@@ -197,7 +247,7 @@ fn Evening.is_turn_to_sit(
     and assessed.all(dancer => @last_turn_off(dancer, role) >= @last_turn_off(sitter, role))
 }
 
-// Whether someone who dances opposite `role` needs a new partner, and has already met the sitter
+// Whether someone who dances opposite `role` needs another partner than the sitter
 // and everyone else who is being assessed in it.
 fn Evening.is_place_kept(
   self,
@@ -208,11 +258,9 @@ fn Evening.is_place_kept(
 ) -> Bool {
   assessed = @audition.dancers_in(role).filter(dancer => so_far.urgency(Entry { dancer, role }) > 0)
   round.couples.any(couple => {
-    dancer = couple.dancer(role.other())
-    met = so_far.entries[Entry { dancer, role: role.other() }].seen.partners
-    met.size < @audition.setup.required_partners
-      and met.has(sitter)
-      and assessed.all(partner => partner == dancer or met.has(partner))
+    entry = Entry { dancer: couple.dancer(role.other()), role: role.other() }
+    @is_no_use(entry, sitter, so_far)
+      and assessed.all(partner => partner == entry.dancer or @is_no_use(entry, partner, so_far))
   })
 }
 
@@ -400,6 +448,7 @@ type Event =
   | latecomer(Kind)
   | change_limits(Few, Few, Few)
   | decide_some
+  | list_students
 
 type Events = List<Event> where it.size <= 8
 
@@ -460,6 +509,16 @@ fn Evening.steps_left(self) -> Int {
 }
 
 // Sitting out goes all the way round in as many songs as there are dancers.
+fn Evening.play_until_seen(edit self) {
+  var left = @steps_left(), wasted = 0
+  while left > 0 {
+    @play_song()
+    before = replace(edit left, @steps_left())
+    wasted = if left < before { 0 } else { wasted + 1 }
+    expect wasted < @audition.dancers.size
+  }
+}
+
 test "no whole rotation goes by without a step toward everyone being seen enough" {
   set_time_limit(120s)
   for seed in 0..300 {
@@ -469,13 +528,7 @@ test "no whole rotation goes by without a step toward everyone being seen enough
       scarce.repeat(rng.below(2)) + "B".repeat(2 + rng.below(4)) + crowded.repeat(rng.below(10))
     setup = small_setup(1 + rng.below(3), 1 + rng.below(2), 1 + rng.below(4))
     var evening = evening_of(audition_of(Setup { ..setup, max_songs: 200 }, roles, 2), seed)
-    var left = evening.steps_left(), wasted = 0
-    while left > 0 {
-      evening.play_song()
-      before = replace(edit left, evening.steps_left())
-      wasted = if left < before { 0 } else { wasted + 1 }
-      expect wasted < roles.size
-    }
+    evening.play_until_seen()
   }
 }
 
@@ -495,13 +548,14 @@ fn Evening.check_seen_if_possible(self, dancer: DancerNumber, role: Role) {
   status = Standings.of(@audition, @rounds).entries[Entry { dancer, role }].status
   expect status is :too_few_partners | :too_few_teachers
 
-  present = @audition.dancers_in(role.other()).filter(partner => partner != dancer)
-  partners.extend(present)
-  teachers.extend(@audition.watching_teachers())
-  expect present.is_empty()
-    or @audition.watching_teachers().is_empty()
-    or partners.size < required_partners
-    or teachers.size < required_teachers
+  for partner in @audition.dancers_in(role.other()).filter(partner => partner != dancer) {
+    for teacher in @free_to_watch(dancer, partner) {
+      partners.add(partner)
+      teachers.add(teacher)
+    }
+  }
+
+  expect partners.size < required_partners or teachers.size < required_teachers
 }
 
 // Decides about half of those who have been seen enough, each into any level.
@@ -513,6 +567,10 @@ fn Evening.decide_some(edit self) {
       panic("either level has room for everyone")
     }
   }
+}
+
+fn Evening.list_students(edit self) {
+  @audition = with_students(@audition, random_lists(edit @rng, @audition))
 }
 
 test "an evening ends whoever comes and goes" (
@@ -541,6 +599,7 @@ test "an evening ends whoever comes and goes" (
       :change_limits(partners, teachers, couples) =>
         evening.audition.setup = small_setup(partners, teachers, couples)
       :decide_some => evening.decide_some()
+      :list_students => evening.list_students()
     }
   }
 
@@ -552,5 +611,102 @@ test "an evening ends whoever comes and goes" (
 
   if reason is :all_settled {
     expect placement.place(evening.audition, evening.rounds) succeeds
+  }
+}
+
+// ## A teacher's own students
+
+fn one_look() -> Setup {
+  Setup { ..two_levels(), required_partners: 1, required_teachers: 1 }
+}
+
+// One song for each couple, in which teacher 1 gives them 5 and 5.
+fn songs_of(couples: [(DancerNumber, DancerNumber)]) -> List<Round> {
+  couples.map(couple => round_of([rated(1, couple, (5, 5))]))
+}
+
+test "a place is kept for the only partner with whom a dancer can be watched" {
+  // Followers 2 and 3 are near the boundary, and 4 is settled. Leader 1 has yet to be seen.
+  var audition = audition_of(one_look(), "LFFFL", 2)
+  audition.decisions[Entry { dancer: 4, role: :follower }] = Decision { level: "Upper" }
+  audition.decisions[Entry { dancer: 5, role: :leader }] = Decision { level: "Upper" }
+  rounds = songs_of([(5, 2), (5, 3), (5, 4)])
+  expect next_round(audition, rounds).couples.map(couple => couple.follower).sorted() == [2, 3]
+
+  round = next_round(with_students(audition, [[1], [2, 3]]), rounds)
+  expect round.couples == [Couple { leader: 1, follower: 4 }, Couple { leader: 5, follower: 3 }]
+  expect round.sitting_out() == [2]
+}
+
+// Dancer `helper` has both roles, and is decided in them. The last two dancers have withdrawn.
+fn evening_with_helper(roles: Str, helper: DancerNumber, lists: [List<DancerNumber>]) -> Evening {
+  var evening = evening_of(with_students(audition_of(one_look(), roles, 2), lists), 1)
+  evening.rounds = songs_of([(helper, roles.size), (roles.size - 1, helper)])
+  for role in Role.all {
+    evening.audition.decisions[Entry { dancer: helper, role }] = Decision { level: "Upper" }
+  }
+
+  evening
+}
+
+test "two who are near a boundary, and can't be watched together, take turns with the helper" {
+  var evening = evening_with_helper("LFB--", 3, [[1], [2]])
+  evening.rounds += songs_of([(1, 5), (4, 2)])
+  expect next_round(evening.audition, evening.rounds).sitting_out().size == 1
+  expect evening.play_to_the_end() == :all_settled
+}
+
+test "someone is switched if the helper would wait for couples that can't be watched" {
+  // Dancers 1 and 2 have yet to lead. As followers, they're near the boundary, like 3 and 4.
+  var evening = evening_with_helper("BBFFB--", 5, [[1, 2], [3, 4]])
+  evening.rounds += songs_of([(6, 1), (6, 2), (6, 3), (6, 4)])
+  expect evening.play_to_the_end() == :all_settled
+}
+
+test "nobody loses their turn just so that a song can be watched" {
+  // Dancers 1 and 3 can only be watched with 2, whose turn it is to sit out as a follower.
+  audition = with_students(audition_of(one_look(), "LBF", 2), [[1], [3]])
+  var evening = evening_of(audition, 1)
+  evening.rounds = [
+    Round.of([Couple { leader: 2, follower: 3 }], [1], [rated(1, (2, 3), (5, 5))])
+      else panic("nobody dances twice"),
+  ]
+  evening.play_song()
+  expect evening.rounds[1].watches.is_empty() and evening.rounds[1].sitting_out() == [2]
+  expect evening.play_to_the_end() == :all_settled
+}
+
+// In half of these camps, the lists come after some songs in which anyone danced with anyone.
+fn camp_with_students(seed: Int, max_songs: SongCount) -> Evening {
+  var rng = random.new(seed)
+  roles = "L".repeat(rng.below(6)) + "B".repeat(rng.below(5)) + "F".repeat(rng.below(6))
+  setup = small_setup(1 + rng.below(3), 1 + rng.below(3), 1 + rng.below(4))
+  var evening = evening_of(audition_of(Setup { ..setup, max_songs }, roles, 1 + rng.below(5)), seed)
+  if rng.chance(0.5) {
+    evening.rounds = random_rounds(roles.size, evening.audition.teachers.size, rng.below(6), seed)
+  }
+
+  evening.list_students()
+  evening
+}
+
+test "whatever the lists, an evening ends with everyone seen who can be" {
+  set_time_limit(120s)
+  for seed in 0..1_000 {
+    var evening = camp_with_students(seed, max_songs: 5)
+    expect evening.play_to_the_end() != :too_many_rounds
+    for role in Role.all {
+      for dancer in evening.audition.dancers_in(role) {
+        evening.check_seen_if_possible(dancer, role)
+      }
+    }
+  }
+}
+
+test "whatever the lists, no whole rotation goes by without a step toward being seen enough" {
+  set_time_limit(120s)
+  for seed in 0..1_000 {
+    var evening = camp_with_students(seed, max_songs: 200)
+    evening.play_until_seen()
   }
 }

@@ -5,7 +5,7 @@ import ./audition { Audition, DancerNumber, Entry, Role }
 import ./rotation
 import ./round { Round }
 import ./setup { Setup }
-import ./standings { Standing, Standings }
+import ./standings { Standings }
 
 // The dancers who would take one role. Those in `helpers` aren't being assessed in any role, and
 // dance only if someone who is needs a partner.
@@ -62,8 +62,8 @@ pub spec fn Sides.have_every_helper(self, audition: Audition, so_far: Standings)
 // ## Places
 
 // How many of the assessed dancers in `role` can have a partner. They come before helpers, but one
-// place is kept back if someone who lacks partners has already been rated with all of them. That
-// includes any who are taking their other role, and can be met in a later round.
+// place is kept back if someone who is being assessed needs a partner other than all of them.
+// That includes any who are taking their other role, and can be met in a later round.
 pub fn Sides.places(self, role: Role, so_far: Standings, setup: Setup) -> Size {
   claim result == @place_count(role, so_far, setup)
 
@@ -71,12 +71,12 @@ pub fn Sides.places(self, role: Role, so_far: Standings, setup: Setup) -> Size {
   partners =
     own.assessed + other.assessed.filter(dancer => so_far.urgency(Entry { dancer, role }) > 0)
   is_helper_needed = other.assessed.any(dancer => {
-    Standing { seen, status, .. } = so_far.entries[Entry { dancer, role: role.other() }]
-    status is :needs_seeing
+    standing = so_far.entries[Entry { dancer, role: role.other() }]
+    standing.status.urgency > 0
       and partners.all(
-        partner => partner == dancer or seen.needs_someone_other_than(partner, setup)
+        partner => partner == dancer or standing.needs_someone_other_than(partner, setup)
       )
-      and own.helpers.any(partner => not seen.needs_someone_other_than(partner, setup))
+      and own.helpers.any(partner => not standing.needs_someone_other_than(partner, setup))
   })
 
   other.size() - Int(is_helper_needed)
@@ -94,25 +94,23 @@ pub spec fn Sides.keeps_place(self, role: Role, so_far: Standings, setup: Setup)
 
   any dancer in @side(role.other()).assessed {
     so_far.entries.get(Entry { dancer, role: role.other() }) is some(standing)
-      and standing.status is :needs_seeing
+      and standing.status.urgency > 0
       and (every partner in @side(role).assessed {
-        partner == dancer or standing.seen.needs_someone_other_than(partner, setup)
+        partner == dancer or standing.needs_someone_other_than(partner, setup)
       })
       and (every partner in @side(role.other()).assessed {
         partner == dancer
           or so_far.urgency(Entry { dancer: partner, role }) <= 0
-          or standing.seen.needs_someone_other_than(partner, setup)
+          or standing.needs_someone_other_than(partner, setup)
       })
-      and any helper in @side(role).helpers {
-        not standing.seen.needs_someone_other_than(helper, setup)
-      }
+      and any helper in @side(role).helpers { not standing.needs_someone_other_than(helper, setup) }
   }
 }
 
 // Whether the assessed dancers in `role` take all of the other side, apart from a kept place.
 pub spec fn Sides.is_full(self, role: Role, so_far: Standings, setup: Setup) -> Bool {
   is_place_kept = any dancer in @side(role.other()).assessed {
-    so_far.has_met_everyone(Entry { dancer, role: role.other() }, setup)
+    so_far.needs_helper(Entry { dancer, role: role.other() }, setup)
   }
 
   @side(role.other()).size() <= @side(role).assessed.size + Int(is_place_kept)
@@ -132,7 +130,7 @@ pub proof fn kept_place_is_needed(
   require called.side(role).assessed.has(sitter)
   claim if called.keeps_place(role, so_far, setup) {
     any dancer in called.side(role.other()).assessed {
-      so_far.has_met_everyone(Entry { dancer, role: role.other() }, setup)
+      so_far.needs_helper(Entry { dancer, role: role.other() }, setup)
     }
   }
 
@@ -143,7 +141,7 @@ pub proof fn kept_place_is_needed(
       or called.side(role.other()).assessed.has(partner)
   }
 
-  // The sitter is someone else whom they've met, which shows that they lack partners.
+  // The sitter is someone else whom they have no use for, which shows why they need the place.
   prove not called.side(role.other()).assessed.has(sitter)
 
   unfold called.keeps_place(role, so_far, setup)
@@ -487,21 +485,44 @@ fn find_everyone_a_partner(
   })
 
   dancers_by_role = Role.all.map(role => audition.dancers_in(role))
+  are_lists_in_the_way = so_far.entries.any((_, standing) => {
+    standing.status.urgency > 0 and not standing.out_of_sight.is_empty()
+  })
+
   var must_stay = Set<DancerNumber>()
   for at, dancer in reverse by_loss {
     entry = Entry { dancer, role: roles[dancer] }
     if so_far.urgency(entry) == 0 { continue }
 
-    seen = so_far.entries[entry].seen
+    standing = so_far.entries[entry]
     other = entry.role.other()
     useful = dancers_by_role[Int(other)].filter(partner => {
-      partner != dancer and not seen.needs_someone_other_than(partner, audition.setup)
+      partner != dancer and not standing.needs_someone_other_than(partner, audition.setup)
     })
 
-    partner = useful.first_where(partner => roles[partner] == other)
-      else by_loss[..at].first_where(partner => not must_stay.has(partner) and useful.has(partner))
+    // No place is kept for a helper while a useful partner is being assessed. So the helper waits
+    // until others are settled, which may be for ever if their couples can't be watched.
+    preferred = useful.filter(partner => {
+      are_lists_in_the_way and so_far.urgency(Entry { dancer: partner, role: other }) > 0
+    })
+
+    partner = partner_among(preferred, other, roles, by_loss[..at], must_stay)
+      else partner_among(useful, other, roles, by_loss[..at], must_stay)
       else continue
     roles[partner] = other
     must_stay.extend([dancer, partner])
   }
+}
+
+// One of `wanted` who already takes `role`, or else the first in `by_loss` who may be switched to
+// it.
+fn partner_among(
+  wanted: [DancerNumber],
+  role: Role,
+  roles: Map<DancerNumber, Role>,
+  by_loss: [DancerNumber],
+  must_stay: Set<DancerNumber>,
+) -> DancerNumber? {
+  wanted.first_where(partner => roles[partner] == role)
+    else by_loss.first_where(partner => not must_stay.has(partner) and wanted.has(partner))
 }

@@ -21,7 +21,18 @@ pub table Status   | urgency: Int {
 pub Status is Json
 
 // `level` is none until the entry has been seen enough, and while its role doesn't fit the levels.
-pub data Standing { seen: Seen, level: Size?, status: Status }
+// `out_of_sight` has the partners with whom every teacher that the entry needs would step aside.
+pub data Standing {
+  seen: Seen,
+  level: Size?,
+  status: Status,
+  out_of_sight: Set<DancerNumber> = Set(),
+}
+
+// Whether the entry has used this partner up, or can't be watched with them.
+pub fn Standing.needs_someone_other_than(self, partner: DancerNumber, setup: Setup) -> Bool {
+  @seen.needs_someone_other_than(partner, setup) or @out_of_sight.has(partner)
+}
 
 pub data Standings {
   fitted: Estimate,
@@ -80,6 +91,7 @@ pub fn Standings.of(audition: Audition, rounds: [Round]) -> Standings {
       proof evidence.enough_is_seen_enough(seen, entry, sightings, rounds, audition.setup)
       partners = possible_partners.filter(partner => partner != dancer)
       teachers = audition.teachers_for(dancer, partners)
+      out_of_sight = audition.shared_students(teachers_needed(seen, teachers, audition.setup))
       standings.entries[entry] = if seen.is_enough(audition.setup) {
         is_in_doubt = is_near(boundaries, fitted.ability(entry), fitted.uncertainty(entry))
 
@@ -101,9 +113,15 @@ pub fn Standings.of(audition: Audition, rounds: [Round]) -> Standings {
           } else {
             :settled
           },
+          out_of_sight,
         }
       } else {
-        Standing { seen, level: none, status: prospect(audition, seen, partners, teachers) }
+        Standing {
+          seen,
+          level: none,
+          status: prospect(audition, seen, partners, teachers),
+          out_of_sight,
+        }
       }
     }
   }
@@ -137,17 +155,20 @@ pub fn Standings.is_assessing(self, dancer: DancerNumber) -> Bool {
   Role.all.any(role => @urgency(Entry { dancer, role }) > 0)
 }
 
-// Whether the entry lacks partners, and has been rated with everyone who is being assessed in the
-// other role.
-pub spec fn Standings.has_met_everyone(self, entry: Entry, setup: Setup) -> Bool {
+// Whether the entry has no use for anyone who is being assessed in the other role.
+// With no students listed, that's when it lacks partners and has met them all.
+pub spec fn Standings.needs_helper(self, entry: Entry, setup: Setup) -> Bool {
   opaque
 
   @entries.get(entry) is some(standing)
-    and standing.seen.partners.size < setup.required_partners
+    and (standing.seen.partners.size < setup.required_partners
+      or (standing.status.urgency > 0 and not standing.out_of_sight.is_empty()))
     and every partner: DancerNumber {
       partner == entry.dancer
         or @urgency(Entry { dancer: partner, role: entry.role.other() }) == 0
-        or standing.seen.partners.has(partner)
+        or (standing.seen.partners.size < setup.required_partners
+          and standing.seen.partners.has(partner))
+        or standing.out_of_sight.has(partner)
     }
 }
 
@@ -167,6 +188,12 @@ fn boundaries_between(by_level: [List<DancerNumber>], fitted: Estimate, role: Ro
 // Within one standard error, there's at least about one chance in six of being on the wrong side.
 fn is_near(boundaries: [F64], ability: F64, uncertainty: F64) -> Bool {
   boundaries.any(boundary => (ability - boundary).abs() < uncertainty)
+}
+
+// Those of `teachers` whose rating would help. If only teachers are lacking, it takes a new one.
+fn teachers_needed(seen: Seen, teachers: [TeacherNumber], setup: Setup) -> List<TeacherNumber> {
+  needs_new_one = seen.lacks_teachers(setup) and not seen.lacks_partners(setup)
+  teachers.filter(teacher => not (needs_new_one and seen.teachers.has(teacher)))
 }
 
 // The status of an entry that hasn't been seen enough, and could still dance with `partners` and be
