@@ -1282,6 +1282,23 @@ test "no dancer or teacher can tell who was decided, or why" with scenarios {
   })
 }
 
+test "no dancer or teacher is shown a list of students" with scenarios {
+  set_time_limit(5m)
+  in_two_worlds(worlds => {
+    camp = open_camp("ann", one_look, "LF", 2)
+    expect camp.start_round(1).status() == 201
+    outsiders = camp.dancers + camp.teachers + [sign_up("bo")]
+    _ = worlds.secretly_either(
+      owner: camp.organizer,
+      outsiders,
+      () => camp.give_students("[1]"),
+      () => camp.give_students("[]"),
+    )
+
+    camp.try_organizers_writes(outsiders)
+  })
+}
+
 // ## Every route
 // The next tests find each route by themselves. The set-up sends the requests that they can't
 // guess.

@@ -1,5 +1,5 @@
 // Proves that a dancer learns nothing but their own partner and their own placement, and that
-// nobody with a pass is shown a decision. Nothing calls this code.
+// nobody with a pass is shown a decision or a list of students. Nothing calls this code.
 part of state
 
 // Every route that takes a pass. Add a case for each new one.
@@ -28,8 +28,8 @@ fn outcome_of(state: State, caller: SignedIn<Text>, tx: Tx, request: FloorReques
 
 // Two states give a dancer the same reply, or the same refusal, if they agree on the names, the
 // number of rounds, and the dancer's own partner and levels. All else may differ, including every
-// score and decision, the other couples, the turns off, everyone else's class and the order within
-// one.
+// score, decision and list of students, the other couples, the turns off, everyone else's class and
+// the order within one.
 pub proof fn dancer_learns_nothing_else(
   one: State,
   other: State,
@@ -68,9 +68,10 @@ pub proof fn dancer_learns_nothing_else(
   }
 }
 
-// Two states give a teacher the same reply, or the same refusal, if they agree on the roster and
-// the rounds, and on whether the classes are published. The decisions and the classes may differ.
-pub proof fn teacher_learns_no_decision(
+// Two states give a teacher the same reply, or the same refusal, if they agree on the dancers, the
+// teachers' names and the rounds, and on whether the classes are published. The decisions, the
+// classes and the lists of students may differ.
+pub proof fn teacher_learns_no_decision_or_list(
   one: State,
   other: State,
   caller: SignedIn<Text>,
@@ -86,7 +87,8 @@ pub proof fn teacher_learns_no_decision(
   require (one.placements.row(key) is none) == (other.placements.row(key) is none)
   require (one.auditions.row(key), other.auditions.row(key)) is (some(a), some(b))
     and a.dancers == b.dancers
-    and a.teachers == b.teachers
+    and a.teachers.size == b.teachers.size
+    and every i, teacher in a.teachers { teacher.name == b.teachers[i].name }
 
   claim if outcome_of(one, caller, tx, request) returns reply
       and outcome_of(other, caller, tx, request) returns other_reply {

@@ -22,8 +22,10 @@ pub fn assign(
     couples.has(watch.couple) and teachers.has(watch.teacher) and watch.scores is none
   }
 
+  claim every watch in result { not has_student(watch.couple, watch.teacher, audition) }
+
   var watchers = List.filled(couples.size, List<TeacherNumber>())
-  var loads = List.filled(teachers.size, 0)
+  var loads: List<Size> = List.filled(teachers.size, 0)
 
   // What the next watch would be worth, by couple and then by teacher.
   var values =
@@ -31,6 +33,17 @@ pub fn assign(
   while best_watch(values, loads, audition.setup) is some((at, who)) {
     invariant every chosen in watchers {
       every teacher in chosen { teachers.has(teacher) }
+    }
+
+    invariant watchers.size == couples.size and values.size == couples.size
+    invariant every i, chosen in watchers {
+      every teacher in chosen { not has_student(couples[i], teacher, audition) }
+    }
+
+    invariant every i, by_teacher in values {
+      by_teacher.size == teachers.size and every j, value in by_teacher {
+        value == 0 or not has_student(couples[i], teachers[j], audition)
+      }
     }
 
     watchers[at].push(teachers[who])
@@ -45,18 +58,33 @@ pub fn assign(
       couples.has(watch.couple) and teachers.has(watch.teacher) and watch.scores is none
     }
 
+    invariant every watch in watches { not has_student(watch.couple, watch.teacher, audition) }
+
     for teacher in watchers[at] { watches.push(Watch { teacher, couple }) }
   }
 
   watches
 }
 
+spec fn has_student(couple: Couple, teacher: TeacherNumber, audition: Audition) -> Bool {
+  audition.teachers.get(teacher - 1) is some(listed)
+    and (listed.students.has(couple.leader) or listed.students.has(couple.follower))
+}
+
 // Returns the positions of a couple and a teacher, or none if no teacher who has room would learn
 // anything. A tie goes to the teacher who has less to watch.
-fn best_watch(values: [List<Int>], loads: [Int], setup: Setup) -> (Int, Int)? {
+fn best_watch(values: [List<Int>], loads: [Size], setup: Setup) -> (Int, Int)? {
+  claim if result is some((at, who)) { values[at][who] > 0 }
+
   var best: (Int, Int)? = none, best_rank = (0, 0)
   for at, by_teacher in values {
+    invariant best_rank.0 > 0 or best_rank == (0, 0)
+    invariant if best is some((i, j)) { values[i][j] > 0 }
+
     for who, value in by_teacher {
+      invariant best_rank.0 > 0 or best_rank == (0, 0)
+      invariant if best is some((i, j)) { values[i][j] > 0 }
+
       rank = (value, -loads[who])
       if loads[who] < setup.couples_per_teacher and rank > best_rank {
         best = (at, who)
@@ -76,6 +104,8 @@ fn value_of(
   so_far: Standings,
   audition: Audition,
 ) -> Int {
+  claim if has_student(couple, teacher, audition) { result == 0 }
+
   if watchers.has(teacher) { return 0 }
   if Role.all.any(role => audition.is_student_of(teacher, couple.dancer(role))) { return 0 }
 

@@ -146,8 +146,19 @@ pub fn Audition.teachers_for(
   })
 }
 
+// Whether each of these dancers is some teacher's student.
+pub spec fn Audition.lists_all(self, dancers: Set<DancerNumber>) -> Bool {
+  opaque
+
+  every dancer in dancers {
+    any teacher in @teachers { teacher.students.has(dancer) }
+  }
+}
+
 // The dancers for whom all of these teachers step aside. With no teachers, there are none.
 pub fn Audition.shared_students(self, teachers: [TeacherNumber]) -> Set<DancerNumber> {
+  claim @lists_all(result)
+
   first = teachers.first() else return Set()
   @teachers[first - 1].students.filter(
     dancer => teachers.all(teacher => @is_student_of(teacher, dancer))

@@ -51,6 +51,15 @@ pub fn next_round(audition: Audition, rounds: [Round]) -> Round {
     }
   }
 
+  // No teacher is told to watch one of their students, in either role.
+  claim if succeeds {
+    every watch in result.watches {
+      every student in audition.teachers[watch.teacher - 1].students {
+        watch.couple.leader != student and watch.couple.follower != student
+      }
+    }
+  }
+
   // Sitting out rotates, each turn off is recorded, no helper has a sitter's place, and no two
   // sitters could dance together.
   claim if succeeds {

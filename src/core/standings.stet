@@ -54,6 +54,15 @@ pub fn Standings.of(audition: Audition, rounds: [Round]) -> Standings {
       == (audition.decisions.has(entry) and evidence.was_seen_enough(entry, rounds, audition.setup))
   }
 
+  // The estimates depend on the scores and the numbers of people, and so on no list of students.
+  claim identical(
+    result.fitted,
+    estimate.fit(evidence.sightings_in(rounds), audition.dancers.size, audition.teachers.size),
+  )
+
+  // Only a list of students can put a partner out of sight.
+  claim every _, standing in result.entries { audition.lists_all(standing.out_of_sight) }
+
   claim every role: Role { result.misfits.has(role) != placement.fits(audition, role) }
 
   sightings = evidence.sightings_in(rounds)
@@ -65,6 +74,10 @@ pub fn Standings.of(audition: Audition, rounds: [Round]) -> Standings {
     // The entries so far are those of the roles that are done.
     invariant every entry: Entry {
       standings.entries.has(entry) == (audition.has(entry) and Int(entry.role) < done)
+    }
+
+    invariant every each: Role {
+      standings.misfits.has(each) == (Int(each) < done and not placement.fits(audition, each))
     }
 
     by_level = placement.final_classes(audition, fitted, role)
