@@ -19,13 +19,15 @@ data Place is Json { level: Text }
 data DancerView is Json { placement: List<Place> }
 
 // `roles` has each dancer's, and `options` has more members for the setup's JSON. At the end, the
-// first `decided` dancers are decided into the top level, in each of their roles.
+// first `decided` dancers are decided into the top level, in each of their roles. `students` has
+// the lists of the first teachers.
 pub data Evening {
   roles: List<List<Text>>,
   teachers: Int,
   levels: Int,
   options: Text,
   decided: Int,
+  students: List<List<Int>> = [],
 }
 
 // Starts the server, and waits until it says that it's ready.
@@ -57,9 +59,13 @@ fn start_round(organizer: web.Client, id: Str, number: Int) -> Bool {
 }
 
 // Dancers with higher numbers tend to be better.
-fn rate_couples(teacher: web.Client, round: Int, dancer_count: Int, seed: Int) {
+fn rate_couples(teacher: web.Client, students: [Int], round: Int, dancer_count: Int, seed: Int) {
   var rng = random.stream(seed, round)
   for Couple { leader, follower } in teacher.get_json<Assignments>("/teacher").couples {
+    if students.has(leader.number) or students.has(follower.number) {
+      panic("a teacher watches their student")
+    }
+
     scores =
       [leader.number, follower.number].map(number => 2 + 6 * number / dancer_count + rng.below(3))
     body = json.object().put("leader", scores[0]).put("follower", scores[1]).finish()
@@ -93,7 +99,10 @@ fn Evening.decide(self, organizer: web.Client, id: Str) -> Duration {
 pub fn Evening.play(self) -> Int {
   url = settings.url("URL") else panic("URL isn't set")
   var server = start()
-  login = json.object().put("name", "ann{@roles.size}").put("password", "a long password").finish()
+  login = json.object()
+    .put("name", "ann{@roles.size}x{@students.size}")
+    .put("password", "a long password")
+    .finish()
   organizer = join(web.Client { site: web.site(url) }, "/join", login)
 
   levels = List.filled_by(@levels, at => "\{\"name\":\"Level {at}\"}").join(",")
@@ -108,8 +117,14 @@ pub fn Evening.play(self) -> Int {
     )
   })
 
-  teachers = List.filled_by(@teachers, _ => {
-    join(organizer, "/auditions/{id}/teachers", json.object().put("name", name).finish())
+  var lists = copy @students
+  lists.grow_to(@teachers, [])
+  teachers = lists.map(students => {
+    join(
+      organizer,
+      "/auditions/{id}/teachers",
+      json.object().put("name", name).put("students", students).finish(),
+    )
   })
 
   var rounds = 0, slowest = 0s
@@ -118,7 +133,10 @@ pub fn Evening.play(self) -> Int {
     if not start_round(organizer, id, rounds + 1) { break }
     slowest = max(slowest, Clock.monotonic() - began)
     rounds += 1
-    _ = tasks.map_index(teachers.size, at => rate_couples(teachers[at], rounds, dancers.size, at))
+    _ = tasks.map_index(
+      teachers.size,
+      at => rate_couples(teachers[at], lists[at], rounds, dancers.size, at),
+    )
   }
 
   slowest_decision = @decide(organizer, id)

@@ -1,4 +1,4 @@
-// Plays an ordinary evening, and one with as many people as the limits allow.
+// Plays an ordinary evening, and two with as many people as the limits allow.
 import ./evening { Evening }
 
 fn roles_for(at: Int) -> List<Text> {
@@ -25,4 +25,10 @@ fn main() {
   }
 
   if crowded.play() > 25 { panic("the crowded evening is too long") }
+
+  // Each dancer is the student of all but two teachers, which is the most that lets them be placed.
+  everyone = List.filled_by(500, at => at + 1)
+  students = List.filled_by(40, at => everyone.filter(dancer => dancer % 20 != at / 2))
+  familiar = Evening { ..crowded, students, decided: 10 }
+  if familiar.play() > 30 { panic("the evening with the longest lists is too long") }
 }
