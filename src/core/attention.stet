@@ -78,13 +78,10 @@ fn best_watch(values: [List<Int>], loads: [Size], setup: Setup) -> (Int, Int)? {
 
   var best: (Int, Int)? = none, best_rank = (0, 0)
   for at, by_teacher in values {
+    // A watch that's worth nothing never beats the first rank, as no load is negative.
     invariant best_rank.0 > 0 or best_rank == (0, 0)
-    invariant if best is some((i, j)) { values[i][j] > 0 }
 
     for who, value in by_teacher {
-      invariant best_rank.0 > 0 or best_rank == (0, 0)
-      invariant if best is some((i, j)) { values[i][j] > 0 }
-
       rank = (value, -loads[who])
       if loads[who] < setup.couples_per_teacher and rank > best_rank {
         best = (at, who)

@@ -112,6 +112,8 @@ proof fn everyone_is_in_one_class(
     // They're either once among the undecided, or else decided into one of the levels.
     prove undecided.flat_map(class => class).count(each => each == dancer)
       == Int(audition.has(entry) and not audition.decisions.has(entry))
+
+    // A decision always names one of the levels.
     prove audition.decisions.has(entry)
       == (audition.decided_level(entry) is some(at) and at < by_level.size)
   }
