@@ -76,3 +76,60 @@ README.md or NOTES.md allows each of these. I tried them, and they could hurt a 
   before and after publishing, and deleting an account.
 - 500 dancers, 40 teachers and 200 rounds, with all in both roles or with few leaders, and with 19,200
   listed students. Starting a round, the standings, the draft and publishing each took 0.1 s or less.
+
+## 2027-01-09, a second look at the same code
+
+One small bug, seen on the built server. Bugs 1 and 2 above are still open.
+
+### Bug 3: of two dancers with the same record, the later one can get the higher class
+
+**Input**
+1. Create `{"name":"C","levels":[{"name":"Low"},{"name":"Mid"},{"name":"High"}],"max_songs":3}`.
+2. Register leaders 1 to 3, followers 4 to 6, and two teachers.
+3. Play the three rounds. Both teachers always give dancers 1 to 6 the scores 5, 5, 3, 7, 5 and 6.
+4. Publish.
+
+**The right answer.** Dancer 1 is in High, and dancer 2 in Mid. Each danced once with each follower
+before both teachers, and all of their scores and their partners' were the same. So the model gives
+them the same estimate, and NOTES.md and README.md say that a tie goes to whoever registered first.
+
+**What it did.** It published dancer 2 in High and dancer 1 in Mid, with an `ability` of 4.95 for
+both. If dancer 6's score is 5 or 7 instead, the two leaders are the right way round. The later dancer
+won in 47 of 1,400 such camps, with three or four in each role. It takes identical records, so it's
+unlikely in a large camp.
+
+### For the owner to decide
+
+Nothing in the spec rules these out. I tried them, and they could hurt a user.
+- **Lists that split a camp in two give wrong classes, with no warning.** I took 100 dancers in two
+  levels. Teachers 1 to 4 listed dancers 1 to 50, who always scored 6, 7 or 8. Teachers 5 to 8 listed
+  the rest, who always scored 2, 3 or 4. No teacher saw both schools, so most of the gap was taken for
+  strictness. 16 dancers who scored 4 were published in Upper, and 16 who scored 6 in Lower. All were
+  `settled`, with an `uncertainty` of 0.12 or less and abilities about 1.5 off. Those scores can't
+  tell a strong school from lenient teachers, but nothing says so. Everyone was placed rightly with no
+  lists, with a ninth teacher who listed nobody, or with four dancers of each school unlisted.
+- **What's published may not be the draft that was approved.** A teacher corrected two scores just
+  after the draft was read. Publishing then gave other classes, for good, with no warning.
+- **A teacher who never scores is waited for until the rounds run out.** With three teachers, all
+  required, and one of them silent, 100 dancers were called for 200 rounds as `needs_seeing`.
+  Lowering `required_teachers` then let the classes be made. With teachers to spare, it cost 3 rounds.
+- **In a small camp, one role's scores can change the class in the other.** Taking 3 off a dancer's
+  scores as a leader moved their estimate as a follower by up to 0.14. That changed their level in 2
+  of 40 camps of 12, and in none of 40 camps of 100. NOTES.md allows it, but SPEC.md says "independent".
+
+### Tried, with no other bug found
+
+- The build from before the lists beside this one, in 250 camps with none listed. All 26,000 replies
+  were the same, apart from the new field.
+- Data saved by that build and by the first one, which both carried on. Going back a build is refused.
+- 20,000 camps of 5 to 40 with noisy scores, often given a round or two late, and with lists by school.
+  Every evening ended, and no teacher watched a student.
+- The estimates, beside a separate fit of the same model that was run to the end. In 12 camps, some
+  lopsided or split by lists, they were within 0.04.
+- Each data file cut short, changed or missing, a data folder behind a link or replaced while in use,
+  and two servers on one folder. Nothing was lost silently, though after a kill, a journal that was
+  cut in half starts with what's left, and only the log says so.
+- Idempotency keys that are repeated, shared by two teachers or sent with a replaced token. Misspelled
+  and repeated fields, an organizer named like a pass, and a deleted organizer's name taken again.
+- 500 dancers in both roles, 20 tight levels, 150 rounds and 1,000 decisions, with the longest names
+  and reasons in emoji. A round, the draft, publishing and a restart each took under 0.1 s.
