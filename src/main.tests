@@ -1144,6 +1144,97 @@ test "a student whom too few may watch holds up the classes, and not the evening
   })
 }
 
+// ## Teachers whom nothing links
+
+// Has one teacher score all of their couples in a round. `scores` has each dancer's.
+fn Camp.score_as(self, teacher: Int, round: Int, scores: [Int]) {
+  client = @teachers[teacher - 1]
+  view = client.get("/teacher/rounds/{round}")
+  followers = numbers_in(view, "couples", "follower.number")
+  for at, leader in numbers_in(view, "couples", "leader.number") {
+    body = json.object()
+      .put("leader", scores[leader - 1])
+      .put("follower", scores[followers[at] - 1])
+      .finish()
+    expect client.put("/teacher/rounds/{round}/couples/{leader}", body).status() == 204
+  }
+}
+
+fn Camp.round_count(self) -> Int { @organizer.get(@path).int_at("rounds") }
+
+// Plays rounds, in which every teacher gives each dancer their score, and returns the refusal that
+// ends them.
+fn Camp.play_on(self, scores: [Int]) -> Reply {
+  var number = @round_count()
+  loop {
+    number += 1
+    round = @start_round(number)
+    if round.status() != 201 { return round }
+    for teacher in 1..=@teachers.size { @score_as(teacher, number, scores) }
+  }
+}
+
+fn Camp.separate_teachers(self) -> Text { @standings().json_at("separate_teachers") }
+
+test "lists that split a camp bring a warning, until a teacher has seen both schools"
+    with scenarios {
+  with_server(() => {
+    setup = two_levels.replace("]", `],"required_partners":2`)
+    var camp = open_camp("ann", setup, "LFLFLFLF", 4)
+    for teacher in 1..=4 {
+      students = if teacher <= 2 { "[1,2,3,4]" } else { "[5,6,7,8]" }
+      expect camp.give_students(students, teacher).status() == 200
+    }
+
+    expect camp.separate_teachers() == "[]"
+    scores = [7, 7, 7, 7, 3, 3, 3, 3]
+    expect is_conflict(camp.play_on(scores), "all_settled")
+    expect camp.separate_teachers() == "[[1,2],[3,4]]"
+    expect camp.draft().json_at("separate_teachers") == "[[1,2],[3,4]]"
+
+    fifth = camp.organizer.post("{camp.path}/teachers", `{"name":"Val"}`)
+    camp.teachers.push(as_user("val").with_login(fifth))
+    expect camp.separate_teachers() == "[[1,2],[3,4]]"
+    expect camp.draft().json_at("separate_teachers") == "[[1,2],[3,4]]"
+
+    stricter = setup.replace("]", `],"required_teachers":3`)
+    expect camp.organizer.put("{camp.path}/setup", stricter).status() == 200
+    expect is_conflict(camp.play_on(scores), "all_settled")
+    expect camp.separate_teachers() == "[]" and camp.draft().json_at("separate_teachers") == "[]"
+  })
+}
+
+test "a dancer's two roles don't link teachers, and the warning doesn't stop publishing"
+    with scenarios {
+  is_scored_late = each(false, true)
+  with_server(() => {
+    camp = open_camp("ann", one_level, "BB", 2)
+    first = camp.start_round(1)
+    camp.score_as(1, 1, [5, 5])
+    expect camp.separate_teachers() == "[]"
+    expect dancing_as("leader", camp.start_round(2)) == dancing_as("follower", first)
+    camp.score_as(2, 2, [5, 5])
+    expect camp.separate_teachers() == "[[1],[2]]"
+
+    if is_scored_late {
+      camp.score_as(2, 1, [5, 5])
+      expect camp.separate_teachers() == "[]"
+    } else {
+      published = camp.publish()
+      expect published.status() == 201
+      expect camp.draft().json_at("separate_teachers") == "[[1],[2]]"
+      for reply in [
+        published,
+        camp.organizer.get("{camp.path}/classes"),
+        camp.teachers[0].get("/teacher"),
+        camp.dancers[0].get("/dancer"),
+      ] {
+        expect reply.status() < 300 and not reply.contains("separate")
+      }
+    }
+  })
+}
+
 // ## What a dancer can't tell
 
 // Has the first teacher give each dancer in the first round their score, and returns the last
