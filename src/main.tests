@@ -1,5 +1,6 @@
 // These tests run the real server on a simulated network, disk and clock.
 import json
+import random
 import tasks
 import server/access_test { Customer }
 import server/request_search
@@ -1232,6 +1233,69 @@ test "a dancer's two roles don't link teachers, and the warning doesn't stop pub
         expect reply.status() < 300 and not reply.contains("separate")
       }
     }
+  })
+}
+
+// The warning that the rounds call for, as JSON. It's worked out from the scores that they show.
+fn Camp.expected_warning(self) -> Text {
+  var scored = Set<(Int, Text, Int)>()  // A teacher, a role and a dancer.
+  for number in 1..=@round_count() {
+    round = @organizer.get("{@path}/rounds/{number}")
+    for at in 0..round.int_at("couples.size") {
+      for nth, teacher in numbers_in(round, "couples.{at}.watches", "teacher.number") {
+        if round.json_at("couples.{at}.watches.{nth}.scores") == "null" { continue }
+        for role in role_names('B') {
+          scored.add((teacher, role, round.int_at("couples.{at}.{role}.number")))
+        }
+      }
+    }
+  }
+
+  var groups = List<List<Int>>()
+  for first in scored.map(rating => rating.0).sorted() {
+    var group = Set.of([first])
+    for _ in @teachers {
+      for (teacher, role, dancer) in scored {
+        if group.any(member => scored.has((member, role, dancer))) { group.add(teacher) }
+      }
+    }
+
+    groups.push_unique(group.keys().sorted())
+  }
+
+  json.encode(if groups.size < 2 { List<List<Int>>() } else { groups })
+}
+
+test "whoever scores whom, the standings and the draft show the groups that nothing links" (
+  seed: u16,
+) with scenarios {
+  set_time_limit(120s)
+  with_server(() => {
+    var rng = random.new(seed)
+    setup = `{"name":"Camp","levels":[{"name":"Open","min_per_role":0}],"couples_per_teacher":1}`
+    camp = open_camp("ann", setup, "BBBBBLF", 5)
+    for teacher in 1..=5 {
+      students = [1, 2, 3, 4, 5, 6, 7].filter(_ => rng.chance(0.1))
+      expect camp.give_students(json.encode(students), teacher).status() == 200
+    }
+
+    // Some scores come late, and some never do.
+    for number in 1..=3 {
+      if camp.start_round(number).status() != 201 { break }
+      for _ in 0..3 {
+        camp.score_as(1 + rng.below(5), 1 + rng.below(number), [5; 7])
+      }
+
+      expect camp.separate_teachers() == camp.expected_warning()
+    }
+
+    // Those who go home still count, and once every dancer has, there's always a draft.
+    for dancer in 1..=7 { camp.set_roles(dancer, []) }
+    gone = `{"name":"Tom","is_watching":false}`
+    expect camp.organizer.put("{camp.path}/teachers/1", gone).status() == 200
+    expected = camp.expected_warning()
+    expect camp.separate_teachers() == expected
+    expect camp.draft().json_at("separate_teachers") == expected
   })
 }
 
