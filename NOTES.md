@@ -40,6 +40,9 @@
     either role, even as a helper.
 17. Changing a list of students changes no score, no estimate and no round that has started.
 18. Only the organizer is shown the lists of students.
+19. If the scores fall into groups of teachers that nothing links, the standings and the draft say
+    so. It's only a warning, which changes no estimate, status, round or class, and only the organizer
+    sees it.
 
 ## Other rules
 

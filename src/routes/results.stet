@@ -5,6 +5,7 @@ import server/http { Request, Response, SignedIn }
 import server/verbs { Verbs }
 import /src/core/audition { Audition, Decision, Entry, Person, Role }
 import /src/core/decisions { Why }
+import /src/core/links
 import /src/core/placement { Placement, Refusal }
 import /src/core/standings { Standings, Status }
 import /src/state { database }
@@ -45,12 +46,14 @@ data StandingsReply is Json {
   teachers: List<StrictnessReply>,
   partner_influence: F64,
   roles_that_do_not_fit: List<Role>,
+  separate_teachers: List<List<Int>>,
 }
 
 fn show_standings(caller: SignedIn<Text>, request: Request, id: Str) -> StandingsReply {
   database.read(request, state => {
     audition = state.audition(caller, id)
-    so_far = Standings.of(audition, state.rounds_of(caller, id))
+    played = state.rounds_of(caller, id)
+    so_far = Standings.of(audition, played)
     StandingsReply {
       leaders: strongest_first(audition, so_far, :leader),
       followers: strongest_first(audition, so_far, :follower),
@@ -60,6 +63,7 @@ fn show_standings(caller: SignedIn<Text>, request: Request, id: Str) -> Standing
       }),
       partner_influence: rounded(so_far.fitted.influence),
       roles_that_do_not_fit: so_far.misfits,
+      separate_teachers: links.separate_teachers(played),
     }
   })
 }
@@ -136,13 +140,19 @@ fn show_classes(caller: SignedIn<Text>, request: Request, id: Str) -> ClassesRep
 // ## The draft
 
 data MoveReply is Json { dancer: Person, role: Role, from: Text, to: Text, why: Why }
-data DraftReply is Json { classes: List<ClassReply>, moves: List<MoveReply> }
+
+data DraftReply is Json {
+  classes: List<ClassReply>,
+  moves: List<MoveReply>,
+  separate_teachers: List<List<Int>>,
+}
 
 fn show_draft(caller: SignedIn<Text>, request: Request, id: Str) -> DraftReply {
   database.read(request, state => {
     audition = state.audition(caller, id)
     placed = state.draft(caller, id) catch Refusal(refusal) { fail error_for(refusal) }
-    moves = decisions.moves(audition, state.rounds_of(caller, id), placed).map(move => MoveReply {
+    played = state.rounds_of(caller, id)
+    moves = decisions.moves(audition, played, placed).map(move => MoveReply {
       dancer: audition.dancer(move.entry.dancer),
       role: move.entry.role,
       from: audition.setup.levels[move.from].name,
@@ -150,6 +160,10 @@ fn show_draft(caller: SignedIn<Text>, request: Request, id: Str) -> DraftReply {
       why: move.why,
     })
 
-    DraftReply { classes: classes_reply(audition, placed).classes, moves }
+    DraftReply {
+      classes: classes_reply(audition, placed).classes,
+      moves,
+      separate_teachers: links.separate_teachers(played),
+    }
   })
 }
