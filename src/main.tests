@@ -1299,6 +1299,47 @@ test "whoever scores whom, the standings and the draft show the groups that noth
   })
 }
 
+// ## Evenings that have to end
+
+const open_class = `{"name":"Camp","levels":[{"name":"Open"}]}`
+
+test "one listed student doesn't keep the others from being seen enough" with scenarios {
+  set_time_limit(120s)
+  with_server(() => {
+    setup = open_class.replace("]", `],"required_partners":4,"couples_per_teacher":1`)
+    camp = open_camp("ann", setup, "BBBBFB", 2)
+    expect camp.give_students("[4]", teacher: 2).status() == 200
+    expect is_conflict(camp.play_on([5; 6]), "too_few_teachers") and camp.round_count() < 40
+    for dancer in 1..=6 {
+      for role in role_names(if dancer == 5 { 'F' } else { 'B' }) {
+        expected = if dancer == 4 { "too_few_teachers" } else { "settled" }
+        expect camp.status_of(dancer, role) == expected
+      }
+    }
+
+    expect camp.give_students("[]", teacher: 2).status() == 200
+    expect is_conflict(camp.play_on([5; 6]), "all_settled") and camp.publish().status() == 201
+  })
+}
+
+test "four who have used each other up go on to the partners that they haven't met" with scenarios {
+  set_time_limit(120s)
+  with_server(() => {
+    camp = open_camp("ann", two_levels.replace("]", `],"max_songs":12`), "FFBBBB", 2)
+    for number in 1..=11 { _ = camp.play_evenly(number) }
+    for role in role_names('B') { expect camp.decide(3, "Upper", role).status() == 204 }
+    for dancer in 4..=6 { camp.set_roles(dancer, []) }
+    for dancer in 1..=2 { camp.set_roles(dancer, role_names('B')) }
+    latecomer = `{"name":"Dee","roles":["follower"]}`
+    for _ in 0..2 {
+      expect camp.organizer.post("{camp.path}/dancers", latecomer).status() == 201
+    }
+
+    expect is_conflict(camp.play_on([5; 8]), "all_settled") and camp.round_count() < 60
+    expect camp.publish().status() == 201
+  })
+}
+
 // ## What a dancer can't tell
 
 // Has the first teacher give each dancer in the first round their score, and returns the last
