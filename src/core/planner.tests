@@ -3,7 +3,7 @@ import random
 import ./audition { DancerNumber, Decision, Entry, TeacherNumber }
 import ./decisions
 import ./placement
-import ./round { Couple, Score, Scores }
+import ./round { Couple, Score, Scores, Watch }
 import ./samples {
   audition_of, random_lists, random_rounds, rated, rescored, round_of, two_levels, with_students,
 }
@@ -133,6 +133,24 @@ fn Evening.check(self, round: Round) {
   }
 
   for role in Role.all { @check_choice_of_helpers(role, round, so_far) }
+
+  // While anyone needs seeing, only a turn off can excuse a song that brings nobody closer to it.
+  if so_far.entries.any((_, standing) => standing.status is :needs_seeing) {
+    expect not round.turns_off.is_empty() or round.watches.any(watch => @is_a_step(watch, so_far))
+  }
+}
+
+// Whether scoring this watch gives someone who needs seeing a partner or a teacher that they lack.
+fn Evening.is_a_step(self, watch: Watch, so_far: Standings) -> Bool {
+  Setup { required_partners, required_teachers, .. } = @audition.setup
+  Role.all.any(role => {
+    standing = so_far.entries[Entry { dancer: watch.couple.dancer(role), role }]
+    (partners, teachers) = (standing.seen.partners, standing.seen.teachers)
+    standing.status is :needs_seeing
+      and ((partners.size < required_partners
+          and not partners.has(watch.couple.dancer(role.other())))
+        or (teachers.size < required_teachers and not teachers.has(watch.teacher)))
+  })
 }
 
 // The teachers who are watching, and have neither of these two as a student.
@@ -694,12 +712,7 @@ test "whatever the lists, an evening ends with everyone seen who can be" {
   set_time_limit(120s)
   for seed in 0..1_000 {
     var evening = camp_with_students(seed, max_songs: 5)
-    expect evening.play_to_the_end() != :too_many_rounds
-    for role in Role.all {
-      for dancer in evening.audition.dancers_in(role) {
-        evening.check_seen_if_possible(dancer, role)
-      }
-    }
+    evening.check_ends_with_everyone_seen()
   }
 }
 
@@ -708,5 +721,67 @@ test "whatever the lists, no whole rotation goes by without a step toward being 
   for seed in 0..1_000 {
     var evening = camp_with_students(seed, max_songs: 200)
     evening.play_until_seen()
+  }
+}
+
+// ## Partners who are nearly used up
+
+fn Evening.check_ends_with_everyone_seen(edit self) {
+  expect @play_to_the_end() != :too_many_rounds
+  for role in Role.all {
+    for dancer in @audition.dancers_in(role) { @check_seen_if_possible(dancer, role) }
+  }
+}
+
+test "a camp with one listed student ends, however it's numbered and whichever role is short" {
+  set_time_limit(120s)
+  (single, at, student) = (each("F", "L"), each(0..6), each(1..=6))
+  setup = Setup { ..small_setup(4, 2, 1), levels: [Level { name: "All" }] }
+  audition = audition_of(setup, "B".repeat(at) + single + "B".repeat(5 - at), 2)
+  var evening = evening_of(with_students(audition, [[], [student]]), 1)
+  evening.check_ends_with_everyone_seen()
+  expect evening.rounds.size < 40
+}
+
+// A camp late in its evening. A few dancers have each led all of a few others, and need one partner
+// more. Many have both roles, and some were seen enough with the last four dancers, who have left.
+fn camp_near_its_end(seed: Int) -> Evening {
+  var rng = random.new(seed)
+  (leading, following, idle) = (1 + rng.below(3), 1 + rng.below(3), 1 + rng.below(2))
+  count = leading + following + idle
+  var order: List<DancerNumber> = List.filled_by(count, at => at + 1)
+  rng.shuffle(edit order)
+  (leaders, followers) = (order[..leading], order[leading..leading + following])
+  roles = List.filled_by(count, at => {
+    if rng.chance(0.6) { return "B" }
+    is_leader = leaders.has(at + 1) or (not followers.has(at + 1) and rng.chance(0.5))
+    if is_leader { "L" } else { "F" }
+  })
+
+  var met = List<(DancerNumber, DancerNumber)>()
+  for leader in leaders {
+    for follower in followers { met.push((leader, follower)) }
+  }
+
+  for dancer in order {
+    for gone in count + 1..=count + 4 {
+      if not leaders.has(dancer) and rng.chance(0.9) { met.push((dancer, gone)) }
+      if not followers.has(dancer) and rng.chance(0.9) { met.push((gone, dancer)) }
+    }
+  }
+
+  setup = Setup { ..small_setup(max(leading, following) + 1, 1, 1 + rng.below(2)), max_songs: 8 }
+  var evening = evening_of(audition_of(setup, roles.join("") + "----", 2), seed)
+  evening.rounds = songs_of(met)
+  evening.decide_some()
+  if rng.chance(0.25) { evening.list_students() }
+  evening
+}
+
+test "whoever has met whom, an evening ends with everyone seen who can be" {
+  set_time_limit(120s)
+  for seed in 0..1_000 {
+    var evening = camp_near_its_end(seed)
+    evening.check_ends_with_everyone_seen()
   }
 }
