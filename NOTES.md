@@ -2,13 +2,7 @@
 
 ## Open questions about the spec
 
-1. May a camp with no students listed be paired differently, to keep rule 9? One rare state, which
-   is older than the lists, goes on until the limit on rounds. Two dancers in both roles lack
-   partners as leaders, and have used up the two followers, who lack partners too. All four need the
-   same helper. No place is kept, since the two could meet each other, and neither is switched, since
-   the helper could be called. Where lists of students bring this about, one of them is switched.
-   Doing that in every camp should mend it, but with no students listed every answer has to stay as
-   it was. For now, the organizer can end it by lowering `required_partners`.
+None.
 
 ## Rules that must always hold
 
@@ -27,7 +21,8 @@
    then. A round starts with no scores, and is removed only with its audition.
 8. Nobody sits out while a helper dances a role in which they're still being assessed, apart from the
    one kept place.
-9. An evening ends, with everyone seen enough in each of their roles where that's possible.
+9. An evening ends, with everyone seen enough in each of their roles where that's possible. It never
+   stalls while a dancer who isn't seen enough could be, so long as teachers score what they watch.
 10. Apart from decided dancers, the classes follow the estimated abilities.
 11. Everyone in a round dances a role that they're registered for when it starts.
 12. No two dancers sit out a song that they could dance together. A helper who isn't called doesn't
@@ -70,8 +65,9 @@
   short of dancers. They may be switched for someone who would otherwise have no useful partner, and
   whom it's at least as urgent to see. The least urgent is switched, and of those the one who is
   next to sit out.
-- While the lists rule out a partner for anyone who is being assessed, a useful partner who is being
-  assessed in the role is switched to it before a helper is relied on.
+- For a dancer who lacks partners and has used one up, a useful partner who is being assessed in the
+  role is switched to it before a helper is relied on. The same goes for every dancer while the lists
+  rule out a partner for anyone who is being assessed.
 - When it's their turn to sit out in one role, they cross over to the other to partner someone who
   would otherwise sit out. If they're being assessed in it, they also cross to replace a helper.
   If they aren't, they never take a helper's place, or an assessed dancer's.

@@ -496,14 +496,16 @@ fn find_everyone_a_partner(
 
     standing = so_far.entries[entry]
     other = entry.role.other()
-    useful = dancers_by_role[Int(other)].filter(partner => {
-      partner != dancer and not standing.needs_someone_other_than(partner, audition.setup)
-    })
+    possible = dancers_by_role[Int(other)].filter(partner => partner != dancer)
+    useful =
+      possible.filter(partner => not standing.needs_someone_other_than(partner, audition.setup))
 
     // No place is kept for a helper while a useful partner is being assessed. So the helper waits
-    // until others are settled, which may be for ever if their couples can't be watched.
+    // until others are settled, which may be for ever if they're no use to each other either, or
+    // their couples can't be watched.
+    may_helper_wait = useful.size < possible.size or are_lists_in_the_way
     preferred = useful.filter(partner => {
-      are_lists_in_the_way and so_far.urgency(Entry { dancer: partner, role: other }) > 0
+      may_helper_wait and so_far.urgency(Entry { dancer: partner, role: other }) > 0
     })
 
     partner = partner_among(preferred, other, roles, by_loss[..at], must_stay)
