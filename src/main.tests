@@ -1145,6 +1145,40 @@ test "a student whom too few may watch holds up the classes, and not the evening
   })
 }
 
+// ## A teacher who has gone home
+
+fn Camp.change_teacher(self, body: Str) -> Reply { @organizer.put("{@path}/teachers/1", body) }
+
+test "a teacher who has gone home isn't put back to work by a new name or list" with scenarios {
+  with_server(() => {
+    camp = open_camp("ann", open_class, "LLLFFF", 3)
+    for body in [`{"name":"Tom","is_watching":false}`, teacher_with("[2]"), `{"name":"Tim"}`] {
+      expect camp.change_teacher(body).json_at("is_watching") == "false"
+      expect camp.roster().json_at("teachers.0.is_watching") == "false"
+    }
+
+    unsure = `{"name":"Tim","is_watching":null}`
+    expect camp.change_teacher(unsure).status() == 400
+    expect camp.organizer.post("{camp.path}/teachers", unsure).status() == 400
+    _ = camp.play_evenly(1)
+    expect camp.watched("leader")[0] == []
+
+    expect camp.change_teacher(`{"name":"Tim","is_watching":true}`).json_at("students") == "[2]"
+    _ = camp.play_evenly(2)
+    expect camp.watched("leader")[0] == [1, 3]
+  })
+}
+
+test "a teacher who goes home as they're renamed stays there" with scenarios {
+  with_server(() => {
+    camp = open_camp("ann", open_class, "LF", 1)
+    bodies = [`{"name":"Tom","is_watching":false}`, `{"name":"Tim"}`]
+    statuses =
+      simulate(only: [], () => tasks.map_index(2, at => camp.change_teacher(bodies[at]).status()))
+    expect statuses == [200, 200] and camp.roster().json_at("teachers.0.is_watching") == "false"
+  })
+}
+
 // ## Teachers whom nothing links
 
 // Has one teacher score all of their couples in a round. `scores` has each dancer's.
