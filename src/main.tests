@@ -1179,6 +1179,42 @@ test "a teacher who goes home as they're renamed stays there" with scenarios {
   })
 }
 
+type Student = Int where 1 <= it <= 3
+
+// What the organizer says of a teacher. A field that's none is left out.
+data TeacherEdit is json.Json { name: Text, is_watching: Bool?, students: List<Student>? }
+
+type TeacherEdits = List<(Bool?, Student?)> where it.size <= 5
+
+test "a teacher is as the organizer last said, and gets couples only while they're watching" (
+  edits: TeacherEdits,
+) with scenarios {
+  set_time_limit(120s)
+  with_server(() => {
+    // Nothing is scored, so there's always another round.
+    var camp = open_camp("ann", one_level, "LLLFFF", 1)
+    var is_watching = true, students = List<Student>()
+    for at, (watching, student) in edits {
+      form = TeacherEdit { name: "Uma", is_watching: watching, students: student.map(one => [one]) }
+      is_watching = form.is_watching else is_watching
+      students = form.students else students
+      reply = if at == 0 {
+        camp.organizer.post("{camp.path}/teachers", json.encode(form))
+      } else {
+        camp.organizer.put("{camp.path}/teachers/2", json.encode(form))
+      }
+
+      if at == 0 { camp.teachers.push(as_user("uma").with_login(reply)) }
+      expect reply.json_at("is_watching") == "{is_watching}"
+      expect camp.roster().json_at("teachers.1.is_watching") == "{is_watching}"
+      expect camp.lists()[1] == json.encode(students)
+      expect camp.start_round(at + 1).status() == 201
+      expect camp.watched("leader")[1]
+        == [1, 2, 3].filter(leader => is_watching and not students.has(leader))
+    }
+  })
+}
+
 // ## Teachers whom nothing links
 
 // Has one teacher score all of their couples in a round. `scores` has each dancer's.
