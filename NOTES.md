@@ -38,6 +38,8 @@ None.
 19. If the scores fall into groups of teachers that nothing links, the standings and the draft say
     so. It's only a warning, which changes no estimate, status, round or class, and only the organizer
     sees it.
+20. A teacher who has stopped watching gets no couples until the organizer says that they're
+    watching.
 
 ## Other rules
 

@@ -93,25 +93,25 @@ fn change_dancer(
 
 // ## Teachers
 
-data TeacherForm { name: Name, is_watching: Bool = true, students: List<DancerNumber>? = none }
+data TeacherForm { name: Name, is_watching: Bool? = none, students: List<DancerNumber>? = none }
 
-// A null could mean either to keep the list or to clear it, so it's refused.
+// A null could mean either to keep a field or to clear it, so it's refused.
 TeacherForm is Json { null_is_none = false }
 
-// The teacher that the form describes. If it has no list of students, they keep `listed`.
-fn TeacherForm.teacher(self, audition: Audition, listed: Set<DancerNumber>) -> Teacher {
-  students = if @students is some(given) { Set.of(given) } else { copy listed }
+// The teacher that the form describes. Whatever it leaves out stays as it is in `before`.
+fn TeacherForm.applied_to(self, before: Teacher, audition: Audition) -> Teacher {
+  students = if @students is some(given) { Set.of(given) } else { copy before.students }
   if students.any(student => student > audition.dancers.size) {
     fail error.bad_request("Each student has to be a dancer in this audition.")
   }
 
-  Teacher { name: @name, is_watching: @is_watching, students }
+  Teacher { name: @name, is_watching: @is_watching else before.is_watching, students }
 }
 
 fn add_teacher(caller: SignedIn<Text>, request: Request, id: Str, form: TeacherForm) -> Response {
   database.write(request, caller, (state, tx) => {
     var audition = state.audition_to_change(tx, id)
-    teacher = form.teacher(audition, listed: Set())
+    teacher = form.applied_to(Teacher { name: form.name, is_watching: true }, audition)
     number = audition.add_teacher(teacher)
       else fail error.conflict("An audition has at most {max_teachers} teachers.", code: "full")
     state.save_audition(tx, id, audition)
@@ -132,7 +132,7 @@ fn change_teacher(
   database.write(request, caller, (state, tx) => {
     var audition = state.audition_to_change(tx, id)
     if number > audition.teachers.size { fail error.not_found() }
-    teacher = form.teacher(audition, listed: audition.teachers[number - 1].students)
+    teacher = form.applied_to(audition.teachers[number - 1], audition)
     audition.teachers[number - 1] = teacher
     state.save_audition(tx, id, audition)
     http.json_of(200, teacher_reply(number, teacher))
