@@ -1410,6 +1410,28 @@ test "four who have used each other up go on to the partners that they haven't m
   })
 }
 
+// ## Ties
+
+test "of two leaders with the same record, the one who registered first goes higher"
+    with scenarios {
+  with_server(() => {
+    setup = "\{\"name\":\"Camp\",\"levels\":{three_levels},\"max_songs\":3}"
+    camp = open_camp("ann", setup, "LLLFFF", 2)
+    expect is_conflict(camp.play_on([5, 5, 3, 7, 5, 6]), "all_settled") and camp.round_count() == 3
+
+    standings = camp.standings()
+    expect numbers_in(standings, "leaders", "dancer.number") == [1, 2, 3]
+    for at, level in ["High", "Mid"] {
+      expect standings.json_at("leaders.{at}.ability") == "4.95"
+      expect standings.text_at("leaders.{at}.level") == level
+    }
+
+    expect camp.drafted() == [[3], [2], [1]]
+    expect camp.publish().json_at("classes") == camp.draft().json_at("classes")
+    expect camp.drafted() == [[3], [2], [1]] and camp.standings().body == standings.body
+  })
+}
+
 // ## What a dancer can't tell
 
 // Has the first teacher give each dancer in the first round their score, and returns the last
