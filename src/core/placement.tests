@@ -1,4 +1,5 @@
-import ./audition { Decision }
+import random
+import ./audition { Decision, TeacherNumber }
 import ./round { Score }
 import ./samples {
   Songs, audition_of, follower, leader, random_rounds, rated, round_of, two_levels,
@@ -93,6 +94,55 @@ test "of two who dance alike with the same partners, the one with better scores 
 
   placed = place(audition_of(needing(2, 1), "LLFF", 1), rounds)
   if first != second { expect placed.level_of(leader(1)) == Int(first > second) }
+}
+
+// Songs in which `dancer` takes `role`, one for each partner, teacher and pair of scores.
+fn songs_for(
+  dancer: DancerNumber,
+  role: Role,
+  partners: [DancerNumber],
+  teachers: [TeacherNumber],
+  scores: [(Score, Score)],
+) -> List<Round> {
+  List.filled_by(partners.size, at => {
+    couple = if role is :leader { (dancer, partners[at]) } else { (partners[at], dancer) }
+    round_of([rated(teachers[at], couple, scores[at])])
+  })
+}
+
+test "those with the same partners, teachers and scores are placed in the order they registered" (
+  songs: Songs,
+  seed: u16,
+  role: Role,
+) {
+  // Dancers 1 to 6 have left, after dancing with each other and with 7 to 10.
+  var rng = random.new(seed), rounds = random_rounds(6, 3, songs, seed)
+  var partners: List<DancerNumber> = List.filled_by(3 + songs, _ => 1 + rng.below(6))
+  var teachers: List<TeacherNumber> = partners.map(_ => 1 + rng.below(3))
+  var scores: List<(Score, Score)> = partners.map(_ => (1 + rng.below(10), 1 + rng.below(10)))
+  for dancer in 7..=10 {
+    rng.shuffle(edit partners)
+    rng.shuffle(edit teachers)
+    rng.shuffle(edit scores)
+    rounds += songs_for(dancer, role, partners, teachers, scores)
+  }
+
+  rng.shuffle(edit rounds)
+  levels = List.filled_by(4, at => Level { name: "Level {at}", min_per_role: 0 })
+  roles = if role is :leader { "------LLLL" } else { "------FFFF" }
+  audition = audition_of(Setup { ..needing(1, 1), levels }, roles, 3)
+  expect place(audition, rounds).classes(role) == [[10], [9], [8], [7]]
+
+  fitted = Standings.of(audition, rounds).fitted
+  abilities = audition.dancers_in(role).map(dancer => fitted.ability(Entry { dancer, role }))
+  expect abilities.all(ability => ability == abilities[0])
+}
+
+test "one more point in two hundred songs isn't a tie" {
+  song = round_of([rated(1, (1, 3), (5, 5)), rated(1, (2, 4), (5, 5))])
+  last = round_of([rated(1, (1, 3), (5, 5)), rated(1, (2, 4), (6, 5))])
+  expect place(audition_of(needing(1, 1), "LLFF", 1), List.filled(199, song) + [last]).leaders
+    == [[1], [2]]
 }
 
 // ## Decisions
