@@ -99,7 +99,11 @@ None.
   if they're `decided`. It also doesn't fit if later limits or withdrawals leave no way to honor its
   decisions.
 - A place that two levels have an equal claim to goes to the lower level. Of two dancers with exactly
-  the same estimate, the one who registered first counts as the stronger.
+  the same estimate, the one who registered first counts as the stronger, in the standings, the draft
+  and the classes.
+- Dancers with the same partners, teachers and scores get exactly the same estimate, whatever the
+  order of their songs. Their partners' scores in those songs, and how many teachers watched each, are
+  part of that record. Other dancers don't tie just because their abilities are shown alike.
 - Each decided dancer is moved from their starting class to their level. If that breaks a limit, the
   undecided move, keeping their order of ability. They take the fewest steps, where a step is one
   dancer moving one level. Of equal ways, the class sizes differ least from the starting ones, added

@@ -28,6 +28,10 @@ const song_part_of_noise = 0.4
 const tolerance = 0.001
 const max_sweeps = 100
 
+// Abilities that are closer than this only differ by rounding in the sums. One point in one of the
+// most scores that an entry can have is worth thousands of times as much.
+const rounding_error = 1e-9
+
 pub type Estimate {
   // By role.
   averages: List<F64>,
@@ -95,6 +99,7 @@ pub fn fit(sightings: [Sighting], dancer_count: Size, teacher_count: Size) -> Es
   }
 
   estimate.fit_noise(observations)
+  for role in Role.all { estimate.restore_ties(role) }
   estimate
 }
 
@@ -177,4 +182,16 @@ fn Estimate.fit_noise(edit self, observations: [Observation]) {
   }
 
   @noise = (squares / spare).sqrt()
+}
+
+// The same scores add up differently in another order, which mustn't decide a class. Neighbors are
+// compared, since rounding each ability could put two equal ones on either side of a digit.
+fn Estimate.restore_ties(edit self, role: Role) {
+  fitted = copy @abilities
+  slots = List.filled_by(fitted.size / 2, at => slot(Entry { dancer: at + 1, role }))
+  ranked = slots.sorted_by(at => fitted[at])
+  for i in 1..ranked.size {
+    (below, above) = (ranked[i - 1], ranked[i])
+    if fitted[above] - fitted[below] < rounding_error { @abilities[above] = @abilities[below] }
+  }
 }
