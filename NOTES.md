@@ -104,6 +104,8 @@ None.
 - Dancers with the same partners, teachers and scores get exactly the same estimate, whatever the
   order of their songs. Their partners' scores in those songs, and how many teachers watched each, are
   part of that record. Other dancers don't tie just because their abilities are shown alike.
+- Once the classes are published, the standings show those levels. If an earlier version published a
+  tie the other way round, it stays so, and the draft doesn't list it as a move.
 - Each decided dancer is moved from their starting class to their level. If that breaks a limit, the
   undecided move, keeping their order of ability. They take the fewest steps, where a step is one
   dancer moving one level. Of equal ways, the class sizes differ least from the starting ones, added

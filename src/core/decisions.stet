@@ -51,13 +51,16 @@ pub fn moves(audition: Audition, rounds: [Round], placed: Placement) -> List<Mov
   var found = List<Move>()
   for role in Role.all {
     starting = placement.classes_for(audition, fitted, role) else panic("the role was placed")
+    final = placement.final_classes(audition, fitted, role) else panic("the role was placed")
     for dancer in audition.dancers_in(role) {
       entry = Entry { dancer, role }
       from =
         starting.find_where(class => class.has(dancer)) else panic("everyone starts in a class")
       to = placed.level_of(entry) else panic("everyone was placed")
       why: Why = if audition.decisions.has(entry) { :decision } else { :room }
-      if from != to { found.push(Move { entry, from, to, why }) }
+
+      // Classes that an earlier version published may break a tie the other way, which is no move.
+      if from != to and not final[from].has(dancer) { found.push(Move { entry, from, to, why }) }
     }
   }
 

@@ -1,5 +1,6 @@
 import random
 import ./audition { Decision, TeacherNumber }
+import ./decisions
 import ./round { Score }
 import ./samples {
   Songs, audition_of, follower, leader, random_rounds, rated, round_of, two_levels,
@@ -143,6 +144,12 @@ test "one more point in two hundred songs isn't a tie" {
   last = round_of([rated(1, (1, 3), (5, 5)), rated(1, (2, 4), (6, 5))])
   expect place(audition_of(needing(1, 1), "LLFF", 1), List.filled(199, song) + [last]).leaders
     == [[1], [2]]
+}
+
+test "a tie that was published the other way round isn't a move" {
+  rounds = [round_of([rated(1, (1, 3), (5, 5)), rated(1, (2, 4), (5, 5))])]
+  published = Placement { leaders: [[1], [2]], followers: [[4], [3]] }
+  expect decisions.moves(audition_of(needing(1, 1), "LLFF", 1), rounds, published).is_empty()
 }
 
 // ## Decisions

@@ -54,9 +54,10 @@ fn show_standings(caller: SignedIn<Text>, request: Request, id: Str) -> Standing
     audition = state.audition(caller, id)
     played = state.rounds_of(caller, id)
     so_far = Standings.of(audition, played)
+    published = state.placement(caller, id)
     StandingsReply {
-      leaders: strongest_first(audition, so_far, :leader),
-      followers: strongest_first(audition, so_far, :follower),
+      leaders: strongest_first(audition, so_far, published, :leader),
+      followers: strongest_first(audition, so_far, published, :follower),
       teachers: List.filled_by(audition.teachers.size, at => StrictnessReply {
         teacher: audition.teacher(at + 1),
         strictness: rounded(so_far.fitted.strictness(at + 1)),
@@ -68,14 +69,22 @@ fn show_standings(caller: SignedIn<Text>, request: Request, id: Str) -> Standing
   })
 }
 
-fn strongest_first(audition: Audition, so_far: Standings, role: Role) -> List<StandingReply> {
+fn strongest_first(
+  audition: Audition,
+  so_far: Standings,
+  published: Placement?,
+  role: Role,
+) -> List<StandingReply> {
   entries = audition.dancers_in(role).map(dancer => Entry { dancer, role })
   entries.sorted_by(entry => -so_far.fitted.ability(entry)).map(entry => {
     standing = so_far.entries[entry]
+
+    // Published levels stand, even if an earlier version broke a tie the other way.
+    level = if published is some(placed) { placed.level_of(entry) } else { standing.level }
     StandingReply {
       dancer: audition.dancer(entry.dancer),
       status: standing.status,
-      level: standing.level.map(at => copy audition.setup.levels[at].name),
+      level: level.map(at => copy audition.setup.levels[at].name),
       ability: rounded(so_far.fitted.ability(entry)),
       uncertainty: rounded(so_far.fitted.uncertainty(entry)),
       partners: standing.seen.partners.size,
