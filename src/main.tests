@@ -1432,6 +1432,48 @@ test "of two leaders with the same record, the one who registered first goes hig
   })
 }
 
+// ## What a refusal blames
+
+test "a round that the lists hold up names the dancer, unless clearing them wouldn't help"
+    with scenarios {
+  with_server(() => {
+    camp = open_camp("ann", open_class, "LLLFFF", 2)
+    expect camp.give_students("[2]").status() == 200
+    refused = camp.play_on([5; 6])
+    expect is_conflict(refused, "too_few_teachers") and camp.round_count() == 3
+    expect refused.text_at("message")
+      == "Dancer 2 can't be seen enough as a leader, because of the teachers' lists of students."
+
+    alone = add_camp(camp.organizer, "ann alone", open_class, "LLLFFF", 1)
+    expect alone.give_students("[2]").status() == 200
+    expect is_conflict(alone.start_round(1), "too_few_teachers")
+    expect alone.start_round(1).text_at("message") == "Too few teachers are watching."
+  })
+}
+
+// The draft, publishing and the second round are all refused with this message.
+fn Camp.expect_misfit(self, message: Str) {
+  for refused in [@draft(), @publish(), @start_round(2)] {
+    expect is_conflict(refused, "does_not_fit") and refused.text_at("message") == message
+  }
+}
+
+test "a role that doesn't fit blames its decisions, unless its number is at fault" with scenarios {
+  (role, first) = each(("leader", 1), ("follower", 4))
+  with_server(() => {
+    setup = `{"name":"Camp","levels":[{"name":"Low"},{"name":"High"}],`
+      + `"required_partners":1,"max_songs":1}`
+    camp = open_camp("ann", setup, "LLLFFF", 2)
+    _ = camp.play_evenly(1)
+    for dancer in [first, first + 1] { expect camp.decide(dancer, "Low", role).status() == 204 }
+    camp.set_roles(first + 2, [])
+    camp.expect_misfit("The {role}s' decisions can't be honored within the levels' limits.")
+
+    camp.set_roles(first + 1, [])
+    camp.expect_misfit("The number of {role}s doesn't fit the levels' limits.")
+  })
+}
+
 // ## What a dancer can't tell
 
 // Has the first teacher give each dancer in the first round their score, and returns the last
