@@ -34,6 +34,11 @@ pub fn place(audition: Audition, rounds: [Round]) -> Placement {
   // It refuses only if someone hasn't been seen enough, or a role can't fit the levels' limits.
   claim succeeds == (is_ready(audition, rounds, :leader) and is_ready(audition, rounds, :follower))
 
+  // It blames the number of dancers in a role only if the levels have no room for that many.
+  claim if fails :does_not_fit(role) {
+    not classes.has_room(audition.setup.levels, audition.dancers_in(role).size)
+  }
+
   // Nobody is placed until they've been seen with enough partners and teachers, in that role.
   claim if succeeds {
     every role: Role {

@@ -3,6 +3,7 @@ part proofs/planner
 
 import ./attention
 import ./audition { Audition, DancerNumber, Entry, Role }
+import ./classes
 import ./fairness
 import ./pairing
 import ./placement
@@ -31,6 +32,11 @@ pub fn next_round(audition: Audition, rounds: [Round]) -> Round {
   claim if fails :all_settled {
     placement.is_ready(audition, rounds, :leader)
       and placement.is_ready(audition, rounds, :follower)
+  }
+
+  // It blames the number of dancers in a role only if the levels have no room for that many.
+  claim if fails :does_not_fit(role) {
+    not classes.has_room(audition.setup.levels, audition.dancers_in(role).size)
   }
 
   // Everyone dances a role that they're registered for, so nobody who has withdrawn is called.

@@ -724,6 +724,24 @@ test "whatever the lists, no whole rotation goes by without a step toward being 
   }
 }
 
+test "the lists are blamed exactly when clearing them gets someone seen enough" {
+  set_time_limit(120s)
+  for seed in 0..1_000 {
+    var evening = camp_with_students(seed, max_songs: 5)
+    evening.audition.teachers[0].is_watching = evening.rng.chance(0.7)
+    reason = evening.play_to_the_end()
+    if reason is :too_few_partners { continue }
+
+    before = Standings.of(evening.audition, evening.rounds).entries
+    for edit teacher in evening.audition.teachers { teacher.students.clear() }
+    _ = evening.play_to_the_end()
+    after = Standings.of(evening.audition, evening.rounds).entries
+    freed =
+      before.keys().filter(entry => before[entry].level is none and after[entry].level is not none)
+    expect freed.is_empty() or reason is not :too_few_teachers | :all_settled
+  }
+}
+
 // ## Partners who are nearly used up
 
 fn Evening.check_ends_with_everyone_seen(edit self) {
