@@ -90,6 +90,9 @@ None.
   until the organizer adds people, shortens a list of students, lowers the requirement or withdraws
   them. That counts only the couples that a teacher may watch. If there are enough partners, but the
   lists rule out too many of them, the status is `too_few_teachers`.
+- If clearing the lists would let someone be seen enough in a role, a round's `too_few_teachers` blames
+  the lists, and names the lowest-numbered such dancer and that role. That's so even if their other
+  role would still be held up. Like a status, it doesn't look at how many rounds are left.
 - A boundary is halfway between the strongest of one class and the weakest of the next. A dancer is
   near it if it's within their `uncertainty`. A settled dancer is called again if it moves near them.
   Boundaries come from the starting classes, which are those that the estimates alone give.
@@ -97,7 +100,8 @@ None.
   whoever the partner was.
 - While a role doesn't fit the levels' limits it has no boundaries, and nobody in it has a level, even
   if they're `decided`. It also doesn't fit if later limits or withdrawals leave no way to honor its
-  decisions.
+  decisions. The draft, publishing and the next round blame those decisions if it would fit with none,
+  and otherwise its number of dancers.
 - A place that two levels have an equal claim to goes to the lower level. Of two dancers with exactly
   the same estimate, the one who registered first counts as the stronger, in the standings, the draft
   and the classes.

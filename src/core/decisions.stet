@@ -29,7 +29,10 @@ pub fn decide(audition: Audition, rounds: [Round], entry: Entry, decision: Decis
   decided = with_decision(audition, entry, decision)
   so_far = Standings.of(decided, rounds)
   if so_far.entries[entry].status is not :decided { fail Refusal.not_seen_enough(entry) }
-  if so_far.misfits.has(entry.role) { fail Refusal.does_not_fit(entry.role) }
+  if so_far.misfits.has(entry.role) {
+    fail Refusal.does_not_fit(entry.role, placement.cause_of_misfit(decided, entry.role))
+  }
+
   decided
 }
 

@@ -28,16 +28,17 @@ pub fn Placement.level_of(self, entry: Entry) -> Size? {
   @classes(entry.role).find_where(class => class.has(entry.dancer))
 }
 
-pub type Refusal = not_seen_enough(Entry) | does_not_fit(Role)
+// Why a role doesn't fit the levels' limits.
+pub type Cause = headcount | decisions
+
+pub type Refusal = not_seen_enough(Entry) | does_not_fit(Role, Cause)
 
 pub fn place(audition: Audition, rounds: [Round]) -> Placement {
   // It refuses only if someone hasn't been seen enough, or a role can't fit the levels' limits.
   claim succeeds == (is_ready(audition, rounds, :leader) and is_ready(audition, rounds, :follower))
 
-  // It blames the number of dancers in a role only if the levels have no room for that many.
-  claim if fails :does_not_fit(role) {
-    not classes.has_room(audition.setup.levels, audition.dancers_in(role).size)
-  }
+  // A role that's blamed doesn't fit, and the fault is said to be where it is.
+  claim if fails :does_not_fit(role, cause) { is_to_blame(cause, audition, role) }
 
   // Nobody is placed until they've been seen with enough partners and teachers, in that role.
   claim if succeeds {
@@ -95,8 +96,10 @@ pub fn place(audition: Audition, rounds: [Round]) -> Placement {
   check_seen_enough(audition, rounds, :leader)
   check_seen_enough(audition, rounds, :follower)
   fitted = estimate_for(audition, rounds)
-  leaders = final_classes(audition, fitted, :leader) else fail Refusal.does_not_fit(:leader)
-  followers = final_classes(audition, fitted, :follower) else fail Refusal.does_not_fit(:follower)
+  leaders = final_classes(audition, fitted, :leader)
+    else fail Refusal.does_not_fit(:leader, cause_of_misfit(audition, :leader))
+  followers = final_classes(audition, fitted, :follower)
+    else fail Refusal.does_not_fit(:follower, cause_of_misfit(audition, :follower))
   prove identical(fitted, estimate_for(audition, rounds))
   prove classes_for(audition, estimate_for(audition, rounds), :leader) is some(starting)
     and moves_only_if_forced(leaders, starting, audition, :leader)
@@ -237,6 +240,23 @@ pub spec fn fits(audition: Audition, role: Role) -> Bool {
       <= undecided_among(dancers, audition, role).size
     and undecided_among(dancers, audition, role).size
       <= positions.sum(at => levels[at].max_per_role - decided_into(at, audition, role).size)
+}
+
+// The decisions are to blame if the role would fit with none, and otherwise its headcount is.
+pub spec fn is_to_blame(cause: Cause, audition: Audition, role: Role) -> Bool {
+  opaque
+
+  not fits(audition, role)
+    and (cause is :decisions)
+      == classes.has_room(audition.setup.levels, audition.dancers_in(role).size)
+}
+
+// For a role that doesn't fit.
+pub fn cause_of_misfit(audition: Audition, role: Role) -> Cause {
+  claim fits(audition, role) or is_to_blame(result, audition, role)
+
+  undecided = classes.divide(audition.setup.levels, audition.dancers_in(role))
+  if undecided is none { :headcount } else { :decisions }
 }
 
 spec fn decided_into(level: Int, audition: Audition, role: Role) -> [DancerNumber] {

@@ -47,7 +47,9 @@ test "someone who withdraws isn't placed, but still counts as a partner" {
   expect placement == Placement { leaders: [[2, 1]], followers: [[4]] }
   expect placement.level_of(follower(3)) is none
 
-  expect place(audition_of(needing(2, 2), "LL-F", 2), two_songs()) fails :does_not_fit(:follower)
+  expect place(audition_of(needing(2, 2), "LL-F", 2), two_songs()) fails :does_not_fit(
+    :follower, :headcount,
+  )
 }
 
 test "someone in both roles can be in a different level for each" {
@@ -161,7 +163,7 @@ test "a decided dancer takes that level in that role alone, and another makes ro
   expect place(audition, rounds) == Placement { leaders: [[1], [2]], followers: [[1], [2]] }
 
   audition.decisions[leader(2)] = Decision { level: "Lower" }
-  expect place(audition, rounds) fails :does_not_fit(:leader)
+  expect place(audition, rounds) fails :does_not_fit(:leader, :decisions)
 }
 
 test "a decision doesn't place someone who hasn't been seen enough" {

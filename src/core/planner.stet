@@ -3,10 +3,9 @@ part proofs/planner
 
 import ./attention
 import ./audition { Audition, DancerNumber, Entry, Role }
-import ./classes
 import ./fairness
 import ./pairing
-import ./placement
+import ./placement { Cause }
 import ./rotation
 import ./round { Couple, Round }
 import ./setup { Setup, max_rounds }
@@ -18,7 +17,8 @@ pub type NoRound =
   | all_settled
   | too_few_partners
   | too_few_teachers
-  | does_not_fit(Role)
+  | held_up_by_lists(Entry)
+  | does_not_fit(Role, Cause)
   | too_many_rounds
 
 pub fn next_round(audition: Audition, rounds: [Round]) -> Round {
@@ -34,10 +34,8 @@ pub fn next_round(audition: Audition, rounds: [Round]) -> Round {
       and placement.is_ready(audition, rounds, :follower)
   }
 
-  // It blames the number of dancers in a role only if the levels have no room for that many.
-  claim if fails :does_not_fit(role) {
-    not classes.has_room(audition.setup.levels, audition.dancers_in(role).size)
-  }
+  // A role that's blamed doesn't fit, and the fault is said to be where it is.
+  claim if fails :does_not_fit(role, cause) { placement.is_to_blame(cause, audition, role) }
 
   // Everyone dances a role that they're registered for, so nobody who has withdrawn is called.
   claim if succeeds {
@@ -73,7 +71,10 @@ pub fn next_round(audition: Audition, rounds: [Round]) -> Round {
   }
 
   so_far = Standings.of(audition, rounds)
-  if so_far.entries.all((_, standing) => standing.status.urgency == 0) { fail why_finished(so_far) }
+  if so_far.entries.all((_, standing) => standing.status.urgency == 0) {
+    fail why_finished(so_far, audition, rounds)
+  }
+
   teachers = audition.watching_teachers()
   if teachers.is_empty() { fail NoRound.too_few_teachers }
   if rounds.size >= max_rounds { fail NoRound.too_many_rounds }
@@ -175,15 +176,34 @@ fn is_everyone_paired(called: Sides, couples: [Couple]) -> Bool {
     and called.followers.assessed.all(dancer => couples.any(couple => couple.follower == dancer))
 }
 
-fn why_finished(so_far: Standings) -> NoRound {
+fn why_finished(so_far: Standings, audition: Audition, rounds: [Round]) -> NoRound {
   claim if result is :all_settled {
     so_far.misfits.is_empty() and every _, standing in so_far.entries {
       standing.status is not :too_few_partners | :too_few_teachers
     }
   }
 
+  claim if result is :does_not_fit(role, cause) {
+    so_far.misfits.has(role)
+      and (placement.fits(audition, role) or placement.is_to_blame(cause, audition, role))
+  }
+
   statuses = so_far.entries.map((_, standing) => standing.status)
   if statuses.has(:too_few_partners) { return :too_few_partners }
-  if statuses.has(:too_few_teachers) { return :too_few_teachers }
-  if so_far.misfits.first() is some(role) { :does_not_fit(role) } else { :all_settled }
+  if statuses.has(:too_few_teachers) {
+    entry = first_freed_without_lists(audition, rounds) else return :too_few_teachers
+    return :held_up_by_lists(entry)
+  }
+
+  role = so_far.misfits.first() else return :all_settled
+  :does_not_fit(role, placement.cause_of_misfit(audition, role))
+}
+
+// The lowest-numbered dancer who would need seeing if no students were listed. It's for when nobody
+// does as things are.
+fn first_freed_without_lists(take audition: Audition, rounds: [Round]) -> Entry? {
+  for edit teacher in audition.teachers { teacher.students.clear() }
+  entries = Standings.of(audition, rounds).entries
+  freed = entries.keys().filter(entry => entries[entry].status is :needs_seeing)
+  freed.min_by(entry => entry.dancer)
 }

@@ -434,7 +434,7 @@ test "a matching that leaves out someone who is being assessed is caught" {
 }
 
 test "there's no round without dancers, partners or teachers" {
-  expect next_round(audition_of(two_levels(), "", 2), []) fails :does_not_fit(:leader)
+  expect next_round(audition_of(two_levels(), "", 2), []) fails :does_not_fit(:leader, :headcount)
   expect next_round(audition_of(two_levels(), "LLFF", 2), []) fails :too_few_partners
   expect next_round(audition_of(two_levels(), "LLLFFF", 1), []) fails :too_few_teachers
 }
@@ -724,6 +724,19 @@ test "whatever the lists, no whole rotation goes by without a step toward being 
   }
 }
 
+test "the dancer who is named is the lowest of either role whom clearing the lists would help" {
+  var audition = audition_of(Setup { ..one_look(), max_songs: 1 }, "FLLF", 2)
+  audition.teachers[0].students = Set.of([1, 2])
+  audition.teachers[1].is_watching = false
+  rounds = songs_of([(3, 4)]) + [round_of([rated(2, (3, 4), (5, 5))])]
+  expect next_round(audition, rounds) fails :held_up_by_lists(Entry { dancer: 1, role: :follower })
+
+  // Teacher 2 saw dancer 2 before going home, but nothing would give dancer 1 a second teacher.
+  audition.setup.required_teachers = 2
+  later = rounds + [round_of([rated(2, (2, 4), (5, 5))])]
+  expect next_round(audition, later) fails :held_up_by_lists(Entry { dancer: 2, role: :leader })
+}
+
 test "the lists are blamed exactly when clearing them gets someone seen enough" {
   set_time_limit(120s)
   for seed in 0..1_000 {
@@ -738,7 +751,11 @@ test "the lists are blamed exactly when clearing them gets someone seen enough" 
     after = Standings.of(evening.audition, evening.rounds).entries
     freed =
       before.keys().filter(entry => before[entry].level is none and after[entry].level is not none)
-    expect freed.is_empty() or reason is not :too_few_teachers | :all_settled
+    if reason is :held_up_by_lists(named) {
+      expect freed.has(named) and freed.all(entry => entry.dancer >= named.dancer)
+    } else {
+      expect freed.is_empty()
+    }
   }
 }
 

@@ -68,7 +68,7 @@ fn entry_in(audition: Audition, dancer: DancerNumber, role: Role) -> Entry {
 }
 
 fn error_for(refusal: Refusal) -> error.Error {
-  :does_not_fit(role) = refusal else return results.error_for(refusal)
+  :does_not_fit(role, _) = refusal else return results.error_for(refusal)
   error.conflict(
     "With this decision, no classes of {role}s could meet the levels' limits.",
     code: "does_not_fit",

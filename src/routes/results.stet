@@ -133,7 +133,7 @@ pub fn error_for(refusal: Refusal) -> error.Error {
       "Dancer {dancer} hasn't been seen enough as a {role}.",
       code: "not_seen_enough",
     )
-    :does_not_fit(role) => rounds.does_not_fit(role)
+    :does_not_fit(role, cause) => rounds.does_not_fit(role, cause)
   }
 }
 

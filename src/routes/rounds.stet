@@ -3,7 +3,8 @@ import error
 import json { Json }
 import server/http { Request, Response, SignedIn }
 import server/verbs { Verbs }
-import /src/core/audition { Audition, Person, Role }
+import /src/core/audition { Audition, Entry, Person, Role }
+import /src/core/placement { Cause }
 import /src/core/planner { NoRound }
 import /src/core/round { Round, RoundNumber, Scores }
 import /src/core/setup { max_rounds }
@@ -73,12 +74,23 @@ fn error_for(reason: NoRound) -> error.Error {
       code: "too_few_partners",
     )
     :too_few_teachers => error.conflict("Too few teachers are watching.", code: "too_few_teachers")
-    :does_not_fit(role) => does_not_fit(role)
+    :held_up_by_lists(Entry { dancer, role }) => error.conflict(
+      "Dancer {dancer} can't be seen enough as a {role}, because of the teachers' lists of students.",
+      code: "too_few_teachers",
+    )
+    :does_not_fit(role, cause) => does_not_fit(role, cause)
     :too_many_rounds =>
       error.conflict("An audition has at most {max_rounds} rounds.", code: "too_many_rounds")
   }
 }
 
-pub fn does_not_fit(role: Role) -> error.Error {
-  error.conflict("The number of {role}s doesn't fit the levels' limits.", code: "does_not_fit")
+pub fn does_not_fit(role: Role, cause: Cause) -> error.Error {
+  match cause {
+    :headcount =>
+      error.conflict("The number of {role}s doesn't fit the levels' limits.", code: "does_not_fit")
+    :decisions => error.conflict(
+      "The {role}s' decisions can't be honored within the levels' limits.",
+      code: "does_not_fit",
+    )
+  }
 }
