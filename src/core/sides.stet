@@ -491,6 +491,10 @@ fn find_everyone_a_partner(
 
   var must_stay = Set<DancerNumber>()
   for at, dancer in reverse by_loss {
+    invariant if every each, role in old roles { audition.has(Entry { dancer: each, role }) } {
+      every each, role in roles { audition.has(Entry { dancer: each, role }) }
+    }
+
     entry = Entry { dancer, role: roles[dancer] }
     if so_far.urgency(entry) == 0 { continue }
 
@@ -511,6 +515,8 @@ fn find_everyone_a_partner(
     partner = partner_among(preferred, other, roles, by_loss[..at], must_stay)
       else partner_among(useful, other, roles, by_loss[..at], must_stay)
       else continue
+    prove possible.has(partner)
+    prove audition.has(Entry { dancer: partner, role: other })
     roles[partner] = other
     must_stay.extend([dancer, partner])
   }
