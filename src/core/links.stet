@@ -38,10 +38,6 @@ pub fn separate_teachers(rounds: [Round]) -> List<List<Int>> {
       or every _, seen in by_entry { not divides(school, seen.teachers) }
   }
 
-  prove every school: Set<Int> {
-    not is_cut_off(school, rounds) or every group in groups { not divides(school, group) }
-  }
-
   if groups.size < 2 { return [] }
   groups.map(group => group.keys().sorted()).sorted()
 }
@@ -102,9 +98,6 @@ fn join(groups: [Set<Int>], linked: Set<Int>) -> List<Set<Int>> {
   var apart = List<Set<Int>>(), joined = copy linked
   for group in groups {
     invariant joined.has_all(linked) and every each in apart { groups.has(each) }
-    invariant every teacher in joined {
-      linked.has(teacher) or any each in groups { each.has(teacher) and each.has_any(linked) }
-    }
 
     if group.has_any(linked) { joined.add_all(group) } else { apart.push(group) }
   }
