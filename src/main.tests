@@ -70,23 +70,55 @@ fn role_names(letter: u8) -> List<Text> {
 
 fn Camp.start_round(self, number: Int) -> Reply { @organizer.put("{@path}/rounds/{number}", "") }
 
-// Sends a teacher's scores for one couple in their `view`. Each dancer's score is their own number.
-fn rate_couple(teacher: TestClient, view: Reply, at: Int) -> Reply {
-  (leader, follower) =
-    (view.int_at("couples.{at}.leader.number"), view.int_at("couples.{at}.follower.number"))
-  body = json.object().put("leader", leader).put("follower", follower).finish()
-  teacher.put("/teacher/rounds/{view.int_at("round")}/couples/{leader}", body)
+// What the teachers give each dancer as a leader and as a follower, from dancer 1 up. Anyone who is
+// past the end of a list gets 5.
+data Scores { leading: List<Int> = [], following: List<Int> = [] }
+
+fn in_either_role(scores: [Int]) -> Scores { Scores { leading: scores, following: scores } }
+
+// Sends one teacher's scores for the couple that `leader` leads. The leader's score is first.
+fn Camp.rate(self, round: Int, leader: Int, scores: (Int, Int), teacher: Int = 1) -> Reply {
+  body = json.object().put("leader", scores.0).put("follower", scores.1).finish()
+  @teachers[teacher - 1].put("/teacher/rounds/{round}/couples/{leader}", body)
 }
 
-// Has every teacher rate all of their couples in the latest round.
-fn Camp.rate_all(self) {
-  for teacher in @teachers {
-    view = teacher.get("/teacher")
-    for at in 0..view.int_at("couples.size") {
-      expect rate_couple(teacher, view, at).status() == 204
+// Has every teacher, or just the one who is named, rate all of their couples in a round.
+fn Camp.score(self, round: Int, scores: Scores = Scores {}, only_teacher: Int? = none) {
+  for teacher in 1..=@teachers.size {
+    if only_teacher is some(named) and named != teacher { continue }
+    view = @teachers[teacher - 1].get("/teacher/rounds/{round}")
+    followers = numbers_in(view, "couples", "follower.number")
+    for at, leader in numbers_in(view, "couples", "leader.number") {
+      given =
+        (scores.leading.get(leader - 1) else 5, scores.following.get(followers[at] - 1) else 5)
+      expect @rate(round, leader, given, teacher).status() == 204
     }
   }
 }
+
+// Starts a round, scores it and returns it.
+fn Camp.play(self, number: Int, scores: Scores = Scores {}) -> Reply {
+  round = @start_round(number)
+  expect round.status() == 201
+  @score(number, scores)
+  round
+}
+
+// Plays the rounds that are left, and returns the refusal that ends them.
+fn Camp.play_to_the_end(self, scores: Scores = Scores {}) -> Reply {
+  var number = @round_count()
+  loop {
+    number += 1
+    round = @start_round(number)
+    if round.status() != 201 { return round }
+    @score(number, scores)
+  }
+}
+
+fn Camp.round_count(self) -> Int { @organizer.get(@path).int_at("rounds") }
+
+// Each dancer's score is their own number.
+const by_number = in_either_role([1, 2, 3, 4, 5, 6, 7, 8, 9, 10])
 
 fn Camp.publish(self) -> Reply { @organizer.put("{@path}/classes", "") }
 
@@ -278,33 +310,6 @@ test "when three requests start the same round, it starts once" with scenarios {
 
 // ## Dancers in both roles
 
-// A camp in which dancer 1 has both roles, 2 to 4 take `scarce`, and 5 to 10 take the other role.
-// In `scarce`, dancers 1 to 4 always get `scores`. Every other score is 5.
-data LopsidedCamp { camp: Camp, scarce: Text, scores: [Int; 4] }
-
-fn open_lopsided_camp(scarce: Str, scores: [Int; 4]) -> LopsidedCamp {
-  roles = if scarce == "leader" { "BLLLFFFFFF" } else { "BFFFLLLLLL" }
-  LopsidedCamp { camp: open_camp("ann", one_look, roles, 1), scarce, scores }
-}
-
-// Starts a round, and has the teacher rate all of their couples.
-fn LopsidedCamp.play(self, number: Int) -> Reply {
-  round = @camp.start_round(number)
-  if round.status() != 201 { return round }
-
-  teacher = @camp.teachers[0]
-  view = teacher.get("/teacher")
-  for at in 0..view.int_at("couples.size") {
-    score = @scores[view.int_at("couples.{at}.{@scarce}.number") - 1]
-    (lead, follow) = if @scarce == "leader" { (score, 5) } else { (5, score) }
-    path = "/teacher/rounds/{number}/couples/{view.int_at("couples.{at}.leader.number")}"
-    body = json.object().put("leader", lead).put("follower", follow).finish()
-    expect teacher.put(path, body).status() == 204
-  }
-
-  round
-}
-
 fn Camp.status_of(self, dancer: Int, role: Str) -> Text { @standing_of(dancer, role, "status") }
 
 fn Camp.standing_of(self, dancer: Int, role: Str, field: Str) -> Text {
@@ -319,18 +324,21 @@ fn dancing_as(role: Str, round: Reply) -> List<Int> {
 
 test "someone whose turn it is to sit out dances their other role before a helper does"
     with scenarios {
-  (scarce, crowded) = each(("leader", "follower"), ("follower", "leader"))
+  // Dancer 1 has both roles, 2 to 4 take the scarce one, and 5 to 10 take the crowded one.
+  (roles, scarce, crowded, scores) = each(
+    ("BLLLFFFFFF", "leader", "follower", Scores { leading: [5, 5, 1, 10] }),
+    ("BFFFLLLLLL", "follower", "leader", Scores { following: [5, 5, 1, 10] }),
+  )
   is_restarted = each(false, true)
   with_server(() => {
-    evening = open_lopsided_camp(scarce, [5, 5, 1, 10])
-    camp = evening.camp
-    first = evening.play(1)
+    camp = open_camp("ann", one_look, roles, 1)
+    first = camp.play(1, scores)
     expect dancing_as(scarce, first) == [1, 2, 3, 4] and numbers_in(first, "sitting_out") == [5, 6]
     expect camp.status_of(1, scarce) == "near_boundary"
     expect camp.status_of(1, crowded) == "needs_seeing"
     expect camp.status_of(3, scarce) == "settled" and camp.status_of(4, scarce) == "settled"
 
-    second = evening.play(2)
+    second = camp.play(2, scores)
     expect dancing_as(scarce, second) == [1, 2, 3, 4]
     expect numbers_in(second, "sitting_out") == [7, 8]
     at = numbers_in(second, "couples", "{scarce}.number").find(1) else panic("they dance")
@@ -346,23 +354,22 @@ test "someone whose turn it is to sit out dances their other role before a helpe
     }
 
     // That song was their turn off in the crowded role.
-    expect dancing_as(crowded, evening.play(3)).has(1)
+    expect dancing_as(crowded, camp.play(3, scores)).has(1)
 
-    var number = 4
-    while evening.play(number).status() == 201 { number += 1 }
-    expect camp.start_round(number).text_at("error") == "all_settled"
+    expect camp.play_to_the_end(scores).text_at("error") == "all_settled"
     expect camp.publish().status() == 201
   })
 }
 
 test "someone who is settled in their other role crosses over to partner a sitter" with scenarios {
   with_server(() => {
-    evening = open_lopsided_camp("leader", [1, 5, 5, 10])
-    expect evening.play(1).status() == 201
-    expect evening.camp.status_of(1, "leader") == "settled"
+    camp = open_camp("ann", one_look, "BLLLFFFFFF", 1)
+    scores = Scores { leading: [1, 5, 5, 10] }
+    _ = camp.play(1, scores)
+    expect camp.status_of(1, "leader") == "settled"
 
-    expect floor_of(evening.play(2), "leader") is ([1, 2, 3, 4], _, [7, 8])
-    expect dancing_as("follower", evening.play(3)).has(1)
+    expect floor_of(camp.play(2, scores), "leader") is ([1, 2, 3, 4], _, [7, 8])
+    expect dancing_as("follower", camp.play(3, scores)).has(1)
   })
 }
 
@@ -375,31 +382,14 @@ fn floor_of(round: Reply, role: Str) -> (List<Int>, List<Int>, List<Int>) {
 // With one level there's no boundary, so one rating settles a dancer in that role.
 const one_level = one_look.replace(`{"name":"Lower"},`, "")
 
-// Starts a round, in which each teacher gives 5 and 5 to all of their couples.
-fn Camp.play_evenly(self, number: Int) -> Reply {
-  round = @start_round(number)
-  expect round.status() == 201
-  @rate_evenly(number)
-  round
-}
-
-fn Camp.rate_evenly(self, number: Int) {
-  for teacher in @teachers {
-    for leader in numbers_in(teacher.get("/teacher"), "couples", "leader.number") {
-      path = "/teacher/rounds/{number}/couples/{leader}"
-      expect teacher.put(path, `{"leader":5,"follower":5}`).status() == 204
-    }
-  }
-}
-
 test "the floor stays full when everyone in the scarce role also has the other" with scenarios {
   (roles, scarce) = each(("BBFFFF", "leader"), ("BBLLLL", "follower"))
   with_server(() => {
     camp = open_camp("ann", one_level, roles, 1)
-    expect floor_of(camp.play_evenly(1), scarce) == ([1, 2], [5, 6], [3, 4])
-    expect floor_of(camp.play_evenly(2), scarce) == ([1, 2], [3, 4], [])
+    expect floor_of(camp.play(1), scarce) == ([1, 2], [5, 6], [3, 4])
+    expect floor_of(camp.play(2), scarce) == ([1, 2], [3, 4], [])
 
-    last_two = [3, 4].map(number => floor_of(camp.play_evenly(number), scarce))
+    last_two = [3, 4].map(number => floor_of(camp.play(number), scarce))
     expect last_two.sorted() == [([1], [2], []), ([2], [1], [])]
     expect camp.start_round(5).text_at("error") == "all_settled"
   })
@@ -409,8 +399,8 @@ test "the last in line gets the place that a settled dancer makes by crossing" w
   is_restarted = each(false, true)
   with_server(() => {
     camp = open_camp("ann", one_level, "BLFFFFF", 1)
-    expect floor_of(camp.play_evenly(1), "leader") == ([1, 2], [6, 7], [3, 4, 5])
-    expect floor_of(camp.play_evenly(2), "leader") == ([1, 2], [4, 5], [3])
+    expect floor_of(camp.play(1), "leader") == ([1, 2], [6, 7], [3, 4, 5])
+    expect floor_of(camp.play(2), "leader") == ([1, 2], [4, 5], [3])
     expect camp.dancers[0].get("/dancer").text_at("next.role") == "leader"
 
     if is_restarted {
@@ -419,8 +409,8 @@ test "the last in line gets the place that a settled dancer makes by crossing" w
     }
 
     // That song was their turn off as a follower, and their scores in it count as a leader's.
-    expect floor_of(camp.play_evenly(3), "leader") == ([2], [3], [1])
-    expect floor_of(camp.play_evenly(4), "leader") == ([2], [1], [])
+    expect floor_of(camp.play(3), "leader") == ([2], [3], [1])
+    expect floor_of(camp.play(4), "leader") == ([2], [1], [])
     expect camp.start_round(5).text_at("error") == "all_settled"
     standings = camp.organizer.get("{camp.path}/standings")
     at = numbers_in(standings, "leaders", "dancer.number").find(1) else panic("they lead")
@@ -432,9 +422,9 @@ test "someone who is settled in their other role doesn't cross just to replace a
     with scenarios {
   with_server(() => {
     camp = open_camp("ann", one_level, "BLFFF", 1)
-    expect floor_of(camp.play_evenly(1), "leader") == ([1, 2], [4, 5], [3])
-    expect floor_of(camp.play_evenly(2), "leader") == ([2], [3], [1])
-    expect floor_of(camp.play_evenly(3), "leader") == ([2], [1], [])
+    expect floor_of(camp.play(1), "leader") == ([1, 2], [4, 5], [3])
+    expect floor_of(camp.play(2), "leader") == ([2], [3], [1])
+    expect floor_of(camp.play(3), "leader") == ([2], [1], [])
   })
 }
 
@@ -442,7 +432,7 @@ test "helpers in both roles take the one that's short of dancers" with scenarios
   role = each("leader", "follower")
   with_server(() => {
     camp = open_camp("ann", one_level, "BB", 1)
-    for number in 1..=2 { _ = camp.play_evenly(number) }
+    for number in 1..=2 { _ = camp.play(number) }
     expect camp.start_round(3).text_at("error") == "all_settled"
 
     latecomer = json.object().put("name", "Dee").put("roles", [role]).finish()
@@ -450,7 +440,7 @@ test "helpers in both roles take the one that's short of dancers" with scenarios
       expect camp.organizer.post("{camp.path}/dancers", latecomer).status() == 201
     }
 
-    expect floor_of(camp.play_evenly(3), role) == ([3, 4], [1, 2], [])
+    expect floor_of(camp.play(3), role) == ([3, 4], [1, 2], [])
   })
 }
 
@@ -491,15 +481,14 @@ test "teachers rate at the same time, and whatever fails an acknowledged score i
   with_server(() => {
     camp = open_camp("ann", one_look, "LF", 3)
     expect camp.start_round(1).int_at("couples.0.watches.size") == 3
-    views = camp.teachers.map(teacher => teacher.get("/teacher"))
-    replies = simulate(() => tasks.map_index(3, at => rate_couple(camp.teachers[at], views[at], 0)))
+    replies = simulate(() => tasks.map_index(3, at => camp.rate(1, 1, (1, 2), teacher: at + 1)))
     for at, reply in replies {
       if reply.end is :status(204) {
         expect camp.teachers[at].get("/teacher").int_at("couples.0.scores.follower") == 2
       }
     }
 
-    camp.rate_all()
+    camp.score(1, by_number)
     expect not camp.organizer.get("{camp.path}/rounds/1").contains("null")
   })
 }
@@ -508,13 +497,12 @@ test "nobody but the organizer can tell what score a teacher gave" with scenario
   in_two_worlds(worlds => {
     camp = open_camp("ann", one_look, "LF", 2)
     expect camp.start_round(1).status() == 201
-    (tom, path) = (camp.teachers[0], "/teacher/rounds/1/couples/1")
     outsiders = camp.dancers + [camp.teachers[1], sign_up("bo"), anonymous()]
     _ = worlds.secretly_either(
-      owner: tom,
+      owner: camp.teachers[0],
       outsiders,
-      () => tom.put(path, `{"leader":9,"follower":2}`),
-      () => tom.put(path, `{"leader":3,"follower":8}`),
+      () => camp.rate(1, 1, (9, 2)),
+      () => camp.rate(1, 1, (3, 8)),
     )
 
     camp.try_organizers_writes(outsiders)
@@ -528,7 +516,7 @@ test "the standings give a level only to those who have been seen enough" with s
     camp = open_camp("ann", one_look, "FLFLF", 1)
     expect camp.organizer.get("{camp.path}/standings").json_at("teachers.0.strictness") == "0"
     expect camp.start_round(1).int_at("sitting_out.0.number") == 1
-    camp.rate_all()
+    camp.score(1, by_number)
 
     standings = camp.organizer.get("{camp.path}/standings")
     expect standings.int_at("leaders.0.dancer.number") == 4
@@ -551,13 +539,7 @@ test "a whole evening, from the first song to the classes" with scenarios {
     expect camp.publish().text_at("error") == "not_seen_enough"
     expect camp.organizer.get("{camp.path}/classes").text_at("error") == "not_published"
 
-    var number = 1
-    while camp.start_round(number).status() == 201 {
-      camp.rate_all()
-      number += 1
-    }
-
-    expect camp.start_round(number).text_at("error") == "all_settled"
+    expect camp.play_to_the_end(by_number).text_at("error") == "all_settled"
     expect camp.dancers[4].get("/dancer").json_at("placement") == "null"
     expect camp.publish().status() == 201
 
@@ -578,8 +560,7 @@ test "a whole evening, from the first song to the classes" with scenarios {
 test "published classes are final" with scenarios {
   with_server(() => {
     camp = open_camp("ann", one_look, "LLFFF", 1)
-    expect camp.start_round(1).status() == 201
-    camp.rate_all()
+    _ = camp.play(1, by_number)
 
     // The follower who sat out goes home, and no longer holds up the others.
     (ann, path, withdrawn) = (camp.organizer, camp.path, `{"name":"Dee","roles":[]}`)
@@ -593,7 +574,7 @@ test "published classes are final" with scenarios {
       ann.put("{path}/setup", two_levels),
       ann.put("{path}/dancers/1", withdrawn),
       ann.post("{path}/teachers", `{"name":"Uma"}`),
-      rate_couple(camp.teachers[0], camp.teachers[0].get("/teacher"), 0),
+      camp.rate(1, 1, (5, 5)),
     ] {
       expect refused.text_at("error") == "published"
     }
@@ -607,8 +588,7 @@ test "published classes are final" with scenarios {
 test "classes that would be too small aren't published" with scenarios {
   with_server(() => {
     camp = open_camp("ann", one_look, "LF", 1)
-    expect camp.start_round(1).status() == 201
-    camp.rate_all()
+    _ = camp.play(1, by_number)
     expect camp.publish().text_at("message")
       == "The number of leaders doesn't fit the levels' limits."
     expect camp.start_round(2).text_at("error") == "does_not_fit"
@@ -619,8 +599,7 @@ test "a latecomer who registers as the classes are published is either waited fo
     with scenarios {
   with_server(() => {
     camp = open_camp("ann", one_look, "LLFF", 1)
-    expect camp.start_round(1).status() == 201
-    camp.rate_all()
+    _ = camp.play(1, by_number)
     statuses = simulate(only: [], () => tasks.map_index(2, at => {
       if at == 0 { return camp.publish().status() }
       camp.organizer.post("{camp.path}/dancers", `{"name":"Dee","roles":["leader"]}`).status()
@@ -641,25 +620,12 @@ fn setup_with(levels: Str) -> Text {
   one_look.replace(`[{"name":"Lower"},{"name":"Upper"}]`, "{levels},\"couples_per_teacher\":10")
 }
 
-// Plays a song in which each leader scores their number plus 2, and each follower 5.
-fn Camp.play_by_number(self, number: Int) -> Reply {
-  round = @start_round(number)
-  expect round.status() == 201
-  for leader in numbers_in(round, "couples", "leader.number") {
-    expect @score_leader(number, leader, leader + 2).status() == 204
-  }
-
-  round
-}
-
-fn Camp.score_leader(self, round: Int, leader: Int, score: Int) -> Reply {
-  body = json.object().put("leader", score).put("follower", 5).finish()
-  @teachers[0].put("/teacher/rounds/{round}/couples/{leader}", body)
-}
+// Each leader scores their number plus 2, and each follower 5.
+const rising_leaders = Scores { leading: [3, 4, 5, 6, 7, 8, 9, 10] }
 
 fn after_one_song(levels: Str = three_levels, roles: Str = six_couples) -> Camp {
   camp = open_camp("ann", setup_with(levels), roles, 1)
-  _ = camp.play_by_number(1)
+  _ = camp.play(1, rising_leaders)
   camp
 }
 
@@ -717,7 +683,7 @@ test "a decision that's refused changes nothing" with scenarios {
     expect is_conflict(camp.decide(2, "Mid"), "not_seen_enough")
     expect camp.verdict_on(2) == `"needs_seeing" null null`
 
-    _ = camp.play_by_number(1)
+    _ = camp.play(1, rising_leaders)
     expect camp.decide(3, "Mid").status() == 204
     before = camp.standings()
     for (dancer, role) in [(13, "leader"), (501, "leader"), (2, "follower"), (2, "judge")] {
@@ -852,7 +818,7 @@ test "a later score doesn't undo a decision" with scenarios {
   with_server(() => {
     camp = after_one_song()
     camp.decide_all([2], "Mid")
-    expect camp.score_leader(1, 2, 10).status() == 204
+    expect camp.rate(1, 2, (10, 5)).status() == 204
     expect camp.drafted() == [[1, 3], [2, 4, 5], [6]]
     expect camp.moves() == ["2 leader High Mid decision"]
 
@@ -938,7 +904,7 @@ test "a decision keeps its level's name, waits for new requirements and ends wit
     expect camp.verdict_on(2) == `"needs_seeing" null {"level":"Mid","reason":null}`
     expect is_conflict(camp.draft(), "not_seen_enough") and camp.draft().body == camp.publish().body
 
-    _ = camp.play_by_number(2)
+    _ = camp.play(2, rising_leaders)
     camp.set_roles(2, ["leader"])  // A new name changes nothing.
     expect camp.status_of(2, "leader") == "decided" and camp.drafted() == [[1], [2, 3, 4], [5, 6]]
 
@@ -951,12 +917,12 @@ test "a decision keeps its level's name, waits for new requirements and ends wit
 test "a decision doesn't reach the dancer's other role" with scenarios {
   with_server(() => {
     camp = open_camp("ann", setup_with(three_levels + `,"max_songs":1`), "BLLLLLFFFFFF", 1)
-    expect dancing_as("leader", camp.play_by_number(1)).has(1)
+    expect dancing_as("leader", camp.play(1, rising_leaders)).has(1)
     camp.decide_all([1], "High")
     expect camp.verdict_on(1, "follower") == `"needs_seeing" null null`
     expect is_conflict(camp.decide(1, "High", "follower"), "not_seen_enough")
 
-    expect dancing_as("follower", camp.play_by_number(2)).has(1)
+    expect dancing_as("follower", camp.play(2, rising_leaders)).has(1)
     expect camp.drafted() == [[2], [3, 4], [1, 5, 6]]
     expect camp.moves() == ["1 leader Low High decision"]
 
@@ -1032,8 +998,7 @@ test "a list of students that's refused changes nothing" with scenarios {
     }
 
     expect camp.give_students("[1]", teacher: 4).status() == 404
-    expect camp.start_round(1).status() == 201
-    camp.rate_all()
+    _ = camp.play(1, by_number)
     expect camp.publish().status() == 201
     expect is_conflict(camp.give_students("[1]"), "published")
     expect camp.roster().body == before.body
@@ -1071,11 +1036,11 @@ test "a teacher doesn't watch their student's couple, and can't score it" with s
   with_server(() => {
     camp = open_camp("ann", one_class, "LLLFFF", 3)
     expect camp.give_students("[1]").status() == 200
-    round = camp.play_evenly(1)
+    round = camp.play(1)
     expect round.int_at("couples.size") == 3
     expect camp.watched("leader") == [[2, 3], [1, 2, 3], [1, 2, 3]]
 
-    refused = camp.score_leader(1, 1, 5)
+    refused = camp.rate(1, 1, (5, 5))
     expect refused.status() == 404 and refused.text_at("error") == "not_watching"
     partner = round.int_at("couples.0.follower.number")
     expect camp.teacher_counts()
@@ -1089,7 +1054,7 @@ test "a teacher steps aside for a student in both of their roles" with scenarios
     camp = open_camp("ann", one_class, "BLLFFF", 3)
     expect camp.give_students("[1]").status() == 200
     for (number, role) in [(1, "leader"), (2, "follower")] {
-      expect dancing_as(role, camp.play_evenly(number)).has(1)
+      expect dancing_as(role, camp.play(number)).has(1)
       expect camp.watched(role).map(dancers => dancers.has(1)) == [false, true, true]
     }
 
@@ -1101,7 +1066,7 @@ test "a teacher who steps aside is given another couple" with scenarios {
   with_server(() => {
     camp = open_camp("ann", one_class.replace(":10", ":1"), "LLLFFF", 3)
     expect camp.give_students("[1,2]").status() == 200
-    _ = camp.play_evenly(1)
+    _ = camp.play(1)
     expect camp.watched("leader") == [[3], [1], [2]]
   })
 }
@@ -1113,19 +1078,19 @@ test "a change to a list applies from the next round" with scenarios {
     expect camp.give_students("[4]").status() == 200
     expect camp.organizer.get("{camp.path}/rounds/1").body == first.body
     expect camp.start_round(1).body == first.body
-    camp.rate_evenly(1)
+    camp.score(1)
     expect camp.watched("follower")[0] == [4, 5, 6] and camp.teacher_counts()[3] == 3
 
-    _ = camp.play_evenly(2)
+    _ = camp.play(2)
     expect camp.watched("follower") == [[5, 6], [4, 5, 6], [4, 5, 6]]
 
     // The teacher may still correct what they gave their student in the first round.
     at = numbers_in(first, "couples", "follower.number").find(4) else panic("they dance")
-    expect camp.score_leader(1, first.int_at("couples.{at}.leader.number"), 9).status() == 204
+    expect camp.rate(1, first.int_at("couples.{at}.leader.number"), (9, 5)).status() == 204
 
     before = camp.standings()
     expect camp.give_students("[]").status() == 200 and camp.standings().body == before.body
-    _ = camp.play_evenly(3)
+    _ = camp.play(3)
     expect camp.watched("follower")[0] == [4, 5, 6]
   })
 }
@@ -1135,12 +1100,12 @@ test "a student whom too few may watch holds up the classes, and not the evening
     camp = open_camp("ann", one_class, "LLLFFF", 2)
     expect camp.give_students("[1]").status() == 200
     expect camp.status_of(1, "leader") == "too_few_teachers"
-    for number in 1..=2 { _ = camp.play_evenly(number) }
+    for number in 1..=2 { _ = camp.play(number) }
     expect is_conflict(camp.start_round(3), "too_few_teachers")
     expect camp.publish().text_at("message") == "Dancer 1 hasn't been seen enough as a leader."
 
     expect camp.give_students("[]").status() == 200
-    expect dancing_as("leader", camp.play_evenly(3)) == [1]
+    expect dancing_as("leader", camp.play(3)) == [1]
     expect camp.publish().status() == 201
   })
 }
@@ -1160,11 +1125,11 @@ test "a teacher who has gone home isn't put back to work by a new name or list" 
     unsure = `{"name":"Tim","is_watching":null}`
     expect camp.change_teacher(unsure).status() == 400
     expect camp.organizer.post("{camp.path}/teachers", unsure).status() == 400
-    _ = camp.play_evenly(1)
+    _ = camp.play(1)
     expect camp.watched("leader")[0] == []
 
     expect camp.change_teacher(`{"name":"Tim","is_watching":true}`).json_at("students") == "[2]"
-    _ = camp.play_evenly(2)
+    _ = camp.play(2)
     expect camp.watched("leader")[0] == [1, 3]
   })
 }
@@ -1217,34 +1182,6 @@ test "a teacher is as the organizer last said, and gets couples only while they'
 
 // ## Teachers whom nothing links
 
-// Has one teacher score all of their couples in a round. `scores` has each dancer's.
-fn Camp.score_as(self, teacher: Int, round: Int, scores: [Int]) {
-  client = @teachers[teacher - 1]
-  view = client.get("/teacher/rounds/{round}")
-  followers = numbers_in(view, "couples", "follower.number")
-  for at, leader in numbers_in(view, "couples", "leader.number") {
-    body = json.object()
-      .put("leader", scores[leader - 1])
-      .put("follower", scores[followers[at] - 1])
-      .finish()
-    expect client.put("/teacher/rounds/{round}/couples/{leader}", body).status() == 204
-  }
-}
-
-fn Camp.round_count(self) -> Int { @organizer.get(@path).int_at("rounds") }
-
-// Plays rounds, in which every teacher gives each dancer their score, and returns the refusal that
-// ends them.
-fn Camp.play_on(self, scores: [Int]) -> Reply {
-  var number = @round_count()
-  loop {
-    number += 1
-    round = @start_round(number)
-    if round.status() != 201 { return round }
-    for teacher in 1..=@teachers.size { @score_as(teacher, number, scores) }
-  }
-}
-
 fn Camp.separate_teachers(self) -> Text { @standings().json_at("separate_teachers") }
 
 test "lists that split a camp bring a warning, until a teacher has seen both schools"
@@ -1258,8 +1195,8 @@ test "lists that split a camp bring a warning, until a teacher has seen both sch
     }
 
     expect camp.separate_teachers() == "[]"
-    scores = [7, 7, 7, 7, 3, 3, 3, 3]
-    expect is_conflict(camp.play_on(scores), "all_settled")
+    scores = in_either_role([7, 7, 7, 7, 3, 3, 3, 3])
+    expect is_conflict(camp.play_to_the_end(scores), "all_settled")
     expect camp.separate_teachers() == "[[1,2],[3,4]]"
     expect camp.draft().json_at("separate_teachers") == "[[1,2],[3,4]]"
 
@@ -1270,7 +1207,7 @@ test "lists that split a camp bring a warning, until a teacher has seen both sch
 
     stricter = setup.replace("]", `],"required_teachers":3`)
     expect camp.organizer.put("{camp.path}/setup", stricter).status() == 200
-    expect is_conflict(camp.play_on(scores), "all_settled")
+    expect is_conflict(camp.play_to_the_end(scores), "all_settled")
     expect camp.separate_teachers() == "[]" and camp.draft().json_at("separate_teachers") == "[]"
   })
 }
@@ -1281,14 +1218,14 @@ test "a dancer's two roles don't link teachers, and the warning doesn't stop pub
   with_server(() => {
     camp = open_camp("ann", one_level, "BB", 2)
     first = camp.start_round(1)
-    camp.score_as(1, 1, [5, 5])
+    camp.score(1, only_teacher: 1)
     expect camp.separate_teachers() == "[]"
     expect dancing_as("leader", camp.start_round(2)) == dancing_as("follower", first)
-    camp.score_as(2, 2, [5, 5])
+    camp.score(2, only_teacher: 2)
     expect camp.separate_teachers() == "[[1],[2]]"
 
     if is_scored_late {
-      camp.score_as(2, 1, [5, 5])
+      camp.score(1, only_teacher: 2)
       expect camp.separate_teachers() == "[]"
     } else {
       published = camp.publish()
@@ -1353,7 +1290,8 @@ test "whoever scores whom, the standings and the draft show the groups that noth
     for number in 1..=3 {
       if camp.start_round(number).status() != 201 { break }
       for _ in 0..3 {
-        camp.score_as(1 + rng.below(5), 1 + rng.below(number), [5; 7])
+        (teacher, round) = (1 + rng.below(5), 1 + rng.below(number))
+        camp.score(round, only_teacher: teacher)
       }
 
       expect camp.separate_teachers() == camp.expected_warning()
@@ -1379,7 +1317,7 @@ test "one listed student doesn't keep the others from being seen enough" with sc
     setup = open_class.replace("]", `],"required_partners":4,"couples_per_teacher":1`)
     camp = open_camp("ann", setup, "BBBBFB", 2)
     expect camp.give_students("[4]", teacher: 2).status() == 200
-    expect is_conflict(camp.play_on([5; 6]), "too_few_teachers") and camp.round_count() < 40
+    expect is_conflict(camp.play_to_the_end(), "too_few_teachers") and camp.round_count() < 40
     for dancer in 1..=6 {
       for role in role_names(if dancer == 5 { 'F' } else { 'B' }) {
         expected = if dancer == 4 { "too_few_teachers" } else { "settled" }
@@ -1388,7 +1326,7 @@ test "one listed student doesn't keep the others from being seen enough" with sc
     }
 
     expect camp.give_students("[]", teacher: 2).status() == 200
-    expect is_conflict(camp.play_on([5; 6]), "all_settled") and camp.publish().status() == 201
+    expect is_conflict(camp.play_to_the_end(), "all_settled") and camp.publish().status() == 201
   })
 }
 
@@ -1396,7 +1334,7 @@ test "four who have used each other up go on to the partners that they haven't m
   set_time_limit(120s)
   with_server(() => {
     camp = open_camp("ann", two_levels.replace("]", `],"max_songs":12`), "FFBBBB", 2)
-    for number in 1..=11 { _ = camp.play_evenly(number) }
+    for number in 1..=11 { _ = camp.play(number) }
     for role in role_names('B') { expect camp.decide(3, "Upper", role).status() == 204 }
     for dancer in 4..=6 { camp.set_roles(dancer, []) }
     for dancer in 1..=2 { camp.set_roles(dancer, role_names('B')) }
@@ -1405,7 +1343,7 @@ test "four who have used each other up go on to the partners that they haven't m
       expect camp.organizer.post("{camp.path}/dancers", latecomer).status() == 201
     }
 
-    expect is_conflict(camp.play_on([5; 8]), "all_settled") and camp.round_count() < 60
+    expect is_conflict(camp.play_to_the_end(), "all_settled") and camp.round_count() < 60
     expect camp.publish().status() == 201
   })
 }
@@ -1417,7 +1355,8 @@ test "of two leaders with the same record, the one who registered first goes hig
   with_server(() => {
     setup = "\{\"name\":\"Camp\",\"levels\":{three_levels},\"max_songs\":3}"
     camp = open_camp("ann", setup, "LLLFFF", 2)
-    expect is_conflict(camp.play_on([5, 5, 3, 7, 5, 6]), "all_settled") and camp.round_count() == 3
+    expect is_conflict(camp.play_to_the_end(in_either_role([5, 5, 3, 7, 5, 6])), "all_settled")
+      and camp.round_count() == 3
 
     standings = camp.standings()
     expect numbers_in(standings, "leaders", "dancer.number") == [1, 2, 3]
@@ -1439,7 +1378,7 @@ test "a round that the lists hold up names the dancer, unless clearing them woul
   with_server(() => {
     camp = open_camp("ann", open_class, "LLLFFF", 2)
     expect camp.give_students("[2]").status() == 200
-    refused = camp.play_on([5; 6])
+    refused = camp.play_to_the_end()
     expect is_conflict(refused, "too_few_teachers") and camp.round_count() == 3
     expect refused.text_at("message")
       == "Dancer 2 can't be seen enough as a leader, because of the teachers' lists of students."
@@ -1464,7 +1403,7 @@ test "a role that doesn't fit blames its decisions, unless its number is at faul
     setup = `{"name":"Camp","levels":[{"name":"Low"},{"name":"High"}],`
       + `"required_partners":1,"max_songs":1}`
     camp = open_camp("ann", setup, "LLLFFF", 2)
-    _ = camp.play_evenly(1)
+    _ = camp.play(1)
     for dancer in [first, first + 1] { expect camp.decide(dancer, "Low", role).status() == 204 }
     camp.set_roles(first + 2, [])
     camp.expect_misfit("The {role}s' decisions can't be honored within the levels' limits.")
@@ -1475,22 +1414,6 @@ test "a role that doesn't fit blames its decisions, unless its number is at faul
 }
 
 // ## What a dancer can't tell
-
-// Has the first teacher give each dancer in the first round their score, and returns the last
-// reply.
-fn Camp.give_scores(self, scores: [Int]) -> Reply {
-  view = @teachers[0].get("/teacher/rounds/1")
-  var replies = List.filled_by(view.int_at("couples.size"), at => {
-    (leader, follower) =
-      (view.int_at("couples.{at}.leader.number"), view.int_at("couples.{at}.follower.number"))
-    body =
-      json.object().put("leader", scores[leader - 1]).put("follower", scores[follower - 1]).finish()
-    @teachers[0].put("/teacher/rounds/1/couples/{leader}", body)
-  })
-
-  expect replies.all(reply => reply.status() == 204)
-  replies.pop() else panic("they have couples to watch")
-}
 
 // `two_worlds` can't make these requests up by itself.
 fn Camp.try_organizers_writes(self, outsiders: [TestClient]) {
@@ -1518,16 +1441,16 @@ test "no dancer or other teacher can tell a provisional level or a status" with 
       owner: camp.organizer,
       outsiders,
       () => {
-        reply = camp.give_scores([1, 5, 5, 10, 5, 5, 5, 5])
+        camp.score(1, Scores { leading: [1, 5, 5, 10] }, only_teacher: 1)
         expect camp.standing_of(1, "leader", "level") == "Lower"
           and camp.status_of(1, "leader") == "settled"
-        reply
+        camp.standings()
       },
       () => {
-        reply = camp.give_scores([6, 10, 1, 5, 5, 5, 5, 5])
+        camp.score(1, Scores { leading: [6, 10, 1, 5] }, only_teacher: 1)
         expect camp.standing_of(1, "leader", "level") == "Upper"
           and camp.status_of(1, "leader") == "near_boundary"
-        reply
+        camp.standings()
       },
     )
 
@@ -1545,13 +1468,13 @@ test "a dancer with no partner can't tell whether they're settled or sitting out
       owner: camp.organizer,
       outsiders,
       () => {
-        _ = camp.give_scores([0, 0, 5, 5, 5, 5])
+        camp.score(1)
         round = camp.start_round(2)
         expect numbers_in(round, "sitting_out") == [3, 4]
         round
       },
       () => {
-        _ = camp.give_scores([0, 0, 1, 10, 5, 5])
+        camp.score(1, Scores { leading: [5, 5, 1, 10] })
         round = camp.start_round(2)
         expect numbers_in(round, "sitting_out").is_empty()
         round
@@ -1572,13 +1495,13 @@ test "a dancer can't tell another's placement, or their own rank in their class"
       owner: camp.organizer,
       outsiders,
       () => {
-        _ = camp.give_scores([1, 3, 8, 10, 1, 1, 10, 10])
+        camp.score(1, in_either_role([1, 3, 8, 10, 1, 1, 10, 10]), only_teacher: 1)
         classes = camp.publish()
         expect numbers_in(classes, "classes.0.leaders") == [1, 2]
         classes
       },
       () => {
-        _ = camp.give_scores([3, 10, 1, 8, 1, 1, 10, 10])
+        camp.score(1, in_either_role([3, 10, 1, 8, 1, 1, 10, 10]), only_teacher: 1)
         classes = camp.publish()
         expect numbers_in(classes, "classes.0.leaders") == [1, 3]
         classes
@@ -1595,7 +1518,7 @@ test "no dancer or teacher can tell who was decided, or why" with scenarios {
   is_published = each(false, true)
   in_two_worlds(worlds => {
     camp = open_camp("ann", one_look.replace(`er"}`, `er","max_per_role":2}`), "LLLLFF", 1)
-    for number in 1..=2 { _ = camp.play_by_number(number) }
+    for number in 1..=2 { _ = camp.play(number, rising_leaders) }
     outsiders = [camp.dancers[1], camp.teachers[0]]
 
     // Whichever of dancers 2 and 3 is decided, the other makes room, so the classes are the same.
@@ -1638,16 +1561,14 @@ fn set_up_customer(name: Str) -> Customer {
   (organizer, dancer, teacher) = (camp.organizer, camp.dancers[0], camp.teachers[0])
   both = json.object().put("name", "{name} both").put("roles", role_names('B')).finish()
   expect organizer.put("{camp.path}/dancers/3", both).status() == 200
-  expect camp.start_round(1).status() == 201
-  camp.rate_all()
+  _ = camp.play(1, by_number)
 
   // A decision that stayed would get every made-up setup refused, so that one is in `finished`.
   expect camp.decide_because(1, "Upper", "{name} agreed").status() == 204
   expect camp.take_back(1).status() == 204
 
   finished = add_camp(organizer, "{name} finished", one_look.replace("Camp", name), "LLFF", 1)
-  expect finished.start_round(1).status() == 201
-  finished.rate_all()
+  _ = finished.play(1, by_number)
   expect finished.decide_because(1, "Upper", "{name} agreed").status() == 204
   expect finished.publish().status() == 201
   expect organizer.get("{finished.path}/classes").status() == 200
