@@ -120,6 +120,24 @@ fn Camp.round_count(self) -> Int { @organizer.get(@path).int_at("rounds") }
 // Each dancer's score is their own number.
 const by_number = in_either_role([1, 2, 3, 4, 5, 6, 7, 8, 9, 10])
 
+fn Camp.standings(self) -> Reply { @organizer.get("{@path}/standings") }
+
+// A dancer's row of the standings, which can be read like any reply.
+fn Camp.standing(self, dancer: Int, role: Str = "leader") -> Reply {
+  standings = @standings()
+  at = numbers_in(standings, "{role}s", "dancer.number").find(dancer) else panic("they audition")
+  Reply { end: standings.end, body: standings.json_at("{role}s.{at}") }
+}
+
+fn Camp.status_of(self, dancer: Int, role: Str = "leader") -> Text {
+  @standing(dancer, role).text_at("status")
+}
+
+// The status, the level and the decision in a row of the standings, as JSON.
+fn verdict_in(row: Reply) -> Text {
+  ["status", "level", "decision"].map(field => row.json_at(field)).join(" ")
+}
+
 fn Camp.publish(self) -> Reply { @organizer.put("{@path}/classes", "") }
 
 fn numbers_in(reply: Reply, path: Str, field: Str = "number") -> List<Int> {
@@ -310,14 +328,6 @@ test "when three requests start the same round, it starts once" with scenarios {
 
 // ## Dancers in both roles
 
-fn Camp.status_of(self, dancer: Int, role: Str) -> Text { @standing_of(dancer, role, "status") }
-
-fn Camp.standing_of(self, dancer: Int, role: Str, field: Str) -> Text {
-  standings = @organizer.get("{@path}/standings")
-  at = numbers_in(standings, "{role}s", "dancer.number").find(dancer) else panic("they audition")
-  standings.text_at("{role}s.{at}.{field}")
-}
-
 fn dancing_as(role: Str, round: Reply) -> List<Int> {
   numbers_in(round, "couples", "{role}.number").sorted()
 }
@@ -366,7 +376,7 @@ test "someone who is settled in their other role crosses over to partner a sitte
     camp = open_camp("ann", one_look, "BLLLFFFFFF", 1)
     scores = Scores { leading: [1, 5, 5, 10] }
     _ = camp.play(1, scores)
-    expect camp.status_of(1, "leader") == "settled"
+    expect camp.status_of(1) == "settled"
 
     expect floor_of(camp.play(2, scores), "leader") is ([1, 2, 3, 4], _, [7, 8])
     expect dancing_as("follower", camp.play(3, scores)).has(1)
@@ -412,9 +422,7 @@ test "the last in line gets the place that a settled dancer makes by crossing" w
     expect floor_of(camp.play(3), "leader") == ([2], [3], [1])
     expect floor_of(camp.play(4), "leader") == ([2], [1], [])
     expect camp.start_round(5).text_at("error") == "all_settled"
-    standings = camp.organizer.get("{camp.path}/standings")
-    at = numbers_in(standings, "leaders", "dancer.number").find(1) else panic("they lead")
-    expect standings.int_at("leaders.{at}.partners") == 2
+    expect camp.standing(1).int_at("partners") == 2
   })
 }
 
@@ -514,11 +522,11 @@ test "nobody but the organizer can tell what score a teacher gave" with scenario
 test "the standings give a level only to those who have been seen enough" with scenarios {
   with_server(() => {
     camp = open_camp("ann", one_look, "FLFLF", 1)
-    expect camp.organizer.get("{camp.path}/standings").json_at("teachers.0.strictness") == "0"
+    expect camp.standings().json_at("teachers.0.strictness") == "0"
     expect camp.start_round(1).int_at("sitting_out.0.number") == 1
     camp.score(1, by_number)
 
-    standings = camp.organizer.get("{camp.path}/standings")
+    standings = camp.standings()
     expect standings.int_at("leaders.0.dancer.number") == 4
     expect standings.text_at("leaders.0.level") == "Upper"
     expect standings.text_at("leaders.1.level") == "Lower"
@@ -646,15 +654,6 @@ fn Camp.take_back(self, dancer: Int, role: Str = "leader") -> Reply {
   @organizer.delete(@decision_path(dancer, role))
 }
 
-fn Camp.standings(self) -> Reply { @organizer.get("{@path}/standings") }
-
-// The status, the level and the decision in one row of the standings, as JSON.
-fn Camp.verdict_on(self, dancer: Int, role: Str = "leader") -> Text {
-  standings = @standings()
-  at = numbers_in(standings, "{role}s", "dancer.number").find(dancer) else panic("they audition")
-  ["status", "level", "decision"].map(field => standings.json_at("{role}s.{at}.{field}")).join(" ")
-}
-
 fn is_conflict(reply: Reply, code: Str) -> Bool {
   reply.status() == 409 and reply.text_at("error") == code
 }
@@ -668,9 +667,9 @@ test "a decision replaces the last, and taking it back restores the standings" w
       expect camp.decide_because(2, "High", longest).status() == 204
     }
 
-    expect camp.standing_of(2, "leader", "decision.reason") == longest
+    expect camp.standing(2).text_at("decision.reason") == longest
     expect camp.decide(2, "Mid").status() == 204
-    expect camp.verdict_on(2) == `"decided" "Mid" {"level":"Mid","reason":null}`
+    expect verdict_in(camp.standing(2)) == `"decided" "Mid" {"level":"Mid","reason":null}`
 
     for _ in 0..2 { expect camp.take_back(2).status() == 204 }
     expect camp.standings().body == before.body
@@ -681,7 +680,7 @@ test "a decision that's refused changes nothing" with scenarios {
   with_server(() => {
     camp = open_camp("ann", setup_with(three_levels), six_couples, 1)
     expect is_conflict(camp.decide(2, "Mid"), "not_seen_enough")
-    expect camp.verdict_on(2) == `"needs_seeing" null null`
+    expect verdict_in(camp.standing(2)) == `"needs_seeing" null null`
 
     _ = camp.play(1, rising_leaders)
     expect camp.decide(3, "Mid").status() == 204
@@ -714,7 +713,7 @@ test "of three who are decided into two places at the same time, one is refused"
     replies = simulate(only: [], () => tasks.map_index(3, at => camp.decide(at + 1, "Mid")))
     expect replies.map(reply => reply.status()).sorted() == [204, 204, 409]
     for at, reply in replies {
-      expect (camp.status_of(at + 1, "leader") == "decided") == (reply.status() == 204)
+      expect (camp.status_of(at + 1) == "decided") == (reply.status() == 204)
     }
   })
 }
@@ -743,8 +742,8 @@ test "whatever fails, a decision that's acknowledged is kept, and so is taking o
       if at == 0 { camp.take_back(1) } else { camp.decide(2, "Mid") }
     }))
 
-    if replies[0].end is :status(204) { expect camp.verdict_on(1).ends_with("null") }
-    if replies[1].end is :status(204) { expect camp.status_of(2, "leader") == "decided" }
+    if replies[0].end is :status(204) { expect camp.standing(1).json_at("decision") == "null" }
+    if replies[1].end is :status(204) { expect camp.status_of(2) == "decided" }
   })
 }
 
@@ -884,11 +883,11 @@ test "a decided dancer is paired as a settled one is, until it's taken back" wit
     camp = after_one_song()
     for dancer in 1..=12 {
       role = if dancer <= 6 { "leader" } else { "follower" }
-      expect camp.decide(dancer, camp.standing_of(dancer, role, "level"), role).status() == 204
+      expect camp.decide(dancer, camp.standing(dancer, role).text_at("level"), role).status() == 204
     }
 
     expect camp.moves().is_empty() and is_conflict(camp.start_round(2), "all_settled")
-    expect camp.take_back(3).status() == 204 and camp.status_of(3, "leader") == "near_boundary"
+    expect camp.take_back(3).status() == 204 and camp.status_of(3) == "near_boundary"
     expect floor_of(camp.start_round(2), "leader") is ([3], [_], [])
   })
 }
@@ -901,16 +900,16 @@ test "a decision keeps its level's name, waits for new requirements and ends wit
     (path, setup) = ("{camp.path}/setup", setup_with(three_levels))
     expect is_conflict(camp.organizer.put(path, setup.replace("Mid", "Middle")), "level_in_use")
     expect camp.organizer.put(path, setup.replace(`partners":1`, `partners":2`)).status() == 200
-    expect camp.verdict_on(2) == `"needs_seeing" null {"level":"Mid","reason":null}`
+    expect verdict_in(camp.standing(2)) == `"needs_seeing" null {"level":"Mid","reason":null}`
     expect is_conflict(camp.draft(), "not_seen_enough") and camp.draft().body == camp.publish().body
 
     _ = camp.play(2, rising_leaders)
     camp.set_roles(2, ["leader"])  // A new name changes nothing.
-    expect camp.status_of(2, "leader") == "decided" and camp.drafted() == [[1], [2, 3, 4], [5, 6]]
+    expect camp.status_of(2) == "decided" and camp.drafted() == [[1], [2, 3, 4], [5, 6]]
 
     camp.set_roles(2, [])
     camp.set_roles(2, ["leader"])
-    expect camp.verdict_on(2).ends_with(`"Low" null`)
+    expect verdict_in(camp.standing(2)).ends_with(`"Low" null`)
   })
 }
 
@@ -919,7 +918,7 @@ test "a decision doesn't reach the dancer's other role" with scenarios {
     camp = open_camp("ann", setup_with(three_levels + `,"max_songs":1`), "BLLLLLFFFFFF", 1)
     expect dancing_as("leader", camp.play(1, rising_leaders)).has(1)
     camp.decide_all([1], "High")
-    expect camp.verdict_on(1, "follower") == `"needs_seeing" null null`
+    expect verdict_in(camp.standing(1, "follower")) == `"needs_seeing" null null`
     expect is_conflict(camp.decide(1, "High", "follower"), "not_seen_enough")
 
     expect dancing_as("follower", camp.play(2, rising_leaders)).has(1)
@@ -928,7 +927,7 @@ test "a decision doesn't reach the dancer's other role" with scenarios {
 
     // The leaders' moves come first.
     camp.decide_all([6], "Mid")
-    other_level = if camp.standing_of(1, "follower", "level") == "Mid" { "Low" } else { "Mid" }
+    other_level = if camp.standing(1, "follower").text_at("level") == "Mid" { "Low" } else { "Mid" }
     expect camp.decide(1, other_level, "follower").status() == 204
     expect numbers_in(camp.draft(), "moves", "dancer.number") == [1, 6, 1]
   })
@@ -1022,16 +1021,6 @@ fn Camp.watched(self, role: Str) -> List<List<Int>> {
   @teachers.map(teacher => numbers_in(teacher.get("/teacher"), "couples", "{role}.number").sorted())
 }
 
-// How many teachers have rated each of dancers 1 to 6, of whom the first three lead.
-fn Camp.teacher_counts(self) -> List<Int> {
-  standings = @standings()
-  List.filled_by(6, at => {
-    side = if at < 3 { "leaders" } else { "followers" }
-    row = numbers_in(standings, side, "dancer.number").find(at + 1) else panic("they audition")
-    standings.int_at("{side}.{row}.teachers")
-  })
-}
-
 test "a teacher doesn't watch their student's couple, and can't score it" with scenarios {
   with_server(() => {
     camp = open_camp("ann", one_class, "LLLFFF", 3)
@@ -1043,8 +1032,11 @@ test "a teacher doesn't watch their student's couple, and can't score it" with s
     refused = camp.rate(1, 1, (5, 5))
     expect refused.status() == 404 and refused.text_at("error") == "not_watching"
     partner = round.int_at("couples.0.follower.number")
-    expect camp.teacher_counts()
-      == [1, 2, 3, 4, 5, 6].map(dancer => if dancer == 1 or dancer == partner { 2 } else { 3 })
+    for dancer in 1..=6 {
+      row = camp.standing(dancer, if dancer <= 3 { "leader" } else { "follower" })
+      expect row.int_at("teachers") == if dancer == 1 or dancer == partner { 2 } else { 3 }
+    }
+
     expect is_conflict(camp.start_round(2), "all_settled")
   })
 }
@@ -1079,7 +1071,8 @@ test "a change to a list applies from the next round" with scenarios {
     expect camp.organizer.get("{camp.path}/rounds/1").body == first.body
     expect camp.start_round(1).body == first.body
     camp.score(1)
-    expect camp.watched("follower")[0] == [4, 5, 6] and camp.teacher_counts()[3] == 3
+    expect camp.watched("follower")[0] == [4, 5, 6]
+    expect camp.standing(4, "follower").int_at("teachers") == 3
 
     _ = camp.play(2)
     expect camp.watched("follower") == [[5, 6], [4, 5, 6], [4, 5, 6]]
@@ -1099,7 +1092,7 @@ test "a student whom too few may watch holds up the classes, and not the evening
   with_server(() => {
     camp = open_camp("ann", one_class, "LLLFFF", 2)
     expect camp.give_students("[1]").status() == 200
-    expect camp.status_of(1, "leader") == "too_few_teachers"
+    expect camp.status_of(1) == "too_few_teachers"
     for number in 1..=2 { _ = camp.play(number) }
     expect is_conflict(camp.start_round(3), "too_few_teachers")
     expect camp.publish().text_at("message") == "Dancer 1 hasn't been seen enough as a leader."
@@ -1442,14 +1435,12 @@ test "no dancer or other teacher can tell a provisional level or a status" with 
       outsiders,
       () => {
         camp.score(1, Scores { leading: [1, 5, 5, 10] }, only_teacher: 1)
-        expect camp.standing_of(1, "leader", "level") == "Lower"
-          and camp.status_of(1, "leader") == "settled"
+        expect camp.standing(1).text_at("level") == "Lower" and camp.status_of(1) == "settled"
         camp.standings()
       },
       () => {
         camp.score(1, Scores { leading: [6, 10, 1, 5] }, only_teacher: 1)
-        expect camp.standing_of(1, "leader", "level") == "Upper"
-          and camp.status_of(1, "leader") == "near_boundary"
+        expect camp.standing(1).text_at("level") == "Upper" and camp.status_of(1) == "near_boundary"
         camp.standings()
       },
     )
