@@ -1,5 +1,5 @@
 // These tests run the real server on a simulated network, disk and clock.
-import json
+import json { Json }
 import random
 import tasks
 import server/access_test { Customer }
@@ -25,8 +25,30 @@ fn log_in(name: Str) -> TestClient {
     .with_login(anonymous().post("/login", "name={name}&password={name}+password", :form))
 }
 
-const two_levels = `{"name":"Camp","levels":[{"name":"Lower"},{"name":"Upper"}]}`
-const one_look = two_levels.replace("]", `],"required_partners":1,"required_teachers":1`)
+data Level is Json { name: Text, min_per_role: Int? = none, max_per_role: Int? = none }
+
+// A setup as an organizer sends it. A field that's none is left out, so the server's default
+// applies.
+data Setup is Json {
+  name: Text = "Camp",
+  levels: List<Level>,
+  required_partners: Int? = none,
+  required_teachers: Int? = none,
+  couples_per_teacher: Int? = none,
+  max_songs: Int? = none,
+}
+
+fn levels_named(names: [Str]) -> List<Level> { names.map(name => Level { name }) }
+
+// With one level there's no boundary, so whoever has been seen enough is settled.
+const one_level = levels_named(["Open"])
+const two_levels = levels_named(["Lower", "Upper"])
+const three_levels = levels_named(["Low", "Mid", "High"])
+
+// A setup in which one rating is enough for a dancer to be placed.
+fn one_look(levels: [Level]) -> Setup {
+  Setup { levels, required_partners: 1, required_teachers: 1 }
+}
 
 // An audition on the server, with a client for each person in it.
 data Camp {
@@ -38,12 +60,18 @@ data Camp {
 
 // Each letter of `roles` is a dancer: L leads, F follows and B does both. Everyone's name has the
 // organizer's in it.
-fn open_camp(name: Str, setup: Str, roles: Str, teacher_count: Int) -> Camp {
+fn open_camp(name: Str, setup: Setup, roles: Str, teacher_count: Int) -> Camp {
   add_camp(sign_up(name), name, setup, roles, teacher_count)
 }
 
-fn add_camp(organizer: TestClient, name: Str, setup: Str, roles: Str, teacher_count: Int) -> Camp {
-  path = "/auditions/{organizer.post("/auditions", setup).text_at("id")}"
+fn add_camp(
+  organizer: TestClient,
+  name: Str,
+  setup: Setup,
+  roles: Str,
+  teacher_count: Int,
+) -> Camp {
+  path = "/auditions/{organizer.post("/auditions", json.encode(setup)).text_at("id")}"
   var camp = Camp { organizer, path, dancers: [], teachers: [] }
   for at, letter in roles.bytes {
     dancer = "{name} dancer {at + 1}"
@@ -66,6 +94,10 @@ fn role_names(letter: u8) -> List<Text> {
     'F' => ["follower"]
     else => ["leader", "follower"]
   }
+}
+
+fn Camp.change_setup(self, setup: Setup) -> Reply {
+  @organizer.put("{@path}/setup", json.encode(setup))
 }
 
 fn Camp.start_round(self, number: Int) -> Reply { @organizer.put("{@path}/rounds/{number}", "") }
@@ -149,12 +181,13 @@ fn numbers_in(reply: Reply, path: Str, field: Str = "number") -> List<Int> {
 test "an audition is saved once for each idempotency key, and survives a crash" with scenarios {
   with_server(() => {
     ann = sign_up("ann").with_header("idempotency-key", "k")
-    first = ann.post("/auditions", two_levels)
+    setup = json.encode(Setup { levels: two_levels })
+    first = ann.post("/auditions", setup)
     expect first.status() == 201 and first.int_at("setup.required_partners") == 3
 
     kill()
     start([])
-    expect ann.post("/auditions", two_levels).text_at("id") == first.text_at("id")
+    expect ann.post("/auditions", setup).text_at("id") == first.text_at("id")
   })
 }
 
@@ -177,15 +210,15 @@ test "a setup that makes no sense is refused" with scenarios {
 
 test "an organizer lists, changes and deletes their own auditions" with scenarios {
   with_server(() => {
-    (ann, bo) = (sign_up("ann"), sign_up("bo"))
-    path = "/auditions/{ann.post("/auditions", two_levels).text_at("id")}"
-    expect ann.put("{path}/setup", two_levels.replace("Upper", "Top")).status() == 200
+    camp = open_camp("ann", Setup { levels: two_levels }, "", 0)
+    (ann, bo, path) = (camp.organizer, sign_up("bo"), camp.path)
+    expect camp.change_setup(Setup { levels: levels_named(["Lower", "Top"]) }).status() == 200
     expect ann.get(path).text_at("setup.levels.1.name") == "Top"
     expect ann.get("/auditions").int_at("auditions.size") == 1
 
     expect bo.get("/auditions").int_at("auditions.size") == 0
     expect bo.get(path).status() == 404 and bo.delete(path).status() == 404
-    expect bo.put("{path}/setup", two_levels).status() == 404
+    expect bo.put("{path}/setup", json.encode(Setup { levels: two_levels })).status() == 404
 
     expect ann.delete(path).status() == 204 and ann.get(path).status() == 404
   })
@@ -204,8 +237,8 @@ test "an old session needs the password to delete the account" with scenarios {
 
 test "dancers and teachers register, withdraw and keep their numbers" with scenarios {
   with_server(() => {
-    ann = sign_up("ann")
-    path = "/auditions/{ann.post("/auditions", two_levels).text_at("id")}"
+    camp = open_camp("ann", Setup { levels: two_levels }, "", 0)
+    (ann, path) = (camp.organizer, camp.path)
     for number, body in [
       `{"name":"Dee","roles":["leader"]}`,
       `{"name":"Eli","roles":["leader","follower"]}`,
@@ -232,8 +265,8 @@ test "dancers and teachers register, withdraw and keep their numbers" with scena
 
 test "dancers who register at the same time get different numbers" with scenarios {
   with_server(() => {
-    ann = sign_up("ann")
-    path = "/auditions/{ann.post("/auditions", two_levels).text_at("id")}"
+    camp = open_camp("ann", Setup { levels: two_levels }, "", 0)
+    (ann, path) = (camp.organizer, camp.path)
     numbers = simulate(only: [], () => tasks.map_index(3, _ => {
       ann.post("{path}/dancers", `{"name":"Dee","roles":["leader"]}`).int_at("number")
     }))
@@ -244,7 +277,7 @@ test "dancers who register at the same time get different numbers" with scenario
 
 test "a pass works only on its holder's routes" with scenarios {
   with_server(() => {
-    camp = open_camp("ann", two_levels, "LF", 1)
+    camp = open_camp("ann", Setup { levels: two_levels }, "LF", 1)
     (dancer, teacher) = (camp.dancers[1], camp.teachers[0])
     expect dancer.get("/dancer").text_at("me.name") == "ann dancer 2"
     expect teacher.get("/teacher").text_at("me.name") == "ann teacher 1"
@@ -252,14 +285,14 @@ test "a pass works only on its holder's routes" with scenarios {
     expect camp.organizer.get("/dancer").status() == 401
     for holder in [dancer, teacher] {
       expect holder.get("{camp.path}/roster").status() == 401
-      expect holder.post("/auditions", two_levels).status() == 401
+      expect holder.post("/auditions", json.encode(Setup { levels: two_levels })).status() == 401
     }
   })
 }
 
 test "a pass ends when it's replaced, or its audition is deleted" with scenarios {
   with_server(() => {
-    camp = open_camp("ann", two_levels, "LF", 1)
+    camp = open_camp("ann", Setup { levels: two_levels }, "LF", 1)
     again = as_user("again").with_login(camp.organizer.post("{camp.path}/dancers/1/token", ""))
     expect camp.dancers[0].get("/dancer").status() == 401
     expect again.get("/dancer").int_at("me.number") == 1
@@ -277,7 +310,7 @@ test "a pass ends when it's replaced, or its audition is deleted" with scenarios
 test "each dancer sees the partner that the round gave them, and sitting out rotates"
     with scenarios {
   with_server(() => {
-    camp = open_camp("ann", two_levels, "LLLFFFF", 2)
+    camp = open_camp("ann", Setup { levels: two_levels }, "LLLFFFF", 2)
     expect camp.dancers[0].get("/dancer").body
       == `{"me":{"number":1,"name":"ann dancer 1"},"round":0,"next":null,"placement":null}`
 
@@ -303,13 +336,10 @@ test "each dancer sees the partner that the round gave them, and sitting out rot
 
 test "a round that can't start says why" with scenarios {
   with_server(() => {
-    camp = open_camp("ann", two_levels, "LLFF", 1)
+    camp = open_camp("ann", Setup { levels: two_levels }, "LLFF", 1)
     expect camp.start_round(2).text_at("error") == "not_next"
     expect camp.start_round(1).text_at("error") == "too_few_partners"
-    expect camp.organizer.put(
-      "{camp.path}/setup",
-      two_levels.replace("]", `],"required_partners":2`),
-    ).status() == 200
+    expect camp.change_setup(Setup { levels: two_levels, required_partners: 2 }).status() == 200
     expect camp.start_round(1).text_at("error") == "too_few_teachers"
     expect camp.organizer.get("{camp.path}/rounds/1").status() == 404
     expect camp.start_round(0).status() == 404
@@ -318,7 +348,7 @@ test "a round that can't start says why" with scenarios {
 
 test "when three requests start the same round, it starts once" with scenarios {
   with_server(() => {
-    camp = open_camp("ann", two_levels, "LLLFFF", 2)
+    camp = open_camp("ann", Setup { levels: two_levels }, "LLLFFF", 2)
     replies = simulate(only: [], () => tasks.map_index(3, _ => camp.start_round(1)))
     expect replies.map(reply => reply.status()).sorted() == [200, 200, 201]
     expect replies.all(reply => reply.body == replies[0].body)
@@ -341,7 +371,7 @@ test "someone whose turn it is to sit out dances their other role before a helpe
   )
   is_restarted = each(false, true)
   with_server(() => {
-    camp = open_camp("ann", one_look, roles, 1)
+    camp = open_camp("ann", one_look(two_levels), roles, 1)
     first = camp.play(1, scores)
     expect dancing_as(scarce, first) == [1, 2, 3, 4] and numbers_in(first, "sitting_out") == [5, 6]
     expect camp.status_of(1, scarce) == "near_boundary"
@@ -373,7 +403,7 @@ test "someone whose turn it is to sit out dances their other role before a helpe
 
 test "someone who is settled in their other role crosses over to partner a sitter" with scenarios {
   with_server(() => {
-    camp = open_camp("ann", one_look, "BLLLFFFFFF", 1)
+    camp = open_camp("ann", one_look(two_levels), "BLLLFFFFFF", 1)
     scores = Scores { leading: [1, 5, 5, 10] }
     _ = camp.play(1, scores)
     expect camp.status_of(1) == "settled"
@@ -389,13 +419,10 @@ fn floor_of(round: Reply, role: Str) -> (List<Int>, List<Int>, List<Int>) {
   (dancing_as(role, round), dancing_as(other, round), numbers_in(round, "sitting_out"))
 }
 
-// With one level there's no boundary, so one rating settles a dancer in that role.
-const one_level = one_look.replace(`{"name":"Lower"},`, "")
-
 test "the floor stays full when everyone in the scarce role also has the other" with scenarios {
   (roles, scarce) = each(("BBFFFF", "leader"), ("BBLLLL", "follower"))
   with_server(() => {
-    camp = open_camp("ann", one_level, roles, 1)
+    camp = open_camp("ann", one_look(one_level), roles, 1)
     expect floor_of(camp.play(1), scarce) == ([1, 2], [5, 6], [3, 4])
     expect floor_of(camp.play(2), scarce) == ([1, 2], [3, 4], [])
 
@@ -408,7 +435,7 @@ test "the floor stays full when everyone in the scarce role also has the other" 
 test "the last in line gets the place that a settled dancer makes by crossing" with scenarios {
   is_restarted = each(false, true)
   with_server(() => {
-    camp = open_camp("ann", one_level, "BLFFFFF", 1)
+    camp = open_camp("ann", one_look(one_level), "BLFFFFF", 1)
     expect floor_of(camp.play(1), "leader") == ([1, 2], [6, 7], [3, 4, 5])
     expect floor_of(camp.play(2), "leader") == ([1, 2], [4, 5], [3])
     expect camp.dancers[0].get("/dancer").text_at("next.role") == "leader"
@@ -429,7 +456,7 @@ test "the last in line gets the place that a settled dancer makes by crossing" w
 test "someone who is settled in their other role doesn't cross just to replace a helper"
     with scenarios {
   with_server(() => {
-    camp = open_camp("ann", one_level, "BLFFF", 1)
+    camp = open_camp("ann", one_look(one_level), "BLFFF", 1)
     expect floor_of(camp.play(1), "leader") == ([1, 2], [4, 5], [3])
     expect floor_of(camp.play(2), "leader") == ([2], [3], [1])
     expect floor_of(camp.play(3), "leader") == ([2], [1], [])
@@ -439,7 +466,7 @@ test "someone who is settled in their other role doesn't cross just to replace a
 test "helpers in both roles take the one that's short of dancers" with scenarios {
   role = each("leader", "follower")
   with_server(() => {
-    camp = open_camp("ann", one_level, "BB", 1)
+    camp = open_camp("ann", one_look(one_level), "BB", 1)
     for number in 1..=2 { _ = camp.play(number) }
     expect camp.start_round(3).text_at("error") == "all_settled"
 
@@ -456,7 +483,8 @@ test "helpers in both roles take the one that's short of dancers" with scenarios
 
 test "a teacher rates and corrects only the couples that they were told to watch" with scenarios {
   with_server(() => {
-    camp = open_camp("ann", one_look.replace("]", `],"couples_per_teacher":1`), "LLFF", 2)
+    setup = Setup { ..one_look(two_levels), couples_per_teacher: 1 }
+    camp = open_camp("ann", setup, "LLFF", 2)
     (tom, uma) = (camp.teachers[0], camp.teachers[1])
     expect tom.get("/teacher").int_at("couples.size") == 0
     expect camp.start_round(1).text_at("couples.0.watches.0.teacher.name") == "ann teacher 1"
@@ -487,7 +515,7 @@ test "a teacher rates and corrects only the couples that they were told to watch
 test "teachers rate at the same time, and whatever fails an acknowledged score is kept"
     with scenarios {
   with_server(() => {
-    camp = open_camp("ann", one_look, "LF", 3)
+    camp = open_camp("ann", one_look(two_levels), "LF", 3)
     expect camp.start_round(1).int_at("couples.0.watches.size") == 3
     replies = simulate(() => tasks.map_index(3, at => camp.rate(1, 1, (1, 2), teacher: at + 1)))
     for at, reply in replies {
@@ -503,7 +531,7 @@ test "teachers rate at the same time, and whatever fails an acknowledged score i
 
 test "nobody but the organizer can tell what score a teacher gave" with scenarios {
   in_two_worlds(worlds => {
-    camp = open_camp("ann", one_look, "LF", 2)
+    camp = open_camp("ann", one_look(two_levels), "LF", 2)
     expect camp.start_round(1).status() == 201
     outsiders = camp.dancers + [camp.teachers[1], sign_up("bo"), anonymous()]
     _ = worlds.secretly_either(
@@ -521,7 +549,7 @@ test "nobody but the organizer can tell what score a teacher gave" with scenario
 
 test "the standings give a level only to those who have been seen enough" with scenarios {
   with_server(() => {
-    camp = open_camp("ann", one_look, "FLFLF", 1)
+    camp = open_camp("ann", one_look(two_levels), "FLFLF", 1)
     expect camp.standings().json_at("teachers.0.strictness") == "0"
     expect camp.start_round(1).int_at("sitting_out.0.number") == 1
     camp.score(1, by_number)
@@ -543,7 +571,7 @@ test "the standings give a level only to those who have been seen enough" with s
 test "a whole evening, from the first song to the classes" with scenarios {
   with_server(() => {
     // Dancer 5 is the strongest leader, and the weakest follower.
-    camp = open_camp("ann", two_levels, "LLLLBFFFF", 2)
+    camp = open_camp("ann", Setup { levels: two_levels }, "LLLLBFFFF", 2)
     expect camp.publish().text_at("error") == "not_seen_enough"
     expect camp.organizer.get("{camp.path}/classes").text_at("error") == "not_published"
 
@@ -567,7 +595,7 @@ test "a whole evening, from the first song to the classes" with scenarios {
 
 test "published classes are final" with scenarios {
   with_server(() => {
-    camp = open_camp("ann", one_look, "LLFFF", 1)
+    camp = open_camp("ann", one_look(two_levels), "LLFFF", 1)
     _ = camp.play(1, by_number)
 
     // The follower who sat out goes home, and no longer holds up the others.
@@ -579,7 +607,7 @@ test "published classes are final" with scenarios {
 
     for refused in [
       camp.start_round(2),
-      ann.put("{path}/setup", two_levels),
+      camp.change_setup(Setup { levels: two_levels }),
       ann.put("{path}/dancers/1", withdrawn),
       ann.post("{path}/teachers", `{"name":"Uma"}`),
       camp.rate(1, 1, (5, 5)),
@@ -595,7 +623,7 @@ test "published classes are final" with scenarios {
 
 test "classes that would be too small aren't published" with scenarios {
   with_server(() => {
-    camp = open_camp("ann", one_look, "LF", 1)
+    camp = open_camp("ann", one_look(two_levels), "LF", 1)
     _ = camp.play(1, by_number)
     expect camp.publish().text_at("message")
       == "The number of leaders doesn't fit the levels' limits."
@@ -606,7 +634,7 @@ test "classes that would be too small aren't published" with scenarios {
 test "a latecomer who registers as the classes are published is either waited for or refused"
     with scenarios {
   with_server(() => {
-    camp = open_camp("ann", one_look, "LLFF", 1)
+    camp = open_camp("ann", one_look(two_levels), "LLFF", 1)
     _ = camp.play(1, by_number)
     statuses = simulate(only: [], () => tasks.map_index(2, at => {
       if at == 0 { return camp.publish().status() }
@@ -619,20 +647,22 @@ test "a latecomer who registers as the classes are published is either waited fo
 
 // ## Decisions
 
-const three_levels = `[{"name":"Low"},{"name":"Mid"},{"name":"High"}]`
-const small_mid = three_levels.replace(`"Mid"`, `"Mid","max_per_role":2`)
+const two_places_in_mid: List<Level> = [
+  Level { name: "Low" },
+  Level { name: "Mid", max_per_role: 2 },
+  Level { name: "High" },
+]
+
 const six_couples = "LLLLLLFFFFFF"
 
 // A setup in which one teacher can see everyone enough in one song.
-fn setup_with(levels: Str) -> Text {
-  one_look.replace(`[{"name":"Lower"},{"name":"Upper"}]`, "{levels},\"couples_per_teacher\":10")
-}
+fn one_song(levels: [Level]) -> Setup { Setup { ..one_look(levels), couples_per_teacher: 10 } }
 
 // Each leader scores their number plus 2, and each follower 5.
 const rising_leaders = Scores { leading: [3, 4, 5, 6, 7, 8, 9, 10] }
 
-fn after_one_song(levels: Str = three_levels, roles: Str = six_couples) -> Camp {
-  camp = open_camp("ann", setup_with(levels), roles, 1)
+fn after_one_song(levels: [Level] = three_levels, roles: Str = six_couples) -> Camp {
+  camp = open_camp("ann", one_song(levels), roles, 1)
   _ = camp.play(1, rising_leaders)
   camp
 }
@@ -678,7 +708,7 @@ test "a decision replaces the last, and taking it back restores the standings" w
 
 test "a decision that's refused changes nothing" with scenarios {
   with_server(() => {
-    camp = open_camp("ann", setup_with(three_levels), six_couples, 1)
+    camp = open_camp("ann", one_song(three_levels), six_couples, 1)
     expect is_conflict(camp.decide(2, "Mid"), "not_seen_enough")
     expect verdict_in(camp.standing(2)) == `"needs_seeing" null null`
 
@@ -709,7 +739,7 @@ test "a decision that's refused changes nothing" with scenarios {
 
 test "of three who are decided into two places at the same time, one is refused" with scenarios {
   with_server(() => {
-    camp = after_one_song(small_mid)
+    camp = after_one_song(two_places_in_mid)
     replies = simulate(only: [], () => tasks.map_index(3, at => camp.decide(at + 1, "Mid")))
     expect replies.map(reply => reply.status()).sorted() == [204, 204, 409]
     for at, reply in replies {
@@ -722,10 +752,10 @@ test "a decision that's made as its level is renamed either stops that or is ref
     with scenarios {
   with_server(() => {
     camp = after_one_song()
-    renamed = setup_with(three_levels.replace("Mid", "Middle"))
+    renamed = one_song(levels_named(["Low", "Middle", "High"]))
     statuses = simulate(only: [], () => tasks.map_index(2, at => {
       if at == 0 { return camp.decide(2, "Mid").status() }
-      camp.organizer.put("{camp.path}/setup", renamed).status()
+      camp.change_setup(renamed).status()
     }))
 
     expect statuses == [204, 409] or statuses == [400, 200]
@@ -829,7 +859,7 @@ test "a later score doesn't undo a decision" with scenarios {
 test "others make room in a full class, whatever the order of the decisions" with scenarios {
   order = each([1, 6], [6, 1])
   with_server(() => {
-    camp = after_one_song(small_mid)
+    camp = after_one_song(two_places_in_mid)
     camp.decide_all(order[..1], "Mid")
     if order[0] == 1 {
       expect camp.drafted() == [[2, 3], [1, 4], [5, 6]]
@@ -847,7 +877,8 @@ test "others make room in a full class, whatever the order of the decisions" wit
 test "fewer steps come before keeping the sizes, and of equal ways the lower is taken"
     with scenarios {
   with_server(() => {
-    levels = `[{"name":"A"},{"name":"B","max_per_role":2},{"name":"C"},{"name":"D"}]`
+    var levels = levels_named(["A", "B", "C", "D"])
+    levels[1].max_per_role = 2
     camp = after_one_song(levels, "LLLLLLLLFFFFFFFF")
     camp.decide_all([8], "B")
     expect camp.drafted() == [[1, 2, 3], [4, 8], [5, 6], [7]]
@@ -897,9 +928,10 @@ test "a decision keeps its level's name, waits for new requirements and ends wit
   with_server(() => {
     camp = after_one_song()
     camp.decide_all([2], "Mid")
-    (path, setup) = ("{camp.path}/setup", setup_with(three_levels))
-    expect is_conflict(camp.organizer.put(path, setup.replace("Mid", "Middle")), "level_in_use")
-    expect camp.organizer.put(path, setup.replace(`partners":1`, `partners":2`)).status() == 200
+    renamed = one_song(levels_named(["Low", "Middle", "High"]))
+    expect is_conflict(camp.change_setup(renamed), "level_in_use")
+    stricter = Setup { ..one_song(three_levels), required_partners: 2 }
+    expect camp.change_setup(stricter).status() == 200
     expect verdict_in(camp.standing(2)) == `"needs_seeing" null {"level":"Mid","reason":null}`
     expect is_conflict(camp.draft(), "not_seen_enough") and camp.draft().body == camp.publish().body
 
@@ -915,7 +947,7 @@ test "a decision keeps its level's name, waits for new requirements and ends wit
 
 test "a decision doesn't reach the dancer's other role" with scenarios {
   with_server(() => {
-    camp = open_camp("ann", setup_with(three_levels + `,"max_songs":1`), "BLLLLLFFFFFF", 1)
+    camp = open_camp("ann", Setup { ..one_song(three_levels), max_songs: 1 }, "BLLLLLFFFFFF", 1)
     expect dancing_as("leader", camp.play(1, rising_leaders)).has(1)
     camp.decide_all([1], "High")
     expect verdict_in(camp.standing(1, "follower")) == `"needs_seeing" null null`
@@ -935,8 +967,12 @@ test "a decision doesn't reach the dancer's other role" with scenarios {
 
 // ## A teacher's own students
 
-const one_class = `{"name":"Camp","levels":[{"name":"Open"}],"couples_per_teacher":10,`
-  + `"required_partners":1,"required_teachers":2}`
+const one_partner_two_teachers = Setup {
+  levels: one_level,
+  required_partners: 1,
+  required_teachers: 2,
+  couples_per_teacher: 10,
+}
 
 fn teacher_with(students: Str, name: Str = "Tom") -> Text {
   "\{\"name\":\"{name}\",\"students\":{students}}"
@@ -957,7 +993,7 @@ fn Camp.lists(self) -> List<Text> {
 
 test "a list of students is sorted, and kept until another replaces it" with scenarios {
   with_server(() => {
-    camp = open_camp("ann", one_class, "LLLFFF", 0)
+    camp = open_camp("ann", one_partner_two_teachers, "LLLFFF", 0)
     replies = [teacher_with("[5,1,5]"), `{"name":"Uma"}`, `{"name":"Val"}`].map(
       body => camp.organizer.post("{camp.path}/teachers", copy body)
     )
@@ -988,7 +1024,7 @@ test "a list of students is sorted, and kept until another replaces it" with sce
 
 test "a list of students that's refused changes nothing" with scenarios {
   with_server(() => {
-    camp = open_camp("ann", one_class, "LLLFFF", 3)
+    camp = open_camp("ann", one_partner_two_teachers, "LLLFFF", 3)
     expect camp.give_students("[2]", teacher: 2).status() == 200
     before = camp.roster()
     for bad in ["[1,7]", "[7]", "[0]", "[501]", `"1"`, "null"] {
@@ -1006,7 +1042,7 @@ test "a list of students that's refused changes nothing" with scenarios {
 
 test "a list that's given as its teacher is renamed isn't lost" with scenarios {
   with_server(() => {
-    camp = open_camp("ann", one_class, "LF", 1)
+    camp = open_camp("ann", one_partner_two_teachers, "LF", 1)
     statuses = simulate(only: [], () => tasks.map_index(2, at => {
       if at == 0 { return camp.give_students("[2]").status() }
       camp.organizer.put("{camp.path}/teachers/1", `{"name":"Tim"}`).status()
@@ -1023,7 +1059,7 @@ fn Camp.watched(self, role: Str) -> List<List<Int>> {
 
 test "a teacher doesn't watch their student's couple, and can't score it" with scenarios {
   with_server(() => {
-    camp = open_camp("ann", one_class, "LLLFFF", 3)
+    camp = open_camp("ann", one_partner_two_teachers, "LLLFFF", 3)
     expect camp.give_students("[1]").status() == 200
     round = camp.play(1)
     expect round.int_at("couples.size") == 3
@@ -1043,7 +1079,7 @@ test "a teacher doesn't watch their student's couple, and can't score it" with s
 
 test "a teacher steps aside for a student in both of their roles" with scenarios {
   with_server(() => {
-    camp = open_camp("ann", one_class, "BLLFFF", 3)
+    camp = open_camp("ann", one_partner_two_teachers, "BLLFFF", 3)
     expect camp.give_students("[1]").status() == 200
     for (number, role) in [(1, "leader"), (2, "follower")] {
       expect dancing_as(role, camp.play(number)).has(1)
@@ -1056,7 +1092,8 @@ test "a teacher steps aside for a student in both of their roles" with scenarios
 
 test "a teacher who steps aside is given another couple" with scenarios {
   with_server(() => {
-    camp = open_camp("ann", one_class.replace(":10", ":1"), "LLLFFF", 3)
+    setup = Setup { ..one_partner_two_teachers, couples_per_teacher: 1 }
+    camp = open_camp("ann", setup, "LLLFFF", 3)
     expect camp.give_students("[1,2]").status() == 200
     _ = camp.play(1)
     expect camp.watched("leader") == [[3], [1], [2]]
@@ -1065,7 +1102,8 @@ test "a teacher who steps aside is given another couple" with scenarios {
 
 test "a change to a list applies from the next round" with scenarios {
   with_server(() => {
-    camp = open_camp("ann", one_class.replace(`partners":1`, `partners":3`), "LLLFFF", 3)
+    setup = Setup { ..one_partner_two_teachers, required_partners: 3 }
+    camp = open_camp("ann", setup, "LLLFFF", 3)
     first = camp.start_round(1)
     expect camp.give_students("[4]").status() == 200
     expect camp.organizer.get("{camp.path}/rounds/1").body == first.body
@@ -1090,7 +1128,7 @@ test "a change to a list applies from the next round" with scenarios {
 
 test "a student whom too few may watch holds up the classes, and not the evening" with scenarios {
   with_server(() => {
-    camp = open_camp("ann", one_class, "LLLFFF", 2)
+    camp = open_camp("ann", one_partner_two_teachers, "LLLFFF", 2)
     expect camp.give_students("[1]").status() == 200
     expect camp.status_of(1) == "too_few_teachers"
     for number in 1..=2 { _ = camp.play(number) }
@@ -1109,7 +1147,7 @@ fn Camp.change_teacher(self, body: Str) -> Reply { @organizer.put("{@path}/teach
 
 test "a teacher who has gone home isn't put back to work by a new name or list" with scenarios {
   with_server(() => {
-    camp = open_camp("ann", open_class, "LLLFFF", 3)
+    camp = open_camp("ann", Setup { levels: one_level }, "LLLFFF", 3)
     for body in [`{"name":"Tom","is_watching":false}`, teacher_with("[2]"), `{"name":"Tim"}`] {
       expect camp.change_teacher(body).json_at("is_watching") == "false"
       expect camp.roster().json_at("teachers.0.is_watching") == "false"
@@ -1129,7 +1167,7 @@ test "a teacher who has gone home isn't put back to work by a new name or list" 
 
 test "a teacher who goes home as they're renamed stays there" with scenarios {
   with_server(() => {
-    camp = open_camp("ann", open_class, "LF", 1)
+    camp = open_camp("ann", Setup { levels: one_level }, "LF", 1)
     bodies = [`{"name":"Tom","is_watching":false}`, `{"name":"Tim"}`]
     statuses =
       simulate(only: [], () => tasks.map_index(2, at => camp.change_teacher(bodies[at]).status()))
@@ -1150,7 +1188,7 @@ test "a teacher is as the organizer last said, and gets couples only while they'
   set_time_limit(120s)
   with_server(() => {
     // Nothing is scored, so there's always another round.
-    var camp = open_camp("ann", one_level, "LLLFFF", 1)
+    var camp = open_camp("ann", one_look(one_level), "LLLFFF", 1)
     var is_watching = true, students = List<Student>()
     for at, (watching, student) in edits {
       form = TeacherEdit { name: "Uma", is_watching: watching, students: student.map(one => [one]) }
@@ -1180,7 +1218,7 @@ fn Camp.separate_teachers(self) -> Text { @standings().json_at("separate_teacher
 test "lists that split a camp bring a warning, until a teacher has seen both schools"
     with scenarios {
   with_server(() => {
-    setup = two_levels.replace("]", `],"required_partners":2`)
+    setup = Setup { levels: two_levels, required_partners: 2 }
     var camp = open_camp("ann", setup, "LFLFLFLF", 4)
     for teacher in 1..=4 {
       students = if teacher <= 2 { "[1,2,3,4]" } else { "[5,6,7,8]" }
@@ -1198,8 +1236,7 @@ test "lists that split a camp bring a warning, until a teacher has seen both sch
     expect camp.separate_teachers() == "[[1,2],[3,4]]"
     expect camp.draft().json_at("separate_teachers") == "[[1,2],[3,4]]"
 
-    stricter = setup.replace("]", `],"required_teachers":3`)
-    expect camp.organizer.put("{camp.path}/setup", stricter).status() == 200
+    expect camp.change_setup(Setup { ..setup, required_teachers: 3 }).status() == 200
     expect is_conflict(camp.play_to_the_end(scores), "all_settled")
     expect camp.separate_teachers() == "[]" and camp.draft().json_at("separate_teachers") == "[]"
   })
@@ -1209,7 +1246,7 @@ test "a dancer's two roles don't link teachers, and the warning doesn't stop pub
     with scenarios {
   is_scored_late = each(false, true)
   with_server(() => {
-    camp = open_camp("ann", one_level, "BB", 2)
+    camp = open_camp("ann", one_look(one_level), "BB", 2)
     first = camp.start_round(1)
     camp.score(1, only_teacher: 1)
     expect camp.separate_teachers() == "[]"
@@ -1272,7 +1309,7 @@ test "whoever scores whom, the standings and the draft show the groups that noth
   set_time_limit(120s)
   with_server(() => {
     var rng = random.new(seed)
-    setup = `{"name":"Camp","levels":[{"name":"Open","min_per_role":0}],"couples_per_teacher":1}`
+    setup = Setup { levels: [Level { name: "Open", min_per_role: 0 }], couples_per_teacher: 1 }
     camp = open_camp("ann", setup, "BBBBBLF", 5)
     for teacher in 1..=5 {
       students = [1, 2, 3, 4, 5, 6, 7].filter(_ => rng.chance(0.1))
@@ -1302,12 +1339,10 @@ test "whoever scores whom, the standings and the draft show the groups that noth
 
 // ## Evenings that have to end
 
-const open_class = `{"name":"Camp","levels":[{"name":"Open"}]}`
-
 test "one listed student doesn't keep the others from being seen enough" with scenarios {
   set_time_limit(120s)
   with_server(() => {
-    setup = open_class.replace("]", `],"required_partners":4,"couples_per_teacher":1`)
+    setup = Setup { levels: one_level, required_partners: 4, couples_per_teacher: 1 }
     camp = open_camp("ann", setup, "BBBBFB", 2)
     expect camp.give_students("[4]", teacher: 2).status() == 200
     expect is_conflict(camp.play_to_the_end(), "too_few_teachers") and camp.round_count() < 40
@@ -1326,7 +1361,7 @@ test "one listed student doesn't keep the others from being seen enough" with sc
 test "four who have used each other up go on to the partners that they haven't met" with scenarios {
   set_time_limit(120s)
   with_server(() => {
-    camp = open_camp("ann", two_levels.replace("]", `],"max_songs":12`), "FFBBBB", 2)
+    camp = open_camp("ann", Setup { levels: two_levels, max_songs: 12 }, "FFBBBB", 2)
     for number in 1..=11 { _ = camp.play(number) }
     for role in role_names('B') { expect camp.decide(3, "Upper", role).status() == 204 }
     for dancer in 4..=6 { camp.set_roles(dancer, []) }
@@ -1346,7 +1381,7 @@ test "four who have used each other up go on to the partners that they haven't m
 test "of two leaders with the same record, the one who registered first goes higher"
     with scenarios {
   with_server(() => {
-    setup = "\{\"name\":\"Camp\",\"levels\":{three_levels},\"max_songs\":3}"
+    setup = Setup { levels: three_levels, max_songs: 3 }
     camp = open_camp("ann", setup, "LLLFFF", 2)
     expect is_conflict(camp.play_to_the_end(in_either_role([5, 5, 3, 7, 5, 6])), "all_settled")
       and camp.round_count() == 3
@@ -1369,14 +1404,14 @@ test "of two leaders with the same record, the one who registered first goes hig
 test "a round that the lists hold up names the dancer, unless clearing them wouldn't help"
     with scenarios {
   with_server(() => {
-    camp = open_camp("ann", open_class, "LLLFFF", 2)
+    camp = open_camp("ann", Setup { levels: one_level }, "LLLFFF", 2)
     expect camp.give_students("[2]").status() == 200
     refused = camp.play_to_the_end()
     expect is_conflict(refused, "too_few_teachers") and camp.round_count() == 3
     expect refused.text_at("message")
       == "Dancer 2 can't be seen enough as a leader, because of the teachers' lists of students."
 
-    alone = add_camp(camp.organizer, "ann alone", open_class, "LLLFFF", 1)
+    alone = add_camp(camp.organizer, "ann alone", Setup { levels: one_level }, "LLLFFF", 1)
     expect alone.give_students("[2]").status() == 200
     expect is_conflict(alone.start_round(1), "too_few_teachers")
     expect alone.start_round(1).text_at("message") == "Too few teachers are watching."
@@ -1393,8 +1428,7 @@ fn Camp.expect_misfit(self, message: Str) {
 test "a role that doesn't fit blames its decisions, unless its number is at fault" with scenarios {
   (role, first) = each(("leader", 1), ("follower", 4))
   with_server(() => {
-    setup = `{"name":"Camp","levels":[{"name":"Low"},{"name":"High"}],`
-      + `"required_partners":1,"max_songs":1}`
+    setup = Setup { levels: levels_named(["Low", "High"]), required_partners: 1, max_songs: 1 }
     camp = open_camp("ann", setup, "LLLFFF", 2)
     _ = camp.play(1)
     for dancer in [first, first + 1] { expect camp.decide(dancer, "Low", role).status() == 204 }
@@ -1413,7 +1447,7 @@ fn Camp.try_organizers_writes(self, outsiders: [TestClient]) {
   for outsider in outsiders {
     _ = outsider.put("{@path}/dancers/1", `{"name":"Dee","roles":["leader"]}`)
     _ = outsider.put("{@path}/teachers/1", `{"name":"Tom"}`)
-    _ = outsider.put("{@path}/setup", one_look)
+    _ = outsider.put("{@path}/setup", json.encode(one_look(two_levels)))
     _ = outsider.put("{@path}/classes", "")
     for dancer in 1..=@dancers.size {
       for role in role_names('B') {
@@ -1427,7 +1461,7 @@ fn Camp.try_organizers_writes(self, outsiders: [TestClient]) {
 test "no dancer or other teacher can tell a provisional level or a status" with scenarios {
   set_time_limit(5m)
   in_two_worlds(worlds => {
-    camp = open_camp("ann", one_look, "LLLLFFFF", 2)
+    camp = open_camp("ann", one_look(two_levels), "LLLLFFFF", 2)
     expect camp.start_round(1).status() == 201
     outsiders = camp.dancers[..2] + [camp.dancers[4], camp.teachers[1]]
     _ = worlds.secretly_either(
@@ -1452,7 +1486,7 @@ test "no dancer or other teacher can tell a provisional level or a status" with 
 test "a dancer with no partner can't tell whether they're settled or sitting out" with scenarios {
   set_time_limit(5m)
   in_two_worlds(worlds => {
-    camp = open_camp("ann", one_look, "LLLLFF", 1)
+    camp = open_camp("ann", one_look(two_levels), "LLLLFF", 1)
     expect dancing_as("leader", camp.start_round(1)) == [3, 4]
     outsiders = camp.dancers[2..4]
     _ = worlds.secretly_either(
@@ -1479,7 +1513,7 @@ test "a dancer with no partner can't tell whether they're settled or sitting out
 test "a dancer can't tell another's placement, or their own rank in their class" with scenarios {
   set_time_limit(5m)
   in_two_worlds(worlds => {
-    camp = open_camp("ann", one_look, "LLLLFFFF", 2)
+    camp = open_camp("ann", one_look(two_levels), "LLLLFFFF", 2)
     expect camp.start_round(1).status() == 201
     outsiders = [camp.dancers[0], camp.dancers[3], camp.dancers[4], camp.teachers[1]]
     _ = worlds.secretly_either(
@@ -1508,7 +1542,8 @@ test "no dancer or teacher can tell who was decided, or why" with scenarios {
   set_time_limit(5m)
   is_published = each(false, true)
   in_two_worlds(worlds => {
-    camp = open_camp("ann", one_look.replace(`er"}`, `er","max_per_role":2}`), "LLLLFF", 1)
+    levels = ["Lower", "Upper"].map(name => Level { name, max_per_role: 2 })
+    camp = open_camp("ann", one_look(levels), "LLLLFF", 1)
     for number in 1..=2 { _ = camp.play(number, rising_leaders) }
     outsiders = [camp.dancers[1], camp.teachers[0]]
 
@@ -1529,7 +1564,7 @@ test "no dancer or teacher can tell who was decided, or why" with scenarios {
 test "no dancer or teacher is shown a list of students" with scenarios {
   set_time_limit(5m)
   in_two_worlds(worlds => {
-    camp = open_camp("ann", one_look, "LF", 2)
+    camp = open_camp("ann", one_look(two_levels), "LF", 2)
     expect camp.start_round(1).status() == 201
     outsiders = camp.dancers + camp.teachers + [sign_up("bo")]
     _ = worlds.secretly_either(
@@ -1548,7 +1583,8 @@ test "no dancer or teacher is shown a list of students" with scenarios {
 // guess.
 
 fn set_up_customer(name: Str) -> Customer {
-  camp = open_camp(name, one_look.replace("Camp", name), "LFBF", 2)
+  setup = Setup { ..one_look(two_levels), name }
+  camp = open_camp(name, setup, "LFBF", 2)
   (organizer, dancer, teacher) = (camp.organizer, camp.dancers[0], camp.teachers[0])
   both = json.object().put("name", "{name} both").put("roles", role_names('B')).finish()
   expect organizer.put("{camp.path}/dancers/3", both).status() == 200
@@ -1558,7 +1594,7 @@ fn set_up_customer(name: Str) -> Customer {
   expect camp.decide_because(1, "Upper", "{name} agreed").status() == 204
   expect camp.take_back(1).status() == 204
 
-  finished = add_camp(organizer, "{name} finished", one_look.replace("Camp", name), "LLFF", 1)
+  finished = add_camp(organizer, "{name} finished", setup, "LLFF", 1)
   _ = finished.play(1, by_number)
   expect finished.decide_because(1, "Upper", "{name} agreed").status() == 204
   expect finished.publish().status() == 201
@@ -1566,8 +1602,8 @@ fn set_up_customer(name: Str) -> Customer {
 
   // The search can't repeat all of those steps, but it can publish an audition that has nobody in
   // it.
-  empty =
-    add_camp(organizer, name, `{"name":"Camp","levels":[{"name":"All","min_per_role":0}]}`, "", 0)
+  for_nobody = Setup { levels: [Level { name: "All", min_per_role: 0 }] }
+  empty = add_camp(organizer, name, for_nobody, "", 0)
   expect empty.publish().status() == 201
 
   spare = log_in(name)
