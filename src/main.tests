@@ -6,8 +6,11 @@ import server/access_test { Customer }
 import server/request_search
 import server/scenarios { Reply, TestClient, anonymous, as_user, day, kill, start, wait }
 import server/two_worlds
-
-fn with_server(scenario: fn()) { scenarios.run(main, scenario) }
+import ./scenes/camp {
+  Camp, Level, Scores, Setup, add_camp, by_number, dancing_as, floor_of, in_either_role,
+  is_conflict, levels_named, numbers_in, one_level, one_look, open_camp, rising_leaders, role_names,
+  sign_up, teacher_with, three_levels, two_levels, with_server,
+}
 
 // Making up each id, number and role for the decisions' routes takes more requests than a test can
 // hold. `try_organizers_writes` sends them for every dancer and role instead.
@@ -16,164 +19,14 @@ fn in_two_worlds(scene: concurrent fn(edit two_worlds.Worlds)) {
   two_worlds.run(with_server, scene, except: ["PUT {path}", "DELETE {path}"])
 }
 
-fn sign_up(name: Str) -> TestClient {
-  as_user(name).with_login(anonymous().post("/join", "name={name}&password={name}+password", :form))
-}
-
 fn log_in(name: Str) -> TestClient {
   as_user(name)
     .with_login(anonymous().post("/login", "name={name}&password={name}+password", :form))
 }
 
-data Level is Json { name: Text, min_per_role: Int? = none, max_per_role: Int? = none }
-
-// A setup as an organizer sends it. A field that's none is left out, so the server's default
-// applies.
-data Setup is Json {
-  name: Text = "Camp",
-  levels: List<Level>,
-  required_partners: Int? = none,
-  required_teachers: Int? = none,
-  couples_per_teacher: Int? = none,
-  max_songs: Int? = none,
-}
-
-fn levels_named(names: [Str]) -> List<Level> { names.map(name => Level { name }) }
-
-// With one level there's no boundary, so whoever has been seen enough is settled.
-const one_level = levels_named(["Open"])
-const two_levels = levels_named(["Lower", "Upper"])
-const three_levels = levels_named(["Low", "Mid", "High"])
-
-// A setup in which one rating is enough for a dancer to be placed.
-fn one_look(levels: [Level]) -> Setup {
-  Setup { levels, required_partners: 1, required_teachers: 1 }
-}
-
-// An audition on the server, with a client for each person in it.
-data Camp {
-  organizer: TestClient,
-  path: Text,
-  dancers: List<TestClient>,
-  teachers: List<TestClient>,
-}
-
-// Each letter of `roles` is a dancer: L leads, F follows and B does both. Everyone's name has the
-// organizer's in it.
-fn open_camp(name: Str, setup: Setup, roles: Str, teacher_count: Int) -> Camp {
-  add_camp(sign_up(name), name, setup, roles, teacher_count)
-}
-
-fn add_camp(
-  organizer: TestClient,
-  name: Str,
-  setup: Setup,
-  roles: Str,
-  teacher_count: Int,
-) -> Camp {
-  path = "/auditions/{organizer.post("/auditions", json.encode(setup)).text_at("id")}"
-  var camp = Camp { organizer, path, dancers: [], teachers: [] }
-  for at, letter in roles.bytes {
-    dancer = "{name} dancer {at + 1}"
-    body = json.object().put("name", dancer).put("roles", role_names(letter)).finish()
-    camp.dancers.push(as_user(dancer).with_login(organizer.post("{path}/dancers", body)))
-  }
-
-  for number in 1..=teacher_count {
-    teacher = "{name} teacher {number}"
-    body = json.object().put("name", teacher).finish()
-    camp.teachers.push(as_user(teacher).with_login(organizer.post("{path}/teachers", body)))
-  }
-
-  camp
-}
-
-fn role_names(letter: u8) -> List<Text> {
-  match letter {
-    'L' => ["leader"]
-    'F' => ["follower"]
-    else => ["leader", "follower"]
-  }
-}
-
-fn Camp.change_setup(self, setup: Setup) -> Reply {
-  @organizer.put("{@path}/setup", json.encode(setup))
-}
-
-fn Camp.start_round(self, number: Int) -> Reply { @organizer.put("{@path}/rounds/{number}", "") }
-
-// What the teachers give each dancer as a leader and as a follower, from dancer 1 up. Anyone who is
-// past the end of a list gets 5.
-data Scores { leading: List<Int> = [], following: List<Int> = [] }
-
-fn in_either_role(scores: [Int]) -> Scores { Scores { leading: scores, following: scores } }
-
-// Sends one teacher's scores for the couple that `leader` leads. The leader's score is first.
-fn Camp.rate(self, round: Int, leader: Int, scores: (Int, Int), teacher: Int = 1) -> Reply {
-  body = json.object().put("leader", scores.0).put("follower", scores.1).finish()
-  @teachers[teacher - 1].put("/teacher/rounds/{round}/couples/{leader}", body)
-}
-
-// Has every teacher, or just the one who is named, rate all of their couples in a round.
-fn Camp.score(self, round: Int, scores: Scores = Scores {}, only_teacher: Int? = none) {
-  for teacher in 1..=@teachers.size {
-    if only_teacher is some(named) and named != teacher { continue }
-    view = @teachers[teacher - 1].get("/teacher/rounds/{round}")
-    followers = numbers_in(view, "couples", "follower.number")
-    for at, leader in numbers_in(view, "couples", "leader.number") {
-      given =
-        (scores.leading.get(leader - 1) else 5, scores.following.get(followers[at] - 1) else 5)
-      expect @rate(round, leader, given, teacher).status() == 204
-    }
-  }
-}
-
-// Starts a round, scores it and returns it.
-fn Camp.play(self, number: Int, scores: Scores = Scores {}) -> Reply {
-  round = @start_round(number)
-  expect round.status() == 201
-  @score(number, scores)
-  round
-}
-
-// Plays the rounds that are left, and returns the refusal that ends them.
-fn Camp.play_to_the_end(self, scores: Scores = Scores {}) -> Reply {
-  var number = @round_count()
-  loop {
-    number += 1
-    round = @start_round(number)
-    if round.status() != 201 { return round }
-    @score(number, scores)
-  }
-}
-
-fn Camp.round_count(self) -> Int { @organizer.get(@path).int_at("rounds") }
-
-// Each dancer's score is their own number.
-const by_number = in_either_role([1, 2, 3, 4, 5, 6, 7, 8, 9, 10])
-
-fn Camp.standings(self) -> Reply { @organizer.get("{@path}/standings") }
-
-// A dancer's row of the standings, which can be read like any reply.
-fn Camp.standing(self, dancer: Int, role: Str = "leader") -> Reply {
-  standings = @standings()
-  at = numbers_in(standings, "{role}s", "dancer.number").find(dancer) else panic("they audition")
-  Reply { end: standings.end, body: standings.json_at("{role}s.{at}") }
-}
-
-fn Camp.status_of(self, dancer: Int, role: Str = "leader") -> Text {
-  @standing(dancer, role).text_at("status")
-}
-
 // The status, the level and the decision in a row of the standings, as JSON.
 fn verdict_in(row: Reply) -> Text {
   ["status", "level", "decision"].map(field => row.json_at(field)).join(" ")
-}
-
-fn Camp.publish(self) -> Reply { @organizer.put("{@path}/classes", "") }
-
-fn numbers_in(reply: Reply, path: Str, field: Str = "number") -> List<Int> {
-  List.filled_by(reply.int_at("{path}.size"), at => reply.int_at("{path}.{at}.{field}"))
 }
 
 // ## Setting up
@@ -358,10 +211,6 @@ test "when three requests start the same round, it starts once" with scenarios {
 
 // ## Dancers in both roles
 
-fn dancing_as(role: Str, round: Reply) -> List<Int> {
-  numbers_in(round, "couples", "{role}.number").sorted()
-}
-
 test "someone whose turn it is to sit out dances their other role before a helper does"
     with scenarios {
   // Dancer 1 has both roles, 2 to 4 take the scarce one, and 5 to 10 take the crowded one.
@@ -411,12 +260,6 @@ test "someone who is settled in their other role crosses over to partner a sitte
     expect floor_of(camp.play(2, scores), "leader") is ([1, 2, 3, 4], _, [7, 8])
     expect dancing_as("follower", camp.play(3, scores)).has(1)
   })
-}
-
-// Returns who dances `role`, who dances the other role, and who sits out.
-fn floor_of(round: Reply, role: Str) -> (List<Int>, List<Int>, List<Int>) {
-  other = if role == "leader" { "follower" } else { "leader" }
-  (dancing_as(role, round), dancing_as(other, round), numbers_in(round, "sitting_out"))
 }
 
 test "the floor stays full when everyone in the scarce role also has the other" with scenarios {
@@ -658,34 +501,10 @@ const six_couples = "LLLLLLFFFFFF"
 // A setup in which one teacher can see everyone enough in one song.
 fn one_song(levels: [Level]) -> Setup { Setup { ..one_look(levels), couples_per_teacher: 10 } }
 
-// Each leader scores their number plus 2, and each follower 5.
-const rising_leaders = Scores { leading: [3, 4, 5, 6, 7, 8, 9, 10] }
-
 fn after_one_song(levels: [Level] = three_levels, roles: Str = six_couples) -> Camp {
   camp = open_camp("ann", one_song(levels), roles, 1)
   _ = camp.play(1, rising_leaders)
   camp
-}
-
-fn Camp.decision_path(self, dancer: Int, role: Str = "leader") -> Text {
-  "{@path}/dancers/{dancer}/decisions/{role}"
-}
-
-fn Camp.decide(self, dancer: Int, level: Str, role: Str = "leader") -> Reply {
-  @organizer.put(@decision_path(dancer, role), json.object().put("level", level).finish())
-}
-
-fn Camp.decide_because(self, dancer: Int, level: Str, reason: Str) -> Reply {
-  body = json.object().put("level", level).put("reason", reason).finish()
-  @organizer.put(@decision_path(dancer), body)
-}
-
-fn Camp.take_back(self, dancer: Int, role: Str = "leader") -> Reply {
-  @organizer.delete(@decision_path(dancer, role))
-}
-
-fn is_conflict(reply: Reply, code: Str) -> Bool {
-  reply.status() == 409 and reply.text_at("error") == code
 }
 
 test "a decision replaces the last, and taking it back restores the standings" with scenarios {
@@ -694,7 +513,7 @@ test "a decision replaces the last, and taking it back restores the standings" w
     before = camp.standings()
     longest = "é".repeat(200)
     for _ in 0..2 {
-      expect camp.decide_because(2, "High", longest).status() == 204
+      expect camp.decide(2, "High", reason: longest).status() == 204
     }
 
     expect camp.standing(2).text_at("decision.reason") == longest
@@ -721,7 +540,7 @@ test "a decision that's refused changes nothing" with scenarios {
     }
 
     for level in ["Top", "mid", ""] { expect camp.decide(2, level).status() == 400 }
-    expect camp.decide_because(2, "Mid", "x".repeat(201)).status() == 400
+    expect camp.decide(2, "Mid", reason: "x".repeat(201)).status() == 400
 
     for (outsider, status) in [
       (camp.teachers[0], 401),
@@ -779,14 +598,6 @@ test "whatever fails, a decision that's acknowledged is kept, and so is taking o
 
 // ## The draft
 
-fn Camp.draft(self) -> Reply { @organizer.get("{@path}/draft") }
-
-// The leaders' classes in the draft, from the lowest up.
-fn Camp.drafted(self) -> List<List<Int>> {
-  draft = @draft()
-  List.filled_by(draft.int_at("classes.size"), at => numbers_in(draft, "classes.{at}.leaders"))
-}
-
 // Each move in the draft, as in "2 leader Low Mid decision".
 fn Camp.moves(self) -> List<Text> {
   draft = @draft()
@@ -801,17 +612,12 @@ fn Camp.decide_all(self, dancers: [Int], level: Str) {
   for dancer in dancers { expect @decide(dancer, level).status() == 204 }
 }
 
-fn Camp.set_roles(self, dancer: Int, roles: List<Text>) {
-  body = json.object().put("name", "Dee").put("roles", roles).finish()
-  expect @organizer.put("{@path}/dancers/{dancer}", body).status() == 200
-}
-
 test "a decision is drafted, outlasts a restart and is published" with scenarios {
   with_server(() => {
     camp = after_one_song()
     before = camp.standings()
     expect camp.drafted() == [[1, 2], [3, 4], [5, 6]] and camp.moves().is_empty()
-    expect camp.decide_because(2, "Mid", "Nervous in the first song").status() == 204
+    expect camp.decide(2, "Mid", reason: "Nervous in the first song").status() == 204
 
     draft = camp.draft()
     expect camp.drafted() == [[1], [2, 3, 4], [5, 6]]
@@ -974,23 +780,6 @@ const one_partner_two_teachers = Setup {
   couples_per_teacher: 10,
 }
 
-fn teacher_with(students: Str, name: Str = "Tom") -> Text {
-  "\{\"name\":\"{name}\",\"students\":{students}}"
-}
-
-// The teacher keeps the name that `open_camp` gave them.
-fn Camp.give_students(self, students: Str, teacher: Int = 1) -> Reply {
-  @organizer.put("{@path}/teachers/{teacher}", teacher_with(students, "ann teacher {teacher}"))
-}
-
-fn Camp.roster(self) -> Reply { @organizer.get("{@path}/roster") }
-
-// Each teacher's students in the roster, as JSON.
-fn Camp.lists(self) -> List<Text> {
-  listed = @roster()
-  List.filled_by(listed.int_at("teachers.size"), at => listed.json_at("teachers.{at}.students"))
-}
-
 test "a list of students is sorted, and kept until another replaces it" with scenarios {
   with_server(() => {
     camp = open_camp("ann", one_partner_two_teachers, "LLLFFF", 0)
@@ -1050,11 +839,6 @@ test "a list that's given as its teacher is renamed isn't lost" with scenarios {
 
     expect statuses == [200, 200] and camp.lists() == ["[2]"]
   })
-}
-
-// For each teacher, those who dance `role` in the couples that they watch in the latest round.
-fn Camp.watched(self, role: Str) -> List<List<Int>> {
-  @teachers.map(teacher => numbers_in(teacher.get("/teacher"), "couples", "{role}.number").sorted())
 }
 
 test "a teacher doesn't watch their student's couple, and can't score it" with scenarios {
@@ -1551,8 +1335,8 @@ test "no dancer or teacher can tell who was decided, or why" with scenarios {
     _ = worlds.secretly_either(
       owner: camp.organizer,
       outsiders,
-      () => camp.decide_because(2, "Upper", "Nervous"),
-      () => camp.decide_because(3, "Lower", "Rushes"),
+      () => camp.decide(2, "Upper", reason: "Nervous"),
+      () => camp.decide(3, "Lower", reason: "Rushes"),
     )
 
     expect camp.drafted() == [[1, 3], [2, 4]]
@@ -1591,12 +1375,12 @@ fn set_up_customer(name: Str) -> Customer {
   _ = camp.play(1, by_number)
 
   // A decision that stayed would get every made-up setup refused, so that one is in `finished`.
-  expect camp.decide_because(1, "Upper", "{name} agreed").status() == 204
+  expect camp.decide(1, "Upper", reason: "{name} agreed").status() == 204
   expect camp.take_back(1).status() == 204
 
   finished = add_camp(organizer, "{name} finished", setup, "LLFF", 1)
   _ = finished.play(1, by_number)
-  expect finished.decide_because(1, "Upper", "{name} agreed").status() == 204
+  expect finished.decide(1, "Upper", reason: "{name} agreed").status() == 204
   expect finished.publish().status() == 201
   expect organizer.get("{finished.path}/classes").status() == 200
 
