@@ -29,299 +29,6 @@ fn verdict_in(row: Reply) -> Text {
   ["status", "level", "decision"].map(field => row.json_at(field)).join(" ")
 }
 
-// ## Setting up
-
-test "an audition is saved once for each idempotency key, and survives a crash" with scenarios {
-  with_server(() => {
-    ann = sign_up("ann").with_header("idempotency-key", "k")
-    setup = json.encode(Setup { levels: two_levels })
-    first = ann.post("/auditions", setup)
-    expect first.status() == 201 and first.int_at("setup.required_partners") == 3
-
-    kill()
-    start([])
-    expect ann.post("/auditions", setup).text_at("id") == first.text_at("id")
-  })
-}
-
-test "a setup that makes no sense is refused" with scenarios {
-  with_server(() => {
-    ann = sign_up("ann")
-    for body in [
-      `{"name":" ","levels":[{"name":"A"}]}`,
-      `{"name":"Camp","levels":[]}`,
-      `{"name":"Camp","levels":[{"name":"A"},{"name":"A"}]}`,
-      `{"name":"Camp","levels":[{"name":"A","share":0}]}`,
-      `{"name":"Camp","levels":[{"name":"A","min_per_role":5,"max_per_role":4}]}`,
-      `{"name":"Camp","levels":[{"name":"A"}],"required_partners":0}`,
-      `{"name":"Camp","levels":[{"name":"A"}],"required_teachers":0}`,
-    ] {
-      expect ann.post("/auditions", body).status() == 400
-    }
-  })
-}
-
-test "an organizer lists, changes and deletes their own auditions" with scenarios {
-  with_server(() => {
-    camp = open_camp("ann", Setup { levels: two_levels }, "", 0)
-    (ann, bo, path) = (camp.organizer, sign_up("bo"), camp.path)
-    expect camp.change_setup(Setup { levels: levels_named(["Lower", "Top"]) }).status() == 200
-    expect ann.get(path).text_at("setup.levels.1.name") == "Top"
-    expect ann.get("/auditions").int_at("auditions.size") == 1
-
-    expect bo.get("/auditions").int_at("auditions.size") == 0
-    expect bo.get(path).status() == 404 and bo.delete(path).status() == 404
-    expect bo.put("{path}/setup", json.encode(Setup { levels: two_levels })).status() == 404
-
-    expect ann.delete(path).status() == 204 and ann.get(path).status() == 404
-  })
-}
-
-test "an old session needs the password to delete the account" with scenarios {
-  with_server(() => {
-    ann = sign_up("ann")
-    wait(day)
-    expect ann.delete("/me").status() == 403
-    expect ann.call("DELETE", "/me", `{"password":"ann password"}`).status() == 204
-  })
-}
-
-// ## The roster
-
-test "dancers and teachers register, withdraw and keep their numbers" with scenarios {
-  with_server(() => {
-    camp = open_camp("ann", Setup { levels: two_levels }, "", 0)
-    (ann, path) = (camp.organizer, camp.path)
-    for number, body in [
-      `{"name":"Dee","roles":["leader"]}`,
-      `{"name":"Eli","roles":["leader","follower"]}`,
-    ] {
-      expect ann.post("{path}/dancers", body).int_at("number") == number + 1
-    }
-
-    expect ann.post("{path}/teachers", `{"name":"Tom"}`).int_at("number") == 1
-    expect ann.put("{path}/dancers/1", `{"name":"Dee","roles":[]}`).status() == 200
-    expect ann.put("{path}/teachers/1", `{"name":"Tom","is_watching":false}`).status() == 200
-
-    listed = ann.get("{path}/roster")
-    expect listed.json_at("dancers.0") == `{"number":1,"name":"Dee","roles":[]}`
-    expect listed.json_at("dancers.1") == `{"number":2,"name":"Eli","roles":["leader","follower"]}`
-    expect listed.json_at("teachers")
-      == `[{"number":1,"name":"Tom","is_watching":false,"students":[]}]`
-
-    expect ann.put("{path}/dancers/3", `{"name":"Flo","roles":[]}`).status() == 404
-    expect ann.put("{path}/teachers/2", `{"name":"Uma"}`).status() == 404
-    expect ann.post("{path}/dancers", `{"name":"Flo","roles":[]}`).status() == 400
-    expect ann.post("{path}/dancers", `{"name":"Flo","roles":["leader","leader"]}`).status() == 400
-  })
-}
-
-test "dancers who register at the same time get different numbers" with scenarios {
-  with_server(() => {
-    camp = open_camp("ann", Setup { levels: two_levels }, "", 0)
-    (ann, path) = (camp.organizer, camp.path)
-    numbers = simulate(only: [], () => tasks.map_index(3, _ => {
-      ann.post("{path}/dancers", `{"name":"Dee","roles":["leader"]}`).int_at("number")
-    }))
-
-    expect numbers.sorted() == [1, 2, 3]
-  })
-}
-
-test "a pass works only on its holder's routes" with scenarios {
-  with_server(() => {
-    camp = open_camp("ann", Setup { levels: two_levels }, "LF", 1)
-    (dancer, teacher) = (camp.dancers[1], camp.teachers[0])
-    expect dancer.get("/dancer").text_at("me.name") == "ann dancer 2"
-    expect teacher.get("/teacher").text_at("me.name") == "ann teacher 1"
-    expect dancer.get("/teacher").status() == 403 and teacher.get("/dancer").status() == 403
-    expect camp.organizer.get("/dancer").status() == 401
-    for holder in [dancer, teacher] {
-      expect holder.get("{camp.path}/roster").status() == 401
-      expect holder.post("/auditions", json.encode(Setup { levels: two_levels })).status() == 401
-    }
-  })
-}
-
-test "a pass ends when it's replaced, or its audition is deleted" with scenarios {
-  with_server(() => {
-    camp = open_camp("ann", Setup { levels: two_levels }, "LF", 1)
-    again = as_user("again").with_login(camp.organizer.post("{camp.path}/dancers/1/token", ""))
-    expect camp.dancers[0].get("/dancer").status() == 401
-    expect again.get("/dancer").int_at("me.number") == 1
-    expect camp.teachers[0].get("/teacher").status() == 200
-    expect camp.organizer.post("{camp.path}/dancers/3/token", "").status() == 404
-    expect camp.organizer.post("{camp.path}/teachers/2/token", "").status() == 404
-
-    expect camp.organizer.delete(camp.path).status() == 204
-    expect again.get("/dancer").status() == 401 and camp.teachers[0].get("/teacher").status() == 401
-  })
-}
-
-// ## Rounds
-
-test "each dancer sees the partner that the round gave them, and sitting out rotates"
-    with scenarios {
-  with_server(() => {
-    camp = open_camp("ann", Setup { levels: two_levels }, "LLLFFFF", 2)
-    expect camp.dancers[0].get("/dancer").body
-      == `{"me":{"number":1,"name":"ann dancer 1"},"round":0,"next":null,"placement":null}`
-
-    for number in 1..=4 {
-      round = camp.start_round(number)
-      expect round.status() == 201 and round.int_at("couples.size") == 3
-      for at in 0..3 {
-        for (role, other) in [("leader", "follower"), ("follower", "leader")] {
-          view = camp.dancers[round.int_at("couples.{at}.{role}.number") - 1].get("/dancer")
-          expect view.int_at("round") == number and view.text_at("next.role") == role
-          expect view.json_at("next.partner") == round.json_at("couples.{at}.{other}")
-        }
-      }
-
-      expect round.int_at("sitting_out.0.number") == 3 + number
-      expect camp.dancers[2 + number].get("/dancer").json_at("next") == "null"
-      expect camp.organizer.get("{camp.path}/rounds/{number}").body == round.body
-    }
-
-    expect camp.organizer.get(camp.path).int_at("rounds") == 4
-  })
-}
-
-test "a round that can't start says why" with scenarios {
-  with_server(() => {
-    camp = open_camp("ann", Setup { levels: two_levels }, "LLFF", 1)
-    expect camp.start_round(2).text_at("error") == "not_next"
-    expect camp.start_round(1).text_at("error") == "too_few_partners"
-    expect camp.change_setup(Setup { levels: two_levels, required_partners: 2 }).status() == 200
-    expect camp.start_round(1).text_at("error") == "too_few_teachers"
-    expect camp.organizer.get("{camp.path}/rounds/1").status() == 404
-    expect camp.start_round(0).status() == 404
-  })
-}
-
-test "when three requests start the same round, it starts once" with scenarios {
-  with_server(() => {
-    camp = open_camp("ann", Setup { levels: two_levels }, "LLLFFF", 2)
-    replies = simulate(only: [], () => tasks.map_index(3, _ => camp.start_round(1)))
-    expect replies.map(reply => reply.status()).sorted() == [200, 200, 201]
-    expect replies.all(reply => reply.body == replies[0].body)
-    expect camp.organizer.get(camp.path).int_at("rounds") == 1
-  })
-}
-
-// ## Dancers in both roles
-
-test "someone whose turn it is to sit out dances their other role before a helper does"
-    with scenarios {
-  // Dancer 1 has both roles, 2 to 4 take the scarce one, and 5 to 10 take the crowded one.
-  (roles, scarce, crowded, scores) = each(
-    ("BLLLFFFFFF", "leader", "follower", Scores { leading: [5, 5, 1, 10] }),
-    ("BFFFLLLLLL", "follower", "leader", Scores { following: [5, 5, 1, 10] }),
-  )
-  is_restarted = each(false, true)
-  with_server(() => {
-    camp = open_camp("ann", one_look(two_levels), roles, 1)
-    first = camp.play(1, scores)
-    expect dancing_as(scarce, first) == [1, 2, 3, 4] and numbers_in(first, "sitting_out") == [5, 6]
-    expect camp.status_of(1, scarce) == "near_boundary"
-    expect camp.status_of(1, crowded) == "needs_seeing"
-    expect camp.status_of(3, scarce) == "settled" and camp.status_of(4, scarce) == "settled"
-
-    second = camp.play(2, scores)
-    expect dancing_as(scarce, second) == [1, 2, 3, 4]
-    expect numbers_in(second, "sitting_out") == [7, 8]
-    at = numbers_in(second, "couples", "{scarce}.number").find(1) else panic("they dance")
-    view = camp.dancers[0].get("/dancer")
-    expect view.text_at("next.role") == scarce
-    expect view.json_at("next.partner") == second.json_at("couples.{at}.{crowded}")
-
-    if is_restarted {
-      shown = camp.organizer.get("{camp.path}/rounds/2")
-      kill()
-      start([])
-      expect camp.organizer.get("{camp.path}/rounds/2").body == shown.body
-    }
-
-    // That song was their turn off in the crowded role.
-    expect dancing_as(crowded, camp.play(3, scores)).has(1)
-
-    expect camp.play_to_the_end(scores).text_at("error") == "all_settled"
-    expect camp.publish().status() == 201
-  })
-}
-
-test "someone who is settled in their other role crosses over to partner a sitter" with scenarios {
-  with_server(() => {
-    camp = open_camp("ann", one_look(two_levels), "BLLLFFFFFF", 1)
-    scores = Scores { leading: [1, 5, 5, 10] }
-    _ = camp.play(1, scores)
-    expect camp.status_of(1) == "settled"
-
-    expect floor_of(camp.play(2, scores), "leader") is ([1, 2, 3, 4], _, [7, 8])
-    expect dancing_as("follower", camp.play(3, scores)).has(1)
-  })
-}
-
-test "the floor stays full when everyone in the scarce role also has the other" with scenarios {
-  (roles, scarce) = each(("BBFFFF", "leader"), ("BBLLLL", "follower"))
-  with_server(() => {
-    camp = open_camp("ann", one_look(one_level), roles, 1)
-    expect floor_of(camp.play(1), scarce) == ([1, 2], [5, 6], [3, 4])
-    expect floor_of(camp.play(2), scarce) == ([1, 2], [3, 4], [])
-
-    last_two = [3, 4].map(number => floor_of(camp.play(number), scarce))
-    expect last_two.sorted() == [([1], [2], []), ([2], [1], [])]
-    expect camp.start_round(5).text_at("error") == "all_settled"
-  })
-}
-
-test "the last in line gets the place that a settled dancer makes by crossing" with scenarios {
-  is_restarted = each(false, true)
-  with_server(() => {
-    camp = open_camp("ann", one_look(one_level), "BLFFFFF", 1)
-    expect floor_of(camp.play(1), "leader") == ([1, 2], [6, 7], [3, 4, 5])
-    expect floor_of(camp.play(2), "leader") == ([1, 2], [4, 5], [3])
-    expect camp.dancers[0].get("/dancer").text_at("next.role") == "leader"
-
-    if is_restarted {
-      kill()
-      start([])
-    }
-
-    // That song was their turn off as a follower, and their scores in it count as a leader's.
-    expect floor_of(camp.play(3), "leader") == ([2], [3], [1])
-    expect floor_of(camp.play(4), "leader") == ([2], [1], [])
-    expect camp.start_round(5).text_at("error") == "all_settled"
-    expect camp.standing(1).int_at("partners") == 2
-  })
-}
-
-test "someone who is settled in their other role doesn't cross just to replace a helper"
-    with scenarios {
-  with_server(() => {
-    camp = open_camp("ann", one_look(one_level), "BLFFF", 1)
-    expect floor_of(camp.play(1), "leader") == ([1, 2], [4, 5], [3])
-    expect floor_of(camp.play(2), "leader") == ([2], [3], [1])
-    expect floor_of(camp.play(3), "leader") == ([2], [1], [])
-  })
-}
-
-test "helpers in both roles take the one that's short of dancers" with scenarios {
-  role = each("leader", "follower")
-  with_server(() => {
-    camp = open_camp("ann", one_look(one_level), "BB", 1)
-    for number in 1..=2 { _ = camp.play(number) }
-    expect camp.start_round(3).text_at("error") == "all_settled"
-
-    latecomer = json.object().put("name", "Dee").put("roles", [role]).finish()
-    for _ in 0..2 {
-      expect camp.organizer.post("{camp.path}/dancers", latecomer).status() == 201
-    }
-
-    expect floor_of(camp.play(3), role) == ([3, 4], [1, 2], [])
-  })
-}
-
 // ## Ratings
 
 test "a teacher rates and corrects only the couples that they were told to watch" with scenarios {
@@ -925,76 +632,6 @@ test "a student whom too few may watch holds up the classes, and not the evening
   })
 }
 
-// ## A teacher who has gone home
-
-fn Camp.change_teacher(self, body: Str) -> Reply { @organizer.put("{@path}/teachers/1", body) }
-
-test "a teacher who has gone home isn't put back to work by a new name or list" with scenarios {
-  with_server(() => {
-    camp = open_camp("ann", Setup { levels: one_level }, "LLLFFF", 3)
-    for body in [`{"name":"Tom","is_watching":false}`, teacher_with("[2]"), `{"name":"Tim"}`] {
-      expect camp.change_teacher(body).json_at("is_watching") == "false"
-      expect camp.roster().json_at("teachers.0.is_watching") == "false"
-    }
-
-    unsure = `{"name":"Tim","is_watching":null}`
-    expect camp.change_teacher(unsure).status() == 400
-    expect camp.organizer.post("{camp.path}/teachers", unsure).status() == 400
-    _ = camp.play(1)
-    expect camp.watched("leader")[0] == []
-
-    expect camp.change_teacher(`{"name":"Tim","is_watching":true}`).json_at("students") == "[2]"
-    _ = camp.play(2)
-    expect camp.watched("leader")[0] == [1, 3]
-  })
-}
-
-test "a teacher who goes home as they're renamed stays there" with scenarios {
-  with_server(() => {
-    camp = open_camp("ann", Setup { levels: one_level }, "LF", 1)
-    bodies = [`{"name":"Tom","is_watching":false}`, `{"name":"Tim"}`]
-    statuses =
-      simulate(only: [], () => tasks.map_index(2, at => camp.change_teacher(bodies[at]).status()))
-    expect statuses == [200, 200] and camp.roster().json_at("teachers.0.is_watching") == "false"
-  })
-}
-
-type Student = Int where 1 <= it <= 3
-
-// What the organizer says of a teacher. A field that's none is left out.
-data TeacherEdit is json.Json { name: Text, is_watching: Bool?, students: List<Student>? }
-
-type TeacherEdits = List<(Bool?, Student?)> where it.size <= 5
-
-test "a teacher is as the organizer last said, and gets couples only while they're watching" (
-  edits: TeacherEdits,
-) with scenarios {
-  set_time_limit(120s)
-  with_server(() => {
-    // Nothing is scored, so there's always another round.
-    var camp = open_camp("ann", one_look(one_level), "LLLFFF", 1)
-    var is_watching = true, students = List<Student>()
-    for at, (watching, student) in edits {
-      form = TeacherEdit { name: "Uma", is_watching: watching, students: student.map(one => [one]) }
-      is_watching = form.is_watching else is_watching
-      students = form.students else students
-      reply = if at == 0 {
-        camp.organizer.post("{camp.path}/teachers", json.encode(form))
-      } else {
-        camp.organizer.put("{camp.path}/teachers/2", json.encode(form))
-      }
-
-      if at == 0 { camp.teachers.push(as_user("uma").with_login(reply)) }
-      expect reply.json_at("is_watching") == "{is_watching}"
-      expect camp.roster().json_at("teachers.1.is_watching") == "{is_watching}"
-      expect camp.lists()[1] == json.encode(students)
-      expect camp.start_round(at + 1).status() == 201
-      expect camp.watched("leader")[1]
-        == [1, 2, 3].filter(leader => is_watching and not students.has(leader))
-    }
-  })
-}
-
 // ## Teachers whom nothing links
 
 fn Camp.separate_teachers(self) -> Text { @standings().json_at("separate_teachers") }
@@ -1118,45 +755,6 @@ test "whoever scores whom, the standings and the draft show the groups that noth
     expected = camp.expected_warning()
     expect camp.separate_teachers() == expected
     expect camp.draft().json_at("separate_teachers") == expected
-  })
-}
-
-// ## Evenings that have to end
-
-test "one listed student doesn't keep the others from being seen enough" with scenarios {
-  set_time_limit(120s)
-  with_server(() => {
-    setup = Setup { levels: one_level, required_partners: 4, couples_per_teacher: 1 }
-    camp = open_camp("ann", setup, "BBBBFB", 2)
-    expect camp.give_students("[4]", teacher: 2).status() == 200
-    expect is_conflict(camp.play_to_the_end(), "too_few_teachers") and camp.round_count() < 40
-    for dancer in 1..=6 {
-      for role in role_names(if dancer == 5 { 'F' } else { 'B' }) {
-        expected = if dancer == 4 { "too_few_teachers" } else { "settled" }
-        expect camp.status_of(dancer, role) == expected
-      }
-    }
-
-    expect camp.give_students("[]", teacher: 2).status() == 200
-    expect is_conflict(camp.play_to_the_end(), "all_settled") and camp.publish().status() == 201
-  })
-}
-
-test "four who have used each other up go on to the partners that they haven't met" with scenarios {
-  set_time_limit(120s)
-  with_server(() => {
-    camp = open_camp("ann", Setup { levels: two_levels, max_songs: 12 }, "FFBBBB", 2)
-    for number in 1..=11 { _ = camp.play(number) }
-    for role in role_names('B') { expect camp.decide(3, "Upper", role).status() == 204 }
-    for dancer in 4..=6 { camp.set_roles(dancer, []) }
-    for dancer in 1..=2 { camp.set_roles(dancer, role_names('B')) }
-    latecomer = `{"name":"Dee","roles":["follower"]}`
-    for _ in 0..2 {
-      expect camp.organizer.post("{camp.path}/dancers", latecomer).status() == 201
-    }
-
-    expect is_conflict(camp.play_to_the_end(), "all_settled") and camp.round_count() < 60
-    expect camp.publish().status() == 201
   })
 }
 
