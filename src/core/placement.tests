@@ -8,6 +8,11 @@ import ./samples {
 import ./setup { Level, Setup }
 import ./standings { Standings }
 
+// Classes as an earlier version might have published them.
+pub fn published_as(leaders: [List<DancerNumber>], followers: [List<DancerNumber>]) -> Placement {
+  Placement { leaders, followers }
+}
+
 fn needing(required_partners: Int, required_teachers: Int) -> Setup {
   Setup { ..two_levels(), required_partners, required_teachers }
 }

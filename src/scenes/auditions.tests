@@ -1,7 +1,9 @@
 // Setting up an audition, and an organizer's account.
 import json
 import server/scenarios { day, kill, start, wait }
-import ./camp { Setup, levels_named, open_camp, sign_up, two_levels, with_server }
+import ./camp {
+  Setup, levels_named, one_level, one_look, open_camp, sign_up, two_levels, with_server,
+}
 
 test "an audition is saved once for each idempotency key, and survives a crash" with scenarios {
   with_server(() => {
@@ -46,6 +48,21 @@ test "an organizer lists, changes and deletes their own auditions" with scenario
     expect bo.put("{path}/setup", json.encode(Setup { levels: two_levels })).status() == 404
 
     expect ann.delete(path).status() == 204 and ann.get(path).status() == 404
+  })
+}
+
+test "a new setup resets the fields that it leaves out" with scenarios {
+  with_server(() => {
+    setup = Setup { ..one_look(one_level), couples_per_teacher: 10, max_songs: 2 }
+    camp = open_camp("ann", setup, "LF", 1)
+    _ = camp.play(1)
+
+    reply = camp.change_setup(Setup { levels: one_level })
+    fields = ["required_partners", "required_teachers", "couples_per_teacher", "max_songs"]
+    expect fields.map(field => reply.int_at("setup.{field}")) == [3, 2, 4, 8]
+    for row in [camp.standing(1), camp.standing(2, "follower")] {
+      expect row.text_at("status") == "too_few_partners" and row.json_at("level") == "null"
+    }
   })
 }
 

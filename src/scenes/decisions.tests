@@ -298,6 +298,25 @@ test "a decision keeps its level's name, waits for new requirements and ends wit
   })
 }
 
+test "a decision that waits can't be made again, but can be taken back" with scenarios {
+  with_server(() => {
+    setup = one_look(levels_named(["Low", "High"]))
+    camp = open_camp("ann", setup, "LLFF", 1)
+    _ = camp.play(1)
+    expect camp.decide(1, "Low", reason: "Nervous").status() == 204
+    expect camp.change_setup(Setup { ..setup, required_partners: 2 }).status() == 200
+
+    for level in ["Low", "High"] {
+      refused = camp.decide(1, level)
+      expect is_conflict(refused, "not_seen_enough")
+      expect refused.text_at("message") == "Dancer 1 hasn't been seen enough as a leader."
+      expect camp.standing(1).json_at("decision") == `{"level":"Low","reason":"Nervous"}`
+    }
+
+    expect camp.take_back(1).status() == 204 and camp.standing(1).json_at("decision") == "null"
+  })
+}
+
 test "a decision doesn't reach the dancer's other role" with scenarios {
   with_server(() => {
     camp = open_camp("ann", Setup { ..one_song(three_levels), max_songs: 1 }, "BLLLLLFFFFFF", 1)

@@ -1,8 +1,10 @@
 // Registering dancers and teachers, and their passes.
 import json { Json }
 import tasks
-import server/scenarios { Reply, as_user }
-import ./camp { Camp, Setup, one_level, one_look, open_camp, teacher_with, two_levels, with_server }
+import server/scenarios { Reply, as_user, wait }
+import ./camp {
+  Camp, Setup, is_conflict, one_level, one_look, open_camp, teacher_with, two_levels, with_server,
+}
 
 fn Camp.change_teacher(self, body: Str) -> Reply { @organizer.put("{@path}/teachers/1", body) }
 
@@ -53,6 +55,25 @@ test "dancers who register at the same time get different numbers" with scenario
   })
 }
 
+test "those who have left still count toward the limits on dancers and teachers" with scenarios {
+  set_time_limit(120s)
+  with_server(() => {
+    camp = open_camp("ann", one_look(one_level), "LF".repeat(250), 40)
+    camp.set_roles(500, [])
+    expect camp.change_teacher(`{"name":"Tom","is_watching":false}`).status() == 200
+    before = camp.roster()
+
+    dancer = camp.organizer.post("{camp.path}/dancers", `{"name":"Dee","roles":["leader"]}`)
+    expect is_conflict(dancer, "full")
+    expect dancer.text_at("message") == "An audition has at most 500 dancers."
+
+    teacher = camp.organizer.post("{camp.path}/teachers", `{"name":"Uma"}`)
+    expect is_conflict(teacher, "full")
+    expect teacher.text_at("message") == "An audition has at most 40 teachers."
+    expect camp.roster().body == before.body
+  })
+}
+
 // ## Passes
 
 test "a pass works only on its holder's routes" with scenarios {
@@ -82,6 +103,29 @@ test "a pass ends when it's replaced, or its audition is deleted" with scenarios
 
     expect camp.organizer.delete(camp.path).status() == 204
     expect again.get("/dancer").status() == 401 and camp.teachers[0].get("/teacher").status() == 401
+  })
+}
+
+test "a pass can be replaced after the classes are published" with scenarios {
+  with_server(() => {
+    camp = open_camp("ann", one_look(one_level), "LF", 1)
+    _ = camp.play(1)
+    expect camp.publish().status() == 201
+
+    replaced = camp.organizer.post("{camp.path}/dancers/1/token", "")
+    expect replaced.status() == 201 and camp.dancers[0].get("/dancer").status() == 401
+    expect as_user("again").with_login(replaced).get("/dancer").json_at("placement")
+      == `[{"role":"leader","level":"Open"}]`
+  })
+}
+
+test "the passes end soon after their organizer's account is deleted" with scenarios {
+  with_server(() => {
+    camp = open_camp("ann", one_look(one_level), "LF", 1)
+    expect camp.organizer.delete("/me").status() == 204
+    wait(1s)
+    expect camp.dancers[0].get("/dancer").status() == 401
+    expect camp.teachers[0].get("/teacher").status() == 401
   })
 }
 

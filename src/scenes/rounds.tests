@@ -1,7 +1,10 @@
 // Starting each song, and playing on until there are no more.
 import tasks
 import server/scenarios
-import ./camp { Setup, is_conflict, one_level, open_camp, role_names, two_levels, with_server }
+import ./camp {
+  Setup, is_conflict, levels_named, one_level, one_look, open_camp, role_names, two_levels,
+  with_server,
+}
 
 test "each dancer sees the partner that the round gave them, and sitting out rotates"
     with scenarios {
@@ -39,6 +42,45 @@ test "a round that can't start says why" with scenarios {
     expect camp.start_round(1).text_at("error") == "too_few_teachers"
     expect camp.organizer.get("{camp.path}/rounds/1").status() == 404
     expect camp.start_round(0).status() == 404
+  })
+}
+
+test "too few partners are blamed first, then too few teachers, and then the levels' limits"
+    with scenarios {
+  with_server(() => {
+    levels = levels_named(["Low", "High"])
+    setup = Setup { levels, required_partners: 2, required_teachers: 2 }
+    camp = open_camp("ann", setup, "LF", 1)
+    expect is_conflict(camp.start_round(1), "too_few_partners")
+    expect camp.change_setup(Setup { ..setup, required_partners: 1 }).status() == 200
+    expect is_conflict(camp.start_round(1), "too_few_teachers")
+    expect camp.change_setup(one_look(levels)).status() == 200
+    _ = camp.play(1)
+
+    expect camp.standings().json_at("roles_that_do_not_fit") == `["leader","follower"]`
+    for refused in [camp.start_round(2), camp.draft()] {
+      expect is_conflict(refused, "does_not_fit")
+      expect refused.text_at("message") == "The number of leaders doesn't fit the levels' limits."
+    }
+
+    decision = camp.decide(2, "Low", "follower")
+    expect is_conflict(decision, "does_not_fit")
+    expect decision.text_at("message")
+      == "With this decision, no classes of followers could meet the levels' limits."
+  })
+}
+
+test "once the rounds have run out, a late score can still finish the evening" with scenarios {
+  set_time_limit(120s)
+  with_server(() => {
+    camp = open_camp("ann", one_look(one_level), "LF", 1)
+    for number in 1..=200 { expect camp.start_round(number).status() == 201 }
+    refused = camp.start_round(201)
+    expect is_conflict(refused, "too_many_rounds")
+    expect refused.text_at("message") == "An audition has at most 200 rounds."
+
+    camp.score(1)
+    expect is_conflict(camp.start_round(201), "all_settled") and camp.publish().status() == 201
   })
 }
 
