@@ -12,6 +12,8 @@ fn sides_for(roles: Str, required_partners: PartnerCount, rounds: [Round]) -> Si
   choose(audition, Standings.of(audition, rounds), rounds)
 }
 
+// ## Choosing roles
+
 test "someone in both roles takes the one that's short of dancers" {
   expect sides_for("LFFB-", 1, []).leaders == Side { assessed: [1, 4] }
   expect sides_for("LLFB-", 1, []).followers == Side { assessed: [3, 4] }
@@ -31,6 +33,8 @@ test "if the only useful partner wants the same role, they cross over" {
   sides = sides_for("BB--L", 2, rounds)
   expect (sides.followers.assessed, sides.leaders.assessed) is ([1], [2]) | ([2], [1])
 }
+
+// ## Crossing over
 
 // Returns who is to lead, once the followers in `due` have had the chance to cross over. Dancers 1
 // to 3 have both roles, 4 and 5 lead, and 6 and 7 follow.
