@@ -152,7 +152,8 @@ pub spec fn has_no_spare_helper(role: Role, round: Round, so_far: Standings, set
     <= Int(is_place_kept(role, round, so_far, setup))
 }
 
-// Whether someone who dances opposite `role` can only get a new partner from among its helpers.
+// Whether someone who dances opposite `role` has no use for anyone who is being assessed in it,
+// since each is a partner whom they've used up, or whom the lists of students rule out.
 pub spec fn is_place_kept(role: Role, round: Round, so_far: Standings, setup: Setup) -> Bool {
   any couple in round.couples {
     so_far.needs_helper(Entry { dancer: couple.dancer(role.other()), role: role.other() }, setup)

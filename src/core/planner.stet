@@ -150,10 +150,10 @@ fn cut_side(
   spec before = called
   places = called.places(role, so_far, audition.setup)
   turns = rotation.take_turns(called.side(role).assessed, role, places, rounds)
-  spec due = turns.sitting_out
+  spec due = turns.due
   called.side(role).assessed = turns.dancing
   spec cut = called
-  turns_off = called.cross_over(turns.sitting_out, role, so_far, audition.setup)
+  turns_off = called.cross_over(turns.due, role, so_far, audition.setup)
   proof if before.are_registered(audition) and before.call_everyone(so_far) {
     prove every dancer: DancerNumber {
       due.count_of(dancer) + cut.times_called(dancer) == Int(so_far.is_assessing(dancer))

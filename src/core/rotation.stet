@@ -1,31 +1,33 @@
-// Who sits out when a role has more dancers to assess than the other has partners for them.
+// Who is due a turn off when a role has more dancers to assess than the other has partners for
+// them.
 import ./audition { DancerNumber, Role }
 import ./round { Round }
 
-pub data Turns { sitting_out: List<DancerNumber>, dancing: List<DancerNumber> }
+// Those who are `due` a turn off sit out, unless someone crosses over.
+pub data Turns { due: List<DancerNumber>, dancing: List<DancerNumber> }
 
-// Those who sit out are the ones who have gone longest without a turn off in `role`.
+// Those who are due a turn off are the ones who have gone longest without one in `role`.
 pub fn take_turns(assessed: [DancerNumber], role: Role, places: Size, rounds: [Round]) -> Turns {
-  claim is_permutation(result.sitting_out + result.dancing, assessed)
+  claim is_permutation(result.due + result.dancing, assessed)
   claim result.dancing.size == min(places, assessed.size)
 
-  // Nobody sits out again while another dances who hasn't had a turn off since they last did.
-  claim every sitter in result.sitting_out {
+  // Nobody is due another turn off while someone dances who hasn't had one since they last did.
+  claim every sitter in result.due {
     every dancer in result.dancing {
       last_turn_off(sitter, role, rounds) <= last_turn_off(dancer, role, rounds)
     }
   }
 
-  // Those who sit out are in the order that their turns came.
-  claim every j, later in result.sitting_out {
-    every earlier in result.sitting_out[..j] {
+  // Those who are due are in the order that their turns came.
+  claim every j, later in result.due {
+    every earlier in result.due[..j] {
       last_turn_off(earlier, role, rounds) <= last_turn_off(later, role, rounds)
     }
   }
 
   queue = assessed.sorted_by(dancer => place_in_queue(dancer, role, rounds))
   surplus = queue.size - min(places, queue.size)
-  Turns { sitting_out: queue[..surplus], dancing: queue[surplus..] }
+  Turns { due: queue[..surplus], dancing: queue[surplus..] }
 }
 
 // The number of the latest round that was their turn off in `role`, or 0 if there's none. Sitting

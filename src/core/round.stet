@@ -39,6 +39,8 @@ pub type Round {
     }
   }
 
+// The field was `sitting_out` before anyone could cross over, and saved rounds still have that
+// name. In those old rounds, everyone with a turn off did sit out.
 pub Round is store.Row { turns_off as "sitting_out" }
 
 // Returns none if someone would dance twice.

@@ -25,7 +25,7 @@ test "once they're settled in one role they take the other, and the settled beco
   expect sides.followers == Side { assessed: [4], helpers: [2, 3] }
 }
 
-test "if the only useful partner wants the same role, they cross over" {
+test "if the only useful partner wants the same role, they're switched" {
   // Dancers 1 and 2 are settled as leaders, and each still has to follow the other.
   rounds = [(1, 3), (1, 4), (2, 3), (2, 4), (5, 1), (5, 2)].map(((lead, follow)) => round_of([
     rated(1, (lead, follow), (5, 5)),

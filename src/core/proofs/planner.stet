@@ -31,7 +31,7 @@ spec fn is_fair_cut(
   called.are_registered(audition)
     and is_accounted_for(called, turns_off, so_far)
     and leaves_no_place(called, turns_off, role, so_far, audition.setup)
-    and called.leaves_no_couple_out(turns_off, role, so_far)
+    and called.missed_no_crossing(turns_off, role, so_far)
     and crosses_for_cause(called, turns_off, role, so_far, audition.setup)
     and every dancer in turns_off {
       audition.has(Entry { dancer, role })
@@ -210,7 +210,7 @@ proof fn crossing_keeps_turns(
   }
 
   require leaves_no_place(called, turns_off, role, so_far, audition.setup)
-  require called.leaves_no_couple_out(due, role, so_far)
+  require called.missed_no_crossing(due, role, so_far)
   require crosses_for_cause(called, due, role, so_far, audition.setup)
   claim is_fair_cut(called, turns_off, role, audition, so_far, rounds)
 

@@ -153,7 +153,7 @@ pub spec fn Sides.calls_all_assessed(
 }
 
 // Whether anyone in `due` who sits out, and could have crossed over from `role`, sits out alone.
-pub spec fn Sides.leaves_no_couple_out(
+pub spec fn Sides.missed_no_crossing(
   self,
   due: [DancerNumber],
   role: Role,

@@ -1,7 +1,7 @@
 // Step 3: who dances their other role in their turn off, and so doesn't sit out.
 part of sides
 
-// `due` has those whose turn it is to sit out in `role`, in order. They've been taken off its side.
+// `due` has those who are due a turn off in `role`, in order. They've been taken off its side.
 // Any who also have the other role move there, to partner someone who would sit out too. If they're
 // being assessed in it, they may replace a helper instead. Returns those who still have a turn off
 // in `role`, in order.
@@ -36,7 +36,7 @@ pub fn Sides.cross_over(
     or (@has_grown_evenly(old self) and @calls_all_assessed(due, role.other(), so_far))
 
   // Anyone who could have crossed over, and hasn't, had nobody to partner.
-  claim @leaves_no_couple_out(due, role, so_far)
+  claim @missed_no_crossing(due, role, so_far)
 
   // If they're being assessed in the other role, they had no helper to replace either.
   claim if every dancer: DancerNumber {
