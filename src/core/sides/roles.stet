@@ -140,10 +140,7 @@ fn find_everyone_a_partner(
   })
 
   dancers_by_role = Role.all.map(role => audition.dancers_in(role))
-  are_lists_in_the_way = so_far.entries.any((_, standing) => {
-    standing.status.urgency > 0 and not standing.out_of_sight.is_empty()
-  })
-
+  cannot_wait = cannot_wait_for_helper(so_far, audition.setup)
   var must_stay = Set<DancerNumber>()
   for at, dancer in reverse by_loss {
     invariant if every each, role in old roles { audition.has(Entry { dancer: each, role }) } {
@@ -158,14 +155,11 @@ fn find_everyone_a_partner(
     possible = dancers_by_role[Int(other)].filter(partner => partner != dancer)
     useful =
       possible.filter(partner => not standing.needs_someone_other_than(partner, audition.setup))
-
-    // No place is kept for a helper while a useful partner is being assessed. So the helper waits
-    // until others are settled, which may be for ever if they're no use to each other either, or
-    // their couples can't be watched.
-    may_helper_wait = useful.size < possible.size or are_lists_in_the_way
-    preferred = useful.filter(partner => {
-      may_helper_wait and so_far.urgency(Entry { dancer: partner, role: other }) > 0
-    })
+    preferred = if cannot_wait.has(entry) {
+      useful.filter(partner => so_far.urgency(Entry { dancer: partner, role: other }) > 0)
+    } else {
+      []
+    }
 
     partner = partner_among(preferred, other, roles, by_loss[..at], must_stay)
       else partner_among(useful, other, roles, by_loss[..at], must_stay)
@@ -175,6 +169,28 @@ fn find_everyone_a_partner(
     roles[partner] = other
     must_stay.extend([dancer, partner])
   }
+}
+
+// The entries that need a partner who is being assessed, if there's a useful one, before a helper.
+// No place is kept for a helper while there is, so the helper waits until others are settled. That
+// may be for ever, unless any partner will do. So an entry can't wait once it has used up someone
+// who is still here, and none can while the lists rule out a partner for anyone who is being
+// assessed.
+fn cannot_wait_for_helper(so_far: Standings, setup: Setup) -> Set<Entry> {
+  var entries = Set<Entry>()
+  for entry, standing in so_far.entries {
+    if standing.status.urgency == 0 { continue }
+    if not standing.out_of_sight.is_empty() { return Set.of(so_far.entries.keys()) }
+
+    has_used_one_up = standing.seen.lacks_partners(setup)
+      and standing.seen.partners.any(partner => {
+        so_far.entries.has(Entry { dancer: partner, role: entry.role.other() })
+      })
+
+    if has_used_one_up { entries.add(entry) }
+  }
+
+  entries
 }
 
 // One of `wanted` who already takes `role`, or else the first in `by_loss` who may be switched to
