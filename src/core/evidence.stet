@@ -109,7 +109,7 @@ pub fn Seen.lacks_partners(self, setup: Setup) -> Bool { @partners.size < setup.
 pub fn Seen.lacks_teachers(self, setup: Setup) -> Bool { @teachers.size < setup.required_teachers }
 
 // Whether the entry still lacks partners, and has already been rated with this one.
-pub fn Seen.needs_someone_other_than(self, partner: DancerNumber, setup: Setup) -> Bool {
+pub fn Seen.has_used_up(self, partner: DancerNumber, setup: Setup) -> Bool {
   @lacks_partners(setup) and @partners.has(partner)
 }
 

@@ -17,7 +17,7 @@ const helper_cost = 1_000_000_000
 const no_progress_cost = 100_000_000
 
 // - Giving someone who is being assessed in their role a partner with whom they can't be watched.
-const out_of_sight_cost = 10_000_000
+const ruled_out_cost = 10_000_000
 
 // - Repeating a couple, since it's a change of partner that shows whose ability is whose.
 const repeat_cost = 10_000
@@ -35,7 +35,7 @@ const max_jitter = 10
 expect repeat_cost > 2 * (call_back_cost + song_cost * max_rounds + max_jitter)
 
 // Two couples are repeated before one goes unwatched, however often they've danced.
-expect out_of_sight_cost > 2 * repeat_cost * (max_rounds + 1)
+expect ruled_out_cost > 2 * repeat_cost * (max_rounds + 1)
 
 // How often each couple, and each dancer, has been on the floor.
 data Danced { together: Map<Couple, Int> = Map(), songs: Map<DancerNumber, Int> = Map() }
@@ -102,14 +102,11 @@ fn cost_of(
     (standing, partner) = (so_far.entries[Entry { dancer, role }], couple.dancer(role.other()))
     if is_helper {
       cost += helper_cost + call_back_cost + song_cost * (danced.songs.get(dancer) else 0)
-    } else if standing.status is :needs_seeing
-        and standing.needs_someone_other_than(partner, setup) {
+    } else if standing.status is :needs_seeing and standing.has_no_use_for(partner, setup) {
       cost += no_progress_cost
     }
 
-    if standing.status.urgency > 0 and standing.out_of_sight.has(partner) {
-      cost += out_of_sight_cost
-    }
+    if standing.status.urgency > 0 and standing.ruled_out.has(partner) { cost += ruled_out_cost }
   }
 
   cost

@@ -178,7 +178,7 @@ fn Evening.check_stepping_aside(self, round: Round, so_far: Standings) {
 }
 
 // Whether the lists keep away every teacher whose rating of this couple would help the entry.
-fn Evening.is_out_of_sight(self, entry: Entry, partner: DancerNumber, so_far: Standings) -> Bool {
+fn Evening.is_ruled_out(self, entry: Entry, partner: DancerNumber, so_far: Standings) -> Bool {
   seen = so_far.entries[entry].seen
   only_lacks_teachers = seen.partners.size >= @audition.setup.required_partners
     and seen.teachers.size < @audition.setup.required_teachers
@@ -190,7 +190,7 @@ fn Evening.is_out_of_sight(self, entry: Entry, partner: DancerNumber, so_far: St
 fn Evening.is_no_use(self, entry: Entry, partner: DancerNumber, so_far: Standings) -> Bool {
   met = so_far.entries[entry].seen.partners
   (met.size < @audition.setup.required_partners and met.has(partner))
-    or @is_out_of_sight(entry, partner, so_far)
+    or @is_ruled_out(entry, partner, so_far)
 }
 
 // Whether someone who lacks partners has begun to use them up, and has none left among those who
@@ -198,7 +198,7 @@ fn Evening.is_no_use(self, entry: Entry, partner: DancerNumber, so_far: Standing
 fn Evening.may_need_switch(self, so_far: Standings) -> Bool {
   so_far.entries.any((entry, standing) => {
     for partner in 1..=@audition.dancers.size {
-      if @is_out_of_sight(entry, partner, so_far) { return true }
+      if @is_ruled_out(entry, partner, so_far) { return true }
     }
 
     met = standing.seen.partners
@@ -240,7 +240,7 @@ fn Evening.drawbacks_of(
   dances = @rounds.filter_map(round => round.couples.first_where(couple => couple.has(helper)))
   (
     so_far.entries[partner].status is :needs_seeing and @is_no_use(partner, helper, so_far),
-    @is_out_of_sight(partner, helper, so_far),
+    @is_ruled_out(partner, helper, so_far),
     dances.count(couple => couple.dancer(partner.role) == partner.dancer),
     dances.size,
   )

@@ -21,17 +21,13 @@ pub table Status   | urgency: Int {
 pub Status is Json
 
 // `level` is none until the entry has been seen enough, and while its role doesn't fit the levels.
-// `out_of_sight` has the partners with whom every teacher that the entry needs would step aside.
-pub data Standing {
-  seen: Seen,
-  level: Size?,
-  status: Status,
-  out_of_sight: Set<DancerNumber> = Set(),
-}
+// `ruled_out` has the partners whom the lists of students rule out, since every teacher that the
+// entry needs would step aside for them.
+pub data Standing { seen: Seen, level: Size?, status: Status, ruled_out: Set<DancerNumber> = Set() }
 
-// Whether the entry has used this partner up, or can't be watched with them.
-pub fn Standing.needs_someone_other_than(self, partner: DancerNumber, setup: Setup) -> Bool {
-  @seen.needs_someone_other_than(partner, setup) or @out_of_sight.has(partner)
+// Whether the entry has used this partner up, or the lists rule them out.
+pub fn Standing.has_no_use_for(self, partner: DancerNumber, setup: Setup) -> Bool {
+  @seen.has_used_up(partner, setup) or @ruled_out.has(partner)
 }
 
 pub data Standings {
@@ -60,8 +56,8 @@ pub fn Standings.of(audition: Audition, rounds: [Round]) -> Standings {
     estimate.fit(evidence.sightings_in(rounds), audition.dancers.size, audition.teachers.size),
   )
 
-  // Only a list of students can put a partner out of sight.
-  claim every _, standing in result.entries { audition.lists_all(standing.out_of_sight) }
+  // Only a list of students can rule a partner out.
+  claim every _, standing in result.entries { audition.lists_all(standing.ruled_out) }
 
   claim every role: Role { result.misfits.has(role) != placement.fits(audition, role) }
 
@@ -104,7 +100,7 @@ pub fn Standings.of(audition: Audition, rounds: [Round]) -> Standings {
       proof evidence.enough_is_seen_enough(seen, entry, sightings, rounds, audition.setup)
       partners = possible_partners.filter(partner => partner != dancer)
       teachers = audition.teachers_for(dancer, partners)
-      out_of_sight = audition.shared_students(teachers_needed(seen, teachers, audition.setup))
+      ruled_out = audition.shared_students(teachers_needed(seen, teachers, audition.setup))
       standings.entries[entry] = if seen.is_enough(audition.setup) {
         is_in_doubt = is_near(boundaries, fitted.ability(entry), fitted.uncertainty(entry))
 
@@ -126,14 +122,14 @@ pub fn Standings.of(audition: Audition, rounds: [Round]) -> Standings {
           } else {
             :settled
           },
-          out_of_sight,
+          ruled_out,
         }
       } else {
         Standing {
           seen,
           level: none,
           status: prospect(audition, seen, partners, teachers),
-          out_of_sight,
+          ruled_out,
         }
       }
     }
@@ -175,13 +171,13 @@ pub spec fn Standings.needs_helper(self, entry: Entry, setup: Setup) -> Bool {
 
   @entries.get(entry) is some(standing)
     and (standing.seen.partners.size < setup.required_partners
-      or (standing.status.urgency > 0 and not standing.out_of_sight.is_empty()))
+      or (standing.status.urgency > 0 and not standing.ruled_out.is_empty()))
     and every partner: DancerNumber {
       partner == entry.dancer
         or @urgency(Entry { dancer: partner, role: entry.role.other() }) == 0
         or (standing.seen.partners.size < setup.required_partners
           and standing.seen.partners.has(partner))
-        or standing.out_of_sight.has(partner)
+        or standing.ruled_out.has(partner)
     }
 }
 
@@ -222,8 +218,8 @@ fn prospect(
   new_teachers = teachers.count(teacher => not seen.teachers.has(teacher))
 
   // A new partner only counts once someone has rated the couple.
-  unwatchable = audition.shared_students(teachers)
-  watchable = new_partners.count(partner => not unwatchable.has(partner))
+  students_of_all = audition.shared_students(teachers)
+  watchable = new_partners.count(partner => not students_of_all.has(partner))
   if partners.is_empty() or seen.partners.size + new_partners.size < required_partners {
     :too_few_partners
   } else if teachers.is_empty()

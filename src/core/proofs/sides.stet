@@ -75,14 +75,14 @@ pub spec fn Sides.keeps_place(self, role: Role, so_far: Standings, setup: Setup)
     so_far.entries.get(Entry { dancer, role: role.other() }) is some(standing)
       and standing.status.urgency > 0
       and (every partner in @side(role).assessed {
-        partner == dancer or standing.needs_someone_other_than(partner, setup)
+        partner == dancer or standing.has_no_use_for(partner, setup)
       })
       and (every partner in @side(role.other()).assessed {
         partner == dancer
           or so_far.urgency(Entry { dancer: partner, role }) <= 0
-          or standing.needs_someone_other_than(partner, setup)
+          or standing.has_no_use_for(partner, setup)
       })
-      and any helper in @side(role).helpers { not standing.needs_someone_other_than(helper, setup) }
+      and any helper in @side(role).helpers { not standing.has_no_use_for(helper, setup) }
   }
 }
 

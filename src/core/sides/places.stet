@@ -14,10 +14,8 @@ pub fn Sides.places(self, role: Role, so_far: Standings, setup: Setup) -> Size {
   is_helper_needed = other.assessed.any(dancer => {
     standing = so_far.entries[Entry { dancer, role: role.other() }]
     standing.status.urgency > 0
-      and partners.all(
-        partner => partner == dancer or standing.needs_someone_other_than(partner, setup)
-      )
-      and own.helpers.any(partner => not standing.needs_someone_other_than(partner, setup))
+      and partners.all(partner => partner == dancer or standing.has_no_use_for(partner, setup))
+      and own.helpers.any(partner => not standing.has_no_use_for(partner, setup))
   })
 
   other.size() - Int(is_helper_needed)

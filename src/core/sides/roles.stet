@@ -153,8 +153,7 @@ fn find_everyone_a_partner(
     standing = so_far.entries[entry]
     other = entry.role.other()
     possible = dancers_by_role[Int(other)].filter(partner => partner != dancer)
-    useful =
-      possible.filter(partner => not standing.needs_someone_other_than(partner, audition.setup))
+    useful = possible.filter(partner => not standing.has_no_use_for(partner, audition.setup))
     preferred = if cannot_wait.has(entry) {
       useful.filter(partner => so_far.urgency(Entry { dancer: partner, role: other }) > 0)
     } else {
@@ -180,7 +179,7 @@ fn cannot_wait_for_helper(so_far: Standings, setup: Setup) -> Set<Entry> {
   var entries = Set<Entry>()
   for entry, standing in so_far.entries {
     if standing.status.urgency == 0 { continue }
-    if not standing.out_of_sight.is_empty() { return Set.of(so_far.entries.keys()) }
+    if not standing.ruled_out.is_empty() { return Set.of(so_far.entries.keys()) }
 
     has_used_one_up = standing.seen.lacks_partners(setup)
       and standing.seen.partners.any(partner => {
