@@ -130,6 +130,14 @@ pub fn Audition.dancers_in(self, role: Role) -> List<DancerNumber> {
   numbers
 }
 
+// Leaders come first, and each role goes by number.
+pub fn Audition.entries(self) -> List<Entry> {
+  claim every entry: Entry { result.has(entry) == @has(entry) }
+
+  @dancers_in(:leader).map(dancer => Entry { dancer, role: :leader })
+    + @dancers_in(:follower).map(dancer => Entry { dancer, role: :follower })
+}
+
 pub fn Audition.is_student_of(self, teacher: TeacherNumber, dancer: DancerNumber) -> Bool {
   @teachers[teacher - 1].students.has(dancer)
 }

@@ -1,6 +1,7 @@
 // Where each entry stands so far, and whether the teachers need to see more of it.
 import json { Json }
 import ./audition { Audition, DancerNumber, Entry, Role, TeacherNumber }
+import ./division { Division }
 import ./estimate { Estimate }
 import ./evidence { Seen }
 import ./placement
@@ -64,78 +65,18 @@ pub fn Standings.of(audition: Audition, rounds: [Round]) -> Standings {
   sightings = evidence.sightings_in(rounds)
   seen_by_entry = evidence.seen_by_entry(sightings)
   fitted = estimate.fit(sightings, audition.dancers.size, audition.teachers.size)
-  is_anyone_watching = not audition.watching_teachers().is_empty()
-  var standings = Standings { fitted }
-  for done, role in Role.all {
-    // The entries so far are those of the roles that are done.
-    invariant every entry: Entry {
-      standings.entries.has(entry) == (audition.has(entry) and Int(entry.role) < done)
-    }
+  divisions = Role.all.map(role => Division.of(audition, fitted, role))
+  dancers_by_role = Role.all.map(role => audition.dancers_in(role))
 
-    invariant every each: Role {
-      standings.misfits.has(each) == (Int(each) < done and not placement.fits(audition, each))
-    }
-
-    by_level = placement.final_classes(audition, fitted, role)
-    if by_level is none { standings.misfits.push(role) }
-
-    // Decisions don't move the boundaries, but a role that doesn't fit has none.
-    starting = if by_level is none { none } else { placement.classes_for(audition, fitted, role) }
-    boundaries = boundaries_between(starting else [], fitted, role)
-    possible_partners = audition.dancers_in(role.other())
-
-    dancers = audition.dancers_in(role)
-    for at, dancer in dancers {
-      invariant every entry: Entry {
-        standings.entries.has(entry)
-          == if entry.role == role {
-            dancers[..at].has(entry.dancer)
-          } else {
-            audition.has(entry) and Int(entry.role) < done
-          }
-      }
-
-      entry = Entry { dancer, role }
-      seen = seen_by_entry.get(entry) else Seen {}
-      proof evidence.enough_is_seen_enough(seen, entry, sightings, rounds, audition.setup)
-      partners = possible_partners.filter(partner => partner != dancer)
-      teachers = audition.teachers_for(dancer, partners)
-      ruled_out = audition.shared_students(teachers_needed(seen, teachers, audition.setup))
-      standings.entries[entry] = if seen.is_enough(audition.setup) {
-        is_in_doubt = is_near(boundaries, fitted.ability(entry), fitted.uncertainty(entry))
-
-        // Someone for whom every teacher steps aside would be called back for ever.
-        may_dance_again = seen.songs.size < audition.setup.max_songs
-          and not partners.is_empty()
-          and not (is_anyone_watching and teachers.is_empty())
-        Standing {
-          seen,
-          level: if by_level is some(found) {
-            found.find_where(class => class.has(dancer))
-          } else {
-            none
-          },
-          status: if audition.decisions.has(entry) {
-            :decided
-          } else if is_in_doubt and may_dance_again {
-            :near_boundary
-          } else {
-            :settled
-          },
-          ruled_out,
-        }
-      } else {
-        Standing {
-          seen,
-          level: none,
-          status: prospect(audition, seen, partners, teachers),
-          ruled_out,
-        }
-      }
-    }
+  var entries = Map<Entry, Standing>()
+  for entry in audition.entries() {
+    seen = seen_by_entry.get(entry) else Seen {}
+    proof evidence.enough_is_seen_enough(seen, entry, sightings, rounds, audition.setup)
+    outlook = Outlook.of(entry, seen, dancers_by_role[Int(entry.role.other())], audition)
+    entries[entry] = outlook.standing(divisions[Int(entry.role)], fitted, audition)
   }
 
-  standings
+  Standings { fitted, entries, misfits: Role.all.filter(role => divisions[Int(role)] is none) }
 }
 
 // Only the ratings in an entry's own role decide whether it has been seen enough. Until it has, it
@@ -181,52 +122,75 @@ pub spec fn Standings.needs_helper(self, entry: Entry, setup: Setup) -> Bool {
     }
 }
 
-// A boundary is halfway between the strongest of one class and the weakest of the next.
-fn boundaries_between(by_level: [List<DancerNumber>], fitted: Estimate, role: Role) -> List<F64> {
-  var boundaries = List<F64>(), strongest_below: F64? = none
-  for class in by_level {
-    abilities = class.map(dancer => fitted.ability(Entry { dancer, role }))
-    weakest = abilities.first() else continue
-    if strongest_below is some(below) { boundaries.push((below + weakest) / 2.0) }
-    strongest_below = abilities.last()
+// ## One entry's standing
+
+// What has been seen of an entry, with whom it could still dance, and who could still watch it.
+data Outlook {
+  entry: Entry,
+  seen: read Seen,
+  partners: List<DancerNumber>,
+  teachers: List<TeacherNumber>,
+}
+
+// `opposite` has everyone who is registered in the other role.
+fn Outlook.of(entry: Entry, seen: Seen, opposite: [DancerNumber], audition: Audition) -> Outlook {
+  from seen
+
+  partners = opposite.filter(partner => partner != entry.dancer)
+  teachers = audition.teachers_for(entry.dancer, partners)
+  Outlook { entry, seen, partners, teachers }
+}
+
+// `division` is none if the entry's role doesn't fit the levels.
+fn Outlook.standing(self, division: Division?, fitted: Estimate, audition: Audition) -> Standing {
+  is_in_doubt = division is some(found) and found.is_near_boundary(@entry, fitted)
+  Standing {
+    seen: @seen,
+    level: if @seen.is_enough(audition.setup) { division?.level_of(@entry.dancer) } else { none },
+    status: @status(is_in_doubt, audition),
+    ruled_out: audition.shared_students(@teachers_needed(audition.setup)),
+  }
+}
+
+fn Outlook.status(self, is_in_doubt: Bool, audition: Audition) -> Status {
+  if not @seen.is_enough(audition.setup) {
+    if @has_too_few_partners(audition.setup) { return :too_few_partners }
+    if @has_too_few_teachers(audition) { return :too_few_teachers }
+    return :needs_seeing
   }
 
-  boundaries
+  if audition.decisions.has(@entry) { return :decided }
+  if is_in_doubt and @may_be_called_back(audition) { return :near_boundary }
+  :settled
 }
 
-// Within one standard error, there's at least about one chance in six of being on the wrong side.
-fn is_near(boundaries: [F64], ability: F64, uncertainty: F64) -> Bool {
-  boundaries.any(boundary => (ability - boundary).abs() < uncertainty)
+// Whether the entry would still lack partners after meeting everyone who is here.
+fn Outlook.has_too_few_partners(self, setup: Setup) -> Bool {
+  new_partners = @partners.count(partner => not @seen.partners.has(partner))
+  @partners.is_empty() or @seen.partners.size + new_partners < setup.required_partners
 }
 
-// Those of `teachers` whose rating would help. If only teachers are lacking, it takes a new one.
-fn teachers_needed(seen: Seen, teachers: [TeacherNumber], setup: Setup) -> List<TeacherNumber> {
-  needs_new_one = seen.lacks_teachers(setup) and not seen.lacks_partners(setup)
-  teachers.filter(teacher => not (needs_new_one and seen.teachers.has(teacher)))
+// Whether too few teachers could watch the entry, or they could watch it with too few partners.
+fn Outlook.has_too_few_teachers(self, audition: Audition) -> Bool {
+  new_teachers = @teachers.count(teacher => not @seen.teachers.has(teacher))
+  students_of_all = audition.shared_students(@teachers)
+  new_partners =
+    @partners.count(partner => not students_of_all.has(partner) and not @seen.partners.has(partner))
+  @teachers.is_empty()
+    or @seen.teachers.size + new_teachers < audition.setup.required_teachers
+    or @seen.partners.size + new_partners < audition.setup.required_partners
 }
 
-// The status of an entry that hasn't been seen enough, and could still dance with `partners` and be
-// watched by `teachers`.
-fn prospect(
-  audition: Audition,
-  seen: Seen,
-  partners: [DancerNumber],
-  teachers: [TeacherNumber],
-) -> Status {
-  Setup { required_partners, required_teachers, .. } = audition.setup
-  new_partners = partners.filter(partner => not seen.partners.has(partner))
-  new_teachers = teachers.count(teacher => not seen.teachers.has(teacher))
+// Someone for whom every teacher steps aside would be called back for ever. If none is watching,
+// the entry waits for one.
+fn Outlook.may_be_called_back(self, audition: Audition) -> Bool {
+  @seen.songs.size < audition.setup.max_songs
+    and not @partners.is_empty()
+    and (not @teachers.is_empty() or audition.watching_teachers().is_empty())
+}
 
-  // A new partner only counts once someone has rated the couple.
-  students_of_all = audition.shared_students(teachers)
-  watchable = new_partners.count(partner => not students_of_all.has(partner))
-  if partners.is_empty() or seen.partners.size + new_partners.size < required_partners {
-    :too_few_partners
-  } else if teachers.is_empty()
-      or seen.teachers.size + new_teachers < required_teachers
-      or seen.partners.size + watchable < required_partners {
-    :too_few_teachers
-  } else {
-    :needs_seeing
-  }
+// The teachers whose rating would help. If only teachers are lacking, it takes a new one.
+fn Outlook.teachers_needed(self, setup: Setup) -> List<TeacherNumber> {
+  needs_new_one = @seen.lacks_teachers(setup) and not @seen.lacks_partners(setup)
+  @teachers.filter(teacher => not (needs_new_one and @seen.teachers.has(teacher)))
 }
