@@ -1,6 +1,7 @@
 // The teachers' last word on a dancer's level, as the organizer records it.
 import json { Json }
 import ./audition { Audition, Decision, Entry, Role }
+import ./division { Division, Levels }
 import ./evidence
 import ./placement { Placement, Refusal }
 import ./round { Round }
@@ -53,17 +54,13 @@ pub fn moves(audition: Audition, rounds: [Round], placed: Placement) -> List<Mov
   fitted = placement.estimate_for(audition, rounds)
   var found = List<Move>()
   for role in Role.all {
-    starting = placement.classes_for(audition, fitted, role) else panic("the role was placed")
-    final = placement.final_classes(audition, fitted, role) else panic("the role was placed")
+    divided = Division.of(audition, fitted, role, placed) else panic("the role was placed")
     for dancer in audition.dancers_in(role) {
+      Levels { starting, final } = divided.levels_of(dancer)
+      if starting == final { continue }
       entry = Entry { dancer, role }
-      from =
-        starting.find_where(class => class.has(dancer)) else panic("everyone starts in a class")
-      to = placed.level_of(entry) else panic("everyone was placed")
       why: Why = if audition.decisions.has(entry) { :decision } else { :room }
-
-      // Classes that an earlier version published may break a tie the other way, which is no move.
-      if from != to and not final[from].has(dancer) { found.push(Move { entry, from, to, why }) }
+      found.push(Move { entry, from: starting, to: final, why })
     }
   }
 

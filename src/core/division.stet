@@ -2,28 +2,52 @@
 // enough.
 import ./audition { Audition, DancerNumber, Entry, Role }
 import ./estimate { Estimate }
-import ./placement
+import ./placement { Placement }
 
-pub type Division {
-  // The classes with the decisions honored.
-  final: List<List<DancerNumber>>,
-  // These come from the classes that the estimates alone give, so decisions don't move them.
-  boundaries: List<F64>,
-}
+// The positions of the level that the estimates alone give a dancer, and of the one that they get.
+pub data Levels { starting: Size, final: Size }
 
-// Returns none if the role doesn't fit the levels' limits.
-pub fn Division.of(audition: Audition, fitted: Estimate, role: Role) -> Division? {
+// The boundaries lie between the starting classes, so decisions don't move them.
+pub type Division { levels: Map<DancerNumber, Levels>, boundaries: List<F64> }
+
+// Returns none if the role doesn't fit the levels' limits. Any `published` classes have to be from
+// this audition.
+pub fn Division.of(
+  audition: Audition,
+  fitted: Estimate,
+  role: Role,
+  published: Placement?,
+) -> Division? {
   claim (result is not none) == placement.fits(audition, role)
 
   final = try placement.final_classes(audition, fitted, role)
   starting = try placement.classes_for(audition, fitted, role)
-  Division { final, boundaries: boundaries_between(starting, fitted, role) }
+  var levels = Map<DancerNumber, Levels>()
+  for at, class in starting {
+    for dancer in class { levels[dancer] = Levels { starting: at, final: at } }
+  }
+
+  for at, class in final {
+    for dancer in class { levels[dancer].final = at }
+  }
+
+  if published is some(placed) { keep_as_published(edit levels, placed.classes(role)) }
+  Division { levels, boundaries: boundaries_between(starting, fitted, role) }
 }
 
-// The position of a dancer's level. They have to be registered in the role.
-pub fn Division.level_of(self, dancer: DancerNumber) -> Size {
-  @final.find_where(class => class.has(dancer)) else panic("everyone in the role has a class")
+// Published levels stand. They only differ from today's if an earlier version broke a tie the other
+// way, and that's no move, so someone whom no decision moves also starts where they were published.
+fn keep_as_published(edit levels: Map<DancerNumber, Levels>, published: [List<DancerNumber>]) {
+  for at, class in published {
+    for dancer in class {
+      Levels { starting, final } = levels[dancer]
+      levels[dancer] = Levels { starting: if starting == final { at } else { starting }, final: at }
+    }
+  }
 }
+
+// The dancer has to be registered in the role.
+pub fn Division.levels_of(self, dancer: DancerNumber) -> Levels { @levels[dancer] }
 
 // Within one standard error, there's at least about one chance in six of being on the wrong side.
 pub fn Division.is_near_boundary(self, entry: Entry, fitted: Estimate) -> Bool {

@@ -4,7 +4,7 @@ import ./audition { Audition, DancerNumber, Entry, Role, TeacherNumber }
 import ./division { Division }
 import ./estimate { Estimate }
 import ./evidence { Seen }
-import ./placement
+import ./placement { Placement }
 import ./round { Round }
 import ./setup { Setup }
 
@@ -40,7 +40,12 @@ pub data Standings {
   misfits: List<Role> = [],
 }
 
-pub fn Standings.of(audition: Audition, rounds: [Round]) -> Standings {
+// Once the classes are `published`, the entries have those levels.
+pub fn Standings.of(
+  audition: Audition,
+  rounds: [Round],
+  published: Placement? = none,
+) -> Standings {
   claim every entry: Entry { result.entries.has(entry) == audition.has(entry) }
   claim every entry, standing in result.entries {
     is_earned(standing, entry, rounds, audition.setup)
@@ -65,7 +70,7 @@ pub fn Standings.of(audition: Audition, rounds: [Round]) -> Standings {
   sightings = evidence.sightings_in(rounds)
   seen_by_entry = evidence.seen_by_entry(sightings)
   fitted = estimate.fit(sightings, audition.dancers.size, audition.teachers.size)
-  divisions = Role.all.map(role => Division.of(audition, fitted, role))
+  divisions = Role.all.map(role => Division.of(audition, fitted, role, published))
   dancers_by_role = Role.all.map(role => audition.dancers_in(role))
 
   var entries = Map<Entry, Standing>()
@@ -143,10 +148,11 @@ fn Outlook.of(entry: Entry, seen: Seen, opposite: [DancerNumber], audition: Audi
 
 // `division` is none if the entry's role doesn't fit the levels.
 fn Outlook.standing(self, division: Division?, fitted: Estimate, audition: Audition) -> Standing {
+  level = division.map(found => found.levels_of(@entry.dancer).final)
   is_in_doubt = division is some(found) and found.is_near_boundary(@entry, fitted)
   Standing {
     seen: @seen,
-    level: if @seen.is_enough(audition.setup) { division?.level_of(@entry.dancer) } else { none },
+    level: if @seen.is_enough(audition.setup) { level } else { none },
     status: @status(is_in_doubt, audition),
     ruled_out: audition.shared_students(@teachers_needed(audition.setup)),
   }

@@ -7,6 +7,7 @@ import /src/core/audition { Audition, Decision, Entry, Person, Role }
 import /src/core/decisions { Why }
 import /src/core/links
 import /src/core/placement { Placement, Refusal }
+import /src/core/round { Round }
 import /src/core/standings { Standings, Status }
 import /src/state { database }
 import ./rounds
@@ -52,39 +53,33 @@ data StandingsReply is Json {
 fn show_standings(caller: SignedIn<Text>, request: Request, id: Str) -> StandingsReply {
   database.read(request, state => {
     audition = state.audition(caller, id)
-    played = state.rounds_of(caller, id)
-    so_far = Standings.of(audition, played)
-    published = state.placement(caller, id)
-    StandingsReply {
-      leaders: strongest_first(audition, so_far, published, :leader),
-      followers: strongest_first(audition, so_far, published, :follower),
-      teachers: List.filled_by(audition.teachers.size, at => StrictnessReply {
-        teacher: audition.teacher(at + 1),
-        strictness: rounded(so_far.fitted.strictness(at + 1)),
-      }),
-      partner_influence: rounded(so_far.fitted.influence),
-      roles_that_do_not_fit: so_far.misfits,
-      separate_teachers: links.separate_teachers(played),
-    }
+    standings_reply(audition, state.rounds_of(caller, id), state.placement(caller, id))
   })
 }
 
-fn strongest_first(
-  audition: Audition,
-  so_far: Standings,
-  published: Placement?,
-  role: Role,
-) -> List<StandingReply> {
+fn standings_reply(audition: Audition, played: [Round], published: Placement?) -> StandingsReply {
+  so_far = Standings.of(audition, played, published)
+  StandingsReply {
+    leaders: strongest_first(audition, so_far, :leader),
+    followers: strongest_first(audition, so_far, :follower),
+    teachers: List.filled_by(audition.teachers.size, at => StrictnessReply {
+      teacher: audition.teacher(at + 1),
+      strictness: rounded(so_far.fitted.strictness(at + 1)),
+    }),
+    partner_influence: rounded(so_far.fitted.influence),
+    roles_that_do_not_fit: so_far.misfits,
+    separate_teachers: links.separate_teachers(played),
+  }
+}
+
+fn strongest_first(audition: Audition, so_far: Standings, role: Role) -> List<StandingReply> {
   entries = audition.dancers_in(role).map(dancer => Entry { dancer, role })
   entries.sorted_by(entry => -so_far.fitted.ability(entry)).map(entry => {
     standing = so_far.entries[entry]
-
-    // Published levels stand, even if an earlier version broke a tie the other way.
-    level = if published is some(placed) { placed.level_of(entry) } else { standing.level }
     StandingReply {
       dancer: audition.dancer(entry.dancer),
       status: standing.status,
-      level: level.map(at => copy audition.setup.levels[at].name),
+      level: standing.level.map(at => copy audition.setup.levels[at].name),
       ability: rounded(so_far.fitted.ability(entry)),
       uncertainty: rounded(so_far.fitted.uncertainty(entry)),
       partners: standing.seen.partners.size,
@@ -160,19 +155,22 @@ fn show_draft(caller: SignedIn<Text>, request: Request, id: Str) -> DraftReply {
   database.read(request, state => {
     audition = state.audition(caller, id)
     placed = state.draft(caller, id) catch Refusal(refusal) { fail error_for(refusal) }
-    played = state.rounds_of(caller, id)
-    moves = decisions.moves(audition, played, placed).map(move => MoveReply {
-      dancer: audition.dancer(move.entry.dancer),
-      role: move.entry.role,
-      from: audition.setup.levels[move.from].name,
-      to: audition.setup.levels[move.to].name,
-      why: move.why,
-    })
-
-    DraftReply {
-      classes: classes_reply(audition, placed).classes,
-      moves,
-      separate_teachers: links.separate_teachers(played),
-    }
+    draft_reply(audition, state.rounds_of(caller, id), placed)
   })
+}
+
+fn draft_reply(audition: Audition, played: [Round], placed: Placement) -> DraftReply {
+  moves = decisions.moves(audition, played, placed).map(move => MoveReply {
+    dancer: audition.dancer(move.entry.dancer),
+    role: move.entry.role,
+    from: audition.setup.levels[move.from].name,
+    to: audition.setup.levels[move.to].name,
+    why: move.why,
+  })
+
+  DraftReply {
+    classes: classes_reply(audition, placed).classes,
+    moves,
+    separate_teachers: links.separate_teachers(played),
+  }
 }
