@@ -7,6 +7,13 @@ pub spec fn has_room(levels: [Level], count: Int) -> Bool {
   levels.sum(level => level.min_per_role) <= count <= levels.sum(level => level.max_per_role)
 }
 
+pub fn can_be_divided(levels: [Level], count: Size) -> Bool {
+  claim result == has_room(levels, count)
+
+  levels.sum(level => Int(level.min_per_role)) <= count
+    and count <= levels.sum(level => Int(level.max_per_role))
+}
+
 // How many of `count` dancers each level gets. Every level starts with its minimum. Each remaining
 // place goes to the level that's furthest below its share and isn't full, as in the Sainte-Laguë
 // method, and to the lower level in a tie.

@@ -3,9 +3,12 @@ import json { Json }
 import ./audition { Audition, Decision, Entry, Role }
 import ./division { Division, Levels }
 import ./evidence
-import ./placement { Placement, Refusal }
+import ./placement { Placement }
 import ./round { Round }
 import ./standings { Standings }
+
+// Why a decision is refused.
+pub type NoDecision = not_seen_enough(Entry) | does_not_fit(Role)
 
 // Returns the audition with this decision, in place of any earlier one for the entry.
 pub fn decide(audition: Audition, rounds: [Round], entry: Entry, decision: Decision) -> Audition {
@@ -29,11 +32,8 @@ pub fn decide(audition: Audition, rounds: [Round], entry: Entry, decision: Decis
 
   decided = with_decision(audition, entry, decision)
   so_far = Standings.of(decided, rounds)
-  if so_far.entries[entry].status is not :decided { fail Refusal.not_seen_enough(entry) }
-  if so_far.misfits.has(entry.role) {
-    fail Refusal.does_not_fit(entry.role, placement.cause_of_misfit(decided, entry.role))
-  }
-
+  if so_far.entries[entry].status is not :decided { fail NoDecision.not_seen_enough(entry) }
+  if so_far.misfits.has(entry.role) { fail NoDecision.does_not_fit(entry.role) }
   decided
 }
 

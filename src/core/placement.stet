@@ -255,8 +255,8 @@ pub spec fn is_to_blame(cause: Cause, audition: Audition, role: Role) -> Bool {
 pub fn cause_of_misfit(audition: Audition, role: Role) -> Cause {
   claim fits(audition, role) or is_to_blame(result, audition, role)
 
-  undecided = classes.divide(audition.setup.levels, audition.dancers_in(role))
-  if undecided is none { :headcount } else { :decisions }
+  headcount = audition.dancers_in(role).size
+  if classes.can_be_divided(audition.setup.levels, headcount) { :decisions } else { :headcount }
 }
 
 spec fn decided_into(level: Int, audition: Audition, role: Role) -> [DancerNumber] {

@@ -3,10 +3,9 @@ import error
 import server/http { Request, Response, SignedIn }
 import server/verbs { Verbs }
 import /src/core/audition { Audition, DancerNumber, Decision, Entry, Role }
-import /src/core/decisions
-import /src/core/placement { Refusal }
+import /src/core/decisions { NoDecision }
 import /src/state { database }
-import ./results
+import ./refusals
 
 pub fn add_routes(edit router: http.Router<Text>) {
   router.with(
@@ -37,8 +36,8 @@ fn decide(
       state.rounds_of(caller, id),
       entry,
       decision,
-    ) catch Refusal(refusal) {
-      fail error_for(refusal)
+    ) catch NoDecision(reason) {
+      fail refusals.for_decision(reason)
     }
 
     state.save_audition(tx, id, decided)
@@ -65,12 +64,4 @@ fn take_back(
 fn entry_in(audition: Audition, dancer: DancerNumber, role: Role) -> Entry {
   if not audition.dancers_in(role).has(dancer) { fail error.not_found() }
   Entry { dancer, role }
-}
-
-fn error_for(refusal: Refusal) -> error.Error {
-  :does_not_fit(role, _) = refusal else return results.error_for(refusal)
-  error.conflict(
-    "With this decision, no classes of {role}s could meet the levels' limits.",
-    code: "does_not_fit",
-  )
 }

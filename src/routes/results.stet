@@ -10,7 +10,7 @@ import /src/core/placement { Placement, Refusal }
 import /src/core/round { Round }
 import /src/core/standings { Standings, Status }
 import /src/state { database }
-import ./rounds
+import ./refusals
 
 pub fn add_routes(edit router: http.Router<Text>) {
   router.with(http.Options { cpu: 1s }, group => {
@@ -114,22 +114,12 @@ fn classes_reply(audition: Audition, placed: Placement) -> ClassesReply {
 fn publish(caller: SignedIn<Text>, request: Request, id: Str) -> Response {
   database.write(request, caller, (state, tx) => {
     is_repeat = state.placement(caller, id) is not none
-    placed = state.publish(tx, id) catch Refusal(refusal) { fail error_for(refusal) }
+    placed = state.publish(tx, id) catch Refusal(refusal) { fail refusals.for_classes(refusal) }
     http.json_of(
       if is_repeat { 200 } else { 201 },
       classes_reply(state.audition(caller, id), placed),
     )
   })
-}
-
-pub fn error_for(refusal: Refusal) -> error.Error {
-  match refusal {
-    :not_seen_enough(Entry { dancer, role }) => error.conflict(
-      "Dancer {dancer} hasn't been seen enough as a {role}.",
-      code: "not_seen_enough",
-    )
-    :does_not_fit(role, cause) => rounds.does_not_fit(role, cause)
-  }
 }
 
 fn show_classes(caller: SignedIn<Text>, request: Request, id: Str) -> ClassesReply {
@@ -154,7 +144,7 @@ data DraftReply is Json {
 fn show_draft(caller: SignedIn<Text>, request: Request, id: Str) -> DraftReply {
   database.read(request, state => {
     audition = state.audition(caller, id)
-    placed = state.draft(caller, id) catch Refusal(refusal) { fail error_for(refusal) }
+    placed = state.draft(caller, id) catch Refusal(refusal) { fail refusals.for_classes(refusal) }
     draft_reply(audition, state.rounds_of(caller, id), placed)
   })
 }

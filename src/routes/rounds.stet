@@ -3,12 +3,11 @@ import error
 import json { Json }
 import server/http { Request, Response, SignedIn }
 import server/verbs { Verbs }
-import /src/core/audition { Audition, Entry, Person, Role }
-import /src/core/placement { Cause }
+import /src/core/audition { Audition, Person }
 import /src/core/planner { NoRound }
 import /src/core/round { Round, RoundNumber, Scores }
-import /src/core/setup { max_rounds }
 import /src/state { database }
+import ./refusals
 
 pub fn add_routes(edit router: http.Router<Text>) {
   router.read("GET /auditions/:id/rounds/:number", show)
@@ -60,37 +59,7 @@ fn start(caller: SignedIn<Text>, request: Request, id: Str, number: RoundNumber)
       fail error.conflict("The next round is {next}.", code: "not_next")
     }
 
-    round = state.add_round(tx, id) catch NoRound(reason) { fail error_for(reason) }
+    round = state.add_round(tx, id) catch NoRound(reason) { fail refusals.for_round(reason) }
     http.json_of(201, reply_for(number, round, audition))
   })
-}
-
-fn error_for(reason: NoRound) -> error.Error {
-  match reason {
-    :all_settled =>
-      error.conflict("Everyone is settled, so publish the classes.", code: "all_settled")
-    :too_few_partners => error.conflict(
-      "Some dancers have too few possible partners. The standings say who.",
-      code: "too_few_partners",
-    )
-    :too_few_teachers => error.conflict("Too few teachers are watching.", code: "too_few_teachers")
-    :held_up_by_lists(Entry { dancer, role }) => error.conflict(
-      "Dancer {dancer} can't be seen enough as a {role}, because of the teachers' lists of students.",
-      code: "too_few_teachers",
-    )
-    :does_not_fit(role, cause) => does_not_fit(role, cause)
-    :too_many_rounds =>
-      error.conflict("An audition has at most {max_rounds} rounds.", code: "too_many_rounds")
-  }
-}
-
-pub fn does_not_fit(role: Role, cause: Cause) -> error.Error {
-  match cause {
-    :headcount =>
-      error.conflict("The number of {role}s doesn't fit the levels' limits.", code: "does_not_fit")
-    :decisions => error.conflict(
-      "The {role}s' decisions can't be honored within the levels' limits.",
-      code: "does_not_fit",
-    )
-  }
 }
