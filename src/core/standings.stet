@@ -73,8 +73,11 @@ pub fn Standings.of(
   divisions = Role.all.map(role => Division.of(audition, fitted, role, published))
   dancers_by_role = Role.all.map(role => audition.dancers_in(role))
 
+  registered = audition.entries()
   var entries = Map<Entry, Standing>()
-  for entry in audition.entries() {
+  for at, entry in registered {
+    invariant every each: Entry { entries.has(each) == registered[..at].has(each) }
+
     seen = seen_by_entry.get(entry) else Seen {}
     proof evidence.enough_is_seen_enough(seen, entry, sightings, rounds, audition.setup)
     outlook = Outlook.of(entry, seen, dancers_by_role[Int(entry.role.other())], audition)
