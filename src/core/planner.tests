@@ -1,9 +1,10 @@
 // These tests play whole evenings, and check each round against the spec's words.
 import random
-import ./audition { DancerNumber, Decision, Entry, TeacherNumber }
+import ./audition { DancerNumber, Decision, Entry }
+import ./checker
 import ./decisions
 import ./placement
-import ./round { Couple, Score, Scores, Watch }
+import ./round { Couple, Scores }
 import ./samples {
   audition_of, random_lists, random_rounds, rated, rescored, round_of, two_levels, with_students,
 }
@@ -28,7 +29,7 @@ fn evening_of(audition: Audition, seed: Int) -> Evening {
 // strictness by up to 2 points.
 fn Evening.play_song(edit self, forgetting: F64 = 0.0) {
   var round = next_round(@audition, @rounds)
-  @check(round)
+  checker.check_round(round, @audition, @rounds)
   for watch in copy round.watches {
     if @rng.chance(forgetting) { continue }
     (lead, follow) =
@@ -51,241 +52,6 @@ fn Evening.play_to_the_end(edit self) -> NoRound {
   loop {
     @play_song() catch reason { return reason }
   }
-}
-
-fn Evening.check(self, round: Round) {
-  dancers = @audition.dancers
-
-  // It may be the turn off of the only dancer who could have made a couple that can be watched.
-  has_lists = @audition.teachers.any(teacher => not teacher.students.is_empty())
-  expect not round.watches.is_empty() or (has_lists and not round.turns_off.is_empty())
-  expect round.couples.all(couple => {
-    dancers[couple.leader - 1].roles.has(:leader)
-      and dancers[couple.follower - 1].roles.has(:follower)
-  })
-
-  for watch in round.watches {
-    own = round.watches.filter(other => other.teacher == watch.teacher)
-    expect round.couples.has(watch.couple) and @audition.teachers[watch.teacher - 1].is_watching
-    expect own.size <= @audition.setup.couples_per_teacher
-      and own.count(other => other == watch) == 1
-  }
-
-  // Everyone who is being assessed has one partner or sits out, and nobody else sits out.
-  so_far = Standings.of(@audition, @rounds)
-  @check_stepping_aside(round, so_far)
-  sitting_out = round.sitting_out()
-  for number in 1..=dancers.size {
-    dancing = round.couples.count(couple => couple.has(number))
-    sitting = sitting_out.count(sitter => sitter == number)
-    expect if so_far.is_assessing(number) { dancing + sitting == 1 } else { sitting == 0 }
-  }
-
-  // No two who sit out could dance together.
-  could_follow = sitting_out.filter(sitter => dancers[sitter - 1].roles.has(:follower))
-  for leader in sitting_out.filter(sitter => dancers[sitter - 1].roles.has(:leader)) {
-    expect could_follow.all(follower => follower == leader)
-  }
-
-  // It's each sitter's turn, and no helper has a place that they need in either of their roles.
-  for sitter in sitting_out {
-    expect dancers[sitter - 1].roles.any(role => @is_turn_to_sit(sitter, role, round, so_far))
-    for role in Role.all {
-      if so_far.urgency(Entry { dancer: sitter, role }) == 0 { continue }
-      expect helpers_in(role, round, so_far) <= Int(@is_place_kept(sitter, role, round, so_far))
-    }
-  }
-
-  // Nobody sits out beside an idle helper who could take the role that's short of dancers. Helpers
-  // choose their roles before anyone is switched, so a switch can leave one on the wrong side.
-  if not sitting_out.is_empty() and not @may_need_switch(so_far) {
-    expect Role.all.any(role => {
-      sitting_out.all(sitter => dancers[sitter - 1].roles.has(role))
-        and @idle_helpers(role.other(), round, so_far).is_empty()
-    })
-  }
-
-  // Someone who dances in their turn off takes a role in which they're being assessed, or else one
-  // in which they have nobody's place.
-  for couple in round.couples {
-    for role in Role.all {
-      dancer = couple.dancer(role)
-      if not round.turns_off.has(dancer) or so_far.urgency(Entry { dancer, role }) > 0 { continue }
-      expect sitting_out.all(sitter => so_far.urgency(Entry { dancer: sitter, role }) == 0)
-      expect @idle_helpers(role, round, so_far).is_empty()
-      expect so_far.is_assessing(couple.dancer(role.other()))
-    }
-  }
-
-  // Outside their turn off, nobody gives up their more urgent role for someone who is less urgent.
-  for couple in round.couples {
-    for role in Role.all {
-      (dancer, missed) = (couple.dancer(role), role.other())
-      urgency = so_far.urgency(Entry { dancer, role: missed })
-      if round.turns_off.has(dancer) or so_far.urgency(Entry { dancer, role }) >= urgency {
-        continue
-      }
-
-      expect @audition.dancers_in(missed).any(other => {
-        other != dancer and so_far.urgency(Entry { dancer: other, role: missed }) >= urgency
-      })
-    }
-  }
-
-  for role in Role.all { @check_choice_of_helpers(role, round, so_far) }
-
-  // While anyone needs seeing, only a turn off can excuse a song that brings nobody closer to it.
-  if so_far.entries.any((_, standing) => standing.status is :needs_seeing) {
-    expect not round.turns_off.is_empty() or round.watches.any(watch => @is_a_step(watch, so_far))
-  }
-}
-
-// Whether scoring this watch gives someone who needs seeing a partner or a teacher that they lack.
-fn Evening.is_a_step(self, watch: Watch, so_far: Standings) -> Bool {
-  Setup { required_partners, required_teachers, .. } = @audition.setup
-  Role.all.any(role => {
-    standing = so_far.entries[Entry { dancer: watch.couple.dancer(role), role }]
-    (partners, teachers) = (standing.seen.partners, standing.seen.teachers)
-    standing.status is :needs_seeing
-      and ((partners.size < required_partners
-          and not partners.has(watch.couple.dancer(role.other())))
-        or (teachers.size < required_teachers and not teachers.has(watch.teacher)))
-  })
-}
-
-// The teachers who are watching, and have neither of these two as a student.
-fn Evening.free_to_watch(self, one: DancerNumber, other: DancerNumber) -> List<TeacherNumber> {
-  @audition.watching_teachers().filter(teacher => {
-    @audition.teachers[teacher - 1].students.all(student => student != one and student != other)
-  })
-}
-
-// No teacher watches a student, and each watches as many of the other couples as they have room
-// for.
-fn Evening.check_stepping_aside(self, round: Round, so_far: Standings) {
-  worth_watching = round.couples.filter(couple => {
-    Role.all.any(role => so_far.urgency(Entry { dancer: couple.dancer(role), role }) > 0)
-  })
-
-  free = worth_watching.map(couple => @free_to_watch(couple.leader, couple.follower))
-  for teacher in @audition.watching_teachers() {
-    own = round.watches.filter(watch => watch.teacher == teacher)
-    students = @audition.teachers[teacher - 1].students
-    expect own.all(watch => not students.any(student => watch.couple.has(student)))
-    expect own.size
-      == min(free.count(teachers => teachers.has(teacher)), @audition.setup.couples_per_teacher)
-  }
-}
-
-// Whether the lists keep away every teacher whose rating of this couple would help the entry.
-fn Evening.is_ruled_out(self, entry: Entry, partner: DancerNumber, so_far: Standings) -> Bool {
-  seen = so_far.entries[entry].seen
-  only_lacks_teachers = seen.partners.size >= @audition.setup.required_partners
-    and seen.teachers.size < @audition.setup.required_teachers
-  so_far.urgency(entry) > 0
-    and @free_to_watch(entry.dancer, partner)
-      .all(teacher => only_lacks_teachers and seen.teachers.has(teacher))
-}
-
-fn Evening.is_no_use(self, entry: Entry, partner: DancerNumber, so_far: Standings) -> Bool {
-  met = so_far.entries[entry].seen.partners
-  (met.size < @audition.setup.required_partners and met.has(partner))
-    or @is_ruled_out(entry, partner, so_far)
-}
-
-// Whether someone who lacks partners has begun to use them up, and has none left among those who
-// only dance the opposite role, or else the lists rule out a partner for someone.
-fn Evening.may_need_switch(self, so_far: Standings) -> Bool {
-  so_far.entries.any((entry, standing) => {
-    for partner in 1..=@audition.dancers.size {
-      if @is_ruled_out(entry, partner, so_far) { return true }
-    }
-
-    met = standing.seen.partners
-    standing.status is :needs_seeing
-      and 0 < met.size < @audition.setup.required_partners
-      and @audition.dancers_in(entry.role.other()).all(partner => {
-        met.has(partner) or @audition.dancers[partner - 1].roles.size == 2
-      })
-  })
-}
-
-// The helpers who could dance `role`, and have no partner.
-fn Evening.idle_helpers(self, role: Role, round: Round, so_far: Standings) -> List<DancerNumber> {
-  @audition.dancers_in(role).filter(dancer => {
-    not so_far.is_assessing(dancer) and not round.couples.any(couple => couple.has(dancer))
-  })
-}
-
-// No helper is called while a better one, who only dances `role`, is left idle.
-fn Evening.check_choice_of_helpers(self, role: Role, round: Round, so_far: Standings) {
-  idle = @idle_helpers(role, round, so_far)
-    .filter(dancer => @audition.dancers[dancer - 1].roles.size == 1)
-  for couple in round.couples {
-    if so_far.is_assessing(couple.dancer(role)) { continue }
-    partner = Entry { dancer: couple.dancer(role.other()), role: role.other() }
-    chosen = @drawbacks_of(couple.dancer(role), partner, so_far)
-    expect idle.all(helper => @drawbacks_of(helper, partner, so_far) >= chosen)
-  }
-}
-
-// From the worst to the least: that the dance wouldn't count, that it wouldn't be watched, how
-// often these two have danced together, and how much the helper has danced.
-fn Evening.drawbacks_of(
-  self,
-  helper: DancerNumber,
-  partner: Entry,
-  so_far: Standings,
-) -> (Bool, Bool, Int, Int) {
-  dances = @rounds.filter_map(round => round.couples.first_where(couple => couple.has(helper)))
-  (
-    so_far.entries[partner].status is :needs_seeing and @is_no_use(partner, helper, so_far),
-    @is_ruled_out(partner, helper, so_far),
-    dances.count(couple => couple.dancer(partner.role) == partner.dancer),
-    dances.size,
-  )
-}
-
-fn helpers_in(role: Role, round: Round, so_far: Standings) -> Int {
-  round.couples.count(couple => not so_far.is_assessing(couple.dancer(role)))
-}
-
-// Whether everyone who is being assessed, and dances in `role`, has had a turn off since `sitter`
-// did. One helper may dance too, but only in the kept place.
-fn Evening.is_turn_to_sit(
-  self,
-  sitter: DancerNumber,
-  role: Role,
-  round: Round,
-  so_far: Standings,
-) -> Bool {
-  assessed =
-    round.couples.map(couple => couple.dancer(role)).filter(dancer => so_far.is_assessing(dancer))
-  helpers_in(role, round, so_far) <= Int(@is_place_kept(sitter, role, round, so_far))
-    and assessed.all(dancer => @last_turn_off(dancer, role) >= @last_turn_off(sitter, role))
-}
-
-// Whether someone who dances opposite `role` needs another partner than the sitter
-// and everyone else who is being assessed in it.
-fn Evening.is_place_kept(
-  self,
-  sitter: DancerNumber,
-  role: Role,
-  round: Round,
-  so_far: Standings,
-) -> Bool {
-  assessed = @audition.dancers_in(role).filter(dancer => so_far.urgency(Entry { dancer, role }) > 0)
-  round.couples.any(couple => {
-    entry = Entry { dancer: couple.dancer(role.other()), role: role.other() }
-    @is_no_use(entry, sitter, so_far)
-      and assessed.all(partner => partner == entry.dancer or @is_no_use(entry, partner, so_far))
-  })
-}
-
-fn Evening.last_turn_off(self, dancer: DancerNumber, role: Role) -> Int {
-  @rounds.find_last_where(round => {
-    round.turns_off.has(dancer) and not round.couples.any(couple => couple.dancer(role) == dancer)
-  }) else -1
 }
 
 // Plays an evening, and returns how many of its 106 entries get their true level.
@@ -550,32 +316,6 @@ test "no whole rotation goes by without a step toward everyone being seen enough
   }
 }
 
-// A dancer has been seen enough, unless those who are here couldn't make up what's missing. Then
-// the standings say so.
-fn Evening.check_seen_if_possible(self, dancer: DancerNumber, role: Role) {
-  ratings = @rounds.flat_map(
-    round => round.watches.filter(
-      watch => watch.scores is not none and watch.couple.dancer(role) == dancer
-    )
-  )
-  var partners = Set.of(ratings.map(watch => watch.couple.dancer(role.other())))
-  var teachers = Set.of(ratings.map(watch => watch.teacher))
-  Setup { required_partners, required_teachers, .. } = @audition.setup
-  if partners.size >= required_partners and teachers.size >= required_teachers { return }
-
-  status = Standings.of(@audition, @rounds).entries[Entry { dancer, role }].status
-  expect status is :too_few_partners | :too_few_teachers
-
-  for partner in @audition.dancers_in(role.other()).filter(partner => partner != dancer) {
-    for teacher in @free_to_watch(dancer, partner) {
-      partners.add(partner)
-      teachers.add(teacher)
-    }
-  }
-
-  expect partners.size < required_partners or teachers.size < required_teachers
-}
-
 // Decides about half of those who have been seen enough, each into any level.
 fn Evening.decide_some(edit self) {
   for entry, standing in Standings.of(@audition, @rounds).entries {
@@ -624,7 +364,9 @@ test "an evening ends whoever comes and goes" (
   reason = evening.play_to_the_end()
   expect reason != :too_many_rounds
   for role in Role.all {
-    for dancer in evening.audition.dancers_in(role) { evening.check_seen_if_possible(dancer, role) }
+    for dancer in evening.audition.dancers_in(role) {
+      checker.check_seen_if_possible(Entry { dancer, role }, evening.audition, evening.rounds)
+    }
   }
 
   if reason is :all_settled {
@@ -764,7 +506,9 @@ test "the lists are blamed exactly when clearing them gets someone seen enough" 
 fn Evening.check_ends_with_everyone_seen(edit self) {
   expect @play_to_the_end() != :too_many_rounds
   for role in Role.all {
-    for dancer in @audition.dancers_in(role) { @check_seen_if_possible(dancer, role) }
+    for dancer in @audition.dancers_in(role) {
+      checker.check_seen_if_possible(Entry { dancer, role }, @audition, @rounds)
+    }
   }
 }
 
