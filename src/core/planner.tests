@@ -1,58 +1,16 @@
-// These tests play whole evenings, and check each round against the spec's words.
+// Most of these tests play whole evenings with simulator.tests, which checks each round's rules.
 import random
 import ./audition { DancerNumber, Decision, Entry }
-import ./checker
-import ./decisions
 import ./placement
-import ./round { Couple, Scores }
+import ./round { Couple }
 import ./samples {
-  audition_of, random_lists, random_rounds, rated, rescored, round_of, two_levels, with_students,
+  audition_of, random_rounds, rated, rescored, round_of, two_levels, with_students,
 }
 import ./setup { Level, Setup, SongCount }
 import ./sides { Side }
+import ./simulator { Evening, evening_of }
 
-// An audition whose true abilities are known. `abilities` has each dancer's, by role.
-data Evening {
-  audition: Audition,
-  abilities: List<[F64; 2]>,
-  rng: random.Rng,
-  rounds: List<Round> = [],
-}
-
-fn evening_of(audition: Audition, seed: Int) -> Evening {
-  var rng = random.new(seed)
-  abilities = audition.dancers.map(_ => [1.6 * rng.normal(), 1.6 * rng.normal()])
-  Evening { audition, abilities, rng }
-}
-
-// Plays one song, in which each rating is forgotten with chance `forgetting`. Teachers differ in
-// strictness by up to 2 points.
-fn Evening.play_song(edit self, forgetting: F64 = 0.0) {
-  var round = next_round(@audition, @rounds)
-  checker.check_round(round, @audition, @rounds)
-  for watch in copy round.watches {
-    if @rng.chance(forgetting) { continue }
-    (lead, follow) =
-      (@abilities[watch.couple.leader - 1][0], @abilities[watch.couple.follower - 1][1])
-    strictness = F64(watch.teacher % 3 - 1)
-    scores = [lead + 0.3 * follow, follow + 0.3 * lead].map(dancing => {
-      (5.5 + dancing - strictness + 0.8 * @rng.normal()).round().to_int_clamped(1, 10)
-    })
-
-    expect round.rate(watch.teacher, watch.couple.leader, Scores {
-      leader: scores[0],
-      follower: scores[1],
-    })
-  }
-
-  @rounds.push(round)
-}
-
-fn Evening.play_to_the_end(edit self) -> NoRound {
-  loop {
-    @play_song() catch reason { return reason }
-  }
-}
+// ## Full camps
 
 // Plays an evening, and returns how many of its 106 entries get their true level.
 fn sort_a_hundred(seed: Int) -> Int {
@@ -131,6 +89,8 @@ test "a camp is seen in good time when everyone in the scarce role also has the 
   expect evening.play_to_the_end() == :all_settled
 }
 
+// ## Single rounds
+
 test "someone crosses over to partner a dancer who would sit out, but not to unseat one" {
   // Both leaders are near the boundary, and dancer 1 has yet to be seen as a follower.
   setup = Setup { ..two_levels(), required_partners: 1, required_teachers: 1 }
@@ -205,12 +165,6 @@ test "there's no round without dancers, partners or teachers" {
   expect next_round(audition_of(two_levels(), "LLLFFF", 1), []) fails :too_few_teachers
 }
 
-test "an evening in which nothing is rated ends at the limit" {
-  var evening = evening_of(audition_of(two_levels(), "LLLFFF", 2), 1)
-  for _ in 0..200 { evening.play_song(forgetting: 1.0) }
-  expect evening.play_song() fails :too_many_rounds
-}
-
 // ## Small, awkward camps
 
 table Kind  | letter: Str {
@@ -248,6 +202,12 @@ fn small_setup(required_partners: Few, required_teachers: Few, couples_per_teach
   }
 }
 
+test "an evening in which nothing is rated ends at the limit" {
+  var evening = evening_of(audition_of(two_levels(), "LLLFFF", 2), 1)
+  for _ in 0..200 { evening.play_song(forgetting: 1.0) }
+  expect evening.play_song() fails :too_many_rounds
+}
+
 test "every mix of roles is placed, if it has enough partners for everyone" {
   set_time_limit(120s)
   (leaders, followers, both, partners) = (each(0..4), each(0..4), each(0..5), each(1..5))
@@ -280,29 +240,6 @@ test "camps in which someone has to meet nearly every partner are placed" {
   }
 }
 
-// How many partners and teachers are still missing, for those who can be seen enough.
-fn Evening.steps_left(self) -> Int {
-  Setup { required_partners, required_teachers, .. } = @audition.setup
-  Standings.of(@audition, @rounds).entries
-    .values()
-    .filter(standing => standing.status is :needs_seeing)
-    .sum(standing => {
-      max(required_partners - standing.seen.partners.size, 0)
-        + max(required_teachers - standing.seen.teachers.size, 0)
-    })
-}
-
-// Sitting out goes all the way round in as many songs as there are dancers.
-fn Evening.play_until_seen(edit self) {
-  var left = @steps_left(), wasted = 0
-  while left > 0 {
-    @play_song()
-    before = replace(edit left, @steps_left())
-    wasted = if left < before { 0 } else { wasted + 1 }
-    expect wasted < @audition.dancers.size
-  }
-}
-
 test "no whole rotation goes by without a step toward everyone being seen enough" {
   set_time_limit(120s)
   for seed in 0..300 {
@@ -314,21 +251,6 @@ test "no whole rotation goes by without a step toward everyone being seen enough
     var evening = evening_of(audition_of(Setup { ..setup, max_songs: 200 }, roles, 2), seed)
     evening.play_until_seen()
   }
-}
-
-// Decides about half of those who have been seen enough, each into any level.
-fn Evening.decide_some(edit self) {
-  for entry, standing in Standings.of(@audition, @rounds).entries {
-    if standing.level is none or @rng.chance(0.5) { continue }
-    level = @audition.setup.levels[@rng.below(@audition.setup.levels.size)].name
-    @audition = decisions.decide(@audition, @rounds, entry, Decision { level }) catch _ {
-      panic("either level has room for everyone")
-    }
-  }
-}
-
-fn Evening.list_students(edit self) {
-  @audition = with_students(@audition, random_lists(edit @rng, @audition))
 }
 
 test "an evening ends whoever comes and goes" (
@@ -361,14 +283,7 @@ test "an evening ends whoever comes and goes" (
     }
   }
 
-  reason = evening.play_to_the_end()
-  expect reason != :too_many_rounds
-  for role in Role.all {
-    for dancer in evening.audition.dancers_in(role) {
-      checker.check_seen_if_possible(Entry { dancer, role }, evening.audition, evening.rounds)
-    }
-  }
-
+  reason = evening.check_ends_with_everyone_seen()
   if reason is :all_settled {
     expect placement.place(evening.audition, evening.rounds) succeeds
   }
@@ -454,7 +369,7 @@ test "whatever the lists, an evening ends with everyone seen who can be" {
   set_time_limit(120s)
   for seed in 0..1_000 {
     var evening = camp_with_students(seed, max_songs: 5)
-    evening.check_ends_with_everyone_seen()
+    _ = evening.check_ends_with_everyone_seen()
   }
 }
 
@@ -503,22 +418,13 @@ test "the lists are blamed exactly when clearing them gets someone seen enough" 
 
 // ## Partners who are nearly used up
 
-fn Evening.check_ends_with_everyone_seen(edit self) {
-  expect @play_to_the_end() != :too_many_rounds
-  for role in Role.all {
-    for dancer in @audition.dancers_in(role) {
-      checker.check_seen_if_possible(Entry { dancer, role }, @audition, @rounds)
-    }
-  }
-}
-
 test "a camp with one listed student ends, however it's numbered and whichever role is short" {
   set_time_limit(120s)
   (single, at, student) = (each("F", "L"), each(0..6), each(1..=6))
   setup = Setup { ..small_setup(4, 2, 1), levels: [Level { name: "All" }] }
   audition = audition_of(setup, "B".repeat(at) + single + "B".repeat(5 - at), 2)
   var evening = evening_of(with_students(audition, [[], [student]]), 1)
-  evening.check_ends_with_everyone_seen()
+  _ = evening.check_ends_with_everyone_seen()
   expect evening.rounds.size < 40
 }
 
@@ -561,6 +467,6 @@ test "whoever has met whom, an evening ends with everyone seen who can be" {
   set_time_limit(120s)
   for seed in 0..1_000 {
     var evening = camp_near_its_end(seed)
-    evening.check_ends_with_everyone_seen()
+    _ = evening.check_ends_with_everyone_seen()
   }
 }
