@@ -63,7 +63,9 @@ fn levels_in(by_level: [List<DancerNumber>]) -> List<Int> {
   levels
 }
 
-// The rule in the ticket's words, by trying every way. Returns each undecided dancer's level.
+// Returns each undecided dancer's level, by trying every way that keeps their order and meets the
+// limits. The best takes the fewest steps, then changes the sizes least, and then puts dancers
+// lower.
 fn Situation.best_way(self) -> List<Int>? {
   start = levels_in(@classes().map(class => copy class.undecided))
   var ways = List<((Int, Int), List<Int>)>()

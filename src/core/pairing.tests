@@ -1,4 +1,6 @@
-import ./samples { audition_of, random_rounds, rated, round_of, two_levels, unrated, with_students }
+import ./samples {
+  audition_of, random_rounds, rated, round_of, songs_of, two_levels, unrated, with_students,
+}
 import ./standings { Standing }
 
 // Dancers 1 to 4 lead, and 5 to 8 follow.
@@ -60,7 +62,7 @@ test "helpers dance only when they're needed" {
 }
 
 test "two who have met get a helper each, but a helper takes nobody's place" {
-  rounds = [round_of([rated(1, (1, 5), (5, 5))])]
+  rounds = songs_of([(1, 5)])
   followers = Side { assessed: [5], helpers: [6] }
   expect pair_up(Side { assessed: [1], helpers: [2] }, followers, rounds) == [(1, 6), (2, 5)]
   expect pair_up(Side { assessed: [1] }, followers, rounds) == [(1, 5)]

@@ -3,7 +3,7 @@ import ./audition { Decision, TeacherNumber }
 import ./decisions
 import ./round { Score }
 import ./samples {
-  Songs, audition_of, follower, leader, random_rounds, rated, round_of, two_levels,
+  Songs, audition_of, follower, leader, one_look, random_rounds, rated, round_of, two_levels,
 }
 import ./setup { Level, Setup }
 import ./standings { Standings }
@@ -59,13 +59,13 @@ test "someone who withdraws isn't placed, but still counts as a partner" {
 
 test "someone in both roles can be in a different level for each" {
   rounds = [round_of([rated(1, (1, 2), (9, 8))]), round_of([rated(1, (2, 1), (3, 2))])]
-  placement = place(audition_of(needing(1, 1), "BB", 1), rounds)
+  placement = place(audition_of(one_look(), "BB", 1), rounds)
   expect placement.level_of(leader(1)) == 1 and placement.level_of(follower(1)) == 0
 }
 
 test "in an exact tie, whoever registered first goes higher" {
   rounds = [round_of([rated(1, (1, 3), (5, 5)), rated(1, (2, 4), (5, 5))])]
-  expect place(audition_of(needing(1, 1), "LLFF", 1), rounds)
+  expect place(audition_of(one_look(), "LLFF", 1), rounds)
     == Placement { leaders: [[2], [1]], followers: [[4], [3]] }
 }
 
@@ -75,7 +75,7 @@ test "whatever the scores, the published classes are the ones that the standings
   seed: u16,
 ) {
   levels = List.filled_by(3, at => Level { name: "Level {at}", share: at + 1 })
-  audition = audition_of(Setup { ..needing(1, 1), levels }, "BBBBBB", 3)
+  audition = audition_of(Setup { ..one_look(), levels }, "BBBBBB", 3)
   rounds = random_rounds(6, 3, songs, seed)
   so_far = Standings.of(audition, rounds)
   placed = place(audition, rounds) catch refusal {
@@ -138,7 +138,7 @@ test "those with the same partners, teachers and scores are placed in the order 
   rng.shuffle(edit rounds)
   levels = List.filled_by(4, at => Level { name: "Level {at}", min_per_role: 0 })
   roles = if role is :leader { "------LLLL" } else { "------FFFF" }
-  audition = audition_of(Setup { ..needing(1, 1), levels }, roles, 3)
+  audition = audition_of(Setup { ..one_look(), levels }, roles, 3)
   expect place(audition, rounds).classes(role) == [[10], [9], [8], [7]]
 
   fitted = Standings.of(audition, rounds).fitted
@@ -149,20 +149,20 @@ test "those with the same partners, teachers and scores are placed in the order 
 test "one more point in two hundred songs isn't a tie" {
   song = round_of([rated(1, (1, 3), (5, 5)), rated(1, (2, 4), (5, 5))])
   last = round_of([rated(1, (1, 3), (5, 5)), rated(1, (2, 4), (6, 5))])
-  expect place(audition_of(needing(1, 1), "LLFF", 1), List.filled(199, song) + [last]).leaders
+  expect place(audition_of(one_look(), "LLFF", 1), List.filled(199, song) + [last]).leaders
     == [[1], [2]]
 }
 
 test "a tie that was published the other way round isn't a move" {
   rounds = [round_of([rated(1, (1, 3), (5, 5)), rated(1, (2, 4), (5, 5))])]
   published = Placement { leaders: [[1], [2]], followers: [[4], [3]] }
-  expect decisions.moves(audition_of(needing(1, 1), "LLFF", 1), rounds, published).is_empty()
+  expect decisions.moves(audition_of(one_look(), "LLFF", 1), rounds, published).is_empty()
 }
 
 // ## Decisions
 
 test "a decided dancer takes that level in that role alone, and another makes room" {
-  var audition = audition_of(needing(1, 1), "BB", 1)
+  var audition = audition_of(one_look(), "BB", 1)
   audition.decisions[leader(1)] = Decision { level: "Lower" }
   rounds = [round_of([rated(1, (1, 2), (9, 8))]), round_of([rated(1, (2, 1), (3, 2))])]
   expect place(audition, rounds) == Placement { leaders: [[1], [2]], followers: [[1], [2]] }

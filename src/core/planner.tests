@@ -4,7 +4,7 @@ import ./audition { DancerNumber, Decision, Entry }
 import ./placement
 import ./round { Couple }
 import ./samples {
-  audition_of, random_rounds, rated, rescored, round_of, two_levels, with_students,
+  audition_of, one_look, random_rounds, rated, rescored, songs_of, two_levels, with_students,
 }
 import ./setup { Level, Setup, SongCount }
 import ./sides { Side }
@@ -93,22 +93,20 @@ test "a camp is seen in good time when everyone in the scarce role also has the 
 
 test "someone crosses over to partner a dancer who would sit out, but not to unseat one" {
   // Both leaders are near the boundary, and dancer 1 has yet to be seen as a follower.
-  setup = Setup { ..two_levels(), required_partners: 1, required_teachers: 1 }
-  rounds = [round_of([rated(1, (1, 3), (5, 5))]), round_of([rated(1, (2, 3), (5, 5))])]
+  rounds = songs_of([(1, 3), (2, 3)])
 
-  partnered = next_round(audition_of(setup, "BL-FF", 1), rounds)
+  partnered = next_round(audition_of(one_look(), "BL-FF", 1), rounds)
   expect partnered.couples.map(couple => couple.leader) == [1, 2]
   expect partnered.turns_off == [1] and partnered.sitting_out().is_empty()
 
-  alone = next_round(audition_of(setup, "BL-F", 1), rounds)
+  alone = next_round(audition_of(one_look(), "BL-F", 1), rounds)
   expect alone.couples == [Couple { leader: 2, follower: 4 }] and alone.sitting_out() == [1]
 }
 
 test "no place is kept for a helper while a new partner is being assessed in that role" {
   // Leader 1 has met followers 3 and 4, but not 2, who leads this time. Follower 5 is settled.
   setup = Setup { name: "Camp", levels: [Level { name: "All" }], required_teachers: 1 }
-  met = [(1, 3), (1, 4), (6, 3), (6, 4), (6, 2), (7, 2), (6, 5), (7, 5), (8, 5)]
-  rounds = met.map(((lead, follow)) => round_of([rated(1, (lead, follow), (5, 5))]))
+  rounds = songs_of([(1, 3), (1, 4), (6, 3), (6, 4), (6, 2), (7, 2), (6, 5), (7, 5), (8, 5)])
   round = next_round(audition_of(setup, "LBFFF---", 1), rounds)
   expect round.couples.map(couple => couple.leader) == [1, 2]
   expect round.couples.map(couple => couple.follower).sorted() == [3, 4]
@@ -122,10 +120,8 @@ test "someone who crosses to a role that they aren't assessed in doesn't take th
   // Leader 2 has met followers 1 and 3, and needs helper 4. As a leader, dancer 1 has met only 3,
   // and can never have enough partners. Followers 1 and 3 still lack a teacher.
   setup = Setup { name: "Camp", levels: [Level { name: "All" }] }
-  met = [(2, 1), (5, 1), (6, 1), (2, 3), (5, 3), (1, 3), (1, 3), (5, 4), (6, 4), (7, 4)]
-  rounds = met.map(((lead, follow)) => round_of([
-    rated(if lead == 7 { 2 } else { 1 }, (lead, follow), (5, 5)),
-  ]))
+  rounds = songs_of([(2, 1), (5, 1), (6, 1), (2, 3), (5, 3), (1, 3), (1, 3), (5, 4), (6, 4)])
+    + songs_of([(7, 4)], teacher: 2)
 
   round = next_round(audition_of(setup, "BLFF---", 2), rounds)
   expect round.turns_off == [1]
@@ -134,11 +130,8 @@ test "someone who crosses to a role that they aren't assessed in doesn't take th
 
 test "someone who has yet to follow isn't kept leading for those who are near a boundary" {
   // Dancers 1 and 2 are settled as leaders. Followers 2 and 3 are alike, and 1 has never followed.
-  setup = Setup { ..two_levels(), required_partners: 1, required_teachers: 1 }
-  audition = audition_of(setup, "BBF", 1)
-  var rounds = [(1, 2), (1, 3), (2, 3)].map(((lead, follow)) => round_of([
-    rated(1, (lead, follow), (if lead == 1 { 10 } else { 1 }, 5)),
-  ]))
+  audition = audition_of(one_look(), "BBF", 1)
+  var rounds = songs_of([(1, 2), (1, 3)], scores: (10, 5)) + songs_of([(2, 3)], scores: (1, 5))
 
   // Nothing more is rated, so 2 should lead, and 1 and 3 should take turns to follow.
   for _ in 0..12 { rounds.push(next_round(audition, rounds)) }
@@ -291,15 +284,6 @@ test "an evening ends whoever comes and goes" (
 
 // ## A teacher's own students
 
-fn one_look() -> Setup {
-  Setup { ..two_levels(), required_partners: 1, required_teachers: 1 }
-}
-
-// One song for each couple, in which teacher 1 gives them 5 and 5.
-fn songs_of(couples: [(DancerNumber, DancerNumber)]) -> List<Round> {
-  couples.map(couple => round_of([rated(1, couple, (5, 5))]))
-}
-
 test "a place is kept for the only partner with whom a dancer can be watched" {
   // Followers 2 and 3 are near the boundary, and 4 is settled. Leader 1 has yet to be seen.
   var audition = audition_of(one_look(), "LFFFL", 2)
@@ -385,12 +369,12 @@ test "the dancer who is named is the lowest of either role whom clearing the lis
   var audition = audition_of(Setup { ..one_look(), max_songs: 1 }, "FLLF", 2)
   audition.teachers[0].students = Set.of([1, 2])
   audition.teachers[1].is_watching = false
-  rounds = songs_of([(3, 4)]) + [round_of([rated(2, (3, 4), (5, 5))])]
+  rounds = songs_of([(3, 4)]) + songs_of([(3, 4)], teacher: 2)
   expect next_round(audition, rounds) fails :held_up_by_lists(Entry { dancer: 1, role: :follower })
 
   // Teacher 2 saw dancer 2 before going home, but nothing would give dancer 1 a second teacher.
   audition.setup.required_teachers = 2
-  later = rounds + [round_of([rated(2, (2, 4), (5, 5))])]
+  later = rounds + songs_of([(2, 4)], teacher: 2)
   expect next_round(audition, later) fails :held_up_by_lists(Entry { dancer: 2, role: :leader })
 }
 

@@ -11,6 +11,11 @@ pub fn two_levels() -> Setup {
   Setup { name: "Camp", levels: [Level { name: "Lower" }, Level { name: "Upper" }] }
 }
 
+// A setup in which one rating is enough for a dancer to be placed.
+pub fn one_look() -> Setup {
+  Setup { ..two_levels(), required_partners: 1, required_teachers: 1 }
+}
+
 // Each letter of `roles` is a dancer: L leads, F follows, B does both and - has withdrawn.
 pub fn audition_of(setup: Setup, roles: Str, teacher_count: Size) -> Audition {
   dancers = roles.bytes.map(letter => Dancer {
@@ -58,6 +63,15 @@ pub fn round_of(watches: [Watch]) -> Round {
   var couples = List<Couple>()
   for watch in watches { couples.push_unique(watch.couple) }
   Round.of(couples, [], watches) else panic("someone dances twice")
+}
+
+// One song for each couple, in which `teacher` gives them `scores`.
+pub fn songs_of(
+  couples: [(DancerNumber, DancerNumber)],
+  teacher: TeacherNumber = 1,
+  scores: (Score, Score) = (5, 5),
+) -> List<Round> {
+  couples.map(couple => round_of([rated(teacher, couple, scores)]))
 }
 
 pub type Songs = Int where 0 <= it <= 20

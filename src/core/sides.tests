@@ -1,5 +1,5 @@
 import ./round { Round }
-import ./samples { audition_of, rated, round_of, two_levels }
+import ./samples { audition_of, rated, round_of, songs_of, two_levels }
 import ./setup { Level, PartnerCount }
 
 // With one level there's no boundary, so whoever has been seen enough is settled.
@@ -27,9 +27,7 @@ test "once they're settled in one role they take the other, and the settled beco
 
 test "if the only useful partner wants the same role, they're switched" {
   // Dancers 1 and 2 are settled as leaders, and each still has to follow the other.
-  rounds = [(1, 3), (1, 4), (2, 3), (2, 4), (5, 1), (5, 2)].map(((lead, follow)) => round_of([
-    rated(1, (lead, follow), (5, 5)),
-  ]))
+  rounds = songs_of([(1, 3), (1, 4), (2, 3), (2, 4), (5, 1), (5, 2)])
   sides = sides_for("BB--L", 2, rounds)
   expect (sides.followers.assessed, sides.leaders.assessed) is ([1], [2]) | ([2], [1])
 }
@@ -60,7 +58,7 @@ test "the only one who would sit out takes a helper's place, unless it's the kep
   expect leaders_after(called, [1], []) == [4, 1]
 
   // Follower 6 has been rated with one leader, and then with both.
-  rounds = [4, 1].map(lead => round_of([rated(1, (lead, 6), (5, 5))]))
+  rounds = songs_of([(4, 6), (1, 6)])
   expect leaders_after(called, [1], rounds[..1]) == [4, 1]
   expect leaders_after(called, [1], rounds) == [4]
 }

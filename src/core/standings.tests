@@ -2,17 +2,13 @@ import random
 import ./audition { Decision }
 import ./round { Score }
 import ./samples {
-  Songs, audition_of, follower, leader, random_lists, random_rounds, rated, rescored, rewritten,
-  round_of, two_levels, with_students,
+  Songs, audition_of, follower, leader, one_look, random_lists, random_rounds, rated, rescored,
+  rewritten, round_of, songs_of, two_levels, with_students,
 }
 import ./setup { Level, Setup }
 
 fn statuses(audition: Audition, rounds: [Round]) -> List<Status> {
   Standings.of(audition, rounds).entries.map((_, standing) => standing.status)
-}
-
-fn one_look() -> Setup {
-  Setup { ..two_levels(), required_partners: 1, required_teachers: 1 }
 }
 
 // Leaders 1 to 4 go from very weak to very strong, and the middle two are alike. Followers 5 and 6
@@ -79,7 +75,7 @@ test "a partner or a teacher who has left still counts" {
   setup = Setup { ..two_levels(), required_partners: 2, required_teachers: 2 }
   var audition = audition_of(setup, "L-F", 2)
   audition.teachers[0].is_watching = false
-  standings = Standings.of(audition, [round_of([rated(1, (1, 2), (5, 5))])])
+  standings = Standings.of(audition, songs_of([(1, 2)]))
   expect standings.entries[leader(1)].status == :needs_seeing
   expect standings.misfits == [:leader, :follower]
 }
@@ -102,7 +98,7 @@ test "a teacher who would step aside, whoever the partner was, can't see a dance
   expect short_of_teachers(with_students(audition, [[3, 4]])) == [1, 2, 3, 4]
 
   // What they saw before still counts.
-  rounds = [round_of([rated(1, (1, 3), (5, 5))])]
+  rounds = songs_of([(1, 3)])
   expect short_of_teachers(with_students(audition, [[1, 2]]), rounds) == [2, 4]
 }
 
@@ -112,7 +108,7 @@ test "a partner with whom nobody could watch a dancer doesn't count" {
   expect short_of_teachers(with_students(audition, [[1], [3]])) == [1, 3]
   expect short_of_teachers(with_students(audition, [[3], [3]])) == [1, 2, 3]
 
-  rounds = [round_of([rated(1, (1, 3), (5, 5))])]
+  rounds = songs_of([(1, 3)])
   expect short_of_teachers(with_students(audition, [[3], [3]]), rounds) == [2, 3]
 }
 
