@@ -1,7 +1,7 @@
 // The teachers' last word on a dancer's level, as the organizer records it.
 import json { Json }
 import ./audition { Audition, Decision, Entry, Role }
-import ./division { Division, Levels }
+import ./division { Division, Placing }
 import ./evidence
 import ./placement { Placement }
 import ./round { Round }
@@ -56,7 +56,7 @@ pub fn moves(audition: Audition, rounds: [Round], placed: Placement) -> List<Mov
   for role in Role.all {
     divided = Division.of(audition, fitted, role, placed) else panic("the role was placed")
     for dancer in audition.dancers_in(role) {
-      Levels { starting, final } = divided.levels_of(dancer)
+      Placing { starting, final } = divided.placing_of(dancer)
       if starting == final { continue }
       entry = Entry { dancer, role }
       why: Why = if audition.decisions.has(entry) { :decision } else { :room }

@@ -5,10 +5,10 @@ import ./estimate { Estimate }
 import ./placement { Placement }
 
 // The positions of the level that the estimates alone give a dancer, and of the one that they get.
-pub data Levels { starting: Size, final: Size }
+pub data Placing { starting: Size, final: Size }
 
 // The boundaries lie between the starting classes, so decisions don't move them.
-pub type Division { levels: Map<DancerNumber, Levels>, boundaries: List<F64> }
+pub type Division { placings: Map<DancerNumber, Placing>, boundaries: List<F64> }
 
 // Returns none if the role doesn't fit the levels' limits. Any `published` classes have to be from
 // this audition.
@@ -22,32 +22,35 @@ pub fn Division.of(
 
   final = try placement.final_classes(audition, fitted, role)
   starting = try placement.classes_for(audition, fitted, role)
-  var levels = Map<DancerNumber, Levels>()
+  var placings = Map<DancerNumber, Placing>()
   for at, class in starting {
-    for dancer in class { levels[dancer] = Levels { starting: at, final: at } }
+    for dancer in class { placings[dancer] = Placing { starting: at, final: at } }
   }
 
   for at, class in final {
-    for dancer in class { levels[dancer].final = at }
+    for dancer in class { placings[dancer].final = at }
   }
 
-  if published is some(placed) { keep_as_published(edit levels, placed.classes(role)) }
-  Division { levels, boundaries: boundaries_between(starting, fitted, role) }
+  if published is some(placed) { keep_as_published(edit placings, placed.classes(role)) }
+  Division { placings, boundaries: boundaries_between(starting, fitted, role) }
 }
 
 // Published levels stand. They only differ from today's if an earlier version broke a tie the other
 // way, and that's no move, so someone whom no decision moves also starts where they were published.
-fn keep_as_published(edit levels: Map<DancerNumber, Levels>, published: [List<DancerNumber>]) {
+fn keep_as_published(edit placings: Map<DancerNumber, Placing>, published: [List<DancerNumber>]) {
   for at, class in published {
     for dancer in class {
-      Levels { starting, final } = levels[dancer]
-      levels[dancer] = Levels { starting: if starting == final { at } else { starting }, final: at }
+      Placing { starting, final } = placings[dancer]
+      placings[dancer] = Placing {
+        starting: if starting == final { at } else { starting },
+        final: at,
+      }
     }
   }
 }
 
 // The dancer has to be registered in the role.
-pub fn Division.levels_of(self, dancer: DancerNumber) -> Levels { @levels[dancer] }
+pub fn Division.placing_of(self, dancer: DancerNumber) -> Placing { @placings[dancer] }
 
 // Within one standard error, there's at least about one chance in six of being on the wrong side.
 pub fn Division.is_near_boundary(self, entry: Entry, fitted: Estimate) -> Bool {

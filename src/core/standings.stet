@@ -151,7 +151,7 @@ fn Outlook.of(entry: Entry, seen: Seen, opposite: [DancerNumber], audition: Audi
 
 // `division` is none if the entry's role doesn't fit the levels.
 fn Outlook.standing(self, division: Division?, fitted: Estimate, audition: Audition) -> Standing {
-  level = division.map(found => found.levels_of(@entry.dancer).final)
+  level = division.map(found => found.placing_of(@entry.dancer).final)
   is_in_doubt = division is some(found) and found.is_near_boundary(@entry, fitted)
   Standing {
     seen: @seen,
