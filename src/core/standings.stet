@@ -163,8 +163,9 @@ fn Outlook.standing(self, division: Division?, fitted: Estimate, audition: Audit
 
 fn Outlook.status(self, is_in_doubt: Bool, audition: Audition) -> Status {
   if not @seen.is_enough(audition.setup) {
-    if @has_too_few_partners(audition.setup) { return :too_few_partners }
-    if @has_too_few_teachers(audition) { return :too_few_teachers }
+    unmet = @partners.filter(partner => not @seen.partners.has(partner))
+    if @has_too_few_partners(unmet, audition.setup) { return :too_few_partners }
+    if @has_too_few_teachers(unmet, audition) { return :too_few_teachers }
     return :needs_seeing
   }
 
@@ -173,18 +174,16 @@ fn Outlook.status(self, is_in_doubt: Bool, audition: Audition) -> Status {
   :settled
 }
 
-// Whether the entry would still lack partners after meeting everyone who is here.
-fn Outlook.has_too_few_partners(self, setup: Setup) -> Bool {
-  new_partners = @partners.count(partner => not @seen.partners.has(partner))
-  @partners.is_empty() or @seen.partners.size + new_partners < setup.required_partners
+// Whether the entry would still lack partners after dancing with all of those who are `unmet`.
+fn Outlook.has_too_few_partners(self, unmet: [DancerNumber], setup: Setup) -> Bool {
+  @partners.is_empty() or @seen.partners.size + unmet.size < setup.required_partners
 }
 
 // Whether too few teachers could watch the entry, or they could watch it with too few partners.
-fn Outlook.has_too_few_teachers(self, audition: Audition) -> Bool {
+fn Outlook.has_too_few_teachers(self, unmet: [DancerNumber], audition: Audition) -> Bool {
   new_teachers = @teachers.count(teacher => not @seen.teachers.has(teacher))
   students_of_all = audition.shared_students(@teachers)
-  new_partners =
-    @partners.count(partner => not students_of_all.has(partner) and not @seen.partners.has(partner))
+  new_partners = unmet.count(partner => not students_of_all.has(partner))
   @teachers.is_empty()
     or @seen.teachers.size + new_teachers < audition.setup.required_teachers
     or @seen.partners.size + new_partners < audition.setup.required_partners
