@@ -135,29 +135,37 @@ pub spec fn Standings.needs_helper(self, entry: Entry, setup: Setup) -> Bool {
 // What has been seen of an entry, with whom it could still dance, and who could still watch it.
 data Outlook {
   entry: Entry,
-  seen: read Seen,
+  seen: Seen,
   partners: List<DancerNumber>,
   teachers: List<TeacherNumber>,
 }
 
 // `opposite` has everyone who is registered in the other role.
-fn Outlook.of(entry: Entry, seen: Seen, opposite: [DancerNumber], audition: Audition) -> Outlook {
-  from seen
-
+fn Outlook.of(
+  entry: Entry,
+  take seen: Seen,
+  opposite: [DancerNumber],
+  audition: Audition,
+) -> Outlook {
   partners = opposite.filter(partner => partner != entry.dancer)
   teachers = audition.teachers_for(entry.dancer, partners)
   Outlook { entry, seen, partners, teachers }
 }
 
 // `division` is none if the entry's role doesn't fit the levels.
-fn Outlook.standing(self, division: Division?, fitted: Estimate, audition: Audition) -> Standing {
+fn Outlook.standing(
+  take self,
+  division: Division?,
+  fitted: Estimate,
+  audition: Audition,
+) -> Standing {
   level = division.map(found => found.placing_of(@entry.dancer).final)
   is_in_doubt = division is some(found) and found.is_near_boundary(@entry, fitted)
   Standing {
-    seen: @seen,
     level: if @seen.is_enough(audition.setup) { level } else { none },
     status: @status(is_in_doubt, audition),
     ruled_out: audition.shared_students(@teachers_needed(audition.setup)),
+    seen: take @seen,
   }
 }
 
