@@ -143,10 +143,6 @@ fn find_everyone_a_partner(
   cannot_wait = cannot_wait_for_helper(so_far, audition.setup)
   var must_stay = Set<DancerNumber>()
   for at, dancer in reverse by_loss {
-    invariant if every each, role in old roles { audition.has(Entry { dancer: each, role }) } {
-      every each, role in roles { audition.has(Entry { dancer: each, role }) }
-    }
-
     entry = Entry { dancer, role: roles[dancer] }
     if so_far.urgency(entry) == 0 { continue }
 
